@@ -1,0 +1,97 @@
+// The ground: what it's made of, how well ferns grow in it, and the marks that animals leave on it.
+import ./choice { Percent }
+import ./grid { Cell, Spot, cell_count, cell_paces }
+
+pub type Terrain = open | water | crag
+
+// The polar forest lies south of this column, and the sunlit pasture starts at the other.
+pub const forest_edge = 35
+pub const pasture_edge = 76
+
+// A mark on the ground is at most this deep.
+pub const deepest_mark = 4000
+
+// `soil` runs from 0 to 100, which is a fern bed. `trodden` is worn by migrating feet, and `bedded`
+// by animals that shelter through the night. Each list has an entry for each cell.
+pub data Land {
+  terrain: List<Terrain> = List.filled(cell_count, Terrain.open),
+  soil: List<u8> = List.filled(cell_count, u8(0)),
+  trodden: List<u16> = List.filled(cell_count, u16(0)),
+  bedded: List<u16> = List.filled(cell_count, u16(0)),
+}
+
+pub table Brush | radius: Int {
+  ferns         | 240
+  crags         | 130
+  water         | 170
+  clear         | 210
+}
+
+// One touch of a brush.
+pub data Dab { brush: Brush, at: Spot }
+
+// A brush changes only the ground. Ferns under rock or water wait there until it's cleared.
+pub fn Land.paint(edit self, dab: Dab) {
+  for cell in grid.cells_around(dab.at, dab.brush.radius) {
+    match dab.brush {
+      :ferns => {
+        richness = 130 - 60 * grid.center_of(cell).distance_to(dab.at) / dab.brush.radius
+        @soil[cell] = max(@soil[cell], u8(min(richness, 100)))
+      }
+      :crags => @terrain[cell] = :crag
+      :water => @terrain[cell] = :water
+      :clear => (@terrain[cell], @soil[cell]) = (:open, min(@soil[cell], 20))
+    }
+  }
+}
+
+// ## Ferns
+
+// The most energy that a cell's ferns grow to hold. Only a bed's stand taller than deep snow.
+pub fn Land.fern_limit(self, cell: Cell) -> Int {
+  soil = Int(@soil[cell])
+  if @terrain[cell] == :open { soil * 20 + soil * soil * soil / 100 } else { 0 }
+}
+
+// How much a cell's ferns grow in so many ticks. They grow badly on a road.
+pub fn Land.growth(self, cell: Cell, ferns: Size, light: Percent, ticks: u8) -> Size {
+  claim if light == 0 { result == 0 }
+
+  vigor = Int(@soil[cell]) * (100 - @wear(cell) * 3 / 4) / 100
+  max(min(vigor * light * ticks / 200, @fern_limit(cell) - ferns), 0)
+}
+
+// The part of a cell's ferns that an animal can get at.
+pub fn Land.within_reach(self, cell: Cell, ferns: Size, snow: Percent) -> Size {
+  if @terrain[cell] == :open { max(ferns - snow * 22, 0) } else { 0 }
+}
+
+// ## Marks
+
+// How much of a road a cell is.
+pub fn Land.wear(self, cell: Cell) -> Percent { min(Int(@trodden[cell]) * 100 / deepest_mark, 100) }
+
+pub fn Land.tread(edit self, at: Spot, depth: Int) { press(edit @trodden, at, depth) }
+
+pub fn Land.bed_down(edit self, at: Spot, depth: Int) { press(edit @bedded, at, depth) }
+
+// A mark is shared by the four nearest cells, so that a slanting road has no stairs in it.
+fn press(edit marks: [u16], at: Spot, depth: Int) {
+  corner = Spot.near(at.x - cell_paces / 2, at.y - cell_paces / 2)
+  for down in 0..2 {
+    for right in 0..2 {
+      cell = grid.cell_at(corner.column() + right, corner.y / cell_paces + down) else continue
+      center = grid.center_of(cell)
+      along = max(cell_paces - (center.x - at.x).abs(), 0)
+      across = max(cell_paces - (center.y - at.y).abs(), 0)
+      share = depth * along * across / (cell_paces * cell_paces)
+      marks[cell] = u16(min(marks[cell] + share, deepest_mark))
+    }
+  }
+}
+
+// Roads grow over in a year or two, and beds are lost in a few weeks.
+pub fn Land.heal(edit self, cell: Cell, light: Percent) {
+  if light > 0 { @trodden[cell] -= @trodden[cell].ceil_div(160) }
+  @bedded[cell] -= @bedded[cell].ceil_div(24)
+}
