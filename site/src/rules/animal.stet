@@ -1,0 +1,101 @@
+// One plant eater: its body, what its living costs, and the round of its year. Its fat is kept in
+// the ledger.
+import ./calendar
+import ./chance { roll }
+import ./choice { Bulk, Memory, Outlook, Percent, Plan }
+import ./grid { Spot }
+
+// `pace` is in paces a tick, and `nests` is how many of them the forest has room to raise.
+pub table Species  | title: Str         | adult_size: Int | pace: Int | lifespan_years: Int | nests: Int {
+  leaellynasaura   | "Leaellynasaura"   | 22              | 50        | 7                   | 110
+  kunbarrasaurus   | "Kunbarrasaurus"   | 44              | 44        | 11                  | 45
+  muttaburrasaurus | "Muttaburrasaurus" | 80              | 56        | 14                  | 40
+}
+
+pub table Phase | plan: Plan? | title: Str {
+  summering     | none        | "Has not chosen yet"
+  staying       | :stay       | "Staying for the dark"
+  gathering     | :walk       | "Waiting for a herd"
+  outbound      | :walk       | "Walking toward the sun"
+  abroad        | :walk       | "Wintering in the north"
+  homebound     | :walk       | "Walking home"
+}
+
+// `born` is a tick. `outlook` is what it knew at its latest choice, and `leanest` is the least fat
+// that it has had since. A traveler that meets a wall forages there until `balked_until`.
+pub data Animal {
+  id: Int,
+  species: Species,
+  born: Int,
+  size: Bulk,
+  at: Spot,
+  came_from: Spot,
+  goal: Spot,
+  phase: Phase = :summering,
+  outlook: Outlook? = none,
+  last_winter: Memory? = none,
+  leanest: Percent = 100,
+  balked_until: Int = 0,
+  paces_walked: Int = 0,
+  faces_north: Bool = true,
+  is_eating: Bool = false,
+}
+
+pub fn Animal.adult(id: Int, species: Species, born: Int, at: Spot) -> Animal {
+  size = full_size(id, species)
+  Animal { id, species, born, size, at, came_from: at, goal: at, faces_north: id % 2 == 0 }
+}
+
+// ## The body
+
+// Adults differ from their kind's usual size by up to a fifth.
+pub fn full_size(id: Int, species: Species) -> Bulk {
+  species.adult_size * (80 + roll(41, id, -1)) / 100
+}
+
+pub fn Animal.most_fat(self) -> Size { 3000 + @size * 500 }
+
+pub fn Animal.fullness(self, fat: Size) -> Percent { min(fat * 100 / @most_fat(), 100) }
+
+pub fn Animal.mouthful(self) -> Size { 60 + @size * 4 }
+
+// The cost of a tick of life. Cold is hardest on the small, and companions take off up to half of
+// it.
+pub fn Animal.upkeep(self, chill: Percent, companions: Size) -> Size {
+  claim result > 0
+
+  warming = (24 + @size * 2 / 3) * chill / 100
+  14 + @size + warming * (10 - min(companions, 5)) / 10
+}
+
+// A pace costs a small animal far more of its fat than it costs a large one.
+pub fn Animal.walking_effort(self, paces: Size) -> Size { paces * (50 + @size) / 100 }
+
+// ## The year
+
+// Each animal has its own moment in early autumn, so the late ones see what the early ones chose.
+pub fn Animal.is_choosing(self, tick: Int) -> Bool {
+  calendar.time_of_year(tick) == 190 + roll(90, @id, calendar.year_of(tick))
+}
+
+pub fn Animal.decide(edit self, outlook: Outlook) {
+  claim @phase.plan == choice.choose(outlook)
+
+  @phase = if choice.choose(outlook) == :walk { :gathering } else { :staying }
+  (@outlook, @leanest) = (outlook, outlook.fullness)
+}
+
+// Herds set out together at these times of the year, and the first turns for home at `homing`.
+const musters = [232, 256, 280]
+const homing = 550
+
+pub fn Animal.follow_calendar(edit self, tick: Int) {
+  time = calendar.time_of_year(tick)
+  if time == 0 and @phase.plan is some(plan) {
+    (@last_winter, @phase) = (Memory { plan, leanest: @leanest }, :summering)
+  } else if @phase == :gathering and musters.has(time) {
+    @phase = :outbound
+  } else if @phase is :outbound | :abroad and time >= homing + @id % 3 * 20 {
+    @phase = :homebound
+  }
+}
