@@ -19,6 +19,7 @@ pub table Phase | plan: Plan? | title: Str {
   outbound      | :walk       | "Walking toward the sun"
   abroad        | :walk       | "Wintering in the north"
   homebound     | :walk       | "Walking home"
+  returned      | :walk       | "Home again"
 }
 
 // `born` is a tick. `outlook` is what it knew at its latest choice, and `leanest` is the least fat
@@ -98,4 +99,9 @@ pub fn Animal.follow_calendar(edit self, tick: Int) {
   } else if @phase is :outbound | :abroad and time >= homing + @id % 3 * 20 {
     @phase = :homebound
   }
+}
+
+// The animal has come to the end of the way that it was on.
+pub fn Animal.arrive(edit self) {
+  if @phase == :outbound { @phase = :abroad } else if @phase == :homebound { @phase = :returned }
 }

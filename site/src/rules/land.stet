@@ -45,6 +45,10 @@ pub fn Land.paint(edit self, dab: Dab) {
   }
 }
 
+pub fn Land.has_crag_beside(self, cell: Cell) -> Bool {
+  grid.cells_around(grid.center_of(cell), 150).any(near => @terrain[near] == :crag)
+}
+
 // ## Ferns
 
 // The most energy that a cell's ferns grow to hold. Only a bed's stand taller than deep snow.

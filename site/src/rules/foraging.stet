@@ -1,0 +1,74 @@
+// How an animal looks for its next meal. It sees only a few places near it.
+import ./animal { Animal }
+import ./chance { roll }
+import ./choice { Percent }
+import ./grid { Cell, Spot, cell_count, cell_paces }
+import ./land { Land }
+
+// How many animals are in each cell.
+pub type Crowd { counts: List<u16> }
+
+pub fn Crowd.of(animals: [Animal]) -> Crowd {
+  var counts = List.filled(cell_count, u16(0))
+  for animal in animals { counts[animal.at.cell()] += 1 }
+  Crowd { counts }
+}
+
+// The animals in a cell and the eight around it.
+pub fn Crowd.around(self, cell: Cell) -> Size {
+  var total = 0
+  for down in -1..=1 {
+    for right in -1..=1 {
+      near = grid.cell_at(grid.column_of(cell) + right, grid.row_of(cell) + down) else continue
+      total += @counts[near]
+    }
+  }
+
+  total
+}
+
+// What a forager can see today.
+pub data Surroundings { ground: read Land, ferns: [Size], crowd: read Crowd, snow: Percent }
+
+const places_seen = 5
+
+// The most appealing of a few places in sight, which may be where the animal already is.
+pub fn best_place(animal: Animal, around: Surroundings, tick: Int) -> Spot {
+  sight = if animal.phase == :staying { 11 * cell_paces } else { 5 * cell_paces }
+  var best = animal.at, best_appeal = appeal(animal, animal.at, around)
+  for glance in 0..places_seen {
+    luck = roll(4 * sight * sight, animal.id * places_seen + glance, tick)
+    place =
+      Spot.near(animal.at.x - sight + luck % (2 * sight), animal.at.y - sight + luck / (2 * sight))
+    if around.ground.terrain[place.cell()] != :open or is_at_rim(place) { continue }
+    worth = appeal(animal, place, around) - animal.at.distance_to(place)
+    if worth > best_appeal { (best, best_appeal) = (place, worth) }
+  }
+
+  best
+}
+
+fn is_at_rim(place: Spot) -> Bool {
+  place != Spot.near(place.x.clamp(80, 9520), place.y.clamp(30, 3540))
+}
+
+// A stayer wants a deep store of ferns and company to huddle with. Any other animal wants only a
+// meal and some room.
+fn appeal(animal: Animal, place: Spot, around: Surroundings) -> Int {
+  cell = place.cell()
+  food = around.ground.within_reach(cell, around.ferns[cell], around.snow)
+  itself = if cell == animal.at.cell() { 1 } else { 0 }
+  jostling = (around.crowd.counts[cell] - itself) * 900
+  company = around.crowd.around(cell) - (if animal.at.distance_to(place) < 150 { 1 } else { 0 })
+  if animal.phase == :staying { return min(food, 3000) + min(company, 4) * 120 - jostling }
+  min(food, 1200) - company * 120 - jostling - straying(animal, place.column()) * 200
+}
+
+// How many columns a place is outside the range where the animal means to be.
+fn straying(animal: Animal, column: Int) -> Int {
+  match animal.phase {
+    :abroad => max(land.pasture_edge - column, 0)
+    :outbound => 0
+    else => max(column - land.forest_edge, 0)
+  }
+}

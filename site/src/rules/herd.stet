@@ -1,0 +1,115 @@
+// One tick in the life of the animals: they choose, travel, forage and pay for it.
+import ./animal { Animal }
+import ./calendar
+import ./chance { roll }
+import ./choice { Outlook }
+import ./energy { Ledger }
+import ./foraging { Crowd, Surroundings }
+import ./grid { Spot }
+import ./land { Land }
+import ./routes { Route, Routes }
+import ./walking { walk }
+import ./weather { Weather }
+
+// An animal's neighbors are those within this many paces.
+pub const neighborhood = 700
+
+// What an animal knows: its own body and memory, and who's nearby.
+pub fn outlook_of(chooser: Animal, fat: Size, animals: [Animal]) -> Outlook {
+  near = animals.filter(
+    other => other.id != chooser.id and other.at.distance_to(chooser.at) <= neighborhood
+  )
+  leaving = near.count(other => other.phase.plan == :walk)
+  Outlook {
+    fullness: chooser.fullness(fat),
+    size: chooser.size,
+    last_winter: chooser.last_winter,
+    leaving: u16(leaving),
+    remaining: u16(near.size - leaving),
+  }
+}
+
+// What's the same for every animal during one tick.
+pub data Day { tick: Int, weather: Weather, crowd: Crowd, routes: read Routes }
+
+// `account` is the animal's place in the ledger.
+pub fn live(edit animal: Animal, account: Size, day: Day, edit ground: Land, edit ledger: Ledger) {
+  claim ledger.fat.size == old ledger.fat.size and ledger.grown == old ledger.grown
+
+  animal.follow_calendar(day.tick)
+  (animal.came_from, animal.is_eating) = (animal.at, false)
+  cell = animal.at.cell()
+  food = ground.within_reach(cell, ledger.ferns[cell], snow_at(animal.at, day))
+  var effort = 0
+  if stops_to_eat(animal, ledger.fat[account], food, day.tick) {
+    animal.is_eating = true
+    ledger.graze(account, cell, min(food, animal.mouthful()))
+  } else if is_traveling(animal, day.tick) {
+    effort = travel(edit animal, day, edit ground)
+  } else {
+    effort = forage(edit animal, day, ground, ledger.ferns)
+  }
+
+  chill = day.weather.cold * darkness_at(animal.at, day) / 100
+  if chill > 20 and animal.at == animal.came_from { ground.bed_down(animal.at, 60 + animal.size) }
+  ledger.burn(account, effort + animal.upkeep(chill, day.crowd.around(cell) - 1))
+  animal.leanest = min(animal.leanest, animal.fullness(ledger.fat[account]))
+}
+
+fn darkness_at(at: Spot, day: Day) -> Int {
+  100 - calendar.daylight(at.column(), calendar.night_edge(day.tick))
+}
+
+fn snow_at(at: Spot, day: Day) -> Int { day.weather.snow * darkness_at(at, day) / 100 }
+
+// A traveler stops only when it's hungry and the ferns are good. Meals last for several ticks, so
+// an animal doesn't bob between eating and resting.
+fn stops_to_eat(animal: Animal, fat: Size, food: Size, tick: Int) -> Bool {
+  if fat + animal.mouthful() > animal.most_fat() { return false }
+  fullness = animal.fullness(fat)
+  is_napping = (tick + animal.id * 5) % 24 >= 12
+  if is_traveling(animal, tick) { return fullness < 55 and food >= animal.mouthful() * 3 }
+  animal.at == animal.goal and food >= animal.mouthful() / 2 and (fullness < 85 or not is_napping)
+}
+
+fn is_traveling(animal: Animal, tick: Int) -> Bool {
+  is_astray = animal.phase == :summering and animal.at.column() > land.forest_edge + 4
+  tick >= animal.balked_until and (is_astray or animal.phase is :outbound | :homebound)
+}
+
+// Returns the effort of the step.
+fn travel(edit animal: Animal, day: Day, edit ground: Land) -> Size {
+  route = if animal.phase == :outbound { day.routes.north } else { day.routes.home }
+  effort = walk(edit animal, waypoint(animal, route, ground), animal.species.pace, ground)
+  animal.goal = animal.at
+  if route.ends_at(animal.at.cell()) { animal.arrive() }
+  if animal.at.distance_to(animal.came_from) < 5 {
+    animal.balked_until = day.tick + 20
+  } else {
+    ground.tread(animal.at, 40 + animal.size)
+  }
+
+  effort
+}
+
+// Looking two cells ahead rounds the corners, and each animal keeps to its own side of the road.
+fn waypoint(animal: Animal, route: Route, ground: Land) -> Spot {
+  next = route.next(animal.at.cell())
+  (near, far) = (grid.center_of(next), grid.center_of(route.next(next)))
+  lane = roll(121, animal.id, -2) - 60
+  ahead = Spot.near((near.x + far.x) / 2, (near.y + far.y) / 2 + lane)
+  if ground.has_crag_beside(animal.at.cell()) { near } else { ahead }
+}
+
+// Returns the effort of any step that it takes.
+fn forage(edit animal: Animal, day: Day, ground: Land, ferns: [Size]) -> Size {
+  if animal.at == animal.goal and (day.tick + animal.id) % 3 == 0 {
+    around = Surroundings { ground, ferns, crowd: day.crowd, snow: snow_at(animal.at, day) }
+    animal.goal = foraging.best_place(animal, around, day.tick)
+  }
+
+  if animal.at == animal.goal { return 0 }
+  effort = walk(edit animal, animal.goal, animal.species.pace / 2, ground)
+  if animal.at.distance_to(animal.came_from) < 5 { animal.goal = animal.at }
+  effort
+}
