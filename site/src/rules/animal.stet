@@ -7,9 +7,9 @@ import ./grid { Spot }
 
 // `pace` is in paces a tick, and `nests` is how many of them the forest has room to raise.
 pub table Species  | title: Str         | adult_size: Int | pace: Int | lifespan_years: Int | nests: Int {
-  leaellynasaura   | "Leaellynasaura"   | 22              | 50        | 7                   | 110
-  kunbarrasaurus   | "Kunbarrasaurus"   | 44              | 44        | 11                  | 45
-  muttaburrasaurus | "Muttaburrasaurus" | 80              | 56        | 14                  | 40
+  leaellynasaura   | "Leaellynasaura"   | 22              | 54        | 7                   | 110
+  kunbarrasaurus   | "Kunbarrasaurus"   | 44              | 50        | 11                  | 45
+  muttaburrasaurus | "Muttaburrasaurus" | 80              | 62        | 14                  | 40
 }
 
 pub table Phase | plan: Plan? | title: Str {
@@ -54,23 +54,23 @@ pub fn full_size(id: Int, species: Species) -> Bulk {
   species.adult_size * (80 + roll(41, id, -1)) / 100
 }
 
-pub fn Animal.most_fat(self) -> Size { 3000 + @size * 500 }
+pub fn Animal.most_fat(self) -> Size { 4000 + @size * 550 }
 
 pub fn Animal.fullness(self, fat: Size) -> Percent { min(fat * 100 / @most_fat(), 100) }
 
-pub fn Animal.mouthful(self) -> Size { 60 + @size * 4 }
+pub fn Animal.mouthful(self) -> Size { 90 + @size * 5 }
 
 // The cost of a tick of life. Cold is hardest on the small, and companions take off up to half of
 // it.
 pub fn Animal.upkeep(self, chill: Percent, companions: Size) -> Size {
   claim result > 0
 
-  warming = (24 + @size * 2 / 3) * chill / 100
+  warming = (30 + @size) * chill / 100
   14 + @size + warming * (10 - min(companions, 5)) / 10
 }
 
 // A pace costs a small animal far more of its fat than it costs a large one.
-pub fn Animal.walking_effort(self, paces: Size) -> Size { paces * (50 + @size) / 100 }
+pub fn Animal.walking_effort(self, paces: Size) -> Size { paces * (52 + @size / 3) / 100 }
 
 // ## The year
 
@@ -88,7 +88,7 @@ pub fn Animal.decide(edit self, outlook: Outlook) {
 
 // Herds set out together at these times of the year, and the first turns for home at `homing`.
 const musters = [232, 256, 280]
-const homing = 550
+const homing = 540
 
 pub fn Animal.follow_calendar(edit self, tick: Int) {
   time = calendar.time_of_year(tick)

@@ -26,10 +26,10 @@ test "a walker waits for a herd, turns home in spring, and remembers the winter"
 
 test "cold costs fat, and huddling saves up to half of that" {
   animal = sized(24)
-  expect [animal.upkeep(0, 0), animal.upkeep(100, 0), animal.upkeep(100, 9)] == [38, 78, 58]
+  expect [animal.upkeep(0, 0), animal.upkeep(100, 0), animal.upkeep(100, 9)] == [38, 92, 65]
 }
 
 test "the same walk takes a larger share of a small animal's fat" {
   shares = [sized(20), sized(80)].map(animal => animal.fullness(animal.walking_effort(6000)))
-  expect shares == [32, 18]
+  expect shares == [23, 9]
 }

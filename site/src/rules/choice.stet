@@ -34,8 +34,8 @@ pub const enough_for_a_herd = 4
 
 pub fn weigh(outlook: Outlook) -> Reasons {
   Reasons {
-    fat: (outlook.fullness - 80) / 2,
-    size: (outlook.size - 36) / 4,
+    fat: (outlook.fullness - 90) / 2,
+    size: (outlook.size - 42) / 3,
     memory: outlook.last_winter.map(lesson_of) else 0,
     company: 3 * min(Int(outlook.leaving), enough_for_a_herd) + Int(outlook.remaining) / 2 - 12,
   }

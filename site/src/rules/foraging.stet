@@ -60,8 +60,11 @@ fn appeal(animal: Animal, place: Spot, around: Surroundings) -> Int {
   itself = if cell == animal.at.cell() { 1 } else { 0 }
   jostling = (around.crowd.counts[cell] - itself) * 900
   company = around.crowd.around(cell) - (if animal.at.distance_to(place) < 150 { 1 } else { 0 })
-  if animal.phase == :staying { return min(food, 3000) + min(company, 4) * 120 - jostling }
-  min(food, 1200) - company * 120 - jostling - straying(animal, place.column()) * 200
+  if animal.phase == :staying {
+    return min(food, 7000) / 2 + min(company, 4) * 120 - jostling
+  }
+
+  min(food, 3000) / 2 - company * 120 - jostling - straying(animal, place.column()) * 200
 }
 
 // How many columns a place is outside the range where the animal means to be.

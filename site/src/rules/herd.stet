@@ -68,7 +68,7 @@ fn stops_to_eat(animal: Animal, fat: Size, food: Size, tick: Int) -> Bool {
   if fat + animal.mouthful() > animal.most_fat() { return false }
   fullness = animal.fullness(fat)
   is_napping = (tick + animal.id * 5) % 24 >= 12
-  if is_traveling(animal, tick) { return fullness < 55 and food >= animal.mouthful() * 3 }
+  if is_traveling(animal, tick) { return fullness < 45 and food >= animal.mouthful() * 3 }
   animal.at == animal.goal and food >= animal.mouthful() / 2 and (fullness < 85 or not is_napping)
 }
 

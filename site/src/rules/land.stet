@@ -54,7 +54,7 @@ pub fn Land.has_crag_beside(self, cell: Cell) -> Bool {
 // The most energy that a cell's ferns grow to hold. Only a bed's stand taller than deep snow.
 pub fn Land.fern_limit(self, cell: Cell) -> Int {
   soil = Int(@soil[cell])
-  if @terrain[cell] == :open { soil * 20 + soil * soil * soil / 100 } else { 0 }
+  if @terrain[cell] == :open { soil * 80 + soil * soil * soil / 100 } else { 0 }
 }
 
 // How much a cell's ferns grow in so many ticks. They grow badly on a road.
@@ -62,12 +62,12 @@ pub fn Land.growth(self, cell: Cell, ferns: Size, light: Percent, ticks: u8) -> 
   claim if light == 0 { result == 0 }
 
   vigor = Int(@soil[cell]) * (100 - @wear(cell) * 3 / 4) / 100
-  max(min(vigor * light * ticks / 200, @fern_limit(cell) - ferns), 0)
+  max(min(vigor * light * ticks / 125, @fern_limit(cell) - ferns), 0)
 }
 
 // The part of a cell's ferns that an animal can get at.
 pub fn Land.within_reach(self, cell: Cell, ferns: Size, snow: Percent) -> Size {
-  if @terrain[cell] == :open { max(ferns - snow * 22, 0) } else { 0 }
+  if @terrain[cell] == :open { max(ferns - snow * 50, 0) } else { 0 }
 }
 
 // ## Marks

@@ -17,14 +17,14 @@ test "each brush changes the ground under it, and not the ground beyond" {
 
 test "ferns grow in the light, up to their limit, and never on rock or water" {
   (bed, cell) = (painted([:ferns]), middle.cell())
-  expect bed.growth(cell, 0, 100, 4) == 200 and bed.growth(cell, 0, 50, 4) == 100
-  expect bed.growth(cell, 11_990, 100, 4) == 10 and bed.growth(cell, 13_000, 100, 4) == 0
+  expect bed.growth(cell, 0, 100, 4) == 320 and bed.growth(cell, 0, 50, 4) == 160
+  expect bed.growth(cell, 17_990, 100, 4) == 10 and bed.growth(cell, 19_000, 100, 4) == 0
   expect painted([:ferns, each(:crags, :water)]).growth(cell, 0, 100, 4) == 0
 }
 
 test "snow hides low ferns, and rock hides them all" {
   expect Land {}.within_reach(0, 2000, 0) == 2000 and Land {}.within_reach(0, 2000, 100) == 0
-  expect Land {}.within_reach(0, 9000, 100) == 6800
+  expect Land {}.within_reach(0, 9000, 100) == 4000
   expect painted([:crags]).within_reach(middle.cell(), 9000, 0) == 0
 }
 
@@ -38,7 +38,7 @@ test "a road stunts its ferns, and grows over only in the light" {
   var land = painted([:ferns])
   cell = middle.cell()
   land.tread(middle, deepest_mark)
-  expect land.growth(cell, 0, 100, 4) == 50
+  expect land.growth(cell, 0, 100, 4) == 80
   land.heal(cell, 0)
   expect land.wear(cell) == 100
   for _ in 0..1000 { land.heal(cell, 100) }

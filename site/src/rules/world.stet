@@ -3,22 +3,25 @@
 import ./animal { Animal, Species }
 import ./calendar
 import ./chance { roll }
-import ./choice { Plan }
 import ./energy { Ledger }
 import ./foraging { Crowd }
 import ./grid { Spot, cell_count, cell_paces }
 import ./herd { Day }
 import ./land { Dab, Land }
 import ./landscape
+import ./lifetime { Bones }
 import ./routes { Routes }
+import ./tally { Tally }
 import ./weather { Weather }
 
-// The ledger's accounts are in the same order as `animals`.
+// The ledger's accounts are in the same order as `animals`. There's a tally for each year so far.
 pub type World {
   pub readonly tick: Size = 0,
   pub readonly ground: Land,
   pub readonly ledger: Ledger,
   pub readonly animals: List<Animal> = [],
+  pub readonly bones: List<Bones> = [],
+  pub readonly tallies: List<Tally> = [Tally {}],
   routes: Frozen<Routes>,
   has_new_ground: Bool = false,
   next_id: Int = 0,
@@ -72,6 +75,7 @@ pub fn World.step(edit self, today: Weather) {
   claim @tick == old @tick + 1
 
   @tick += 1
+  if calendar.time_of_year(@tick) == 0 { @tallies.push(Tally {}) }
   @make_choices()
   @survey_routes()
   @grow_ferns()
@@ -79,6 +83,10 @@ pub fn World.step(edit self, today: Weather) {
   for account in 0..@animals.size {
     herd.live(edit @animals[account], account, day, edit @ground, edit @ledger)
   }
+
+  @bury_the_dead()
+  @raise_the_young()
+  @welcome_strays()
 }
 
 // This isn't given the weather, not even today's.
@@ -87,6 +95,9 @@ fn World.make_choices(edit self) {
     if not @animals[account].is_choosing(@tick) { continue }
     outlook = herd.outlook_of(@animals[account], @ledger.fat[account], @animals)
     @animals[account].decide(outlook)
+    if @animals[account].phase.plan is some(plan) {
+      @tallies[calendar.year_of(@tick)].of(plan).chose += 1
+    }
   }
 }
 
@@ -107,4 +118,51 @@ fn World.grow_ferns(edit self) {
     @ledger.grow(cell, @ground.growth(cell, @ledger.ferns[cell], light, turns))
     @ground.heal(cell, light)
   }
+}
+
+fn World.bury_the_dead(edit self) {
+  for account in reverse 0..@animals.size {
+    fat = @ledger.fat[account]
+    if not lifetime.is_dying(@animals[account], fat, @tick) { continue }
+    dead = @animals.remove(account)
+    @ledger.bury(account, dead.at.cell())
+    @bones.push(Bones { at: dead.at, size: dead.size, died: @tick })
+    if fat == 0 and dead.phase.plan is some(plan) {
+      @tallies[calendar.year_of(@tick)].of(plan).starved += 1
+    }
+  }
+
+  now = @tick
+  @bones.retain(bones => now - bones.died < lifetime.bones_last)
+}
+
+fn World.raise_the_young(edit self) {
+  for account in 0..@animals.size {
+    if lifetime.is_nesting(@animals[account], @ledger.fat[account], @tick) { @nest(account) }
+    if lifetime.is_growing(@animals[account], @ledger.fat[account], @tick) {
+      @animals[account].size += 1
+      @ledger.burn(account, lifetime.growing_effort)
+    }
+  }
+}
+
+fn World.nest(edit self, parent: Size) {
+  hatchling = lifetime.hatchling_of(@animals[parent], @next_id, @tick)
+  if @count_of(hatchling.species) >= hatchling.species.nests { return }
+  @ledger.hatch(parent, lifetime.yolk_for(hatchling))
+  @animals.push(hatchling)
+  @next_id += 1
+}
+
+fn World.welcome_strays(edit self) {
+  if calendar.season_of(@tick) != :summer or @tick % 10 != 0 { return }
+  for species in Species.all {
+    if @count_of(species) >= lifetime.fewest_of_a_kind { continue }
+    at = Spot.near(grid.columns * cell_paces, roll(grid.rows * cell_paces, @next_id, @tick))
+    if @ground.terrain[at.cell()] == :open { @welcome(species, at) }
+  }
+}
+
+pub fn World.count_of(self, species: Species) -> Size {
+  @animals.count(other => other.species == species)
 }

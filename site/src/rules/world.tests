@@ -1,3 +1,4 @@
+import ./choice
 import ./weather { Winter }
 
 pub fn run_to(edit world: World, tick: Int, winter: Winter = :ordinary) {
@@ -17,4 +18,92 @@ test "by midwinter the walkers are in the sun, and the stayers are in the dark" 
   expect walkers.size + stayers.size == animals.size and walkers.size > 30 and stayers.size > 30
   expect walkers.count(a => a.at.column() >= 70) * 10 >= walkers.size * 9
   expect stayers.all(a => a.at.column() < 56)
+}
+
+fn after_years(years: Int, winter: Winter) -> World {
+  var world = World.new(1)
+  run_to(edit world, years * calendar.ticks_per_year - 1, winter)
+  world
+}
+
+// How lean the surviving stayers got, on average.
+fn leanest_of_stayers(world: World) -> Int {
+  stayers = world.animals.filter(a => a.phase.plan == :stay)
+  stayers.sum(a => a.leanest) / stayers.size
+}
+
+test "a bitter winter starves more stayers than a mild one, after the very same choices" {
+  (mild, bitter) = (after_years(1, :mild).tallies[0], after_years(1, :bitter).tallies[0])
+  expect mild.stayers.chose == bitter.stayers.chose and mild.walkers.chose == bitter.walkers.chose
+  expect bitter.stayers.starved > mild.stayers.starved
+}
+
+test "no choice depends on the weather, even on the day that it's made" {
+  var world = World.new(1)
+  run_to(edit world, 189)
+  while world.tick < 280 {
+    var in_a_blizzard = copy world
+    in_a_blizzard.step(Weather { cold: 100, snow: 100 })
+    world.step(Weather { cold: 0, snow: 0 })
+    expect choices(in_a_blizzard) == choices(world)
+  }
+}
+
+fn choices(world: World) -> List<(choice.Outlook?, choice.Plan?)> {
+  world.animals.map(a => (a.outlook, a.phase.plan))
+}
+
+test "every departure leaves more for those who stay" {
+  var emptied = World.new(1)
+  run_to(edit emptied, 300)
+  var crowded = World.new(1)
+  while crowded.tick < 300 {
+    run_to(edit crowded, crowded.tick + 1)
+    for edit one in crowded.animals {
+      if one.phase == :gathering { one.phase = :staying }
+    }
+  }
+
+  run_to(edit emptied, 700)
+  run_to(edit crowded, 700)
+  expect leanest_of_stayers(emptied) > leanest_of_stayers(crowded) + 10
+  expect emptied.tallies[0].stayers.starved * 4 < crowded.tallies[0].stayers.starved
+}
+
+test "for years on end, every kind lives on and the herd stays divided" {
+  set_time_limit(120s)
+  var world = World.new(1)
+  for year in 0..8 {
+    run_to(edit world, (year + 1) * calendar.ticks_per_year - 1, weather.winter_of(1, year))
+    expect world.tallies[year].stayers.chose >= 20 and world.tallies[year].walkers.chose >= 20
+    expect Species.all.all(species => world.count_of(species) >= 15)
+  }
+
+  expect world.animals.any(a => a.born > 0 and a.size == animal.full_size(a.id, a.species))
+}
+
+test "a herd that's walled in never reaches the north" {
+  var world = World.new(1)
+  for y in 0..3600 by 100 { world.paint(Dab { brush: :crags, at: Spot { x: 5000, y } }) }
+  run_to(edit world, calendar.midwinter)
+  expect world.animals.all(a => a.at.column() < 50)
+  expect world.animals.count(a => a.phase == :outbound and a.at.column() > 42) > 20
+}
+
+test "in a barren land all starve and leave bones, and strays return once ferns do" {
+  var world = World.new(1)
+  for cell in 0..cell_count { world.ground.terrain[cell] = :crag }
+  run_to(edit world, 700)
+  expect world.animals.is_empty() and world.bones.size > 100
+  world.ground = landscape.first_land(1)
+  run_to(edit world, 900)
+  expect Species.all.all(species => world.count_of(species) >= lifetime.fewest_of_a_kind)
+}
+
+test "a painted bed comes half grown, which the ledger counts as growth" {
+  var world = World.new(1)
+  (before, at) = (world.ledger, Spot { x: 5050, y: 2050 })
+  world.paint(Dab { brush: :ferns, at })
+  expect world.ledger.ferns[at.cell()] == 9000
+  expect world.ledger.grown - before.grown == world.ledger.ferns.sum() - before.ferns.sum()
 }

@@ -1,0 +1,45 @@
+// Hatching, growing up and dying.
+import ./animal { Animal }
+import ./calendar { ticks_per_year }
+import ./chance { roll }
+import ./grid { Spot }
+import ./land
+
+// What's left where an animal died. `died` is a tick.
+pub data Bones { at: Spot, size: Int, died: Int }
+
+pub const bones_last = ticks_per_year
+
+// A kind with fewer members than this is joined in summer by strays from the north.
+pub const fewest_of_a_kind = 6
+
+// A well fed adult at home has one chance to nest in each summer.
+pub fn is_nesting(parent: Animal, fat: Size, tick: Int) -> Bool {
+  calendar.time_of_year(tick) == 30 + roll(70, parent.id, -calendar.year_of(tick) - 10)
+    and tick - parent.born > ticks_per_year * 3 / 2
+    and parent.at.column() <= land.forest_edge + 4
+    and parent.fullness(fat) >= 60
+}
+
+pub fn hatchling_of(parent: Animal, id: Int, tick: Int) -> Animal {
+  adult = Animal.adult(id, parent.species, tick, parent.at)
+  Animal { ..adult, size: max(adult.size / 4, 1) }
+}
+
+// The fat that a parent gives to a hatchling, which is half of what the hatchling could hold.
+pub fn yolk_for(hatchling: Animal) -> Size { hatchling.most_fat() / 2 }
+
+// The effort of growing by one step in size.
+pub const growing_effort = 400
+
+// A youngster with fat to spare reaches its full size in about a year and a half.
+pub fn is_growing(young: Animal, fat: Size, tick: Int) -> Bool {
+  (tick - young.born) % (1400 / young.species.adult_size) == 0
+    and young.size < animal.full_size(young.id, young.species)
+    and young.fullness(fat) > 60
+}
+
+pub fn is_dying(elder: Animal, fat: Size, tick: Int) -> Bool {
+  lifespan = elder.species.lifespan_years * ticks_per_year + roll(3 * ticks_per_year, elder.id, -4)
+  fat == 0 or tick - elder.born > lifespan
+}
