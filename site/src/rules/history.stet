@@ -1,0 +1,137 @@
+// The world through time. A few past worlds are kept, and any other tick is lived again from the
+// latest one before it. It's proved that this always gives the world that the script defines for
+// that tick, however the viewer got there.
+import ./calendar { ticks_per_year }
+import ./land { Dab }
+import ./script { Script }
+import ./weather { Weather, Winter }
+import ./world { World }
+
+// ## What the script defines
+
+// The world as a tick begins, before any dabs of that tick.
+pub spec fn dawn_of(script: Script, tick: Int) -> World? {
+  if tick <= 0 { return first_world(script.seed) }
+  yesterday = try dawn_of(script, tick - 1)
+  next_world(yesterday, script.dabs_at(tick - 1), script.winter_of(calendar.year_of(tick)))
+}
+
+// These two always give a world. Their results are optional only so that a proof can call them.
+fn first_world(seed: Int) -> World? { World.new(seed) }
+
+fn next_world(take world: World, dabs: [Dab], winter: Winter) -> World? {
+  claim if result is some(next) { next.tick == world.tick + 1 }
+
+  var next = painted(world, dabs)
+  next.step(weather.weather_at(next.tick + 1, winter))
+  next
+}
+
+fn painted(take world: World, dabs: [Dab]) -> World {
+  claim result.tick == world.tick and result.animals == world.animals
+
+  var changed = world
+  for dab in dabs { changed.paint(dab) }
+  changed
+}
+
+spec fn follows(script: Script, world: World) -> Bool {
+  dawn_of(script, world.tick) is some(defined) and identical(defined, world)
+}
+
+// Nothing that's done later, and no later winter, can change the world at a tick.
+pub proof fn future_leaves_past_alone(one: Script, other: Script, tick: Int) {
+  require one.seed == other.seed
+  require every earlier in 0..tick { identical(one.dabs.get(earlier), other.dabs.get(earlier)) }
+  require every year in 0..=calendar.year_of(tick) {
+    one.winters.get(year) == other.winters.get(year)
+  }
+
+  claim identical(dawn_of(one, tick), dawn_of(other, tick))
+
+  if tick > 0 { future_leaves_past_alone(one, other, tick - 1) }
+}
+
+// ## Moving through it
+
+// A world is kept this often near the present, and once a year elsewhere.
+const keep_every = 24
+
+// `dawn` is the present tick's.
+pub type History { pub readonly script: Script, dawn: World, kept: List<Frozen<World>> }
+  claim follows(@script, @dawn)
+  claim every world in @kept { follows(@script, world.value) }
+
+pub fn History.new(seed: Int) -> History {
+  claim result.tick() == 0
+
+  dawn = first_world(seed) else panic("there's always a first world")
+  History { script: Script { seed }, dawn, kept: [Frozen.of(dawn)] }
+}
+
+pub fn History.tick(self) -> Size { @dawn.tick }
+
+pub fn History.now(self) -> World {
+  claim dawn_of(@script, @tick()) is some(dawn)
+    and identical(result, painted(dawn, @script.dabs_at(@tick())))
+
+  painted(@dawn, @script.dabs_at(@dawn.tick))
+}
+
+// Goes to a tick, or as near as `most_steps` of living allow, so that a long way can be spread over
+// several frames.
+pub fn History.seek(edit self, target: Size, most_steps: Size) {
+  claim identical(@script, old @script)
+  claim @tick() <= target and (most_steps < target or @tick() == target)
+
+  @return_toward(target)
+  for _ in 0..min(target - @dawn.tick, most_steps) { @step() }
+}
+
+// Takes up the latest world that's known and isn't after the target.
+fn History.return_toward(edit self, target: Size) {
+  claim identical(@script, old @script) and @tick() <= target
+
+  for world in @kept {
+    if world.tick <= target and (world.tick > @dawn.tick or @dawn.tick > target) {
+      @dawn = world.value
+    }
+  }
+
+  if @dawn.tick > target {
+    @dawn = first_world(@script.seed) else panic("there's always a first world")
+  }
+}
+
+fn History.step(edit self) {
+  claim identical(@script, old @script) and @tick() == old @tick() + 1
+
+  tick = @dawn.tick + 1
+  winter = @script.winter_of(calendar.year_of(tick))
+  @dawn =
+    next_world(@dawn, @script.dabs_at(tick - 1), winter) else panic("there's always a next world")
+  if tick % keep_every != 0 or @kept.any(world => world.tick == tick) { return }
+  @kept.retain(
+    world => world.tick % ticks_per_year == 0 or (world.tick - tick).abs() < 2 * ticks_per_year
+  )
+  @kept.push(Frozen.of(@dawn))
+}
+
+// ## Changing it
+
+// Paints the present. Later dabs stay in the script, but what followed has to be lived again.
+pub fn History.paint(edit self, dab: Dab) {
+  claim identical(@dawn, old @dawn)
+  claim @script.dabs_at(@tick()) == old @script.dabs_at(@tick()) + [dab]
+  claim every tick in 0..=@tick() {
+    identical(dawn_of(@script, tick), dawn_of(old @script, tick))
+  }
+
+  spec before = @script
+  now = @dawn.tick
+  @kept.retain(world => world.tick <= now)
+  @script.dabs.get_or_insert(now, []).push(dab)
+  prove every tick in 0..=now { identical(dawn_of(@script, tick), dawn_of(before, tick)) } by {
+    future_leaves_past_alone(@script, before, tick)
+  }
+}

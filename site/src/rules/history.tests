@@ -1,0 +1,48 @@
+import ./grid { Spot }
+
+fn go(edit history: History, tick: Size) {
+  history.seek(tick, tick)
+  expect history.tick() == tick
+}
+
+const boulder = Dab { brush: :crags, at: Spot { x: 4200, y: 1900 } }
+
+test "an earlier season is exactly as it was, even after years and later painting" {
+  var history = History.new(1)
+  go(edit history, 307)
+  autumn = history.now()
+  go(edit history, 320)
+  history.paint(boulder)
+  go(edit history, 4 * ticks_per_year)
+  go(edit history, 307)
+  expect history.now() == autumn
+}
+
+test "painting the past changes what follows, and later dabs are painted again" {
+  var history = History.new(1)
+  go(edit history, 400)
+  history.paint(Dab { brush: :water, at: Spot { x: 50, y: 50 } })
+  unblocked = history.now()
+  go(edit history, 100)
+  history.paint(boulder)
+  go(edit history, 400)
+  expect history.now().animals != unblocked.animals
+  expect history.now().ground.terrain[0] == :water
+  go(edit history, 99)
+  expect history.now().ground.terrain[boulder.at.cell()] == :open
+}
+
+test "a long way is covered a few steps at a time, and a short way back at once" {
+  var history = History.new(1)
+  history.seek(100, 30)
+  expect history.tick() == 30
+  go(edit history, 100)
+  history.seek(77, keep_every)
+  expect history.tick() == 77
+}
+
+test "only one world is kept from each distant year" {
+  var history = History.new(1)
+  go(edit history, 4 * ticks_per_year)
+  expect history.kept.size == 3 + 2 * ticks_per_year / keep_every
+}
