@@ -86,7 +86,7 @@ fn travel(edit animal: Animal, day: Day, edit ground: Land) -> Size {
   if animal.at.distance_to(animal.came_from) < 5 {
     animal.balked_until = day.tick + 20
   } else {
-    ground.tread(animal.at, 40 + animal.size)
+    ground.tread(animal.at, 25 + animal.size / 2)
   }
 
   effort
@@ -96,7 +96,7 @@ fn travel(edit animal: Animal, day: Day, edit ground: Land) -> Size {
 fn waypoint(animal: Animal, route: Route, ground: Land) -> Spot {
   next = route.next(animal.at.cell())
   (near, far) = (grid.center_of(next), grid.center_of(route.next(next)))
-  lane = roll(121, animal.id, -2) - 60
+  lane = roll(91, animal.id, -2) - 45
   ahead = Spot.near((near.x + far.x) / 2, (near.y + far.y) / 2 + lane)
   if ground.has_crag_beside(animal.at.cell()) { near } else { ahead }
 }

@@ -1,18 +1,18 @@
 // The land that a world starts with: a forest with fern beds, a ridge with passes, a river with
 // fords, and pasture beyond.
 import ./chance { roll }
-import ./grid { Cell, Spot, cell_count, cell_paces }
+import ./grid { Cell, cell_count }
 import ./land { Dab, Land, Terrain }
 
 // The columns and rows of the first fern beds. The last two are on the way north.
 pub const beds = [
-  (5, 7), (15, 4), (26, 9), (12, 16), (4, 25), (22, 21), (14, 30), (29, 30), (50, 9), (68, 28),
+  (5, 7), (15, 4), (26, 9), (12, 16), (4, 25), (22, 21), (14, 30), (29, 30), (50, 9), (69, 31),
 ]
 
 const ridge_column = 42
-const passes = [7, 19, 30]
+const passes = [8, 18, 30]
 const river_column = 59
-const fords = [5, 16, 28]
+const fords = [4, 15, 26]
 
 pub fn first_land(seed: Int) -> Land {
   var land = Land {
@@ -21,7 +21,7 @@ pub fn first_land(seed: Int) -> Land {
   }
 
   for (column, row) in beds {
-    land.paint(Dab { brush: :ferns, at: Spot.near(column * cell_paces, row * cell_paces) })
+    land.paint(Dab { brush: :ferns, at: grid.center_of(row * grid.columns + column) })
   }
 
   land
@@ -31,7 +31,7 @@ fn first_terrain(cell: Cell) -> Terrain {
   (column, row) = (grid.column_of(cell), grid.row_of(cell))
   from_ridge = column * 10 - (ridge_column * 10 + sway(row + 3, 26, 30))
   from_river = column * 10 - (river_column * 10 + sway(row, 22, 28) + row)
-  if from_ridge.abs() <= 10 and passes.all(pass => (pass - row).abs() > 2) { return :crag }
+  if from_ridge.abs() <= 10 and passes.all(pass => (pass - row).abs() > 1) { return :crag }
 
   // A ford is where the river is narrowest, and so cheapest to wade.
   to_ford = fords.map(ford => (ford - row).abs()).min() else 0

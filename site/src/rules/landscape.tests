@@ -2,7 +2,7 @@ test "the river crosses every row, and the ridge leaves passes" {
   first = first_land(1)
   rows = first.terrain.chunks(grid.columns).list()
   expect rows.all(row => row.has(:water))
-  expect rows.count(row => not row.has(:crag)) == 15
+  expect rows.count(row => not row.has(:crag)) == 9
 }
 
 test "the forest is richer than the pasture, and the way between is poorest" {

@@ -24,10 +24,10 @@ const crag_effort: i32 = 5000
 fn effort_of(ground: Land, cell: Cell) -> i32 {
   match ground.terrain[cell] {
     :crag => crag_effort
-    :water => 70
+    :water => 110
     :open => {
-      roughness = roll(9, grid.column_of(cell) / 3, grid.row_of(cell) / 2)
-      i32(18 + roughness - ground.wear(cell) / 12 - Int(ground.soil[cell]) / 14)
+      roughness = roll(24, grid.column_of(cell) / 4, grid.row_of(cell) / 3)
+      i32(18 + roughness - ground.wear(cell) / 16 - Int(ground.soil[cell]) / 12)
     }
   }
 }

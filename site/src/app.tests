@@ -1,0 +1,94 @@
+// These open the page on a GPU and look at the picture. They work out where things should be from
+// the rules, and not from the drawing code.
+import test_tabs { BrowserTab, TestColor, css, open_blank_tab, wait }
+import ./rules/grid { Spot }
+import ./rules/history { History }
+import ./rules/world { World }
+
+with test_tabs
+
+const canvas = "canvas"
+
+// The page, at a time in its second year. Drawing is slow, so it's off until a test looks.
+fn open_at(time_of_year: Int) -> BrowserTab {
+  tab = open_blank_tab()
+  tab.add_gpu()
+  tab.resize(960, 600)
+  tab.set_frame_rate(10)
+  tab.visit("/")
+  tab.set_gpu_drawing(false)
+  scrub(tab, time_of_year)
+  tab
+}
+
+fn scrub(tab: BrowserTab, time_of_year: Int) {
+  tab.type("Time of year", "{time_of_year}")
+  wait(1600ms)
+}
+
+fn look(tab: BrowserTab) {
+  tab.set_gpu_drawing(true)
+  wait(200ms)
+  tab.set_gpu_drawing(false)
+}
+
+fn world_at(time_of_year: Int) -> World {
+  var history = History.new(1)
+  history.seek(ticks_per_year + time_of_year, 2 * ticks_per_year)
+  history.now()
+}
+
+// The land fills the canvas's width, and the lower 68% of its height.
+fn point_of(tab: BrowserTab, spot: Spot) -> (F64, F64) {
+  box = tab.bounding_box(css(canvas))
+  (box.width * F64(spot.x) / 9600.0, box.height * (0.32 + 0.68 * F64(spot.y) / 3600.0))
+}
+
+// `raised` is in pixels above the ground.
+fn color_on(tab: BrowserTab, spot: Spot, raised: F64 = 0.0) -> TestColor {
+  (x, y) = point_of(tab, spot)
+  tab.color_at(css(canvas), x, y - raised)
+}
+
+// A place between the ridge and the river where nothing has walked or lain.
+fn untouched_ground(world: World) -> Spot {
+  ground = world.ground
+  cell = List
+    .filled_by(24, k => (k + 10) * grid.columns + 51)
+    .first_where(
+      cell => grid.cells_around(grid.center_of(cell), 200)
+        .all(near => ground.wear(near) == 0 and ground.bedded[near] == 0)
+    )
+  grid.center_of(cell else panic("it's all trampled"))
+}
+
+fn brightness(color: TestColor) -> Int { (color.r + color.g + color.b) / 3 }
+
+fn sky_column(tab: BrowserTab, x: F64) -> List<TestColor> {
+  List.filled_by(10, k => tab.color_at(css(canvas), x, 10.0 + F64(k) * 10.0))
+}
+
+fn is_aurora_green(color: TestColor) -> Bool { color.g > color.r + 50 and color.g > color.b + 15 }
+
+test "midwinter has southern lights over dark snow, and the sun over green pasture" {
+  set_time_limit(120s)
+  tab = open_at(450)
+  look(tab)
+  expect [100.0, 250.0, 400.0].any(x => sky_column(tab, x).any(is_aurora_green))
+  expect not sky_column(tab, 930.0).any(is_aurora_green)
+  expect brightness(color_on(tab, Spot { x: 8700, y: 0 }, raised: 37.0)) > 245
+  (snow, pasture) =
+    (color_on(tab, untouched_ground(world_at(450))), color_on(tab, Spot { x: 9550, y: 1800 }))
+  expect snow.b > snow.r + 30 and 50 < brightness(snow) < 120
+  expect pasture.g > pasture.b + 50
+  expect tab.browser_messages().is_empty()
+}
+
+test "midsummer has a blue sky over the pole, and an open river" {
+  set_time_limit(120s)
+  tab = open_at(90)
+  look(tab)
+  expect sky_column(tab, 100.0).all(color => brightness(color) > 130 and not is_aurora_green(color))
+  river = color_on(tab, Spot { x: 5750, y: 850 })
+  expect river.b > river.r + 25
+}

@@ -1,0 +1,59 @@
+// Plays the history like a film, which can be paused, sped up and scrubbed.
+import ./rules/calendar { ticks_per_year }
+import ./rules/history { History }
+import ./rules/land { Dab }
+
+// At the usual speed, a year takes a minute and a half.
+const ticks_per_second = 8.0
+
+// The page opens in the second autumn, so that there are already roads, memories and a past.
+pub const opening_tick = ticks_per_year + 284
+
+// A long jump is spread over frames, with no more steps than this in each.
+const most_steps_per_frame = 48
+
+// `playhead` is in ticks, and lies between two of them while the film plays. `clock` counts the
+// seconds of play, at any speed.
+pub type Player {
+  pub readonly history: History,
+  pub readonly is_playing: Bool = true,
+  pub speed: Int = 1,
+  pub readonly clock: F64 = 0.0,
+  playhead: F64,
+}
+
+pub fn Player.new(seed: Int) -> Player {
+  var history = History.new(seed)
+  history.seek(opening_tick, opening_tick)
+  Player { history, playhead: F64(opening_tick) }
+}
+
+// The tick that's asked for. The history may still be on its way there.
+pub fn Player.target(self) -> Size { @playhead.ceil().to_int_clamped(0, 1_000_000_000) }
+
+pub fn Player.is_catching_up(self) -> Bool { @history.tick() != @target() }
+
+// How far the animals have got from the last tick's places to this one's, from 0 to 1.
+pub fn Player.progress(self) -> F64 {
+  if @is_catching_up() { 1.0 } else { 1.0 - (@playhead.ceil() - @playhead) }
+}
+
+pub fn Player.advance(edit self, seconds: F64) {
+  if @is_playing and not @is_catching_up() {
+    @clock += seconds
+    @playhead += seconds * ticks_per_second * F64(@speed)
+  }
+
+  if @is_catching_up() { @history.seek(@target(), most_steps_per_frame) }
+}
+
+// A pause is always on a whole tick, so that it's a moment which can be returned to.
+pub fn Player.set_playing(edit self, is_playing: Bool) {
+  (@is_playing, @playhead) = (is_playing, @playhead.ceil())
+}
+
+pub fn Player.scrub_to(edit self, tick: Int) {
+  (@is_playing, @playhead) = (false, F64(max(tick, 0)))
+}
+
+pub fn Player.paint(edit self, dab: Dab) { @history.paint(dab) }

@@ -1,0 +1,29 @@
+test "it plays eight ticks a second, or faster, and shows the animals between ticks" {
+  var player = Player.new(1)
+  player.advance(1.0 / 32.0)
+  expect player.history.tick() == opening_tick + 1 and player.progress() == 0.25
+  player.speed = 4
+  player.advance(1.0)
+  expect player.history.tick() == opening_tick + 33
+}
+
+test "a pause lands on a whole tick, and stops the clock" {
+  var player = Player.new(1)
+  player.advance(1.0 / 32.0)
+  player.set_playing(false)
+  player.advance(5.0)
+  expect player.history.tick() == opening_tick + 1 and player.progress() == 1.0
+  expect player.clock == 1.0 / 32.0
+}
+
+test "a scrub far ahead takes a few frames, and one before the start stops there" {
+  var player = Player.new(1)
+  player.scrub_to(opening_tick + 100)
+  player.advance(0.0)
+  expect player.is_catching_up()
+  for _ in 0..2 { player.advance(0.0) }
+  expect player.history.tick() == opening_tick + 100
+  player.scrub_to(-50)
+  player.advance(0.0)
+  expect player.history.tick() == 0
+}

@@ -1,0 +1,68 @@
+// Which part of the picture the canvas shows. In the picture, x is the land's column and y is 0 at
+// the horizon, with the sky above it and the land below.
+import shading { Camera2d, Vec2, clamp, vec2 }
+import extra/gestures { Motion }
+import ../rules/grid { Spot, cell_paces, columns, rows }
+
+const sky_share: F32 = 0.32
+const most_zoom: F32 = 5
+
+// A narrow window shows only part of the land, since the picture is never taller than this.
+const tallest: F32 = 62
+
+// `size` is the canvas's, in CSS pixels. `corner` is its top left as a share of the whole picture.
+pub type Lens {
+  pub readonly size: Vec2 = vec2(1280, 680),
+  pub readonly zoom: F32 = 1,
+  corner: Vec2 = Vec2.zero(),
+}
+
+pub fn Lens.new() -> Lens { Lens {} }
+
+fn Lens.picture_size(self) -> Vec2 {
+  vec2(F32(columns), min(F32(columns) * @size.y / @size.x, tallest))
+}
+
+pub fn Lens.sky_height(self) -> F32 { @picture_size().y * sky_share }
+
+// How tall a row of the land is drawn. The land tilts to fill the window, whatever its shape.
+pub fn Lens.tilt(self) -> F32 { @picture_size().y * (1 - sky_share) / F32(rows) }
+
+pub fn Lens.camera(self) -> Camera2d {
+  Camera2d {
+    top_left: @corner * @picture_size() - vec2(0, @sky_height()),
+    size: @size * (@picture_size().y / @size.y / @zoom),
+  }
+}
+
+// The place in the picture that's under a point of the canvas.
+pub fn Lens.under(self, point: Vec2) -> Vec2 { @camera().top_left + point / @size * @camera().size }
+
+// The place on the land that's under a point of the canvas, or none in the sky.
+pub fn Lens.spot_under(self, point: Vec2) -> Spot? {
+  paces = @under(point) / vec2(1, @tilt()) * F32(cell_paces)
+  if paces.y < 0 {
+    none
+  } else {
+    Spot.near(paces.x.to_int_clamped(), paces.y.to_int_clamped())
+  }
+}
+
+pub fn Lens.resize(edit self, size: Vec2) {
+  @size = size.max(vec2(1, 1))
+  @shift(Vec2.zero())
+}
+
+// Pans and zooms, so that what was under the gesture stays under it.
+pub fn Lens.follow(edit self, motion: Motion) {
+  point = vec2(F32(motion.x), F32(motion.y))
+  held = @under(point - vec2(F32(motion.dx), F32(motion.dy)))
+  @zoom = clamp(@zoom * F32(motion.scale), 1, most_zoom)
+  @shift(held - @under(point))
+}
+
+// Moves the view by a distance in the picture, but never past the picture's edge.
+fn Lens.shift(edit self, by: Vec2) {
+  slack = (vec2(1, 1) - @camera().size / @picture_size()).max(Vec2.zero())
+  @corner = (@corner + by / @picture_size()).min(slack).max(Vec2.zero())
+}

@@ -1,0 +1,30 @@
+fn lens_of(width: F32, height: F32) -> Lens {
+  var lens = Lens.new()
+  lens.resize(vec2(width, height))
+  lens
+}
+
+fn is_at(lens: Lens, x: F32, y: F32, spot: Spot) -> Bool {
+  lens.spot_under(vec2(x, y)) is some(found) and found.distance_to(spot) <= 2
+}
+
+test "a wide window shows all of the land, under a sky that can't be painted" {
+  lens = lens_of(each(960, 1440), 500)
+  expect is_at(lens, 0, 160.1, Spot { x: 0, y: 0 })
+  expect is_at(lens, lens.size.x, 500, Spot { x: 9599, y: 3599 })
+  expect lens.spot_under(vec2(300, 159)) is none
+}
+
+test "zooming keeps the same ground under the pointer" {
+  var lens = lens_of(960, 500)
+  lens.follow(Motion { x: 240.0, y: 330.0, scale: 3.0 })
+  expect is_at(lens, 240, 330, Spot { x: 2400, y: 1800 })
+  expect is_at(lens, 540, 330, Spot { x: 3400, y: 1800 })
+}
+
+test "a phone pans along the land, and stops at its end" {
+  var lens = lens_of(310, 620)
+  expect is_at(lens, 310, 620, Spot { x: 3100, y: 3599 })
+  lens.follow(Motion { x: 0.0, y: 0.0, dx: -5000.0, dy: -5000.0 })
+  expect is_at(lens, 0, 620, Spot { x: 6500, y: 3599 })
+}

@@ -1,0 +1,29 @@
+// What the page knows: the film, the world that it's showing, and where the viewer is looking.
+import shading { Vec2 }
+import ./player { Player }
+import ./scene/lens { Lens }
+
+const seed = 1
+
+pub var player = Player.new(seed)
+pub var lens = Lens.new()
+
+// The world at the history's present. `edition` changes whenever it does.
+pub var world = @player.history.now()
+pub var edition = 0
+
+fn refresh() {
+  @world = @player.history.now()
+  @edition += 1
+}
+
+pub fn advance(seconds: F64) {
+  @player.advance(seconds)
+  if @player.history.tick() != @world.tick { refresh() }
+}
+
+pub fn resize(size: Vec2) {
+  if size != @lens.size { @lens.resize(size) }
+}
+
+pub fn scrub_to(tick: Int) { @player.scrub_to(tick) }
