@@ -1,6 +1,8 @@
 // These open the page on a GPU and look at the picture. They work out where things should be from
 // the rules, and not from the drawing code.
 import test_tabs { BrowserTab, TestColor, css, open_blank_tab, wait }
+import ./rules/animal { Animal, Species }
+import ./rules/choice { Plan }
 import ./rules/grid { Spot }
 import ./rules/history { History }
 import ./rules/world { World }
@@ -91,4 +93,54 @@ test "midsummer has a blue sky over the pole, and an open river" {
   expect sky_column(tab, 100.0).all(color => brightness(color) > 130 and not is_aurora_green(color))
   river = color_on(tab, Spot { x: 5750, y: 850 })
   expect river.b > river.r + 25
+}
+
+// ## The animals
+
+// The animal of a kind and a plan that has most room around it, so that nothing hides it.
+fn loner(world: World, species: Species, plan: Plan) -> Animal {
+  candidates = world.animals.filter(one => one.species == species and one.phase.plan == plan)
+  candidates.max_by(one => room_around(one, world)) else panic("there's no such animal")
+}
+
+fn room_around(one: Animal, world: World) -> Int {
+  others = world.animals.filter(other => other.id != one.id)
+  others.map(other => other.at.distance_to(one.at)).min() else 0
+}
+
+// The colors from an animal's feet up past its back.
+fn colors_over(tab: BrowserTab, spot: Spot) -> List<TestColor> {
+  List.filled_by(15, k => color_on(tab, spot, raised: F64(k)))
+}
+
+fn is_amber(color: TestColor) -> Bool { color.r > 170 and color.r > color.g + 45 and color.b < 85 }
+
+fn is_teal(color: TestColor) -> Bool {
+  color.g > color.r + 60 and color.b > color.r + 60 and color.g > 150
+}
+
+test "each kind of animal is drawn where it is, amber if it walks and teal if it stays" {
+  set_time_limit(120s)
+  (tab, world) = (open_at(290), world_at(290))
+  look(tab)
+  for species in Species.all {
+    walker = colors_over(tab, loner(world, species, :walk).at)
+    stayer = colors_over(tab, loner(world, species, :stay).at)
+    expect walker.any(is_amber) and not walker.any(is_teal)
+    expect stayer.any(is_teal) and not stayer.any(is_amber)
+  }
+}
+
+test "scrubbing away and back shows the very same animals in the same places" {
+  set_time_limit(120s)
+  (tab, world) = (open_at(320), world_at(320))
+  spots = world.animals[..30].map(one => one.at)
+  look(tab)
+  before = spots.map(spot => color_on(tab, spot, raised: 5.0))
+  scrub(tab, 600)
+  look(tab)
+  expect spots.map(spot => color_on(tab, spot, raised: 5.0)) != before
+  scrub(tab, 320)
+  look(tab)
+  expect spots.map(spot => color_on(tab, spot, raised: 5.0)) == before
 }

@@ -1,5 +1,6 @@
 // What the page knows: the film, the world that it's showing, and where the viewer is looking.
 import shading { Vec2 }
+import extra/gestures { Motion }
 import ./player { Player }
 import ./scene/lens { Lens }
 
@@ -25,5 +26,7 @@ pub fn advance(seconds: F64) {
 pub fn resize(size: Vec2) {
   if size != @lens.size { @lens.resize(size) }
 }
+
+pub fn move_lens(motion: Motion) { @lens.follow(motion) }
 
 pub fn scrub_to(tick: Int) { @player.scrub_to(tick) }

@@ -3,7 +3,9 @@ import browser
 import gpu
 import graphics
 import shading { vec2 }
+import extra/gestures
 import ./scene/air { Air }
+import ./scene/figures
 import ./scene/ground { Maps }
 import ./scene/picture
 import ./session
@@ -41,7 +43,9 @@ task play {
 
     graphics.resize_to_display(canvas)
     session.resize(vec2(F32(canvas.client_width), F32(canvas.client_height)))
-    picture.draw(canvas, session.lens, air_on(canvas), maps)
+    air = air_on(canvas)
+    standing = figures.standing_in(session.world, F32(session.player.progress()), air)
+    picture.draw(canvas, session.lens, air, maps, standing)
   }
 }
 
@@ -57,6 +61,10 @@ pub view Stage() {
     role="img"
     aria-label="Dinosaurs between a polar forest on the left and sunlit pasture on the right"
     on.mount={@screen = element}
+    on.wheel={
+      event.prevent_default()
+      session.move_lens(gestures.wheel(event, always_zooms: true))
+    }
   ></canvas>
   if @has_gpu == false {
     <p class="notice" role="alert">"This page needs a browser with WebGPU."</p>

@@ -24,6 +24,7 @@ pub table Phase | plan: Plan? | title: Str {
 
 // `born` is a tick. `outlook` is what it knew at its latest choice, and `leanest` is the least fat
 // that it has had since. A traveler that meets a wall forages there until `balked_until`.
+// The fields after that are only its pose, which is kept here so that the past looks the same too.
 pub data Animal {
   id: Int,
   species: Species,
@@ -40,6 +41,8 @@ pub data Animal {
   paces_walked: Int = 0,
   faces_north: Bool = true,
   is_eating: Bool = false,
+  stoop: Int = 0,
+  still_for: Int = 0,
 }
 
 pub fn Animal.adult(id: Int, species: Species, born: Int, at: Spot) -> Animal {
@@ -72,6 +75,12 @@ pub fn Animal.upkeep(self, chill: Percent, companions: Size) -> Size {
 // A pace costs a small animal far more of its fat than it costs a large one.
 pub fn Animal.walking_effort(self, paces: Size) -> Size { paces * (52 + @size / 3) / 100 }
 
+// The head takes three ticks to go down to the ferns, or to come up.
+pub fn Animal.settle_pose(edit self) {
+  @stoop = (@stoop + (if @is_eating { 1 } else { -1 })).clamp(0, 3)
+  @still_for = if @at == @came_from { @still_for + 1 } else { 0 }
+}
+
 // ## The year
 
 // Each animal has its own moment in early autumn, so the late ones see what the early ones chose.
@@ -87,7 +96,7 @@ pub fn Animal.decide(edit self, outlook: Outlook) {
 }
 
 // Herds set out together at these times of the year, and the first turns for home at `homing`.
-const musters = [232, 256, 280]
+const musters = [226, 244, 262, 280]
 const homing = 540
 
 pub fn Animal.follow_calendar(edit self, tick: Int) {

@@ -13,12 +13,12 @@ test "an animal chooses once a year, in autumn" (id: u16, year: u8) {
 test "a walker waits for a herd, turns home in spring, and remembers the winter" {
   var animal = sized(90)
   animal.decide(keen)
-  for tick in 200..232 { animal.follow_calendar(tick) }
+  for tick in 200..226 { animal.follow_calendar(tick) }
   expect animal.phase == :gathering
-  animal.follow_calendar(232)
+  animal.follow_calendar(226)
   expect animal.phase == :outbound
   animal.leanest = 12
-  for tick in 233..720 { animal.follow_calendar(tick) }
+  for tick in 227..720 { animal.follow_calendar(tick) }
   expect animal.phase == :homebound and animal.last_winter is none
   animal.follow_calendar(720)
   expect animal.phase == :summering and animal.last_winter == Memory { plan: :walk, leanest: 12 }

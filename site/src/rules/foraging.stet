@@ -14,6 +14,8 @@ pub fn Crowd.of(animals: [Animal]) -> Crowd {
   Crowd { counts }
 }
 
+pub fn Crowd.in_cell(self, cell: Cell) -> Size { @counts[cell] }
+
 // The animals in a cell and the eight around it.
 pub fn Crowd.around(self, cell: Cell) -> Size {
   var total = 0
@@ -58,7 +60,7 @@ fn appeal(animal: Animal, place: Spot, around: Surroundings) -> Int {
   cell = place.cell()
   food = around.ground.within_reach(cell, around.ferns[cell], around.snow)
   itself = if cell == animal.at.cell() { 1 } else { 0 }
-  jostling = (around.crowd.counts[cell] - itself) * 900
+  jostling = (around.crowd.in_cell(cell) - itself) * 900
   company = around.crowd.around(cell) - (if animal.at.distance_to(place) < 150 { 1 } else { 0 })
   if animal.phase == :staying {
     return min(food, 7000) / 2 + min(company, 4) * 120 - jostling

@@ -50,8 +50,9 @@ pub fn live(edit animal: Animal, account: Size, day: Day, edit ground: Land, edi
     effort = forage(edit animal, day, ground, ledger.ferns)
   }
 
+  animal.settle_pose()
   chill = day.weather.cold * darkness_at(animal.at, day) / 100
-  if chill > 20 and animal.at == animal.came_from { ground.bed_down(animal.at, 60 + animal.size) }
+  if chill > 20 and animal.still_for > 0 { ground.bed_down(animal.at, 60 + animal.size) }
   ledger.burn(account, effort + animal.upkeep(chill, day.crowd.around(cell) - 1))
   animal.leanest = min(animal.leanest, animal.fullness(ledger.fat[account]))
 }
@@ -80,7 +81,11 @@ fn is_traveling(animal: Animal, tick: Int) -> Bool {
 // Returns the effort of the step.
 fn travel(edit animal: Animal, day: Day, edit ground: Land) -> Size {
   route = if animal.phase == :outbound { day.routes.north } else { day.routes.home }
-  effort = walk(edit animal, waypoint(animal, route, ground), animal.species.pace, ground)
+
+  // A traveler hangs back from a crush, which strings the herd out along the road.
+  crush = min(day.crowd.in_cell(route.next(animal.at.cell())), 4)
+  pace = (animal.species.pace + 4) * 8 / (8 + crush)
+  effort = walk(edit animal, waypoint(animal, route, ground), pace, ground)
   animal.goal = animal.at
   if route.ends_at(animal.at.cell()) { animal.arrive() }
   if animal.at.distance_to(animal.came_from) < 5 {
