@@ -56,7 +56,7 @@ fn color_on(tab: BrowserTab, spot: Spot, raised: F64 = 0.0) -> TestColor {
 fn untouched_ground(world: World) -> Spot {
   ground = world.ground
   cell = List
-    .filled_by(24, k => (k + 10) * grid.columns + 51)
+    .filled_by(20, k => (k + 15) * grid.columns + 51)
     .first_where(
       cell => grid.cells_around(grid.center_of(cell), 200)
         .all(near => ground.wear(near) == 0 and ground.bedded[near] == 0)
@@ -97,10 +97,10 @@ test "midsummer has a blue sky over the pole, and an open river" {
 
 // ## The animals
 
-// The animal of a kind and a plan that has most room around it, so that nothing hides it.
-fn loner(world: World, species: Species, plan: Plan) -> Animal {
+// The three animals of a kind and a plan that have most room around them.
+fn loners(world: World, species: Species, plan: Plan) -> List<Animal> {
   candidates = world.animals.filter(one => one.species == species and one.phase.plan == plan)
-  candidates.max_by(one => room_around(one, world)) else panic("there's no such animal")
+  candidates.sorted_by(one => -room_around(one, world))[..3]
 }
 
 fn room_around(one: Animal, world: World) -> Int {
@@ -124,10 +124,11 @@ test "each kind of animal is drawn where it is, amber if it walks and teal if it
   (tab, world) = (open_at(290), world_at(290))
   look(tab)
   for species in Species.all {
-    walker = colors_over(tab, loner(world, species, :walk).at)
-    stayer = colors_over(tab, loner(world, species, :stay).at)
-    expect walker.any(is_amber) and not walker.any(is_teal)
-    expect stayer.any(is_teal) and not stayer.any(is_amber)
+    // A tree may stand in front of one of the three.
+    walkers = loners(world, species, :walk).map(one => colors_over(tab, one.at))
+    stayers = loners(world, species, :stay).map(one => colors_over(tab, one.at))
+    expect walkers.count(colors => colors.any(is_amber) and not colors.any(is_teal)) >= 2
+    expect stayers.count(colors => colors.any(is_teal) and not colors.any(is_amber)) >= 2
   }
 }
 
@@ -143,4 +144,37 @@ test "scrubbing away and back shows the very same animals in the same places" {
   scrub(tab, 320)
   look(tab)
   expect spots.map(spot => color_on(tab, spot, raised: 5.0)) == before
+}
+
+// ## The land
+
+fn any_near(tab: BrowserTab, spot: Spot, is_wanted: fn(TestColor) -> Bool) -> Bool {
+  [-40, 0, 40].any(aside => colors_over(tab, Spot.near(spot.x + aside, spot.y)).any(is_wanted))
+}
+
+fn is_stone(color: TestColor) -> Bool { color.r >= color.g and (color.g - color.b).abs() < 18 }
+
+fn is_fern_green(color: TestColor) -> Bool { color.g > color.r + 55 and color.g > color.b + 70 }
+
+fn is_bone_white(color: TestColor) -> Bool { color.r > 225 and color.g > 215 and color.b > 180 }
+
+test "summer shows fern beds, crags, trees and last winter's bones" {
+  set_time_limit(120s)
+  (tab, world) = (open_at(60), world_at(60))
+  look(tab)
+  (bed, ridge, heath) =
+    (Spot { x: 5050, y: 950 }, Spot { x: 4000, y: 2500 }, untouched_ground(world))
+  expect any_near(tab, bed, is_fern_green) and not any_near(tab, heath, is_fern_green)
+  expect any_near(tab, ridge, is_stone) and not any_near(tab, heath, is_stone)
+
+  // Only trees reach this far above the horizon with a color that's greener than it's blue.
+  skyline = List.filled_by(40, k => color_on(tab, Spot.near(k * 80, 0), raised: 28.0))
+  expect skyline.count(color => color.g > color.b + 15) >= 4
+
+  // Bones fade with time, and those in a bed are soon hidden by its ferns.
+  in_view = world.bones.filter(
+    bones => world.tick - bones.died < 300 and world.ground.soil[bones.at.cell()] < 55
+  )
+  expect in_view.any(bones => any_near(tab, bones.at, is_bone_white))
+  expect not any_near(tab, heath, is_bone_white)
 }

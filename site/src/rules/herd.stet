@@ -84,7 +84,7 @@ fn travel(edit animal: Animal, day: Day, edit ground: Land) -> Size {
 
   // A traveler hangs back from a crush, which strings the herd out along the road.
   crush = min(day.crowd.in_cell(route.next(animal.at.cell())), 4)
-  pace = (animal.species.pace + 4) * 8 / (8 + crush)
+  pace = (animal.species.pace + 8) * 8 / (8 + crush)
   effort = walk(edit animal, waypoint(animal, route, ground), pace, ground)
   animal.goal = animal.at
   if route.ends_at(animal.at.cell()) { animal.arrive() }

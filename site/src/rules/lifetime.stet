@@ -15,10 +15,10 @@ pub const fewest_of_a_kind = 6
 
 // A well fed adult at home has one chance to nest in each summer.
 pub fn is_nesting(parent: Animal, fat: Size, tick: Int) -> Bool {
-  calendar.time_of_year(tick) == 30 + roll(70, parent.id, -calendar.year_of(tick) - 10)
+  calendar.time_of_year(tick) == 50 + roll(80, parent.id, -calendar.year_of(tick) - 10)
     and tick - parent.born > ticks_per_year * 3 / 2
     and parent.at.column() <= land.forest_edge + 4
-    and parent.fullness(fat) >= 60
+    and parent.fullness(fat) >= 55
 }
 
 pub fn hatchling_of(parent: Animal, id: Int, tick: Int) -> Animal {

@@ -20,14 +20,15 @@ pub fn survey(ground: Land) -> Routes {
 // Nobody can cross a crag, but counting it as very hard leads a herd that's walled in to the wall.
 const crag_effort: i32 = 5000
 
-// Uneven ground bends the ways, and fern beds draw them in.
+// Uneven ground bends the ways, and fern beds draw them in. A faint trail is as easy to follow as a
+// highway, so one road doesn't swallow all the others.
 fn effort_of(ground: Land, cell: Cell) -> i32 {
   match ground.terrain[cell] {
     :crag => crag_effort
     :water => 110
     :open => {
-      roughness = roll(24, grid.column_of(cell) / 4, grid.row_of(cell) / 3)
-      i32(18 + roughness - ground.wear(cell) / 16 - Int(ground.soil[cell]) / 12)
+      roughness = roll(16, grid.column_of(cell) / 4, grid.row_of(cell) / 3)
+      i32(18 + roughness - min(ground.wear(cell), 24) / 4 - Int(ground.soil[cell]) / 12)
     }
   }
 }

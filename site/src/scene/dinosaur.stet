@@ -78,7 +78,7 @@ const giant = Build {
   eye: 0.02,
   tail: vec2(-1.22, 0.56),
   arm: 0.95,
-  nose_bump: 0.07,
+  nose_bump: 0.056,
   bands: 0.4,
 }
 
@@ -141,7 +141,7 @@ pub fn Dinosaur.color_at(self, place: Vec2, air: Air) -> Rgba {
   collage.add(@spikes(at), rgb(0.95, 0.85, 0.65) * light)
   collage.add(trunk, @coat(at, trunk) * light)
   collage.add(near_legs, @build.hide * light * mix(0.55, 0.9, saturate(at.y * 2.5)))
-  eye = @head() + @gaze() * 0.025 + vec2(0, 0.025)
+  eye = @head() + vec2(0.01, 0.02)
   collage.add((at - eye).length() - @build.eye, outline)
   collage.add((at - eye - vec2(0.3, 0.3) * @build.eye).length() - @build.eye * 0.3, rgb(1, 1, 1))
   collage.color
@@ -178,7 +178,8 @@ fn Dinosaur.trunk(self, at: Vec2) -> F32 {
 }
 
 fn Dinosaur.nose_bump(self, at: Vec2) -> F32 {
-  (at - @head() - @gaze() * (@build.snout * 0.65) - vec2(0, 0.055)).length() - @build.nose_bump
+  (bridge, tip) = (@head() + @gaze() * 0.08 + vec2(0, 0.045), @head() + @gaze() * @build.snout)
+  limb(at, bridge, tip + vec2(-0.02, 0.02), @build.nose_bump, @build.nose_bump * 0.8)
 }
 
 // The hind leg and the front leg on one side. The two sides are half a stride apart.
@@ -220,7 +221,7 @@ fn Dinosaur.coat(self, at: Vec2, trunk: F32) -> Rgb {
     .mix(@mantle * (0.9 + facing_up * 0.25), mantle)
     .mix(@build.hide * 0.14, band * 0.75)
     .mix(
-      rgb(0.85, 0.1, 0.08),
+      rgb(0.5, 0.13, 0.16),
       smoothstep(0.01, -0.01, @nose_bump(at)) * saturate(@build.nose_bump * 99),
     )
 }

@@ -4,35 +4,52 @@ import shading { Quad, Rgba, Vec2, black, smoothstep, vec2 }
 import ../rules/world { World }
 import ./air { Air }
 import ./dinosaur { Dinosaur }
+import ./plants { Plant }
+import ./scenery
+import ./stones { Crag, Skeleton }
 
-pub type Figure = dinosaur(Dinosaur)
+pub type Figure = dinosaur(Dinosaur) | plant(Plant) | crag(Crag) | skeleton(Skeleton)
 
 pub fn standing_in(world: World, progress: F32, air: Air) -> List<Figure> {
-  var figures = List<Figure>()
+  var figures = scenery.of(world, air)
   for account, animal in world.animals {
     fullness = animal.fullness(world.ledger.fat[account])
     figures.push(:dinosaur(Dinosaur.of(animal, fullness, progress, air)))
   }
 
-  figures.sort_by(figure => figure.foot().y)
+  figures.sort_by(figure => figure.depth())
   figures
+}
+
+// Ferns stand a little back, so that an animal can be seen in the middle of a bed.
+fn Figure.depth(self) -> F32 {
+  @foot().y - (if self is :plant(plant) and plant.kind == :fern { 0.6 } else { 0 })
 }
 
 fn Figure.foot(self) -> Vec2 {
   match self {
     :dinosaur(dinosaur) => dinosaur.foot
+    :plant(plant) => plant.foot
+    :crag(crag) => crag.foot
+    :skeleton(skeleton) => skeleton.foot
   }
 }
 
 pub fn Figure.quad(self) -> Quad {
   match self {
     :dinosaur(dinosaur) => dinosaur.quad()
+    :plant(plant) => plant.quad()
+    :crag(crag) => crag.quad()
+    :skeleton(skeleton) => skeleton.quad()
   }
 }
 
 pub fn Figure.color_at(self, at: Vec2, air: Air) -> Rgba {
   match self {
     :dinosaur(dinosaur) => dinosaur.color_at(at, air)
+    :plant(plant) => plant.color_at(at, air)
+    :crag(crag) => crag.color_at(at, air)
+    :skeleton(skeleton) => skeleton.color_at(at, air)
   }
 }
 

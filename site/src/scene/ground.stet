@@ -77,7 +77,7 @@ pub fn color_at(at: Vec2, maps: Maps, air: Air) -> Rgb {
   surface = earth(at, patch, grain, air)
     .mix(drifts(at, grain), snow)
     .mix(trampled(at, grain, snow), road * 0.92)
-    .mix(rgb(0.1, 0.13, 0.06) * (0.7 + grain * 0.6), hollow * snow)
+    .mix(rgb(0.2, 0.15, 0.05) * (0.7 + grain * 0.6), hollow * snow)
   light = air.light(at)
   lit = surface * (light * (1 - patch.crag * 0.45) + warmth(patch, air.night(at.x - 6)))
   haze = smoothstep(7, -2, at.y) * 0.3
@@ -98,7 +98,7 @@ fn earth(at: Vec2, patch: Patch, grain: F32, air: Air) -> Rgb {
 fn drifts(at: Vec2, grain: F32) -> Rgb {
   swell = at * vec2(0.16, 0.5)
   facing = noise(swell) - noise(swell + vec2(0.06, 0.2))
-  rgb(0.72, 0.78, 0.88) * (0.94 + facing * 0.6 + grain * 0.08)
+  rgb(0.72, 0.78, 0.88) * (0.94 + facing * 1.1 + grain * 0.08)
 }
 
 // A road is dust in summer and slush in winter, with a footprint in each small square.
@@ -107,13 +107,13 @@ fn trampled(at: Vec2, grain: F32, snow: F32) -> Rgb {
   seed = (floor(square.x) + floor(square.y) * 400).to_int_clamped(-9999, 999_999)
   center = vec2(random(seed), random(-seed)) * 0.4 + 0.3
   print = smoothstep(0.3, 0.2, (square.map(fract) - center).length())
-  rgb(0.5, 0.33, 0.16).mix(rgb(0.34, 0.19, 0.11), snow) * (0.85 + grain * 0.3 - print * 0.3)
+  rgb(0.36, 0.2, 0.09).mix(rgb(0.34, 0.19, 0.11), snow) * (0.85 + grain * 0.3 - print * 0.3)
 }
 
 // Roads and refuges keep a little glow after dark, so that the night shows who went where.
 fn warmth(patch: Patch, night: F32) -> Rgb {
-  roads = rgb(0.75, 0.46, 0.16) * smoothstep(0.1, 0.8, patch.road)
-  refuges = rgb(1.1, 0.85, 0.45) * smoothstep(0, 0.5, patch.bed)
+  roads = rgb(0.75, 0.46, 0.16) * smoothstep(0.03, 0.6, patch.road)
+  refuges = rgb(1.5, 1, 0.4) * smoothstep(0, 0.7, patch.bed)
   (roads + refuges) * night
 }
 

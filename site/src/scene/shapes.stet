@@ -28,3 +28,5 @@ pub fn Collage.cover(self, distance: F32) -> F32 { saturate(0.5 - distance / @pi
 pub fn Collage.add(edit self, distance: F32, color: Rgb) {
   @color = @color.mix(color.opaque(), @cover(distance))
 }
+
+pub fn Collage.lit_by(self, light: Rgb) -> Rgba { @color * light.opaque() }

@@ -87,13 +87,13 @@ fn with_mountains(sky: Rgb, at: Vec2, air: Air) -> Rgb {
   peaks = (1 + ridge(at.x * 0.13) * 3 + ridge(at.x * 0.47) * 0.8) * mix(1.15, 0.55, at.x / 96)
   slope = ridge((at.x + 0.3 + (at.y + peaks) * sin(at.y * 2.2) * 0.25) * 0.13) - ridge(at.x * 0.13)
   snow_line = mix(3.3, 0.6, air.snow_at(at.x)) + noise(at * 1.4) * 0.9
-  rock = rgb(0.16, 0.2, 0.3).mix(rgb(0.85, 0.88, 0.95), air.cover(snow_line + at.y))
-  far = (rock * light * (0.8 - smoothstep(-0.004, 0.004, slope) * 0.3)).mix(haze, 0.4)
+  rock = rgb(0.1, 0.19, 0.42).mix(rgb(0.85, 0.88, 0.95), air.cover(snow_line + at.y))
+  far = (rock * light * (0.8 - smoothstep(-0.004, 0.004, slope) * 0.3)).mix(haze, 0.3)
 
   hills = 0.6 + noise(vec2(at.x * 0.11, 4)) * 1.2
   spires = (1 - abs(fract(at.x * 1.9) * 2 - 1)) * noise(vec2(floor(at.x * 1.9), 0.5))
   treetops = hills + spires * smoothstep(52, 30, at.x) * 1.1
-  near = (rgb(0.05, 0.14, 0.11) * light).mix(haze, 0.22)
+  near = (rgb(0.05, 0.17, 0.08) * light).mix(haze, 0.13)
   sky.mix(far, air.cover(-at.y - peaks)).mix(near, air.cover(-at.y - treetops))
 }
 
