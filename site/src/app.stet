@@ -1,7 +1,9 @@
 // The page: the world, with its captions over it and its controls beneath.
+import widgets/tooltips { Tooltips }
 import ./rules/calendar { ticks_per_year }
 import ./session
 import ./stage { Stage }
+import ./toolbox { Toolbox }
 
 view Page() {
   live tick = session.player.target()
@@ -9,6 +11,7 @@ view Page() {
   <main class="dark">
     <section class="stage"><Stage/></section>
     <footer class="dock">
+      <Toolbox/>
       <input
         type="range"
         aria-label="Time of year"
@@ -18,5 +21,6 @@ view Page() {
         on.input={session.scrub_to(calendar.year_of(@tick) * ticks_per_year + value)}
       />
     </footer>
+    <Tooltips/>
   </main>
 }

@@ -178,3 +178,41 @@ test "summer shows fern beds, crags, trees and last winter's bones" {
   expect in_view.any(bones => any_near(tab, bones.at, is_bone_white))
   expect not any_near(tab, heath, is_bone_white)
 }
+
+// ## Painting
+
+fn point_at(tab: BrowserTab, spot: Spot) {
+  (x, y) = point_of(tab, spot)
+  tab.point_at(css(canvas), x, y)
+}
+
+fn paint(tab: BrowserTab, tool: Str, from: Spot, to: Spot) {
+  tab.click(tool)
+  point_at(tab, from)
+  tab.pointer_down()
+  point_at(tab, to)
+  tab.pointer_up()
+}
+
+fn is_water(color: TestColor) -> Bool { color.b > color.r + 25 }
+
+test "each brush paints along the drag, and going back in time unpaints it" {
+  set_time_limit(120s)
+  tab = open_at(100)
+  (bed, ridge, lake) =
+    (Spot { x: 7200, y: 800 }, Spot { x: 7200, y: 1500 }, Spot { x: 7200, y: 2100 })
+  for (tool, middle) in [("Ferns", bed), ("Crags", ridge), ("Water", lake)] {
+    paint(tab, tool, Spot.near(middle.x - 500, middle.y), Spot.near(middle.x + 500, middle.y))
+  }
+
+  river = Spot { x: 5750, y: 850 }
+  paint(tab, "Clear", river, river)
+  look(tab)
+  expect colors_over(tab, bed).count(is_fern_green) > 7 and any_near(tab, ridge, is_stone)
+  expect is_water(color_on(tab, lake)) and not is_water(color_on(tab, river))
+
+  scrub(tab, 99)
+  look(tab)
+  expect colors_over(tab, bed).count(is_fern_green) < 4 and not any_near(tab, ridge, is_stone)
+  expect not is_water(color_on(tab, lake)) and is_water(color_on(tab, river))
+}

@@ -2,6 +2,7 @@
 import shading { Vec2 }
 import extra/gestures { Motion }
 import ./player { Player }
+import ./rules/land { Dab }
 import ./scene/lens { Lens }
 
 const seed = 1
@@ -13,14 +14,19 @@ pub var lens = Lens.new()
 pub var world = @player.history.now()
 pub var edition = 0
 
-fn refresh() {
-  @world = @player.history.now()
-  @edition += 1
-}
+// A stroke has many dabs, so the world is brought up to date only once in each frame.
+var has_wet_paint = false
 
 pub fn advance(seconds: F64) {
   @player.advance(seconds)
-  if @player.history.tick() != @world.tick { refresh() }
+  if @player.history.tick() == @world.tick and not @has_wet_paint { return }
+  (@world, @has_wet_paint) = (@player.history.now(), false)
+  @edition += 1
+}
+
+pub fn paint(dab: Dab) {
+  @player.paint(dab)
+  @has_wet_paint = true
 }
 
 pub fn resize(size: Vec2) {

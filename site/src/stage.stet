@@ -2,12 +2,13 @@
 import browser
 import gpu
 import graphics
-import shading { vec2 }
-import extra/gestures
+import shading { vec2, white }
+import ./hand
 import ./scene/air { Air }
 import ./scene/figures
 import ./scene/ground { Maps }
 import ./scene/picture
+import ./scene/rings { Ring }
 import ./session
 
 var screen: HTMLCanvasElement? = none
@@ -45,7 +46,7 @@ task play {
     session.resize(vec2(F32(canvas.client_width), F32(canvas.client_height)))
     air = air_on(canvas)
     standing = figures.standing_in(session.world, F32(session.player.progress()), air)
-    picture.draw(canvas, session.lens, air, maps, standing)
+    picture.draw(canvas, session.lens, air, maps, standing, rings_in(air))
   }
 }
 
@@ -56,15 +57,27 @@ fn air_on(canvas: HTMLCanvasElement) -> Air {
   Air.new(tick, F32(player.progress()), weather, F32(player.clock), session.lens, pixel)
 }
 
+fn rings_in(air: Air) -> List<Ring> {
+  var rings = List<Ring>()
+  if hand.brush is some(brush) and hand.hovering is some(point) and session.lens.spot_under(point) is some(spot) {
+    rings.push(Ring.reaching(air.place_of(spot), brush.radius, white.with_alpha(0.8), air))
+  }
+
+  rings
+}
+
 pub view Stage() {
   <canvas
     role="img"
     aria-label="Dinosaurs between a polar forest on the left and sunlit pasture on the right"
     on.mount={@screen = element}
-    on.wheel={
-      event.prevent_default()
-      session.move_lens(gestures.wheel(event, always_zooms: true))
-    }
+    class.watching={hand.brush is none}
+    on.pointerdown={hand.press(event)}
+    on.pointermove={hand.move(event)}
+    on.pointerup={hand.lift(event)}
+    on.pointercancel={hand.cancel(event)}
+    on.pointerleave={hand.leave()}
+    on.wheel={hand.turn_wheel(event)}
   ></canvas>
   if @has_gpu == false {
     <p class="notice" role="alert">"This page needs a browser with WebGPU."</p>

@@ -1,0 +1,22 @@
+// Circles on the ground, which point things out.
+import shading { Quad, Rgb, Rgba, Vec2, vec2 }
+import ../rules/grid { cell_paces }
+import ./air { Air }
+
+// `radii` are in the picture's units, and `fill` is how strongly the inside is tinted.
+pub data Ring { center: Vec2, radii: Vec2, color: Rgba, fill: F32 = 0 }
+
+// The ring around all the land that's within so many paces of a place.
+pub fn Ring.reaching(center: Vec2, paces: Int, color: Rgba, air: Air) -> Ring {
+  Ring { center, radii: vec2(1, air.tilt) * (F32(paces) / F32(cell_paces)), color, fill: 0.08 }
+}
+
+pub fn Ring.quad(self) -> Quad { Quad.rectangle(@center, @radii * 2 + 1, 0) }
+
+pub fn Ring.color_at(self, at: Vec2, air: Air) -> Rgba {
+  offset = (at - @center) / @radii
+  steepness = max((offset / @radii).length(), 0.001)
+  outside = (offset.length() - 1) * offset.length() / steepness
+  line = air.cover(outside.abs() - max(air.pixel, 0.06))
+  @color.rgb().with_alpha(@color.a * max(line, air.cover(outside) * @fill))
+}
