@@ -1,8 +1,51 @@
 @import "stet/look";
-@palette { color: #4fd8e0; gray: cool }
+@palette { color: #59e4ed; gray: cool }
 
-html, body { margin: 0; height: 100%; overflow: hidden; background: #070b18; }
-main { position: fixed; inset: 0; display: flex; flex-direction: column; }
+:root {
+  --font-size: 14px;
+  --font-heading: "Iowan Old Style", Palatino, Georgia, serif;
+  --night: #080d1c;
+  --glass: rgb(8 13 28 / 0.78);
+  --stay: #59e4ed;
+  --walk: #ffa238;
+}
+
+html, body { margin: 0; height: 100%; overflow: hidden; background: var(--night); }
+main { position: fixed; inset: 0; display: flex; flex-direction: column; background: var(--night); }
+p { margin: 0; }
+.stay { color: var(--stay); }
+.walk { color: var(--walk); }
+
+/* The world */
+
 .stage { position: relative; flex: 1; min-height: 0; }
-canvas { position: absolute; inset: 0; width: 100%; height: 100%; touch-action: none; }
-.dock { height: 120px; }
+canvas { position: absolute; inset: 0; width: 100%; height: 100%; touch-action: none; cursor: crosshair; }
+canvas.watching { cursor: grab; }
+.notice { position: absolute; inset: 45% 0 auto; text-align: center; }
+
+/* The controls */
+
+.dock { display: grid; gap: 6px; padding: 10px 16px 8px; border-top: 1px solid #ffffff22; }
+.transport, .shelf { display: flex; align-items: center; gap: 8px 14px; min-width: 0; }
+.shelf { justify-content: space-between; }
+.dock .segmented { flex: none; flex-wrap: nowrap; background: #151d36; }
+.dock .segmented [aria-pressed="true"] { background: #33446f; color: white; }
+.date { flex: none; width: 8.2em; font: 1.2em var(--font-heading); white-space: nowrap; }
+
+.scrubber { position: relative; flex: 1; min-width: 0; height: 30px; }
+.scrubber input {
+  appearance: none; display: block; width: 100%; height: 100%; margin: 0; border-radius: 15px; cursor: ew-resize;
+  background: linear-gradient(90deg, #47772f, #55822c 20%, #a8641c 35%, #58306c 45%, #111c48 54%, #0c5a4c 62%, #111c48 71%, #6d4576 83%, #47772f 97%);
+}
+.scrubber input::-webkit-slider-thumb { appearance: none; width: 10px; height: 36px; border-radius: 5px; background: white; box-shadow: 0 0 8px black; }
+.scrubber input::-moz-range-thumb { width: 10px; height: 36px; border: 0; border-radius: 5px; background: white; box-shadow: 0 0 8px black; }
+.seasons { position: absolute; inset: 0; display: flex; pointer-events: none; }
+.seasons span { flex: 1; text-align: center; font-size: 11px; line-height: 30px; letter-spacing: 0.12em; text-transform: uppercase; color: #fffe; }
+.seasons span + span { border-left: 1px solid #ffffff30; }
+
+.years { display: flex; flex: none; width: 252px; height: 54px; }
+.year { display: block; width: 21px; padding: 2px 3px 0; border-radius: 4px; text-align: center; font-size: 10px; line-height: 14px; color: #93a1c4; }
+.year[aria-pressed="true"] { background: #33446f; color: white; }
+.bars { display: flex; flex-direction: column; justify-content: end; height: 37px; border-radius: 2px; overflow: hidden; background: #ffffff12; }
+.bars i { display: block; background: currentColor; }
+.bars .starved { opacity: 0.3; }

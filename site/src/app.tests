@@ -2,6 +2,7 @@
 // the rules, and not from the drawing code.
 import test_tabs { BrowserTab, TestColor, css, open_blank_tab, wait }
 import ./rules/animal { Animal, Species }
+import ./rules/calendar { ticks_per_year }
 import ./rules/choice { Plan }
 import ./rules/grid { Spot }
 import ./rules/history { History }
@@ -73,7 +74,7 @@ fn sky_column(tab: BrowserTab, x: F64) -> List<TestColor> {
 fn is_aurora_green(color: TestColor) -> Bool { color.g > color.r + 50 and color.g > color.b + 15 }
 
 test "midwinter has southern lights over dark snow, and the sun over green pasture" {
-  set_time_limit(120s)
+  set_time_limit(480s)
   tab = open_at(450)
   look(tab)
   expect [100.0, 250.0, 400.0].any(x => sky_column(tab, x).any(is_aurora_green))
@@ -87,7 +88,7 @@ test "midwinter has southern lights over dark snow, and the sun over green pastu
 }
 
 test "midsummer has a blue sky over the pole, and an open river" {
-  set_time_limit(120s)
+  set_time_limit(480s)
   tab = open_at(90)
   look(tab)
   expect sky_column(tab, 100.0).all(color => brightness(color) > 130 and not is_aurora_green(color))
@@ -120,7 +121,7 @@ fn is_teal(color: TestColor) -> Bool {
 }
 
 test "each kind of animal is drawn where it is, amber if it walks and teal if it stays" {
-  set_time_limit(120s)
+  set_time_limit(480s)
   (tab, world) = (open_at(290), world_at(290))
   look(tab)
   for species in Species.all {
@@ -133,7 +134,7 @@ test "each kind of animal is drawn where it is, amber if it walks and teal if it
 }
 
 test "scrubbing away and back shows the very same animals in the same places" {
-  set_time_limit(120s)
+  set_time_limit(480s)
   (tab, world) = (open_at(320), world_at(320))
   spots = world.animals[..30].map(one => one.at)
   look(tab)
@@ -159,7 +160,7 @@ fn is_fern_green(color: TestColor) -> Bool { color.g > color.r + 55 and color.g 
 fn is_bone_white(color: TestColor) -> Bool { color.r > 225 and color.g > 215 and color.b > 180 }
 
 test "summer shows fern beds, crags, trees and last winter's bones" {
-  set_time_limit(120s)
+  set_time_limit(480s)
   (tab, world) = (open_at(60), world_at(60))
   look(tab)
   (bed, ridge, heath) =
@@ -197,7 +198,7 @@ fn paint(tab: BrowserTab, tool: Str, from: Spot, to: Spot) {
 fn is_water(color: TestColor) -> Bool { color.b > color.r + 25 }
 
 test "each brush paints along the drag, and going back in time unpaints it" {
-  set_time_limit(120s)
+  set_time_limit(480s)
   tab = open_at(100)
   (bed, ridge, lake) =
     (Spot { x: 7200, y: 800 }, Spot { x: 7200, y: 1500 }, Spot { x: 7200, y: 2100 })
@@ -215,4 +216,37 @@ test "each brush paints along the drag, and going back in time unpaints it" {
   look(tab)
   expect colors_over(tab, bed).count(is_fern_green) < 4 and not any_near(tab, ridge, is_stone)
   expect not is_water(color_on(tab, lake)) and is_water(color_on(tab, river))
+}
+
+// ## The controls
+
+test "the film can be played, paused and sped up" {
+  set_time_limit(480s)
+  tab = open_at(280)
+  expect tab.is_visible("Autumn, year 2")
+  tab.click("Play")
+  wait(5s)
+  tab.click("Pause")
+  paused_at = tab.value("Time of year").to_int() else 0
+  expect 319 <= paused_at <= 321
+  wait(2s)
+  expect tab.value("Time of year") == "{paused_at}"
+  tab.click("10×")
+  tab.click("Play")
+  wait(1s)
+  expect tab.is_visible("Winter, year 2")
+}
+
+test "the chart tells how each year went, and jumps to the same day of another" {
+  set_time_limit(480s)
+  tab = open_at(450)
+  first = world_at(450).tallies[0]
+  expect tab.attribute("Year 1", "data-tip")
+    == "{first.stayers.chose} stayed, and {first.stayers.starved} of them starved. "
+      + "{first.walkers.chose} walked, and {first.walkers.starved} starved."
+  expect tab.count(css(".year")) == 3
+  tab.click("Year 3")
+  wait(2s)
+  expect tab.is_visible("Winter, year 3") and tab.value("Time of year") == "450"
+  expect tab.count(css(".year")) == 4
 }

@@ -1,6 +1,6 @@
 // What the pointer does on the canvas: it paints with a brush, or else moves the view.
-import extra/gestures { Pointers }
 import shading { Vec2, vec2 }
+import extra/gestures { Pointers }
 import ./rules/grid { Spot }
 import ./rules/land { Brush, Dab }
 import ./session
@@ -30,7 +30,10 @@ pub fn move(event: PointerEvent) {
   @hovering = if event.touch { none } else { point_of(event) }
   motion = @pointers.move(event) else return
   if @brush is none or motion.pointer_count > 1 { return session.move_lens(motion) }
-  if @last_dab is none { paint_to(point_of(event) - vec2(F32(motion.dx), F32(motion.dy))) }
+  if @last_dab is none {
+    paint_to(point_of(event) - vec2(F32(motion.dx), F32(motion.dy)))
+  }
+
   paint_to(point_of(event))
 }
 

@@ -56,4 +56,7 @@ pub fn Player.scrub_to(edit self, tick: Int) {
   (@is_playing, @playhead) = (false, F64(max(tick, 0)))
 }
 
+// A jump leaves the film playing if it was.
+pub fn Player.jump_to(edit self, tick: Size) { @playhead = F64(tick) }
+
 pub fn Player.paint(edit self, dab: Dab) { @history.paint(dab) }

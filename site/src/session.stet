@@ -36,3 +36,9 @@ pub fn resize(size: Vec2) {
 pub fn move_lens(motion: Motion) { @lens.follow(motion) }
 
 pub fn scrub_to(tick: Int) { @player.scrub_to(tick) }
+
+pub fn jump_to(tick: Size) { @player.jump_to(tick) }
+
+pub fn toggle_playing() { @player.set_playing(not @player.is_playing) }
+
+pub fn set_speed(speed: Int) { @player.speed = speed }

@@ -59,7 +59,9 @@ fn air_on(canvas: HTMLCanvasElement) -> Air {
 
 fn rings_in(air: Air) -> List<Ring> {
   var rings = List<Ring>()
-  if hand.brush is some(brush) and hand.hovering is some(point) and session.lens.spot_under(point) is some(spot) {
+  if hand.brush is some(brush)
+      and hand.hovering is some(point)
+      and session.lens.spot_under(point) is some(spot) {
     rings.push(Ring.reaching(air.place_of(spot), brush.radius, white.with_alpha(0.8), air))
   }
 

@@ -5,16 +5,41 @@ import ./rules/land { Brush }
 
 pub view Toolbox() {
   <div class="segmented tools" role="group" aria-label="Tools">
-    <Tool brush={none} label="Watch" icon={icons.eye} tip="Drag to look around, or pick a dinosaur"/>
-    <Tool brush={:ferns} label="Ferns" icon={icons.sprout} tip="Paint fern beds, which stand above the snow"/>
-    <Tool brush={:crags} label="Crags" icon={icons.mountain} tip="Raise crags, which nobody can cross"/>
-    <Tool brush={:water} label="Water" icon={icons.droplet} tip="Flood the way, which is slow and costly to wade"/>
+    <Tool
+      brush={none}
+      label="Watch"
+      icon={icons.eye}
+      tip="Drag to look around, or pick a dinosaur"
+    />
+    <Tool
+      brush={:ferns}
+      label="Ferns"
+      icon={icons.sprout}
+      tip="Paint fern beds, which stand above the snow"
+    />
+    <Tool
+      brush={:crags}
+      label="Crags"
+      icon={icons.mountain}
+      tip="Raise crags, which nobody can cross"
+    />
+    <Tool
+      brush={:water}
+      label="Water"
+      icon={icons.droplet}
+      tip="Flood the way, which is slow and costly to wade"
+    />
     <Tool brush={:clear} label="Clear" icon={icons.eraser} tip="Clear crags, water and fern beds"/>
   </div>
 }
 
 view Tool(brush: Brush?, label: Str, icon: Drawing, tip: Str) {
-  <button aria-label={label} aria-pressed={hand.brush == brush} data-tip={tip} on.click={hand.pick_up(brush)}>
+  <button
+    aria-label={label}
+    aria-pressed={hand.brush == brush}
+    data-tip={tip}
+    on.click={hand.pick_up(brush)}
+  >
     <Icon name={icon}/>
     <span>{label}</span>
   </button>

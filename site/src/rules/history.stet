@@ -4,6 +4,7 @@
 import ./calendar { ticks_per_year }
 import ./land { Dab }
 import ./script { Script }
+import ./tally { Tally }
 import ./weather { Weather, Winter }
 import ./world { World }
 
@@ -76,6 +77,12 @@ pub fn History.now(self) -> World {
     and identical(result, painted(dawn, @script.dabs_at(@tick())))
 
   painted(@dawn, @script.dabs_at(@dawn.tick))
+}
+
+// How each year turned out, as far as any have been lived under the present script.
+pub fn History.tallies(self) -> List<Tally> {
+  latest = @kept.max_by(world => world.tick)
+  if latest is some(world) and world.tick > @dawn.tick { world.tallies } else { @dawn.tallies }
 }
 
 // Goes to a tick, or as near as `most_steps` of living allow, so that a long way can be spread over

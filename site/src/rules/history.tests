@@ -46,3 +46,12 @@ test "only one world is kept from each distant year" {
   go(edit history, 4 * ticks_per_year)
   expect history.kept.size == 3 + 2 * ticks_per_year / keep_every
 }
+
+test "later years' tallies are remembered on going back, until the past is painted" {
+  var history = History.new(1)
+  go(edit history, 1100)
+  go(edit history, 100)
+  expect history.tallies().size == 2 and history.tallies()[1].walkers.chose > 0
+  history.paint(boulder)
+  expect history.tallies() == [Tally {}]
+}

@@ -10,7 +10,14 @@ import ./lens { Lens }
 import ./rings { Ring }
 import ./sky
 
-pub fn draw(canvas: HTMLCanvasElement, lens: Lens, air: Air, maps: Maps, standing: [Figure], rings: [Ring]) {
+pub fn draw(
+  canvas: HTMLCanvasElement,
+  lens: Lens,
+  air: Air,
+  maps: Maps,
+  standing: [Figure],
+  rings: [Ring],
+) {
   cast = gpu.Buffer.of(standing)
   Frame.new(canvas).render_to_screen(black, (edit pass) => {
     pass.camera = lens.camera()
@@ -25,7 +32,12 @@ pub fn draw(canvas: HTMLCanvasElement, lens: Lens, air: Air, maps: Maps, standin
       figure => figure.shadow(air),
       (pixel, _) => figures.shade(pixel.uv),
     )
-    pass.draw_quads(gpu.Buffer.of(rings), :alpha, ring => ring.quad(), (pixel, ring) => ring.color_at(pixel.position_2d(), air))
+    pass.draw_quads(
+      gpu.Buffer.of(rings),
+      :alpha,
+      ring => ring.quad(),
+      (pixel, ring) => ring.color_at(pixel.position_2d(), air),
+    )
     pass.draw_quads(
       cast,
       :premultiplied,

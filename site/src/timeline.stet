@@ -1,0 +1,92 @@
+// The controls for time: playing, scrubbing through a year, and a chart of the years to jump among.
+import icons { Icon }
+import ./rules/calendar { Season, ticks_per_year }
+import ./rules/tally { Outcome, Tally }
+import ./session
+
+const speeds = [1, 3, 10]
+
+live tick = session.player.target()
+live year = calendar.year_of(@tick)
+
+pub view Transport() {
+  live is_playing = session.player.is_playing
+
+  <div class="transport">
+    <button
+      class="primary icon"
+      aria-label={if @is_playing { "Pause" } else { "Play" }}
+      on.click={session.toggle_playing()}
+    >
+      <Icon name={if @is_playing { icons.pause } else { icons.play }}/>
+    </button>
+    <div class="segmented" role="group" aria-label="Speed">
+      for speed in speeds {
+        <button aria-pressed={session.player.speed == speed} on.click={session.set_speed(speed)}>
+          "{speed}×"
+        </button>
+      }
+    </div>
+    <p class="date">"{calendar.season_of(@tick).title}, year {@year + 1}"</p>
+    <Scrubber/>
+  </div>
+}
+
+view Scrubber() {
+  <div class="scrubber">
+    <input
+      type="range"
+      aria-label="Time of year"
+      min="0"
+      max={ticks_per_year - 1}
+      value={calendar.time_of_year(@tick)}
+      on.pointerdown={session.scrub_to(@tick)}
+      on.input={session.scrub_to(@year * ticks_per_year + value)}
+    />
+    <div class="seasons" aria-hidden="true">
+      for season in Season.all { <span>{season.title}</span> }
+    </div>
+  </div>
+}
+
+const years_shown = 12
+
+// The chart has a column for each year that's been lived near this one, and one for the next.
+pub view Years() {
+  live tallies = session.player.history.tallies()
+  live end = min(max(@tallies.size, @year + 1) + 1, max(@year + 4, years_shown))
+
+  <div class="years" role="group" aria-label="Years">
+    for shown in max(@end - years_shown, 0)..@end {
+      <Year number={shown} tally={@tallies.get(shown)}/>
+    }
+  </div>
+}
+
+view Year(number: Int, tally: Tally?) {
+  <button
+    class="plain year"
+    aria-label="Year {number + 1}"
+    aria-pressed={number == @year}
+    data-tip={story_of(tally)}
+    on.click={session.jump_to(number * ticks_per_year + calendar.time_of_year(@tick))}
+  >
+    <span class="bars">
+      if tally is some(counted) {
+        <span class="walk"><Bar outcome={counted.walkers}/></span>
+        <span class="stay"><Bar outcome={counted.stayers}/></span>
+      }
+    </span>
+    "{number + 1}"
+  </button>
+}
+
+view Bar(outcome: Outcome) {
+  <i style.height="{F64(outcome.chose - outcome.starved) / 5.5}px"></i>
+  <i class="starved" style.height="{F64(outcome.starved) / 5.5}px"></i>
+}
+
+fn story_of(tally: Tally?) -> Text {
+  Tally { stayers, walkers } = tally else return "Go on to this year"
+  "{stayers.chose} stayed, and {stayers.starved} of them starved. {walkers.chose} walked, and {walkers.starved} starved."
+}
