@@ -23,6 +23,13 @@ canvas { position: absolute; inset: 0; width: 100%; height: 100%; touch-action: 
 canvas.watching { cursor: grab; }
 .notice { position: absolute; inset: 45% 0 auto; text-align: center; }
 
+.title { position: absolute; top: 12px; left: 18px; right: 18px; color: white; pointer-events: none; text-shadow: 0 1px 3px #000c, 0 0 14px #0009; }
+.title h1 { margin: 0; font: 400 clamp(20px, 2.3vw, 34px)/1.2 var(--font-heading); letter-spacing: 0.02em; }
+.story { max-width: 46em; }
+.compass { position: absolute; bottom: 6px; font-size: 11px; letter-spacing: 0.06em; color: white; pointer-events: none; text-shadow: 0 0 4px black, 0 1px 2px black; }
+.south { left: 16px; }
+.north { right: 16px; }
+
 /* The controls */
 
 .dock { display: grid; gap: 6px; padding: 10px 16px 8px; border-top: 1px solid #ffffff22; }
@@ -31,6 +38,13 @@ canvas.watching { cursor: grab; }
 .dock .segmented { flex: none; flex-wrap: nowrap; background: #151d36; }
 .dock .segmented [aria-pressed="true"] { background: #33446f; color: white; }
 .date { flex: none; width: 8.2em; font: 1.2em var(--font-heading); white-space: nowrap; }
+
+.figures { display: flex; flex: none; gap: 14px; margin: 0; font-variant-numeric: tabular-nums; }
+.figures dt { font-size: 11px; color: #93a1c4; white-space: nowrap; }
+.figures dd { margin: 0; }
+.headcount dd { font: 22px/1.15 var(--font-heading); }
+.energy { gap: 6px; }
+.energy dd { min-width: 6.4em; font-size: 12px; }
 
 .scrubber { position: relative; flex: 1; min-width: 0; height: 30px; }
 .scrubber input {

@@ -1,17 +1,23 @@
 // The page: the world, with its captions over it and its controls beneath.
 import widgets/tooltips { Tooltips }
+import ./captions { Energy, Headcount, Title }
 import ./stage { Stage }
 import ./timeline { Transport, Years }
 import ./toolbox { Toolbox }
 
 view Page() {
   <main class="dark">
-    <section class="stage"><Stage/></section>
+    <section class="stage">
+      <Stage/>
+      <Title/>
+    </section>
     <footer class="dock">
       <Transport/>
       <div class="shelf">
         <Toolbox/>
+        <Headcount/>
         <Years/>
+        <Energy/>
       </div>
     </footer>
     <Tooltips/>

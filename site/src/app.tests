@@ -250,3 +250,15 @@ test "the chart tells how each year went, and jumps to the same day of another" 
   expect tab.is_visible("Winter, year 3") and tab.value("Time of year") == "450"
   expect tab.count(css(".year")) == 4
 }
+
+test "the captions give the world's own counts, and the energy on the page adds up" {
+  set_time_limit(480s)
+  (tab, world) = (open_at(240), world_at(240))
+  counts = [Plan.stay, Plan.walk].map(plan => world.animals.count(one => one.phase.plan == plan))
+  expect tab.texts(css(".headcount dd"))
+    == ["{counts[0]}", "{counts[1]}", "{world.animals.size - counts.sum()}"]
+  expect tab.is_visible("The light is failing. One by one, they choose whether to walk or stay.")
+  energy = tab.texts(css(".energy dd")).filter_map(text => text.replace(",", "").to_int())
+  expect energy[..3] == [world.ledger.ferns.sum(), world.ledger.fat.sum(), world.ledger.spent]
+  expect energy[..3].sum() == energy[3]
+}

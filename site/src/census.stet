@@ -1,0 +1,32 @@
+// How the population has divided itself, in numbers and in a sentence.
+import ./rules/animal { Animal }
+import ./rules/calendar
+import ./rules/world { World }
+
+pub data Census { staying: Size, walking: Size, undecided: Size }
+
+pub fn count(animals: [Animal]) -> Census {
+  claim result.staying + result.walking + result.undecided == animals.size
+
+  Census {
+    staying: animals.count(one => one.phase.plan == :stay),
+    walking: animals.count(one => one.phase.plan == :walk),
+    undecided: animals.count(one => one.phase.plan is none),
+  }
+}
+
+pub fn story(world: World) -> Text {
+  if world.animals.is_empty() {
+    return "The land is empty. Strays will come in summer, and stay if there are ferns."
+  }
+
+  (census, tally) = (count(world.animals), world.tallies[calendar.year_of(world.tick)])
+  in_the_sun = world.animals.count(one => one.phase == :abroad)
+  match calendar.time_of_year(world.tick) {
+    0..=189 => "The sun never sets. Everyone is fattening, and the well fed are nesting."
+    190..=279 => "The light is failing. One by one, they choose whether to walk or stay."
+    280..=399 => "{census.walking} have left to follow the sun, which leaves more ferns for the {census.staying} who stay."
+    400..=539 => "{census.staying} huddle under the southern lights, and {in_the_sun} have reached the sunlit pasture."
+    else => "The sun is coming back. So far {tally.stayers.starved} of the stayers and {tally.walkers.starved} of the walkers have starved."
+  }
+}
