@@ -26,6 +26,7 @@ canvas.watching { cursor: grab; }
 .title { position: absolute; top: 12px; left: 18px; right: 18px; color: white; pointer-events: none; text-shadow: 0 1px 3px #000c, 0 0 14px #0009; }
 .title h1 { margin: 0; font: 400 clamp(20px, 2.3vw, 34px)/1.2 var(--font-heading); letter-spacing: 0.02em; }
 .story { max-width: 46em; }
+.winter { position: absolute; top: 12px; right: 14px; display: flex; align-items: center; gap: 8px; padding: 3px 3px 3px 10px; border-radius: 10px; color: white; background: var(--glass); }
 .compass { position: absolute; bottom: 6px; font-size: 11px; letter-spacing: 0.06em; color: white; pointer-events: none; text-shadow: 0 0 4px black, 0 1px 2px black; }
 .south { left: 16px; }
 .north { right: 16px; }
@@ -35,8 +36,8 @@ canvas.watching { cursor: grab; }
 .dock { display: grid; gap: 6px; padding: 10px 16px 8px; border-top: 1px solid #ffffff22; }
 .transport, .shelf { display: flex; align-items: center; gap: 8px 14px; min-width: 0; }
 .shelf { justify-content: space-between; }
-.dock .segmented { flex: none; flex-wrap: nowrap; background: #151d36; }
-.dock .segmented [aria-pressed="true"] { background: #33446f; color: white; }
+main .segmented { flex: none; flex-wrap: nowrap; background: #151d36; }
+main .segmented [aria-pressed="true"] { background: #33446f; color: white; }
 .date { flex: none; width: 8.2em; font: 1.2em var(--font-heading); white-space: nowrap; }
 
 .figures { display: flex; flex: none; gap: 14px; margin: 0; font-variant-numeric: tabular-nums; }

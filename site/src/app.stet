@@ -3,13 +3,14 @@ import widgets/tooltips { Tooltips }
 import ./captions { Energy, Headcount, Title }
 import ./stage { Stage }
 import ./timeline { Transport, Years }
-import ./toolbox { Toolbox }
+import ./toolbox { Toolbox, WinterPicker }
 
 view Page() {
   <main class="dark">
     <section class="stage">
       <Stage/>
       <Title/>
+      <WinterPicker/>
     </section>
     <footer class="dock">
       <Transport/>

@@ -262,3 +262,14 @@ test "the captions give the world's own counts, and the energy on the page adds 
   expect energy[..3] == [world.ledger.ferns.sum(), world.ledger.fat.sum(), world.ledger.spent]
   expect energy[..3].sum() == energy[3]
 }
+
+test "choosing a mild winter lives the year again, and more of the stayers survive it" {
+  set_time_limit(480s)
+  tab = open_at(700)
+  expect tab.attribute("bitter", "aria-pressed") == "true"
+  before = tab.texts(css(".headcount dd"))[0].to_int() else 0
+  tab.click("mild")
+  wait(2s)
+  expect tab.attribute("mild", "aria-pressed") == "true" and tab.value("Time of year") == "700"
+  expect (tab.texts(css(".headcount dd"))[0].to_int() else 0) > before + 20
+}

@@ -2,6 +2,7 @@
 import ./rules/calendar { ticks_per_year }
 import ./rules/history { History }
 import ./rules/land { Dab }
+import ./rules/weather { Winter }
 
 // At the usual speed, a year takes a minute and a half.
 const ticks_per_second = 8.0
@@ -60,3 +61,10 @@ pub fn Player.scrub_to(edit self, tick: Int) {
 pub fn Player.jump_to(edit self, tick: Size) { @playhead = F64(tick) }
 
 pub fn Player.paint(edit self, dab: Dab) { @history.paint(dab) }
+
+pub fn Player.winter(self) -> Winter { @history.script.winter_of(calendar.year_of(@target())) }
+
+// The year is then lived again up to the playhead, which shows what would have happened.
+pub fn Player.choose_winter(edit self, winter: Winter) {
+  if winter != @winter() { @history.choose_winter(calendar.year_of(@target()), winter) }
+}

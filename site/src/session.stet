@@ -3,6 +3,7 @@ import shading { Vec2 }
 import extra/gestures { Motion }
 import ./player { Player }
 import ./rules/land { Dab }
+import ./rules/weather { Winter }
 import ./scene/lens { Lens }
 
 const seed = 1
@@ -15,18 +16,18 @@ pub var world = @player.history.now()
 pub var edition = 0
 
 // A stroke has many dabs, so the world is brought up to date only once in each frame.
-var has_wet_paint = false
+var is_stale = false
 
 pub fn advance(seconds: F64) {
   @player.advance(seconds)
-  if @player.history.tick() == @world.tick and not @has_wet_paint { return }
-  (@world, @has_wet_paint) = (@player.history.now(), false)
+  if @player.history.tick() == @world.tick and not @is_stale { return }
+  (@world, @is_stale) = (@player.history.now(), false)
   @edition += 1
 }
 
 pub fn paint(dab: Dab) {
   @player.paint(dab)
-  @has_wet_paint = true
+  @is_stale = true
 }
 
 pub fn resize(size: Vec2) {
@@ -42,3 +43,8 @@ pub fn jump_to(tick: Size) { @player.jump_to(tick) }
 pub fn toggle_playing() { @player.set_playing(not @player.is_playing) }
 
 pub fn set_speed(speed: Int) { @player.speed = speed }
+
+pub fn choose_winter(winter: Winter) {
+  @player.choose_winter(winter)
+  @is_stale = true
+}

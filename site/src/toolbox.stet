@@ -1,7 +1,9 @@
-// The buttons that choose what the pointer does.
+// The buttons that choose what the pointer does, and how hard the winter is.
 import icons { Drawing, Icon }
 import ./hand
 import ./rules/land { Brush }
+import ./rules/weather { Winter }
+import ./session
 
 pub view Toolbox() {
   <div class="segmented tools" role="group" aria-label="Tools">
@@ -43,4 +45,16 @@ view Tool(brush: Brush?, label: Str, icon: Drawing, tip: Str) {
     <Icon name={icon}/>
     <span>{label}</span>
   </button>
+}
+
+pub view WinterPicker() {
+  <div class="winter" role="group" aria-label="This year's winter" data-tip="You know what's coming. The animals don't.">
+    <Icon name={icons.snowflake}/>
+    <span class="wide-only">"This winter"</span>
+    <div class="segmented">
+      for winter in Winter.all {
+        <button class="small" aria-pressed={session.player.winter() == winter} on.click={session.choose_winter(winter)}>{winter.name}</button>
+      }
+    </div>
+  </div>
 }

@@ -44,8 +44,8 @@ spec fn follows(script: Script, world: World) -> Bool {
 pub proof fn future_leaves_past_alone(one: Script, other: Script, tick: Int) {
   require one.seed == other.seed
   require every earlier in 0..tick { identical(one.dabs.get(earlier), other.dabs.get(earlier)) }
-  require every year in 0..=calendar.year_of(tick) {
-    one.winters.get(year) == other.winters.get(year)
+  require every lived in 1..=tick {
+    one.winters.get(calendar.year_of(lived)) == other.winters.get(calendar.year_of(lived))
   }
 
   claim identical(dawn_of(one, tick), dawn_of(other, tick))
@@ -139,6 +139,23 @@ pub fn History.paint(edit self, dab: Dab) {
   @kept.retain(world => world.tick <= now)
   @script.dabs.get_or_insert(now, []).push(dab)
   prove every tick in 0..=now { identical(dawn_of(@script, tick), dawn_of(before, tick)) } by {
+    future_leaves_past_alone(@script, before, tick)
+  }
+}
+
+// Changes one year's winter. That year has to be lived again, so this goes back to before it.
+pub fn History.choose_winter(edit self, year: Size, winter: Winter) {
+  claim @script.winter_of(year) == winter and identical(@script.dabs, old @script.dabs)
+  claim every tick in 0..year * ticks_per_year {
+    identical(dawn_of(@script, tick), dawn_of(old @script, tick))
+  }
+
+  spec before = @script
+  eve = max(year * ticks_per_year - 1, 0)
+  @return_toward(eve)
+  @kept.retain(world => world.tick <= eve)
+  @script.winters[year] = winter
+  prove every tick in 0..=eve { identical(dawn_of(@script, tick), dawn_of(before, tick)) } by {
     future_leaves_past_alone(@script, before, tick)
   }
 }

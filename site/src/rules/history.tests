@@ -55,3 +55,17 @@ test "later years' tallies are remembered on going back, until the past is paint
   history.paint(boulder)
   expect history.tallies() == [Tally {}]
 }
+
+test "another winter changes who lives to spring, but nothing up to the last choice" {
+  var history = History.new(1)
+  history.choose_winter(0, :bitter)
+  go(edit history, 280)
+  autumn = history.now()
+  go(edit history, 700)
+  survivors = history.now().animals.size
+  history.choose_winter(0, :mild)
+  go(edit history, 700)
+  expect history.now().animals.size > survivors
+  go(edit history, 280)
+  expect history.now() == autumn
+}
