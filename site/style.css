@@ -31,6 +31,23 @@ canvas.watching { cursor: grab; }
 .south { left: 16px; }
 .north { right: 16px; }
 
+/* The watched animal */
+
+.watched { position: absolute; top: 58px; right: 14px; width: 310px; padding: 10px 14px 12px; border-radius: 10px; font-size: 13px; color: white; background: rgb(8 13 28 / 0.88); }
+.watched button { float: right; margin: -4px -8px 0 0; }
+.watched h2 { margin: 0; font: italic 19px/1.3 var(--font-heading); }
+.watched h3 { float: left; margin: 8px 0 2px; font-size: 13px; }
+.doing { color: #b7c3e0; }
+.fat { display: flex; align-items: center; gap: 8px; }
+.fat meter { flex: 1; width: auto; }
+.poles { display: flex; justify-content: space-between; width: 84px; margin: 10px 0 0 auto; font-size: 11px; }
+.reason { clear: both; display: flex; align-items: center; justify-content: space-between; }
+.reason b { font-weight: 400; color: #93a1c4; }
+.scale { position: relative; flex: none; width: 84px; height: 10px; background: linear-gradient(90deg, #ffffff14 49%, #fff8 49% 51%, #ffffff14 51%); }
+.scale i { position: absolute; height: 100%; background: currentColor; }
+.scale .walk { left: 50%; }
+.scale .stay { right: 50%; }
+
 /* The controls */
 
 .dock { display: grid; gap: 6px; padding: 10px 16px 8px; border-top: 1px solid #ffffff22; }
@@ -52,7 +69,9 @@ main .segmented [aria-pressed="true"] { background: #33446f; color: white; }
   appearance: none; display: block; width: 100%; height: 100%; margin: 0; border-radius: 15px; cursor: ew-resize;
   background: linear-gradient(90deg, #47772f, #55822c 20%, #a8641c 35%, #58306c 45%, #111c48 54%, #0c5a4c 62%, #111c48 71%, #6d4576 83%, #47772f 97%);
 }
-.scrubber input::-webkit-slider-thumb { appearance: none; width: 10px; height: 36px; border-radius: 5px; background: white; box-shadow: 0 0 8px black; }
+.scrubber input::-webkit-slider-runnable-track { height: 30px; background: none; }
+.scrubber input::-moz-range-track, .scrubber input::-moz-range-progress { background: none; }
+.scrubber input::-webkit-slider-thumb { appearance: none; margin-top: -3px; width: 10px; height: 36px; border-radius: 5px; background: white; box-shadow: 0 0 8px black; }
 .scrubber input::-moz-range-thumb { width: 10px; height: 36px; border: 0; border-radius: 5px; background: white; box-shadow: 0 0 8px black; }
 .seasons { position: absolute; inset: 0; display: flex; pointer-events: none; }
 .seasons span { flex: 1; text-align: center; font-size: 11px; line-height: 30px; letter-spacing: 0.12em; text-transform: uppercase; color: #fffe; }

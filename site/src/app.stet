@@ -1,6 +1,8 @@
 // The page: the world, with its captions over it and its controls beneath.
 import widgets/tooltips { Tooltips }
 import ./captions { Energy, Headcount, Title }
+import ./card { Card }
+import ./session
 import ./stage { Stage }
 import ./timeline { Transport, Years }
 import ./toolbox { Toolbox, WinterPicker }
@@ -11,6 +13,7 @@ view Page() {
       <Stage/>
       <Title/>
       <WinterPicker/>
+      if session.watched is some(id) { <Card id={id}/> }
     </section>
     <footer class="dock">
       <Transport/>

@@ -273,3 +273,23 @@ test "choosing a mild winter lives the year again, and more of the stayers survi
   expect tab.attribute("mild", "aria-pressed") == "true" and tab.value("Time of year") == "700"
   expect (tab.texts(css(".headcount dd"))[0].to_int() else 0) > before + 20
 }
+
+test "picking an animal rings it, and shows the reasons for its choice" {
+  set_time_limit(480s)
+  (tab, world) = (open_at(330), world_at(330))
+  walker = loners(world, :muttaburrasaurus, :walk)[0]
+  outlook = walker.outlook else panic("it has chosen")
+  body = Spot.near(walker.at.x, walker.at.y - 60)
+  paint(tab, "Watch", body, body)
+  expect tab.texts(css(".watched h2")) == ["Muttaburrasaurus"]
+    and tab.is_visible("Why it chose to walk")
+  expect tab.texts(css(".reason"))[..2]
+    == ["Fat {outlook.fullness}% full", "Size {outlook.size} of 100"]
+
+  below = Spot.near(walker.at.x, walker.at.y + 60)
+  look(tab)
+  ringed = brightness(color_on(tab, below))
+  tab.click("Stop watching")
+  look(tab)
+  expect tab.count(css(".watched")) == 0 and brightness(color_on(tab, below)) < ringed - 15
+}

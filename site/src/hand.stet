@@ -1,6 +1,7 @@
-// What the pointer does on the canvas: it paints with a brush, or else moves the view.
+// What the pointer does on the canvas: it paints with a brush, or else picks an animal and moves the view.
 import shading { Vec2, vec2 }
 import extra/gestures { Pointers }
+import ./portrait
 import ./rules/grid { Spot }
 import ./rules/land { Brush, Dab }
 import ./session
@@ -38,8 +39,17 @@ pub fn move(event: PointerEvent) {
 }
 
 pub fn lift(event: PointerEvent) {
-  if @pointers.lift(event) and event.touch { paint_to(point_of(event)) }
+  if not @pointers.lift(event) { return }
+  if @brush is none {
+    spot = session.lens.spot_under(point_of(event)) else return session.watch(none)
+    session.watch(portrait.animal_near(spot, session.world.animals))
+  } else if event.touch {
+    paint_to(point_of(event))
+  }
 }
+
+// While the viewer drags the view, it doesn't follow an animal.
+pub live is_down = @pointers.count() > 0
 
 pub fn cancel(event: PointerEvent) { @pointers.cancel(event) }
 

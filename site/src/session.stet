@@ -11,6 +11,9 @@ const seed = 1
 pub var player = Player.new(seed)
 pub var lens = Lens.new()
 
+// The id of the animal that the viewer has picked.
+pub var watched: Int? = none
+
 // The world at the history's present. `edition` changes whenever it does.
 pub var world = @player.history.now()
 pub var edition = 0
@@ -35,6 +38,11 @@ pub fn resize(size: Vec2) {
 }
 
 pub fn move_lens(motion: Motion) { @lens.follow(motion) }
+
+pub fn watch(id: Int?) { @watched = id }
+
+// When the view is zoomed in, it drifts along with the watched animal.
+pub fn keep_in_view(place: Vec2, seconds: F64) { @lens.drift_toward(place, F32(min(seconds * 3.0, 1.0))) }
 
 pub fn scrub_to(tick: Int) { @player.scrub_to(tick) }
 

@@ -36,18 +36,28 @@ task play {
     now = await Window.next_frame()
 
     // A hidden tab gets no frames, so the gap is limited.
-    session.advance(min(now - last_frame, 250.0) / 1000.0)
+    seconds = min(now - last_frame, 250.0) / 1000.0
     last_frame = now
+    session.advance(seconds)
     if mapped_edition != session.edition {
       (maps, mapped_edition) = (Maps.of(session.world), session.edition)
     }
 
-    graphics.resize_to_display(canvas)
-    session.resize(vec2(F32(canvas.client_width), F32(canvas.client_height)))
-    air = air_on(canvas)
-    standing = figures.standing_in(session.world, F32(session.player.progress()), air)
-    picture.draw(canvas, session.lens, air, maps, standing, rings_in(air))
+    show_frame(canvas, maps, seconds)
   }
+}
+
+fn show_frame(canvas: HTMLCanvasElement, maps: Maps, seconds: F64) {
+  graphics.resize_to_display(canvas)
+  session.resize(vec2(F32(canvas.client_width), F32(canvas.client_height)))
+  air = air_on(canvas)
+  var pointed_out = brush_ring(air)
+  if session.world.animals.first_where(one => one.id == session.watched) is some(watched) {
+    pointed_out.append(rings.around(watched, air))
+    if not hand.is_down { session.keep_in_view(air.foot_of(watched), seconds) }
+  }
+
+  picture.draw(canvas, session.lens, air, maps, figures.standing_in(session.world, air), pointed_out)
 }
 
 fn air_on(canvas: HTMLCanvasElement) -> Air {
@@ -57,15 +67,10 @@ fn air_on(canvas: HTMLCanvasElement) -> Air {
   Air.new(tick, F32(player.progress()), weather, F32(player.clock), session.lens, pixel)
 }
 
-fn rings_in(air: Air) -> List<Ring> {
-  var rings = List<Ring>()
-  if hand.brush is some(brush)
-      and hand.hovering is some(point)
-      and session.lens.spot_under(point) is some(spot) {
-    rings.push(Ring.reaching(air.place_of(spot), brush.radius, white.with_alpha(0.8), air))
-  }
-
-  rings
+fn brush_ring(air: Air) -> List<Ring> {
+  (some(brush), some(point)) = (hand.brush, hand.hovering) else return []
+  spot = session.lens.spot_under(point) else return []
+  [Ring.reaching(air.place_of(spot), brush.radius, white.with_alpha(0.8), air)]
 }
 
 pub view Stage() {

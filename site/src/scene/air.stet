@@ -1,5 +1,6 @@
 // The light and the weather, which every shader shares so that the parts look like one place.
 import shading { Rgb, Vec2, noise, rgb, saturate, sin, smoothstep, vec2 }
+import ../rules/animal { Animal }
 import ../rules/calendar
 import ../rules/grid { Spot, cell_paces }
 import ../rules/weather { Weather }
@@ -9,10 +10,11 @@ import ./lens { Lens }
 pub const walker_amber = rgb(1, 0.36, 0.04)
 pub const stayer_teal = rgb(0.1, 0.78, 0.85)
 
-// `clock` is in seconds, and moves only the wind and the sky. `night_edge` is a column, `pixel` is
+// `clock` is in seconds, and moves only the wind and the sky. `progress` is how far the picture has got from the last tick to this one. `night_edge` is a column, `pixel` is
 // a pixel's size in the picture, and `winter`, `autumn`, `cold` and `snow` run from 0 to 1.
 pub data Air {
   clock: F32,
+  progress: F32,
   night_edge: F32,
   winter: F32,
   autumn: F32,
@@ -23,7 +25,6 @@ pub data Air {
   pixel: F32,
 }
 
-// `progress` is how far the picture has got from the last tick to this one.
 pub fn Air.new(
   tick: Int,
   progress: F32,
@@ -36,6 +37,7 @@ pub fn Air.new(
   time = F32(calendar.time_of_year(tick))
   Air {
     clock,
+    progress,
     night_edge: (before + (now - before) * progress) / 100,
     winter: F32(calendar.depth_of_winter(tick)) / 1000,
     autumn: smoothstep(170, 260, time) * smoothstep(560, 480, time),
@@ -49,6 +51,10 @@ pub fn Air.new(
 
 pub fn Air.place_of(self, spot: Spot) -> Vec2 {
   vec2(F32(spot.x), F32(spot.y) * @tilt) / F32(cell_paces)
+}
+
+pub fn Air.foot_of(self, animal: Animal) -> Vec2 {
+  @place_of(animal.came_from).mix(@place_of(animal.at), @progress)
 }
 
 // From 0 in the night to 1 in full day, as the rules have it.

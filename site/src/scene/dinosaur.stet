@@ -88,19 +88,15 @@ table build_of(species: Species) -> Build {
   :muttaburrasaurus => giant
 }
 
-pub fn foot_of(animal: Animal, progress: F32, air: Air) -> Vec2 {
-  air.place_of(animal.came_from).mix(air.place_of(animal.at), progress)
-}
-
 // The picture's units in one of the animal's own.
 pub fn scale_of(size: Int) -> F32 { 0.24 + F32(size).sqrt() * 0.165 }
 
-pub fn Dinosaur.of(animal: Animal, fullness: Percent, progress: F32, air: Air) -> Dinosaur {
+pub fn Dinosaur.of(animal: Animal, fullness: Percent, air: Air) -> Dinosaur {
   (build, scale, foot) =
-    (build_of(animal.species), scale_of(animal.size), foot_of(animal, progress, air))
+    (build_of(animal.species), scale_of(animal.size), air.foot_of(animal))
   paces = F32(animal.came_from.distance_to(animal.at))
-  walked = F32(animal.paces_walked % 100_000) - paces * (1 - progress)
-  stooping = if animal.is_eating { progress - 1 } else { 1 - progress }
+  walked = F32(animal.paces_walked % 100_000) - paces * (1 - air.progress)
+  stooping = if animal.is_eating { air.progress - 1 } else { 1 - air.progress }
   Dinosaur {
     foot,
     scale,
@@ -114,7 +110,7 @@ pub fn Dinosaur.of(animal: Animal, fullness: Percent, progress: F32, air: Air) -
     gait: walked * 0.036 / scale + F32(animal.id % 7),
     stride: saturate(paces / 30),
     stoop: smoothstep(1, 3, F32(animal.stoop) + stooping),
-    crouch: smoothstep(3, 7, F32(animal.still_for) + progress) * air.night(foot.x),
+    crouch: smoothstep(3, 7, F32(animal.still_for) + air.progress) * air.night(foot.x),
     plumpness: F32(fullness) / 100,
   }
 }

@@ -10,11 +10,11 @@ import ./stones { Crag, Skeleton }
 
 pub type Figure = dinosaur(Dinosaur) | plant(Plant) | crag(Crag) | skeleton(Skeleton)
 
-pub fn standing_in(world: World, progress: F32, air: Air) -> List<Figure> {
+pub fn standing_in(world: World, air: Air) -> List<Figure> {
   var figures = scenery.of(world, air)
   for account, animal in world.animals {
     fullness = animal.fullness(world.ledger.fat[account])
-    figures.push(:dinosaur(Dinosaur.of(animal, fullness, progress, air)))
+    figures.push(:dinosaur(Dinosaur.of(animal, fullness, air)))
   }
 
   figures.sort_by(figure => figure.depth())

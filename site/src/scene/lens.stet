@@ -61,6 +61,11 @@ pub fn Lens.follow(edit self, motion: Motion) {
   @shift(held - @under(point))
 }
 
+// Moves the middle of the view a share of the way to a place in the picture.
+pub fn Lens.drift_toward(edit self, place: Vec2, share: F32) {
+  @shift((place - @under(@size / 2)) * share)
+}
+
 // Moves the view by a distance in the picture, but never past the picture's edge.
 fn Lens.shift(edit self, by: Vec2) {
   slack = (vec2(1, 1) - @camera().size / @picture_size()).max(Vec2.zero())

@@ -28,3 +28,12 @@ test "a phone pans along the land, and stops at its end" {
   lens.follow(Motion { x: 0.0, y: 0.0, dx: -5000.0, dy: -5000.0 })
   expect is_at(lens, 0, 620, Spot { x: 6500, y: 3599 })
 }
+
+test "a zoomed view drifts to a place, and a whole one stays put" {
+  var lens = lens_of(960, 500)
+  lens.drift_toward(vec2(70, 18 * lens.tilt()), 1)
+  expect is_at(lens, 480, 330, Spot { x: 4800, y: 1800 })
+  lens.follow(Motion { x: 0.0, y: 0.0, scale: 3.0 })
+  lens.drift_toward(vec2(70, 18 * lens.tilt()), 1)
+  expect is_at(lens, 480, 250, Spot { x: 7000, y: 1800 })
+}

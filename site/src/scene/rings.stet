@@ -1,7 +1,10 @@
 // Circles on the ground, which point things out.
-import shading { Quad, Rgb, Rgba, Vec2, vec2 }
+import shading { Quad, Rgb, Rgba, Vec2, vec2, white }
+import ../rules/animal { Animal }
 import ../rules/grid { cell_paces }
+import ../rules/herd
 import ./air { Air }
+import ./dinosaur
 
 // `radii` are in the picture's units, and `fill` is how strongly the inside is tinted.
 pub data Ring { center: Vec2, radii: Vec2, color: Rgba, fill: F32 = 0 }
@@ -9,6 +12,15 @@ pub data Ring { center: Vec2, radii: Vec2, color: Rgba, fill: F32 = 0 }
 // The ring around all the land that's within so many paces of a place.
 pub fn Ring.reaching(center: Vec2, paces: Int, color: Rgba, air: Air) -> Ring {
   Ring { center, radii: vec2(1, air.tilt) * (F32(paces) / F32(cell_paces)), color, fill: 0.08 }
+}
+
+// A ring at the watched animal's feet, and a faint one around those that it counts as neighbors.
+pub fn around(watched: Animal, air: Air) -> List<Ring> {
+  foot = air.foot_of(watched)
+  [
+    Ring.reaching(foot, herd.neighborhood, white.with_alpha(0.25), air),
+    Ring { center: foot, radii: vec2(1.5, 0.6) * dinosaur.scale_of(watched.size), color: white.opaque(), fill: 0.25 },
+  ]
 }
 
 pub fn Ring.quad(self) -> Quad { Quad.rectangle(@center, @radii * 2 + 1, 0) }

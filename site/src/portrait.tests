@@ -1,0 +1,37 @@
+import ./rules/history { History }
+
+const wary = Outlook {
+  fullness: 70,
+  size: 60,
+  last_winter: Memory { plan: :walk, leanest: 10 },
+  leaving: 2,
+  remaining: 6,
+}
+
+expect reasons_of(wary) == [
+  Reason { name: "Fat", fact: "70% full", weight: -10 },
+  Reason { name: "Size", fact: "60 of 100", weight: 6 },
+  Reason { name: "Last winter", fact: "walked, fell to 10%", weight: -20 },
+  Reason { name: "Neighbors", fact: "2 of 8 leaving", weight: -3 },
+]
+
+expect verdict(wary) == "Today it would stay"
+expect verdict(Outlook { ..wary, fullness: 10 }, has_chosen: true) == "It was too lean to walk"
+
+test "every animal's card explains the choice that it really made" {
+  var history = History.new(1)
+  history.seek(500, 500)
+  world = history.now()
+  for one in world.animals {
+    card = of(one.id, world) else panic("it's alive")
+    expect (card.verdict == "Why it chose to walk") == (one.phase.plan == :walk)
+  }
+
+  expect of(-1, world) is none
+}
+
+test "a touch picks the nearest animal, or none if they're all far off" {
+  animals = [1000, 1200].map(x => Animal.adult(x, :leaellynasaura, 0, Spot { x, y: 1000 }))
+  expect animal_near(Spot { x: 1150, y: 950 }, animals) == 1200
+  expect animal_near(Spot { x: 1600, y: 950 }, animals) is none
+}
