@@ -69,9 +69,9 @@ main .segmented [aria-pressed="true"] { background: #33446f; color: white; }
   appearance: none; display: block; width: 100%; height: 100%; margin: 0; border-radius: 15px; cursor: ew-resize;
   background: linear-gradient(90deg, #47772f, #55822c 20%, #a8641c 35%, #58306c 45%, #111c48 54%, #0c5a4c 62%, #111c48 71%, #6d4576 83%, #47772f 97%);
 }
-.scrubber input::-webkit-slider-runnable-track { height: 30px; background: none; }
+.scrubber input::-webkit-slider-runnable-track { height: 30px; background: none; border-image: none; }
 .scrubber input::-moz-range-track, .scrubber input::-moz-range-progress { background: none; }
-.scrubber input::-webkit-slider-thumb { appearance: none; margin-top: -3px; width: 10px; height: 36px; border-radius: 5px; background: white; box-shadow: 0 0 8px black; }
+.scrubber input::-webkit-slider-thumb { appearance: none; margin-top: -3px; border: 0; border-image: none; width: 10px; height: 36px; border-radius: 5px; background: white; box-shadow: 0 0 8px black; }
 .scrubber input::-moz-range-thumb { width: 10px; height: 36px; border: 0; border-radius: 5px; background: white; box-shadow: 0 0 8px black; }
 .seasons { position: absolute; inset: 0; display: flex; pointer-events: none; }
 .seasons span { flex: 1; text-align: center; font-size: 11px; line-height: 30px; letter-spacing: 0.12em; text-transform: uppercase; color: #fffe; }

@@ -293,3 +293,64 @@ test "picking an animal rings it, and shows the reasons for its choice" {
   look(tab)
   expect tab.count(css(".watched")) == 0 and brightness(color_on(tab, below)) < ringed - 15
 }
+
+// ## The night
+
+// The places where a mark on the ground is deepest.
+fn deepest(marks: [u16], is_wanted: fn(Int) -> Bool) -> List<Spot> {
+  cells =
+    List.filled_by(grid.cell_count, cell => cell).filter(cell => is_wanted(grid.column_of(cell)))
+  cells.sorted_by(cell => -Int(marks[cell]))[..9].map(cell => grid.center_of(cell))
+}
+
+test "roads show brown in the snow, and refuges glow green and gold" {
+  set_time_limit(480s)
+  (tab, ground) = (open_at(450), world_at(450).ground)
+  look(tab)
+
+  // No crag or fern bed stands in front of this stretch.
+  roads = deepest(ground.trodden, column => 53 <= column <= 55).map(spot => color_on(tab, spot))
+  expect roads.count(color => color.r > color.g + 25 and color.g > color.b) >= 7
+
+  // The animals that made a refuge lie on much of it.
+  refuges = deepest(ground.bedded, column => column < 35)
+  expect refuges.count(
+    spot => any_near(tab, spot, color => color.g > color.b + 50 and color.g > 110)
+  ) >= 7
+}
+
+// How many of the pixels along a line across the canvas are of a wanted color.
+fn count_across(
+  tab: BrowserTab,
+  from: Int,
+  to: Int,
+  y: F64,
+  is_wanted: fn(TestColor) -> Bool,
+) -> Int {
+  List
+    .filled_by((to - from) / 2, k => tab.color_at(css(canvas), F64(from + k * 2), y))
+    .count(is_wanted)
+}
+
+test "snow falls in the night, and pterosaurs fly over the sun" {
+  set_time_limit(480s)
+  tab = open_at(450)
+  look(tab)
+  flakes =
+    [300.0, 303.0, 450.0, 453.0].sum(y => count_across(tab, 470, 550, y, color => color.r > 130))
+  expect 0 < flakes < 30
+  wings = [58.0, 62.0, 66.0, 70.0].sum(
+    y => count_across(tab, 780, 830, y, color => brightness(color) < 110)
+  )
+  expect 0 < wings < 30
+}
+
+test "a ripple spreads from an animal that has just chosen to stay" {
+  set_time_limit(480s)
+  (tab, world) = (open_at(230), world_at(230))
+  fresh = world.animals.filter(
+    one => one.phase.plan == :stay and one.ticks_since_choosing(world.tick) <= 2
+  )
+  look(tab)
+  expect fresh.any(one => colors_over(tab, Spot.near(one.at.x, one.at.y + 130))[..9].any(is_teal))
+}

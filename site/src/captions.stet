@@ -24,7 +24,11 @@ pub view Headcount() {
 // Each figure is read from the ledger by itself, so a viewer can check the sum.
 pub view Energy() {
   ledger = session.world.ledger
-  <dl class="figures energy" data-tip="All the energy that has ever grown is in ferns, in fat, or spent as effort">
+
+  <dl
+    class="figures energy"
+    data-tip="All the energy that has ever grown is in ferns, in fat, or spent as effort"
+  >
     <div><dt>"Ferns"</dt><dd>{ledger.ferns.sum().with_commas()}</dd></div>
     <div><dt>"+ Fat"</dt><dd>{ledger.fat.sum().with_commas()}</dd></div>
     <div><dt>"+ Effort"</dt><dd>{ledger.spent.with_commas()}</dd></div>

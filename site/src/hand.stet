@@ -1,4 +1,5 @@
-// What the pointer does on the canvas: it paints with a brush, or else picks an animal and moves the view.
+// What the pointer does on the canvas: it paints with a brush, or else picks an animal and moves
+// the view.
 import shading { Vec2, vec2 }
 import extra/gestures { Pointers }
 import ./portrait

@@ -42,7 +42,9 @@ pub fn move_lens(motion: Motion) { @lens.follow(motion) }
 pub fn watch(id: Int?) { @watched = id }
 
 // When the view is zoomed in, it drifts along with the watched animal.
-pub fn keep_in_view(place: Vec2, seconds: F64) { @lens.drift_toward(place, F32(min(seconds * 3.0, 1.0))) }
+pub fn keep_in_view(place: Vec2, seconds: F64) {
+  @lens.drift_toward(place, F32(min(seconds * 3.0, 1.0)))
+}
 
 pub fn scrub_to(tick: Int) { @player.scrub_to(tick) }
 

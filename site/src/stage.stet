@@ -5,7 +5,6 @@ import graphics
 import shading { vec2, white }
 import ./hand
 import ./scene/air { Air }
-import ./scene/figures
 import ./scene/ground { Maps }
 import ./scene/picture
 import ./scene/rings { Ring }
@@ -57,7 +56,7 @@ fn show_frame(canvas: HTMLCanvasElement, maps: Maps, seconds: F64) {
     if not hand.is_down { session.keep_in_view(air.foot_of(watched), seconds) }
   }
 
-  picture.draw(canvas, session.lens, air, maps, figures.standing_in(session.world, air), pointed_out)
+  picture.draw(canvas, session.lens, session.world, air, maps, pointed_out)
 }
 
 fn air_on(canvas: HTMLCanvasElement) -> Air {

@@ -48,12 +48,23 @@ view Tool(brush: Brush?, label: Str, icon: Drawing, tip: Str) {
 }
 
 pub view WinterPicker() {
-  <div class="winter" role="group" aria-label="This year's winter" data-tip="You know what's coming. The animals don't.">
+  <div
+    class="winter"
+    role="group"
+    aria-label="This year's winter"
+    data-tip="You know what's coming. The animals don't."
+  >
     <Icon name={icons.snowflake}/>
     <span class="wide-only">"This winter"</span>
     <div class="segmented">
       for winter in Winter.all {
-        <button class="small" aria-pressed={session.player.winter() == winter} on.click={session.choose_winter(winter)}>{winter.name}</button>
+        <button
+          class="small"
+          aria-pressed={session.player.winter() == winter}
+          on.click={session.choose_winter(winter)}
+        >
+          {winter.name}
+        </button>
       }
     </div>
   </div>

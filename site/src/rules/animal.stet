@@ -84,9 +84,11 @@ pub fn Animal.settle_pose(edit self) {
 // ## The year
 
 // Each animal has its own moment in early autumn, so the late ones see what the early ones chose.
-pub fn Animal.is_choosing(self, tick: Int) -> Bool {
-  calendar.time_of_year(tick) == 190 + roll(90, @id, calendar.year_of(tick))
+pub fn Animal.ticks_since_choosing(self, tick: Int) -> Int {
+  calendar.time_of_year(tick) - 190 - roll(90, @id, calendar.year_of(tick))
 }
+
+pub fn Animal.is_choosing(self, tick: Int) -> Bool { @ticks_since_choosing(tick) == 0 }
 
 pub fn Animal.decide(edit self, outlook: Outlook) {
   claim @phase.plan == choice.choose(outlook)

@@ -2,16 +2,22 @@
 import shading { Rgb, Vec2, noise, rgb, saturate, sin, smoothstep, vec2 }
 import ../rules/animal { Animal }
 import ../rules/calendar
+import ../rules/choice { Plan }
 import ../rules/grid { Spot, cell_paces }
 import ../rules/weather { Weather }
 import ./lens { Lens }
 
 // The two choices have these colors wherever they're shown.
-pub const walker_amber = rgb(1, 0.36, 0.04)
-pub const stayer_teal = rgb(0.1, 0.78, 0.85)
+const walker_amber = rgb(1, 0.36, 0.04)
+const stayer_teal = rgb(0.1, 0.78, 0.85)
 
-// `clock` is in seconds, and moves only the wind and the sky. `progress` is how far the picture has got from the last tick to this one. `night_edge` is a column, `pixel` is
-// a pixel's size in the picture, and `winter`, `autumn`, `cold` and `snow` run from 0 to 1.
+pub fn color_of(plan: Plan) -> Rgb {
+  if plan == :walk { walker_amber } else { stayer_teal }
+}
+
+// `clock` is in seconds, and moves only the wind and the sky. `progress` is how far the picture has
+// got from the last tick to this one. `night_edge` is a column, `pixel` is a pixel's size in the
+// picture, and `winter`, `autumn`, `cold` and `snow` run from 0 to 1.
 pub data Air {
   clock: F32,
   progress: F32,

@@ -4,7 +4,7 @@ import math { pi }
 import shading { Quad, Rgb, Rgba, Vec2, abs, cos, mix, rgb, saturate, sin, smoothstep, vec2 }
 import ../rules/animal { Animal, Species }
 import ../rules/choice { Percent }
-import ./air { Air, stayer_teal, walker_amber }
+import ./air { Air, color_of }
 import ./shapes { Collage, join, limb, oval }
 
 // `facing` is 1 toward the north and -1 toward the pole. `gait` is an angle that turns as it walks,
@@ -92,8 +92,7 @@ table build_of(species: Species) -> Build {
 pub fn scale_of(size: Int) -> F32 { 0.24 + F32(size).sqrt() * 0.165 }
 
 pub fn Dinosaur.of(animal: Animal, fullness: Percent, air: Air) -> Dinosaur {
-  (build, scale, foot) =
-    (build_of(animal.species), scale_of(animal.size), air.foot_of(animal))
+  (build, scale, foot) = (build_of(animal.species), scale_of(animal.size), air.foot_of(animal))
   paces = F32(animal.came_from.distance_to(animal.at))
   walked = F32(animal.paces_walked % 100_000) - paces * (1 - air.progress)
   stooping = if animal.is_eating { air.progress - 1 } else { 1 - air.progress }
@@ -102,11 +101,7 @@ pub fn Dinosaur.of(animal: Animal, fullness: Percent, air: Air) -> Dinosaur {
     scale,
     facing: if animal.faces_north { 1 } else { -1 },
     build,
-    mantle: match animal.phase.plan {
-      some(:walk) => walker_amber
-      some(:stay) => stayer_teal
-      none => build.hide * 0.45
-    },
+    mantle: animal.phase.plan.map(color_of) else (build.hide * 0.45),
     gait: walked * 0.036 / scale + F32(animal.id % 7),
     stride: saturate(paces / 30),
     stoop: smoothstep(1, 3, F32(animal.stoop) + stooping),

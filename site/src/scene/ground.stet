@@ -30,15 +30,17 @@ pub fn Maps.of(world: World) -> Maps {
       rgba(F32(ground.trodden[cell]), F32(ground.bedded[cell]), 0, 0) / F32(deepest_mark)
     ).to_bytes(),
   )
-  sampler = Sampler { repeats: false, srgb: false, mipmaps: false }
+  sampler = Sampler { repeats: false, srgb: false }
   Maps {
     cover: graphics.create_texture(cover, columns, sampler: sampler),
     marks: graphics.create_texture(marks, columns, sampler: sampler),
   }
 }
 
-// What's at one place. Each runs from 0 to 1.
-data Patch { soil: F32, ferns: F32, water: F32, crag: F32, road: F32, bed: F32 }
+const map_size = vec2(F32(columns), F32(rows))
+
+// What's at one place. Each runs from 0 to 1, and `halo` is how much bedding there is round about.
+data Patch { soil: F32, ferns: F32, water: F32, crag: F32, road: F32, bed: F32, halo: F32 }
 
 fn Maps.patch_at(self, cell: Vec2) -> Patch {
   ragged = cell + (vec2(noise(cell * 0.9), noise(cell * 0.9 + 40)) - 0.5) * 0.45
@@ -50,23 +52,25 @@ fn Maps.patch_at(self, cell: Vec2) -> Patch {
     crag: cover.a,
     road: marks.r,
     bed: marks.g,
+    halo: @marks.sample(cell / map_size, mip_level: 2.2).g,
   }
 }
 
 // Four samples hide the corners of the cells.
 fn blurred(map: Texture, cell: Vec2) -> Rgba {
-  size = vec2(F32(columns), F32(rows))
   (
-    map.sample((cell + vec2(0.36, 0.15)) / size) + map.sample((cell + vec2(-0.15, 0.36)) / size)
-      + map.sample((cell + vec2(-0.36, -0.15)) / size)
-      + map.sample((cell + vec2(0.15, -0.36)) / size)
+    map.sample((cell + vec2(0.36, 0.15)) / map_size)
+      + map.sample((cell + vec2(-0.15, 0.36)) / map_size)
+      + map.sample((cell + vec2(-0.36, -0.15)) / map_size)
+      + map.sample((cell + vec2(0.15, -0.36)) / map_size)
   ) / 4
 }
 
 pub fn color_at(at: Vec2, maps: Maps, air: Air) -> Rgb {
   patch = maps.patch_at(at / vec2(1, air.tilt))
   grain = noise(at * vec2(0.9, 2)) * 0.6 + noise(at * vec2(3.7, 7)) * 0.4
-  road = smoothstep(0.1, 0.75, patch.road.sqrt() * (0.75 + grain * 0.5))
+  ruts = noise(at * vec2(0.7, 4.5))
+  road = smoothstep(0.16, 0.66, patch.road.sqrt() * (0.45 + grain * 0.5 + ruts * 0.5))
   hollow = smoothstep(0.05, 0.16, patch.bed + (grain - 0.5) * 0.06)
   snow = smoothstep(
     0,
@@ -77,7 +81,7 @@ pub fn color_at(at: Vec2, maps: Maps, air: Air) -> Rgb {
   surface = earth(at, patch, grain, air)
     .mix(drifts(at, grain), snow)
     .mix(trampled(at, grain, snow), road * 0.92)
-    .mix(rgb(0.2, 0.15, 0.05) * (0.7 + grain * 0.6), hollow * snow)
+    .mix(rgb(0.16, 0.21, 0.05) * (0.7 + grain * 0.6), hollow * snow)
   light = air.light(at)
   lit = surface * (light * (1 - patch.crag * 0.45) + warmth(patch, air.night(at.x - 6)))
   haze = smoothstep(7, -2, at.y) * 0.3
@@ -101,19 +105,19 @@ fn drifts(at: Vec2, grain: F32) -> Rgb {
   rgb(0.72, 0.78, 0.88) * (0.94 + facing * 1.1 + grain * 0.08)
 }
 
-// A road is dust in summer and slush in winter, with a footprint in each small square.
+// A road is dust in summer and slush in winter, with footprints scattered over it.
 fn trampled(at: Vec2, grain: F32, snow: F32) -> Rgb {
   square = at * vec2(2.6, 4.2)
   seed = (floor(square.x) + floor(square.y) * 400).to_int_clamped(-9999, 999_999)
   center = vec2(random(seed), random(-seed)) * 0.4 + 0.3
-  print = smoothstep(0.3, 0.2, (square.map(fract) - center).length())
-  rgb(0.36, 0.2, 0.09).mix(rgb(0.34, 0.19, 0.11), snow) * (0.85 + grain * 0.3 - print * 0.3)
+  print = smoothstep(0.3, 0.2, (square.map(fract) - center).length() + random(seed + 7) * 0.3)
+  rgb(0.36, 0.2, 0.09).mix(rgb(0.34, 0.19, 0.11), snow) * (0.85 + grain * 0.3 - print * 0.5)
 }
 
 // Roads and refuges keep a little glow after dark, so that the night shows who went where.
 fn warmth(patch: Patch, night: F32) -> Rgb {
   roads = rgb(0.75, 0.46, 0.16) * smoothstep(0.03, 0.6, patch.road)
-  refuges = rgb(1.5, 1, 0.4) * smoothstep(0, 0.7, patch.bed)
+  refuges = rgb(1.5, 1.05, 0.45) * (smoothstep(0, 0.8, patch.bed) + patch.halo * 1.1)
   (roads + refuges) * night
 }
 
@@ -128,7 +132,9 @@ fn with_water(land: Rgb, at: Vec2, patch: Patch, light: Rgb, air: Air) -> Rgb {
     0.2 + smoothstep(0.62, 0.8, ripple) * 0.3,
   )
   cracks = smoothstep(0.03, 0, (noise(at * vec2(0.7, 1.2)) - 0.5).abs())
-  ice = rgb(0.2, 0.5, 0.66) * light * (1 + cracks * 0.6)
+  sheen = noise(vec2(at.x * 1.6 + air.clock * 0.4, at.y * 0.12)).powi(2) * air.aurora_strength(at.x)
+  ice = rgb(0.2, 0.5, 0.66) * light * (1 + cracks * 0.8)
+    + rgb(0.01, 0.2, 0.1) * (sheen * air.night(at.x))
   frozen = smoothstep(0, 0.1, air.snow_at(at.x) - 0.3 - depth * 0.55)
   bank = land.mix(land * 0.55, smoothstep(0.2, 0.42, patch.water))
   bank.mix(open.mix(ice, frozen), saturate((patch.water - 0.42) / air.pixel * 1.2))

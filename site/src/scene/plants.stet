@@ -51,7 +51,7 @@ fn Plant.add_fern(self, edit collage: Collage, at: Vec2, air: Air) {
     .mix(rgb(0.2, 0.42, 0.06), @quirk)
     .mix(rgb(0.04, 0.28, 0.035).mix(rgb(0.1, 0.36, 0.03), @quirk), @lushness)
   rusting = air.autumn * (1 - @lushness) * smoothstep(50, 35, @foot.x) * @quirk
-  add_fronds(edit collage, at, green.mix(rgb(0.5, 0.2, 0.03), rusting), @quirk)
+  add_fronds(edit collage, at, green.mix(rgb(0.26, 0.12, 0.03), rusting), @quirk)
 }
 
 fn Plant.add_cycad(self, edit collage: Collage, at: Vec2) {
@@ -101,7 +101,7 @@ fn Plant.add_ginkgo(self, edit collage: Collage, at: Vec2, air: Air) {
 
   in_leaf = smoothstep(-14, 8, @foot.x - air.night_edge + @quirk * 6)
   if in_leaf == 0 { return }
-  leaf = rgb(0.2, 0.4, 0.05).mix(rgb(0.95, 0.56, 0.03), air.autumn)
+  leaf = rgb(0.2, 0.4, 0.05).mix(rgb(0.8, 0.62, 0.05), air.autumn)
   ruffle = noise(at * 22 + @quirk * 50)
   for k in 0..5 {
     center = if k < 4 { @bough(k) } else { vec2(0, 0.85) }

@@ -3,7 +3,7 @@ import shading { Quad, Rgb, Rgba, Vec2, vec2, white }
 import ../rules/animal { Animal }
 import ../rules/grid { cell_paces }
 import ../rules/herd
-import ./air { Air }
+import ./air { Air, color_of }
 import ./dinosaur
 
 // `radii` are in the picture's units, and `fill` is how strongly the inside is tinted.
@@ -19,8 +19,27 @@ pub fn around(watched: Animal, air: Air) -> List<Ring> {
   foot = air.foot_of(watched)
   [
     Ring.reaching(foot, herd.neighborhood, white.with_alpha(0.25), air),
-    Ring { center: foot, radii: vec2(1.5, 0.6) * dinosaur.scale_of(watched.size), color: white.opaque(), fill: 0.25 },
+    Ring {
+      center: foot,
+      radii: vec2(1.5, 0.6) * dinosaur.scale_of(watched.size),
+      color: white.opaque(),
+      fill: 0.25,
+    },
   ]
+}
+
+const ripple_ticks = 8
+
+// A ripple spreads from an animal that has just chosen, in the color of its choice.
+pub fn ripple_of(animal: Animal, tick: Int, air: Air) -> Ring? {
+  (plan, since) = (try animal.phase.plan, animal.ticks_since_choosing(tick))
+  if not (0 <= since < ripple_ticks) { return none }
+  age = (F32(since) + air.progress) / F32(ripple_ticks)
+  Ring {
+    center: air.foot_of(animal),
+    radii: vec2(1, 0.55) * (0.6 + age * 2.4),
+    color: color_of(plan).with_alpha(1 - age),
+  }
 }
 
 pub fn Ring.quad(self) -> Quad { Quad.rectangle(@center, @radii * 2 + 1, 0) }
