@@ -29,7 +29,8 @@ canvas.watching { cursor: grab; }
 .winter { position: absolute; top: 12px; right: 14px; display: flex; align-items: center; gap: 8px; padding: 3px 3px 3px 10px; border-radius: 10px; color: white; background: var(--glass); }
 .compass { position: absolute; bottom: 6px; font-size: 11px; letter-spacing: 0.06em; color: white; pointer-events: none; text-shadow: 0 0 4px black, 0 1px 2px black; }
 .south { left: 16px; }
-.north { right: 16px; }
+.north { right: 128px; }
+.hint { position: absolute; bottom: 8px; left: 50%; translate: -50%; padding: 2px 12px; border-radius: 12px; font-size: 12px; white-space: nowrap; color: white; background: var(--glass); pointer-events: none; }
 
 /* The watched animal */
 
@@ -83,3 +84,38 @@ main .segmented [aria-pressed="true"] { background: #33446f; color: white; }
 .bars { display: flex; flex-direction: column; justify-content: end; height: 37px; border-radius: 2px; overflow: hidden; background: #ffffff12; }
 .bars i { display: block; background: currentColor; }
 .bars .starved { opacity: 0.3; }
+
+/* The help */
+
+.help { width: 36rem; background: #111934; }
+.help h2 { font-weight: 400; }
+.help p, .help ul, .help dl { margin: 0.8em 0; }
+.help dl { display: grid; grid-template-columns: repeat(auto-fill, minmax(9em, 1fr)); gap: 0 1.5em; }
+
+/* Smaller windows */
+
+@media (max-width: 1240px) {
+  .tools span { display: none; }
+}
+
+@media (max-width: 980px) {
+  .shelf { flex-wrap: wrap; row-gap: 2px; }
+}
+
+@media (max-width: 700px) {
+  .dock { padding-inline: 10px; }
+  .transport { flex-wrap: wrap; column-gap: 8px; }
+  .date { flex: 1; }
+  .scrubber { order: 1; flex-basis: 100%; }
+  .headcount { gap: 8px; }
+  .years { width: 100%; }
+  .year { flex: 1; }
+  .compass { display: none; }
+  .hint { left: 8px; translate: none; font-size: 11px; padding-inline: 8px; }
+  .winter { top: 8px; right: 8px; padding-left: 3px; }
+  .winter svg { display: none; }
+  .winter button { padding-inline: 6px; }
+  .title { left: 10px; }
+  .story { margin-top: 10px; }
+  .watched { top: 48px; right: 8px; }
+}

@@ -1,14 +1,16 @@
 // The page: the world, with its captions over it and its controls beneath.
+import icons { Icon }
 import widgets/tooltips { Tooltips }
 import ./captions { Energy, Headcount, Title }
 import ./card { Card }
+import ./commands { Help }
 import ./session
 import ./stage { Stage }
 import ./timeline { Transport, Years }
 import ./toolbox { Toolbox, WinterPicker }
 
 view Page() {
-  <main class="dark">
+  <main class="dark" on.keydown={commands.press(event)}>
     <section class="stage">
       <Stage/>
       <Title/>
@@ -16,7 +18,12 @@ view Page() {
       if session.watched is some(id) { <Card id={id}/> }
     </section>
     <footer class="dock">
-      <Transport/>
+      <div class="transport">
+        <Transport/>
+        <button class="ghost icon" aria-label="Help" on.click={commands.show_help()}>
+          <Icon name={icons.info}/>
+        </button>
+      </div>
       <div class="shelf">
         <Toolbox/>
         <Headcount/>
@@ -24,6 +31,7 @@ view Page() {
         <Energy/>
       </div>
     </footer>
+    if commands.shows_help { <Help/> }
     <Tooltips/>
   </main>
 }

@@ -354,3 +354,69 @@ test "a ripple spreads from an animal that has just chosen to stay" {
   look(tab)
   expect fresh.any(one => colors_over(tab, Spot.near(one.at.x, one.at.y + 130))[..9].any(is_teal))
 }
+
+// ## Keys, phones and missing GPUs
+
+test "the keys skip seasons, change tools and open the help" {
+  set_time_limit(480s)
+  tab = open_at(100)
+  for _ in 0..6 { tab.press("[") }
+  tab.press("]")
+  expect tab.is_visible("Autumn, year 1") and tab.value("Time of year") == "180"
+  tab.press("3")
+  expect tab.attribute("Crags", "aria-pressed") == "true"
+  expect tab.is_visible("Drag across a road to wall it off")
+  tab.press("?")
+  expect tab.is_visible("A long walk, or a lean winter")
+  tab.click("Back to the forest")
+  expect not tab.is_visible("A long walk, or a lean winter")
+}
+
+test "zooming in enlarges the land, and the Watch tool drags it" {
+  set_time_limit(480s)
+  tab = open_at(100)
+  tab.click("Zoom in")
+  paint(tab, "Watch", Spot { x: 9000, y: 1800 }, Spot { x: 1000, y: 1800 })
+  look(tab)
+
+  // The view is now of the northern half, so the river is near its left edge.
+  expect count_across(tab, 150, 330, 250.0, is_water) > 20
+  expect count_across(tab, 540, 660, 250.0, is_water) == 0
+}
+
+test "it opens playing, unless the viewer has asked for less motion" {
+  is_reduced = each(false, true)
+  tab = open_blank_tab()
+  tab.set_reduced_motion(is_reduced)
+  tab.visit("/")
+  expect tab.is_visible("Autumn, year 2")
+    and tab.is_visible(if is_reduced { "Play" } else { "Pause" })
+}
+
+test "without a GPU, the page says so" {
+  tab = open_blank_tab()
+  tab.visit("/")
+  wait(100ms)
+  expect tab.is_visible("This page needs a browser with WebGPU.")
+}
+
+test "the world and its paint survive the loss of the GPU" {
+  set_time_limit(480s)
+  (tab, lake) = (open_at(100), Spot { x: 7200, y: 2100 })
+  paint(tab, "Water", lake, lake)
+  tab.lose_gpu(missing_for: 1s)
+  wait(5s)
+  look(tab)
+  expect is_water(color_on(tab, lake)) and tab.value("Time of year") == "100"
+}
+
+test "on a phone, every control is on the screen" {
+  set_time_limit(480s)
+  tab = open_at(100)
+  tab.resize(360, 700)
+  for box in tab.bounding_boxes(css("button, input, dl")) {
+    expect box.x >= 0.0 and box.x + box.width <= 360.0 and box.y + box.height <= 700.0
+  }
+
+  expect tab.bounding_box(css(canvas)).height > 430.0
+}

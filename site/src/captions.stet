@@ -1,12 +1,23 @@
 // The words and figures that describe the world.
 import ./census
+import ./hand
+import ./rules/land { Brush }
 import ./session
+
+table hint_for(brush: Brush?) -> Str {
+  none         => "Pick a dinosaur to see what it's weighing"
+  some(:ferns) => "Drag on the land to plant a fern bed"
+  some(:crags) => "Drag across a road to wall it off"
+  some(:water) => "Drag across a road to flood it"
+  some(:clear) => "Drag to clear crags, water or ferns"
+}
 
 pub view Title() {
   <header class="title">
     <h1>"Stay for the Dark"</h1>
     <p class="story">{census.story(session.world)}</p>
   </header>
+  <p class="hint">{hint_for(hand.brush)}</p>
   <p class="compass south">"← South, to the pole"</p>
   <p class="compass north">"North, to the sun →"</p>
 }

@@ -39,6 +39,11 @@ pub fn resize(size: Vec2) {
 
 pub fn move_lens(motion: Motion) { @lens.follow(motion) }
 
+// The buttons zoom toward the forest, where most of the animals are.
+pub fn zoom_by(scale: F64) {
+  @lens.follow(Motion { x: F64(@lens.size.x) * 0.3, y: F64(@lens.size.y) * 0.6, scale })
+}
+
 pub fn watch(id: Int?) { @watched = id }
 
 // When the view is zoomed in, it drifts along with the watched animal.

@@ -3,9 +3,11 @@ import browser
 import gpu
 import graphics
 import shading { vec2, white }
+import extra/zoomable/buttons { Buttons }
 import ./hand
 import ./scene/air { Air }
 import ./scene/ground { Maps }
+import ./scene/lens
 import ./scene/picture
 import ./scene/rings { Ring }
 import ./session
@@ -24,6 +26,11 @@ task find_gpu {
 
     await sleep(2s)
   }
+}
+
+// Someone who has asked for less motion gets a still picture until they press Play.
+task respect_reduced_motion {
+  if Window.matches_media("(prefers-reduced-motion: reduce)") { session.toggle_playing() }
 }
 
 task play {
@@ -85,6 +92,11 @@ pub view Stage() {
     on.pointerleave={hand.leave()}
     on.wheel={hand.turn_wheel(event)}
   ></canvas>
+  <Buttons
+    can_zoom_in={session.lens.zoom < lens.most_zoom}
+    can_zoom_out={session.lens.zoom > 1}
+    on.zoom={session.zoom_by(value)}
+  />
   if @has_gpu == false {
     <p class="notice" role="alert">"This page needs a browser with WebGPU."</p>
   }

@@ -12,24 +12,22 @@ live year = calendar.year_of(@tick)
 pub view Transport() {
   live is_playing = session.player.is_playing
 
-  <div class="transport">
-    <button
-      class="primary icon"
-      aria-label={if @is_playing { "Pause" } else { "Play" }}
-      on.click={session.toggle_playing()}
-    >
-      <Icon name={if @is_playing { icons.pause } else { icons.play }}/>
-    </button>
-    <div class="segmented" role="group" aria-label="Speed">
-      for speed in speeds {
-        <button aria-pressed={session.player.speed == speed} on.click={session.set_speed(speed)}>
-          "{speed}×"
-        </button>
-      }
-    </div>
-    <p class="date">"{calendar.season_of(@tick).title}, year {@year + 1}"</p>
-    <Scrubber/>
+  <button
+    class="primary icon"
+    aria-label={if @is_playing { "Pause" } else { "Play" }}
+    on.click={session.toggle_playing()}
+  >
+    <Icon name={if @is_playing { icons.pause } else { icons.play }}/>
+  </button>
+  <div class="segmented" role="group" aria-label="Speed">
+    for speed in speeds {
+      <button aria-pressed={session.player.speed == speed} on.click={session.set_speed(speed)}>
+        "{speed}×"
+      </button>
+    }
   </div>
+  <p class="date">"{calendar.season_of(@tick).title}, year {@year + 1}"</p>
+  <Scrubber/>
 }
 
 view Scrubber() {

@@ -5,7 +5,7 @@ import extra/gestures { Motion }
 import ../rules/grid { Spot, cell_paces, columns, rows }
 
 const sky_share: F32 = 0.32
-const most_zoom: F32 = 5
+pub const most_zoom: F32 = 5
 
 // A narrow window shows only part of the land, since the picture is never taller than this.
 const tallest: F32 = 62
