@@ -244,11 +244,13 @@ test "the chart tells how each year went, and jumps to the same day of another" 
   expect tab.attribute("Year 1", "data-tip")
     == "{first.stayers.chose} stayed, and {first.stayers.starved} of them starved. "
       + "{first.walkers.chose} walked, and {first.walkers.starved} starved."
-  expect tab.count(css(".year")) == 3
+  expect tab.attribute("Year 3", "data-tip") == "Go on to this year"
   tab.click("Year 3")
   wait(2s)
   expect tab.is_visible("Winter, year 3") and tab.value("Time of year") == "450"
-  expect tab.count(css(".year")) == 4
+  expect tab.attribute("Year 3", "data-tip")?.contains("stayed") == true
+  tab.click("Year 12")
+  expect tab.is_visible("Year 15") and not tab.is_visible("Year 3")
 }
 
 test "the captions give the world's own counts, and the energy on the page adds up" {

@@ -49,13 +49,13 @@ view Scrubber() {
 
 const years_shown = 12
 
-// The chart has a column for each year that's been lived near this one, and one for the next.
+// The chart always has a few years after this one, so there's a way on as well as back.
 pub view Years() {
   live tallies = session.player.history.tallies()
-  live end = min(max(@tallies.size, @year + 1) + 1, max(@year + 4, years_shown))
+  live end = max(@year + 4, years_shown)
 
   <div class="years" role="group" aria-label="Years">
-    for shown in max(@end - years_shown, 0)..@end {
+    for shown in @end - years_shown..@end {
       <Year number={shown} tally={@tallies.get(shown)}/>
     }
   </div>
