@@ -9,7 +9,7 @@ table hint_for(brush: Brush?) -> Str {
   some(:ferns) => "Drag on the land to plant a fern bed"
   some(:crags) => "Drag across a road to wall it off"
   some(:water) => "Drag across a road to flood it"
-  some(:clear) => "Drag to clear crags, water or ferns"
+  some(:clear) => "Drag to clear crags and water"
 }
 
 pub view Title() {

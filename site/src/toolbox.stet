@@ -31,7 +31,12 @@ pub view Toolbox() {
       icon={icons.droplet}
       tip="Flood the way, which is slow and costly to wade"
     />
-    <Tool brush={:clear} label="Clear" icon={icons.eraser} tip="Clear crags, water and fern beds"/>
+    <Tool
+      brush={:clear}
+      label="Clear"
+      icon={icons.eraser}
+      tip="Clear crags and water, and stop a fern bed from growing back"
+    />
   </div>
 }
 

@@ -2,7 +2,6 @@
 // which there are two in a day.
 import ./choice { Percent }
 
-pub const ticks_per_day = 2
 pub const ticks_per_season = 180
 pub const ticks_per_year = 4 * ticks_per_season
 

@@ -5,6 +5,9 @@ import ./land { Land }
 
 // Moves an animal up to `pace` toward a place, and returns the effort that it took.
 pub fn walk(edit walker: Animal, toward: Spot, pace: Int, ground: Land) -> Size {
+  // Nobody walks onto a crag. One that had a crag raised under it may climb down.
+  claim if is_crag(walker.at, ground) { is_crag(old walker.at, ground) }
+
   from = walker.at
   is_wading = ground.terrain[from.cell()] != :open
   distance = max(from.distance_to(toward), 1)
@@ -21,9 +24,6 @@ pub fn walk(edit walker: Animal, toward: Spot, pace: Int, ground: Land) -> Size 
 
 // Each way is tried by itself, so a walker slides along a wall and can't slip through its corners.
 fn stride(from: Spot, along: Int, across: Int, ground: Land) -> Spot {
-  // Nobody walks onto a crag. One that had a crag raised under it may climb down.
-  claim if is_crag(result, ground) { is_crag(from, ground) }
-
   halfway = step_to(from, Spot.near(from.x + along, from.y), ground)
   step_to(halfway, Spot.near(halfway.x, halfway.y + across), ground)
 }

@@ -55,7 +55,8 @@ fn World.welcome(edit self, species: Species, at: Spot) {
   @animals.push(newcomer)
   @ledger.add_animal()
   for cell in grid.cells_around(at, 250) {
-    @ledger.graze(@animals.size - 1, cell, newcomer.most_fat() / 40)
+    food = @ground.within_reach(cell, @ledger.ferns[cell], 0)
+    @ledger.graze(@animals.size - 1, cell, min(food, newcomer.most_fat() / 40))
   }
 }
 

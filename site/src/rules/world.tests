@@ -107,3 +107,39 @@ test "a painted bed comes half grown, which the ledger counts as growth" {
   expect world.ledger.ferns[at.cell()] == 9000
   expect world.ledger.grown - before.grown == world.ledger.ferns.sum() - before.ferns.sum()
 }
+
+test "a newcomer can't eat the ferns that are buried under a crag" {
+  var world = World.new(1)
+  beside = Spot { x: 9000, y: 1800 }
+  world.paint(Dab { brush: :crags, at: Spot { x: 9200, y: 1800 } })
+  buried = Spot { x: 9150, y: 1850 }.cell()
+  before = world.ledger.ferns[buried]
+  world.welcome(:muttaburrasaurus, beside)
+  expect before > 0 and world.ledger.ferns[buried] == before
+  expect world.ledger.fat[world.animals.size - 1] > 0
+}
+
+test "closing a pass moves its road to the others" {
+  var open = World.new(1), closed = World.new(1)
+  for x in 3800..=4700 by 100 { closed.paint(Dab { brush: :crags, at: Spot { x, y: 850 } }) }
+  run_to(edit open, 400)
+  run_to(edit closed, 400)
+  (upper_road, lower_road) = (Spot { x: 5400, y: 550 }, Spot { x: 5400, y: 2650 })
+  expect wear_near(closed, upper_road) * 2 < wear_near(open, upper_road)
+  expect wear_near(closed, lower_road) > wear_near(open, lower_road)
+}
+
+fn wear_near(world: World, at: Spot) -> Int {
+  grid.cells_around(at, 300).sum(cell => world.ground.wear(cell))
+}
+
+test "a forest full of fern beds persuades more of the herd to stay" {
+  var lean = World.new(1), lush = World.new(1)
+  for x in 300..3400 by 600 {
+    for y in 300..3600 by 600 { lush.paint(Dab { brush: :ferns, at: Spot { x, y } }) }
+  }
+
+  run_to(edit lean, 3 * calendar.ticks_per_year + 300, :bitter)
+  run_to(edit lush, 3 * calendar.ticks_per_year + 300, :bitter)
+  expect lush.tallies[3].stayers.chose > lean.tallies[3].stayers.chose + 15
+}

@@ -46,7 +46,10 @@ fn crag_on(cell: Cell, air: Air) -> Crag {
 // Every cell of a bed has one, whose tips stand out of the snow. Poorer ground has only a few.
 fn fern_on(cell: Cell, world: World, air: Air) -> Plant? {
   soil = F32(world.ground.soil[cell]) / 100
-  lushness = smoothstep(0.55, 0.75, soil)
+
+  // A bed that's been cleared stops growing, but its ferns stand until they're eaten.
+  lushness =
+    max(smoothstep(0.55, 0.75, soil), smoothstep(7000, 11_000, F32(world.ledger.ferns[cell])))
   if luck(cell, 4) > 0.06 + soil * 0.9 + lushness { return none }
   foot = foot_on(cell, 0.9, air)
   snow = (air.snow * (1 - air.day(foot.x)) * 100).to_int_clamped(0, 100)
