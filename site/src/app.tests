@@ -161,7 +161,7 @@ fn is_bone_white(color: TestColor) -> Bool { color.r > 225 and color.g > 215 and
 
 test "summer shows fern beds, crags, trees and last winter's bones" {
   set_time_limit(480s)
-  (tab, world) = (open_at(60), world_at(60))
+  (tab, world) = (open_at(10), world_at(10))
   look(tab)
   (bed, ridge, heath) =
     (Spot { x: 5050, y: 950 }, Spot { x: 4000, y: 2500 }, untouched_ground(world))
@@ -174,7 +174,7 @@ test "summer shows fern beds, crags, trees and last winter's bones" {
 
   // Bones fade with time, and those in a bed are soon hidden by its ferns.
   in_view = world.bones.filter(
-    bones => world.tick - bones.died < 300 and world.ground.soil[bones.at.cell()] < 55
+    bones => world.tick - bones.died < 140 and world.ground.soil[bones.at.cell()] < 55
   )
   expect in_view.any(bones => any_near(tab, bones.at, is_bone_white))
   expect not any_near(tab, heath, is_bone_white)

@@ -8,7 +8,8 @@ import ./land
 // What's left where an animal died. `died` is a tick.
 pub data Bones { at: Spot, size: Int, died: Int }
 
-pub const bones_last = ticks_per_year
+// A winter's bones are gone by the end of the next summer.
+pub const bones_last = 280
 
 // A kind with fewer members than this is joined in summer by strays from the north.
 pub const fewest_of_a_kind = 6

@@ -93,8 +93,10 @@ test "a herd that's walled in never reaches the north" {
 test "in a barren land all starve and leave bones, and strays return once ferns do" {
   var world = World.new(1)
   for cell in 0..cell_count { world.ground.terrain[cell] = :crag }
+  run_to(edit world, 330)
+  expect world.bones.size > 100
   run_to(edit world, 700)
-  expect world.animals.is_empty() and world.bones.size > 100
+  expect world.animals.is_empty() and world.bones.is_empty()
   world.ground = landscape.first_land(1)
   run_to(edit world, 900)
   expect Species.all.all(species => world.count_of(species) >= lifetime.fewest_of_a_kind)

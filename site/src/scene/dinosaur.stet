@@ -41,7 +41,7 @@ pub data Build {
 
 // Leaellynasaura has great eyes for the dark, and a banded tail that's longer than the rest of it.
 const runner = Build {
-  hide: rgb(0.8, 0.66, 0.42),
+  hide: rgb(0.9, 0.74, 0.46),
   girth: vec2(0.28, 0.17),
   hip: 0.5,
   head: vec2(0.48, 0.84),
@@ -55,7 +55,7 @@ const runner = Build {
 
 // Kunbarrasaurus is low, wide and armored.
 const tank = Build {
-  hide: rgb(0.42, 0.27, 0.2),
+  hide: rgb(0.52, 0.2, 0.17),
   girth: vec2(0.48, 0.23),
   hip: 0.36,
   head: vec2(0.68, 0.34),
@@ -69,7 +69,7 @@ const tank = Build {
 
 // Muttaburrasaurus is a giant with a swollen nose.
 const giant = Build {
-  hide: rgb(0.36, 0.36, 0.5),
+  hide: rgb(0.38, 0.32, 0.62),
   girth: vec2(0.4, 0.23),
   hip: 0.56,
   head: vec2(0.66, 0.82),
@@ -101,7 +101,7 @@ pub fn Dinosaur.of(animal: Animal, fullness: Percent, air: Air) -> Dinosaur {
     scale,
     facing: if animal.faces_north { 1 } else { -1 },
     build,
-    mantle: animal.phase.plan.map(color_of) else (build.hide * 0.45),
+    mantle: animal.phase.plan.map(color_of) else (build.hide * 0.75),
     gait: walked * 0.036 / scale + F32(animal.id % 7),
     stride: saturate(paces / 30),
     stoop: smoothstep(1, 3, F32(animal.stoop) + stooping),
