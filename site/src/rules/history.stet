@@ -134,13 +134,9 @@ pub fn History.paint(edit self, dab: Dab) {
     identical(dawn_of(@script, tick), dawn_of(old @script, tick))
   }
 
-  spec before = @script
   now = @dawn.tick
   @kept.retain(world => world.tick <= now)
   @script.dabs.get_or_insert(now, []).push(dab)
-  prove every tick in 0..=now { identical(dawn_of(@script, tick), dawn_of(before, tick)) } by {
-    future_leaves_past_alone(@script, before, tick)
-  }
 }
 
 // Changes one year's winter. That year has to be lived again, so this goes back to before it.
@@ -150,12 +146,8 @@ pub fn History.choose_winter(edit self, year: Size, winter: Winter) {
     identical(dawn_of(@script, tick), dawn_of(old @script, tick))
   }
 
-  spec before = @script
   eve = max(year * ticks_per_year - 1, 0)
   @return_toward(eve)
   @kept.retain(world => world.tick <= eve)
   @script.winters[year] = winter
-  prove every tick in 0..=eve { identical(dawn_of(@script, tick), dawn_of(before, tick)) } by {
-    future_leaves_past_alone(@script, before, tick)
-  }
 }
