@@ -13,9 +13,10 @@ with test_tabs
 const canvas = "canvas"
 
 // The page, at a time in its second year. Drawing is slow, so it's off until a test looks.
-fn open_at(time_of_year: Int) -> BrowserTab {
+fn open_at(time_of_year: Int, has_touch: Bool = false) -> BrowserTab {
   tab = open_blank_tab()
   tab.add_gpu()
+  if has_touch { tab.add_touch_screen() }
   tab.resize(960, 600)
   tab.set_frame_rate(10)
   tab.visit("/")
@@ -218,6 +219,31 @@ test "each brush paints along the drag, and going back in time unpaints it" {
   expect not is_water(color_on(tab, lake)) and is_water(color_on(tab, river))
 }
 
+test "a ring under the pointer shows the brush's reach" {
+  set_time_limit(480s)
+  (tab, heath) = (open_at(100), Spot { x: 7200, y: 1500 })
+  point_at(tab, heath)
+  look(tab)
+  expect color_on(tab, Spot.near(heath.x + 240, heath.y)).b
+    > color_on(tab, Spot.near(heath.x + 300, heath.y)).b + 60
+}
+
+test "a finger's tap paints, and a pinch zooms without painting" {
+  set_time_limit(480s)
+  tab = open_at(100, has_touch: true)
+  growth = tab.texts(css(".energy dd"))[3]
+  tab.finger_down(css(canvas), 600.0, 300.0)
+  tab.finger_down(css(canvas), 700.0, 300.0, finger: 2)
+  tab.finger_move(css(canvas), 800.0, 300.0, finger: 2)
+  tab.finger_up(finger: 2)
+  tab.finger_up()
+  wait(200ms)
+  expect tab.is_enabled("Zoom out") and tab.texts(css(".energy dd"))[3] == growth
+  tab.tap(css(canvas))
+  wait(200ms)
+  expect tab.texts(css(".energy dd"))[3] != growth
+}
+
 // ## The controls
 
 test "the film can be played, paused and sped up" {
@@ -287,6 +313,9 @@ test "picking an animal rings it, and shows the reasons for its choice" {
     and tab.is_visible("Why it chose to walk")
   expect tab.texts(css(".reason"))[..2]
     == ["Fat {outlook.fullness}% full", "Size {outlook.size} of 100"]
+
+  // So large an animal's size argues for walking, and its bar is on that side.
+  expect tab.count(css(".reason:nth-of-type(2) i.walk")) == 1
 
   below = Spot.near(walker.at.x, walker.at.y + 60)
   look(tab)
