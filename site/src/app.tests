@@ -236,6 +236,7 @@ test "a finger's tap paints, and a pinch zooms without painting" {
   tab.finger_down(css(canvas), 700.0, 300.0, finger: 2)
   tab.finger_move(css(canvas), 800.0, 300.0, finger: 2)
   tab.finger_up(finger: 2)
+  tab.finger_move(css(canvas), 560.0, 300.0)
   tab.finger_up()
   wait(200ms)
   expect tab.is_enabled("Zoom out") and tab.texts(css(".energy dd"))[3] == growth

@@ -17,6 +17,9 @@ pub var hovering: Vec2? = none
 var pointers = Pointers.new()
 var last_dab: Spot? = none
 
+// A gesture that has had a second finger never paints, even after that finger lifts.
+var may_paint = false
+
 pub fn pick_up(chosen: Brush?) { @brush = chosen }
 
 fn point_of(event: PointerEvent) -> Vec2 { vec2(F32(event.x), F32(event.y)) }
@@ -24,14 +27,14 @@ fn point_of(event: PointerEvent) -> Vec2 { vec2(F32(event.x), F32(event.y)) }
 // A finger may be the first of a pinch, so it doesn't paint until it moves or lifts.
 pub fn press(event: PointerEvent) {
   @pointers.press(event)
-  @last_dab = none
-  if not event.touch and event.button == 0 { paint_to(point_of(event)) }
+  (@last_dab, @may_paint) = (none, event.button == 0 and @pointers.count() == 1)
+  if @may_paint and not event.touch { paint_to(point_of(event)) }
 }
 
 pub fn move(event: PointerEvent) {
   @hovering = if event.touch { none } else { point_of(event) }
   motion = @pointers.move(event) else return
-  if @brush is none or motion.pointer_count > 1 { return session.move_lens(motion) }
+  if @brush is none or not @may_paint { return session.move_lens(motion) }
   if @last_dab is none {
     paint_to(point_of(event) - vec2(F32(motion.dx), F32(motion.dy)))
   }
