@@ -13,11 +13,11 @@ with test_tabs
 const canvas = "canvas"
 
 // The page, at a time in its second year. Drawing is slow, so it's off until a test looks.
-fn open_at(time_of_year: Int, has_touch: Bool = false) -> BrowserTab {
+fn open_at(time_of_year: Int, has_touch: Bool = false, is_large: Bool = false) -> BrowserTab {
   tab = open_blank_tab()
   tab.add_gpu()
   if has_touch { tab.add_touch_screen() }
-  tab.resize(960, 600)
+  if is_large { tab.resize(1366, 768) } else { tab.resize(960, 600) }
   tab.set_frame_rate(10)
   tab.visit("/")
   tab.set_gpu_drawing(false)
@@ -243,6 +243,135 @@ test "a finger's tap paints, and a pinch zooms without painting" {
   tab.tap(css(canvas))
   wait(200ms)
   expect tab.texts(css(".energy dd"))[3] != growth
+}
+
+// ## Strokes and the land's edges
+
+// In the large window, the picture is 1366 by 657 pixels and the horizon is at 210.
+type Pixel = (Int, Int)
+
+fn point_at_pixel(tab: BrowserTab, pixel: Pixel) {
+  tab.point_at(css(canvas), F64(pixel.0), F64(pixel.1))
+}
+
+// Presses at the first pixel, goes to each of the others in one move, and lets go.
+fn draw(tab: BrowserTab, tool: Str, path: [Pixel]) {
+  tab.click(tool)
+  point_at_pixel(tab, path[0])
+  tab.pointer_down()
+  for pixel in path[1..] { point_at_pixel(tab, pixel) }
+  tab.pointer_up()
+}
+
+fn wet_ones(tab: BrowserTab, pixels: [Pixel]) -> List<Pixel> {
+  pixels.filter(((x, y)) => is_water(tab.color_at(css(canvas), F64(x), F64(y))))
+}
+
+fn energy_figures(tab: BrowserTab) -> List<Text> {
+  wait(200ms)
+  tab.texts(css(".energy dd"))
+}
+
+fn holds_the_herd(tab: BrowserTab) -> Bool {
+  scrub(tab, 450)
+  tab.has_text(css(".story"), ", and 0 have reached the sunlit pasture.")
+}
+
+test "a wall that's drawn briskly down from the sky, or up into it, holds the herd" {
+  set_time_limit(480s)
+  (from, step, moves) = each((205, 30, 15), (655, -30, 16))
+  tab = open_at(100, is_large: true)
+  draw(tab, "Crags", List.filled_by(moves + 1, k => (700, from + k * step)))
+  expect holds_the_herd(tab)
+}
+
+test "a wall that's drawn in one move holds the herd, and isn't there the tick before" {
+  set_time_limit(480s)
+  (tab, wall) = (open_at(100, is_large: true), Spot { x: 4920, y: 1800 })
+  draw(tab, "Crags", [(700, 150), (700, 655)])
+  look(tab)
+  expect any_near(tab, wall, is_stone)
+  expect holds_the_herd(tab)
+  scrub(tab, 99)
+  look(tab)
+  expect not any_near(tab, wall, is_stone)
+}
+
+test "a slanting stroke meets the horizon where its path crosses it" {
+  set_time_limit(480s)
+  tab = open_at(100, is_large: true)
+  draw(tab, "Water", [(1000, 110), (1200, 310)])
+  look(tab)
+  wet: List<Pixel> = [(1105, 215), (1150, 260), (1200, 310)]
+  expect wet_ones(tab, wet + [(1000, 215), (1200, 215)]) == wet
+}
+
+test "a stroke that goes round by the sky doesn't paint the horizon in between" {
+  set_time_limit(480s)
+  tab = open_at(100, is_large: true)
+  draw(tab, "Water", [(1000, 300), (1000, 100), (1250, 100), (1250, 300)])
+  look(tab)
+  wet: List<Pixel> = [(1000, 215), (1000, 255), (1250, 215), (1250, 255)]
+  expect wet_ones(tab, wet + [(1125, 215), (1125, 300)]) == wet
+}
+
+test "a stroke that goes round below the picture doesn't paint its edge in between" {
+  set_time_limit(480s)
+  tab = open_at(100, is_large: true)
+  draw(tab, "Water", [(1000, 550), (1000, 740), (1200, 740), (1200, 550)])
+  look(tab)
+  wet: List<Pixel> = [(1000, 600), (1000, 652), (1200, 600), (1200, 652)]
+  expect wet_ones(tab, wet + [(1100, 652), (1100, 600)]) == wet
+}
+
+test "a stroke that's all in the sky plants nothing" {
+  set_time_limit(480s)
+  tab = open_at(100, is_large: true)
+  before = energy_figures(tab)
+  draw(tab, "Ferns", [(600, 100), (1000, 200)])
+  expect energy_figures(tab) == before
+}
+
+test "a finger's stroke from the sky reaches the horizon" {
+  set_time_limit(480s)
+  tab = open_at(100, has_touch: true, is_large: true)
+  tab.click("Water")
+  tab.finger_down(css(canvas), 1000.0, 20.0)
+  tab.finger_move(css(canvas), 1000.0, 640.0)
+  tab.finger_up()
+  look(tab)
+  expect wet_ones(tab, [(1000, 215), (1100, 215)]) == [(1000, 215)]
+}
+
+test "a click that slips from the sky onto the land plants it" {
+  set_time_limit(480s)
+  tab = open_at(100, is_large: true)
+  before = energy_figures(tab)
+  draw(tab, "Ferns", [(1000, 209), (1000, 211)])
+  expect energy_figures(tab) != before
+}
+
+// The figures were recorded from the page, so that a change in where dabs fall is noticed.
+test "strokes and taps that stay on the land plant just so many ferns" {
+  set_time_limit(480s)
+  tab = open_at(100, has_touch: true, is_large: true)
+  draw(tab, "Ferns", [
+    (900, 300), (903, 301), (907, 300), (912, 420), (1100, 425), (1104, 430), (950, 640),
+  ])
+  expect energy_figures(tab)[3] == "21,537,953"
+
+  tab.finger_down(css(canvas), 500.0, 400.0)
+  tab.finger_move(css(canvas), 509.0, 400.0)
+  tab.finger_up()
+  expect energy_figures(tab)[3] == "21,637,109"
+
+  tab.finger_down(css(canvas), 700.0, 400.0)
+  for (x, y) in [(709.0, 400.0), (700.0, 420.0), (760.0, 560.0)] {
+    tab.finger_move(css(canvas), x, y)
+  }
+
+  tab.finger_up()
+  expect energy_figures(tab)[3] == "22,197,011"
 }
 
 // ## The controls
