@@ -3,10 +3,9 @@
 import shading { Vec2, vec2 }
 import extra/gestures { Pointers }
 import ./portrait
-import ./rules/grid { Spot }
 import ./rules/land { Brush, Dab }
 import ./session
-import ./stroke
+import ./stroke { Stroke }
 
 // With no brush, the hand only watches.
 pub var brush: Brush? = Brush.ferns
@@ -15,47 +14,56 @@ pub var brush: Brush? = Brush.ferns
 pub var hovering: Vec2? = none
 
 var pointers = Pointers.new()
-var last_dab: Spot? = none
+var stroke = Stroke.new(Vec2.zero())
 
-// A gesture that has had a second finger never paints, even after that finger lifts.
-var may_paint = false
+// The id of the pointer that's drawing the stroke. A gesture that has had a second finger never
+// paints, even after that finger lifts.
+var painter: Int? = none
 
 pub fn pick_up(chosen: Brush?) { @brush = chosen }
 
 fn point_of(event: PointerEvent) -> Vec2 { vec2(F32(event.x), F32(event.y)) }
 
+fn paces_of(event: PointerEvent) -> Vec2 { session.lens.paces_under(point_of(event)) }
+
 // A finger may be the first of a pinch, so it doesn't paint until it moves or lifts.
 pub fn press(event: PointerEvent) {
   @pointers.press(event)
-  (@last_dab, @may_paint) = (none, event.button == 0 and @pointers.count() == 1)
-  if @may_paint and not event.touch { paint_to(point_of(event)) }
+  @painter = if event.button == 0 and @pointers.count() == 1 { event.id } else { none }
+  @stroke = Stroke.new(paces_of(event))
+  if @painter == event.id and not event.touch { paint() }
 }
 
 pub fn move(event: PointerEvent) {
   @hovering = if event.touch { none } else { point_of(event) }
-  motion = @pointers.move(event) else return
-  if @brush is none or not @may_paint { return session.move_lens(motion) }
-  if @last_dab is none {
-    paint_to(point_of(event) - vec2(F32(motion.dx), F32(motion.dy)))
-  }
-
-  paint_to(point_of(event))
+  motion = @pointers.move(event)
+  if motion is some(moved) and (@brush is none or @painter is none) { session.move_lens(moved) }
+  if @painter != event.id { return }
+  if motion is none { @stroke.waver_to(paces_of(event)) } else { @stroke.drag_to(paces_of(event)) }
+  if motion is not none or not event.touch { paint() }
 }
 
 pub fn lift(event: PointerEvent) {
-  if not @pointers.lift(event) { return }
-  if @brush is none {
+  is_tap = @pointers.lift(event)
+  if @painter == event.id {
+    @painter = none
+    @stroke.lift_at(paces_of(event), is_tap and event.touch)
+    paint()
+  }
+
+  if is_tap and @brush is none {
     spot = session.lens.spot_under(point_of(event)) else return session.watch(none)
     session.watch(portrait.animal_near(spot, session.world.animals))
-  } else if event.touch {
-    paint_to(point_of(event))
   }
 }
 
 // While the viewer drags the view, it doesn't follow an animal.
 pub live is_down = @pointers.count() > 0
 
-pub fn cancel(event: PointerEvent) { @pointers.cancel(event) }
+pub fn cancel(event: PointerEvent) {
+  @pointers.cancel(event)
+  if @painter == event.id { @painter = none }
+}
 
 pub fn leave() { @hovering = none }
 
@@ -64,16 +72,9 @@ pub fn turn_wheel(event: PointerEvent) {
   session.move_lens(gestures.wheel(event, always_zooms: true))
 }
 
-fn paint_to(point: Vec2) {
+// With no brush the dabs are dropped, so that one picked up in mid-drag starts from there.
+fn paint() {
+  spots = @stroke.take_dabs()
   held = @brush else return
-  spot = session.lens.spot_under(point) else {
-    @last_dab = none
-    return
-  }
-
-  spots: List<Spot> = if @last_dab is some(last) { stroke.dabs_between(last, spot) } else { [spot] }
-  for at in spots {
-    session.paint(Dab { brush: held, at })
-    @last_dab = at
-  }
+  for at in spots { session.paint(Dab { brush: held, at }) }
 }

@@ -3,6 +3,7 @@
 import shading { Camera2d, Vec2, clamp, vec2 }
 import extra/gestures { Motion }
 import ../rules/grid { Spot, cell_paces, columns, rows }
+import ./bounds
 
 const sky_share: F32 = 0.32
 pub const most_zoom: F32 = 5
@@ -38,15 +39,13 @@ pub fn Lens.camera(self) -> Camera2d {
 // The place in the picture that's under a point of the canvas.
 pub fn Lens.under(self, point: Vec2) -> Vec2 { @camera().top_left + point / @size * @camera().size }
 
-// The place on the land that's under a point of the canvas, or none in the sky.
-pub fn Lens.spot_under(self, point: Vec2) -> Spot? {
-  paces = @under(point) / vec2(1, @tilt()) * F32(cell_paces)
-  if paces.y < 0 {
-    none
-  } else {
-    Spot.near(paces.x.to_int_clamped(), paces.y.to_int_clamped())
-  }
+// The same in paces, which may be off the land.
+pub fn Lens.paces_under(self, point: Vec2) -> Vec2 {
+  @under(point) / vec2(1, @tilt()) * F32(cell_paces)
 }
+
+// The place on the land that's under a point of the canvas, or none in the sky.
+pub fn Lens.spot_under(self, point: Vec2) -> Spot? { bounds.spot_at(@paces_under(point)) }
 
 pub fn Lens.resize(edit self, size: Vec2) {
   @size = size.max(vec2(1, 1))
