@@ -1,3 +1,6 @@
+import vectors
+import ./rules/land { Dab, Land }
+
 test "a stroke has no gaps, and ends near the pointer" (from: Spot, to: Spot) {
   var last = from
   for spot in dabs_between(from, to) {
@@ -9,3 +12,156 @@ test "a stroke has no gaps, and ends near the pointer" (from: Spot, to: Spot) {
 }
 
 expect dabs_between(Spot { x: 5, y: 5 }, Spot { x: 5, y: 5 }).is_empty()
+
+// ## Any stroke, on the land or off it
+
+type Place = vectors.Vec2<F64>
+type FarAlong = Int where -3000 <= it <= 12_600
+type FarAcross = Int where -3000 <= it <= 6600
+type Short = Int where -80 <= it <= 80
+type Tiny = Int where -15 <= it <= 15
+
+type Move = jump(FarAlong, FarAcross) | creep(Short, Short)
+type Moves = List<Move> where it.size <= 8
+type Wavers = List<(Tiny, Tiny)> where it.size <= 3
+
+// The pointer's positions, and the dabs that they gave. The first `early` of those came before it
+// had been off the land.
+data Drawn { path: List<Place>, dabs: List<Spot> = [], early: Size = 0 }
+
+fn place(x: Int, y: Int) -> Place { Place { x: F64(x), y: F64(y) } }
+
+fn path_of(press: Place, wavers: [(Tiny, Tiny)], moves: [Move]) -> List<Place> {
+  var path: List<Place> = [press]
+  for (x, y) in wavers { path.push(press + place(x, y)) }
+  for move in moves {
+    next = match move {
+      :jump(x, y) => place(x, y)
+      :creep(x, y) => path[path.size - 1] + place(x, y)
+    }
+
+    path.push(next)
+  }
+
+  path
+}
+
+// The last move is only heard of as the pointer lifts.
+fn draw(press: Place, wavers: [(Tiny, Tiny)], moves: [Move]) -> Drawn {
+  path = path_of(press, wavers, moves)
+  var stroke = Stroke.new(press.to_f32()), drawn = Drawn { path }
+  for k, at in path {
+    if k == path.size - 1 {
+      stroke.lift_at(at.to_f32(), false)
+    } else if k > wavers.size {
+      stroke.drag_to(at.to_f32())
+    } else if k > 0 {
+      stroke.waver_to(at.to_f32())
+    }
+
+    drawn.dabs.append(stroke.take_dabs())
+    if path[..k + 1].all(passed => is_within(1.0, passed)) { drawn.early = drawn.dabs.size }
+  }
+
+  drawn
+}
+
+fn is_within(margin: F64, at: Place) -> Bool {
+  -margin <= at.x <= 9600.0 + margin and -margin <= at.y <= 3600.0 + margin
+}
+
+// The points of each move that are within a margin of the land, found by walking it pace by pace.
+fn Drawn.stretches(self, margin: F64) -> List<List<Place>> {
+  List
+    .filled_by(@path.size, k => {
+      (from, to) = (@path[max(k - 1, 0)], @path[k])
+      paces = (to - from).length().to_int_clamped(0, 99_999) + 1
+      List
+        .filled_by(paces + 1, gone => from.mix(to, F64(gone) / F64(paces)))
+        .filter(at => is_within(margin, at))
+    })
+    .filter(points => not points.is_empty())
+}
+
+fn Drawn.has_dab_within(self, paces: F64, at: Place) -> Bool {
+  @dabs.any(dab => (place(dab.x, dab.y) - at).length() <= paces)
+}
+
+fn is_beside(stretch: [Place], paces: F64, dab: Spot) -> Bool {
+  (from, to, at) = (stretch[0], stretch[stretch.size - 1], place(dab.x, dab.y))
+  share = (at - from).dot(to - from) / max((to - from).length_squared(), 0.001)
+  (at - from.mix(to, share.clamp(0.0, 1.0))).length() <= paces
+}
+
+// The narrowest brush reaches 130 paces.
+test "all of a path that's on the land is dabbed, right up to its edges" (
+  x: FarAlong,
+  y: FarAcross,
+  wavers: Wavers,
+  moves: Moves,
+) {
+  drawn = draw(place(x, y), wavers, moves)
+  for stretch in drawn.stretches(-0.25) {
+    for k in 0..stretch.size by 10 { expect drawn.has_dab_within(75.0, stretch[k]) }
+  }
+
+  for k in 1..drawn.path.size {
+    (from, to) = (drawn.path[k - 1], drawn.path[k])
+    if (from.y < 0.0) == (to.y < 0.0) { continue }
+    crossing = from.mix(to, from.y / (from.y - to.y))
+    if 1.0 <= crossing.x <= 9599.0 { expect drawn.has_dab_within(2.0, crossing) }
+  }
+}
+
+test "nothing is dabbed but the part of a path that's on the land" (
+  x: FarAlong,
+  y: FarAcross,
+  wavers: Wavers,
+  moves: Moves,
+) {
+  drawn = draw(place(x, y), wavers, moves)
+  stretches = drawn.stretches(2.0)
+  for k, dab in drawn.dabs {
+    // While a stroke stays on the land it may round off a corner, by the spacing of its dabs.
+    allowed = if k < drawn.early { 66.0 } else { 3.0 }
+    expect stretches.any(stretch => is_beside(stretch, allowed, dab))
+  }
+}
+
+// Animals step along the land or across it, and never both at once.
+fn has_a_way_north(ground: Land) -> Bool {
+  var reached = Set.of([0]), frontier: List<Int> = [0]
+  while frontier.pop() is some(cell) {
+    if grid.column_of(cell) == grid.columns - 1 { return true }
+    for (right, down) in [(1, 0), (-1, 0), (0, 1), (0, -1)] {
+      next = grid.cell_at(grid.column_of(cell) + right, grid.row_of(cell) + down) else continue
+      if ground.terrain[next] == :crag or reached.has(next) { continue }
+      reached.add(next)
+      frontier.push(next)
+    }
+  }
+
+  false
+}
+
+type Inland = Int where 300 <= it <= 9300
+type Beyond = Int where 1 <= it <= 3000
+type Bends = List<(Inland, FarAcross)> where it.size <= 5
+
+expect has_a_way_north(Land {})
+
+test "crags drawn between the sky and the bottom of the picture leave no way north" (
+  top: (Inland, Beyond),
+  bends: Bends,
+  bottom: Inland,
+  is_upward: Bool,
+) {
+  var path: List<(Inland, FarAcross)> = [(top.0, -top.1)]
+  path.extend(bends)
+  path.push((bottom, 3599))
+  if is_upward { path.reverse() }
+  var ground = Land {}
+  drawn = draw(place(path[0].0, path[0].1), [], path[1..].map(((x, y)) => Move.jump(x, y)))
+  for at in drawn.dabs { ground.paint(Dab { brush: :crags, at }) }
+  expect not has_a_way_north(ground)
+}
