@@ -29,6 +29,10 @@ The world is handed its weather one tick at a time, and the code that makes choi
 
 **Nobody walks onto a crag.** It's proved that a step from open ground or water never ends on one. An animal that has a crag raised under it may climb down. That a wall holds a whole herd is only tested.
 
+**A stroke paints its path on the land.** The path is straight from each of the pointer's positions to the next. All of it that's on the land is painted, right up to the horizon and the other edges, at any speed or zoom. The part in the sky or beyond an edge paints nothing, and neither does a pinch or Watch. This is only tested: on generated paths, that the dabs leave no gaps, keep to the path and wall off the north, and in the browser, that the mouse and a finger give those paths.
+
+One question is open. No ground should be painted beyond the brush's reach from the path, but a stroke that stays on the land is also meant to keep its present shape, which can round off a sharp corner by some 60 paces. That's under two thirds of a cell. So a stroke rounds its corners until it's first off the land, and keeps to its path from then on.
+
 **Every departure leaves more for those who stay.** This is only tested, by living one winter with and without its walkers. It's also only tested that the herd stays divided and all three kinds live on for eight years, and that closing a pass or planting the forest changes what they do.
 
 Nothing about the drawing is proved. site/src/app.tests opens the page on a software GPU, and looks in the picture for the animals, plants, crags, water, roads, refuges, bones, snow and sky. It hasn't been run on a real GPU.
@@ -38,6 +42,8 @@ Nothing about the drawing is proved. site/src/app.tests opens the page on a soft
 - North is to the right. The night spreads from the left, and never reaches the far pasture.
 - A few leaving neighbors draw an animal along, but an emptying forest tempts it to stay.
 - Ferns never vanish, since their energy has to balance. Snow, rock and water only put them out of reach, and a cleared bed stands until it's eaten.
+- When the view is zoomed in, a drag that runs out of the picture goes on painting the land that's out of sight.
+- A finger's tap on the land is one dab, where it lifts.
 - Painting the past keeps whatever was painted later.
 - A kind that falls below six is joined in summer by strays from the north.
 - Trees are only scenery, and nothing is saved between visits.

@@ -343,6 +343,45 @@ test "a finger's stroke from the sky reaches the horizon" {
   expect wet_ones(tab, [(1000, 215), (1100, 215)]) == [(1000, 215)]
 }
 
+test "a stroke meets the horizon when the view is zoomed in" {
+  set_time_limit(480s)
+  tab = open_at(100, is_large: true)
+
+  // This zooms about the middle of the picture, and lifts the horizon to 169.
+  tab.scroll_by(css(canvas), 0.0, -600.0)
+  draw(tab, "Water", [(1250, 319), (1100, 19)])
+  look(tab)
+  wet: List<Pixel> = [(1178, 175), (1215, 250), (1250, 319)]
+  expect wet_ones(tab, wet + [(1100, 175), (1250, 175)]) == wet
+}
+
+test "Watch paints nothing as it crosses the horizon, even if a brush is then picked up" {
+  set_time_limit(480s)
+  tab = open_at(100, is_large: true)
+  before = energy_figures(tab)
+  tab.click("Watch")
+  point_at_pixel(tab, (1000, 400))
+  tab.pointer_down()
+  point_at_pixel(tab, (1000, 100))
+  tab.press("2")
+  point_at_pixel(tab, (900, 100))
+  tab.pointer_up()
+  expect tab.attribute("Ferns", "aria-pressed") == "true" and energy_figures(tab) == before
+}
+
+test "a pinch paints nothing, though its first finger has slipped across the horizon" {
+  set_time_limit(480s)
+  tab = open_at(100, has_touch: true, is_large: true)
+  before = energy_figures(tab)
+  tab.finger_down(css(canvas), 1000.0, 206.0)
+  tab.finger_move(css(canvas), 1000.0, 214.0)
+  tab.finger_down(css(canvas), 1100.0, 300.0, finger: 2)
+  tab.finger_move(css(canvas), 1200.0, 400.0, finger: 2)
+  tab.finger_up()
+  tab.finger_up(finger: 2)
+  expect tab.is_enabled("Zoom out") and energy_figures(tab) == before
+}
+
 test "a click that slips from the sky onto the land plants it" {
   set_time_limit(480s)
   tab = open_at(100, is_large: true)

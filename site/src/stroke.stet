@@ -1,4 +1,5 @@
-// Turns a drag into evenly spaced dabs, so that a quick one leaves no gaps in a wall.
+// Turns the pointer's path into dabs, so that a quick drag leaves no gaps in a wall. The path is
+// straight from each position to the next, and only the part that's on the land is dabbed.
 import shading { Vec2 }
 import ./rules/grid { Spot }
 import ./scene/bounds
@@ -6,7 +7,12 @@ import ./scene/bounds
 const spacing = 60
 
 // `pointer` is in paces, and may be off the land. Dabs wait in `unpainted` until they're taken.
-pub type Stroke { pointer: Vec2, last_dab: Spot? = none, unpainted: List<Spot> = [] }
+pub type Stroke {
+  pointer: Vec2,
+  has_left_land: Bool = false,
+  last_dab: Spot? = none,
+  unpainted: List<Spot> = [],
+}
 
 pub fn Stroke.new(pointer: Vec2) -> Stroke {
   var stroke = Stroke { pointer }
@@ -15,29 +21,46 @@ pub fn Stroke.new(pointer: Vec2) -> Stroke {
 }
 
 pub fn Stroke.drag_to(edit self, pointer: Vec2) {
-  @pointer = pointer
-  spot = bounds.spot_at(pointer) else {
-    @last_dab = none
-    return
-  }
+  from = replace(edit @pointer, pointer)
+  is_off_land = not bounds.is_on_land(pointer)
+  if is_off_land { @has_left_land = true }
+  (start, end) = bounds.part_on_land(from, pointer) else return
 
-  spots: List<Spot> = if @last_dab is some(last) { dabs_between(last, spot) } else { [spot] }
-  for at in spots { @dab(at) }
+  // Heading on from the last dab rounds off a corner a little. Only a stroke that has stayed on the
+  // land does that, and any other starts afresh from its path whenever a dab is due.
+  if @last_dab is some(last) and not @has_left_land {
+    @dab(dabs_between(last, end))
+  } else if is_off_land {
+    @dab([start] + dabs_between(start, end) + [end])
+    @last_dab = none
+  } else if not (@last_dab is some(last) and last.distance_to(end) < spacing) {
+    @dab([start] + dabs_between(start, end))
+  }
 }
 
-// A move so small that the press may still be a tap.
-pub fn Stroke.waver_to(edit self, pointer: Vec2) { @pointer = pointer }
+// A move so small that the press may still be a tap. It only counts if the land's edge is involved.
+pub fn Stroke.waver_to(edit self, pointer: Vec2) {
+  if @stays_on_land(pointer) { @pointer = pointer } else { @drag_to(pointer) }
+}
 
-// A finger's tap is one dab, where it lifts.
+// A finger's tap on the land is one dab, where it lifts.
 pub fn Stroke.lift_at(edit self, pointer: Vec2, is_finger_tap: Bool) {
-  if is_finger_tap { self = Stroke.new(pointer) }
+  if is_finger_tap and @stays_on_land(pointer) {
+    self = Stroke.new(pointer)
+  } else if pointer != @pointer {
+    @drag_to(pointer)
+  }
 }
 
 pub fn Stroke.take_dabs(edit self) -> List<Spot> { replace(edit @unpainted, []) }
 
-fn Stroke.dab(edit self, at: Spot) {
-  @unpainted.push(at)
-  @last_dab = at
+fn Stroke.stays_on_land(self, pointer: Vec2) -> Bool {
+  not @has_left_land and bounds.is_on_land(pointer)
+}
+
+fn Stroke.dab(edit self, spots: [Spot]) {
+  @unpainted.extend(spots)
+  if spots.last() is some(last) { @last_dab = last }
 }
 
 // The places to dab on the way from the last dab to the pointer. There are none until the pointer

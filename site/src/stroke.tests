@@ -1,3 +1,4 @@
+import shading { vec2 }
 import vectors
 import ./rules/land { Dab, Land }
 
@@ -12,6 +13,32 @@ test "a stroke has no gaps, and ends near the pointer" (from: Spot, to: Spot) {
 }
 
 expect dabs_between(Spot { x: 5, y: 5 }, Spot { x: 5, y: 5 }).is_empty()
+
+fn dabs_of_tap(press: Vec2, lift: Vec2) -> List<Spot> {
+  var stroke = Stroke.new(press)
+  stroke.waver_to(lift)
+  stroke.lift_at(lift, true)
+  stroke.take_dabs()
+}
+
+test "a finger's tap is dabbed where it lifts, or else on its way to the horizon" {
+  expect dabs_of_tap(vec2(500, 90), vec2(540, 20)) == [Spot { x: 540, y: 20 }]
+  expect dabs_of_tap(vec2(500, 20), vec2(540, -20)).last() == Spot { x: 520, y: 0 }
+  expect dabs_of_tap(vec2(500, -20), vec2(540, 20)) == [Spot { x: 520, y: 0 }]
+  expect dabs_of_tap(vec2(500, -20), vec2(540, -0.5)).is_empty()
+}
+
+test "a stroke along the horizon is dabbed, but not one just above it or past a corner" {
+  expect draw(place(0, 0), [], [:jump(600, 0)]).dabs.size == 11
+  expect draw(place(0, -1), [], [:jump(600, -1)]).dabs.is_empty()
+  expect draw(place(-300, 100), [], [:jump(100, -300)]).dabs.is_empty()
+}
+
+// Every dab of the present tick is painted again in each frame of a stroke.
+test "a slow stroke from the sky isn't dabbed at every move" {
+  drawn = draw(place(500, -10), [], List.filled(600, Move.creep(0, 5)))
+  expect 50 <= drawn.dabs.size <= 60
+}
 
 // ## Any stroke, on the land or off it
 
@@ -123,7 +150,8 @@ test "nothing is dabbed but the part of a path that's on the land" (
   stretches = drawn.stretches(2.0)
   for k, dab in drawn.dabs {
     // While a stroke stays on the land it may round off a corner, by the spacing of its dabs.
-    allowed = if k < drawn.early { 66.0 } else { 3.0 }
+    // Otherwise there's only rounding, by up to three paces each way at the land's far edges.
+    allowed = if k < drawn.early { 66.0 } else { 4.25 }
     expect stretches.any(stretch => is_beside(stretch, allowed, dab))
   }
 }

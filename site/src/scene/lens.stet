@@ -44,7 +44,7 @@ pub fn Lens.paces_under(self, point: Vec2) -> Vec2 {
   @under(point) / vec2(1, @tilt()) * F32(cell_paces)
 }
 
-// The place on the land that's under a point of the canvas, or none in the sky.
+// The place on the land that's under a point of the canvas, or none if it's off the land.
 pub fn Lens.spot_under(self, point: Vec2) -> Spot? { bounds.spot_at(@paces_under(point)) }
 
 pub fn Lens.resize(edit self, size: Vec2) {

@@ -13,6 +13,7 @@ test "a wide window shows all of the land, under a sky that can't be painted" {
   expect is_at(lens, 0, 160.1, Spot { x: 0, y: 0 })
   expect is_at(lens, lens.size.x, 500, Spot { x: 9599, y: 3599 })
   expect lens.spot_under(vec2(300, 159)) is none
+  expect lens.spot_under(vec2(300, 501)) is none and lens.spot_under(vec2(-1, 300)) is none
 }
 
 test "zooming keeps the same ground under the pointer" {
