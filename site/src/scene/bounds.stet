@@ -13,7 +13,9 @@ fn margins_of(place: Vec2) -> [F32; 4] {
 
 pub fn is_on_land(place: Vec2) -> Bool { margins_of(place).all(margin => margin >= 0) }
 
-pub fn spot_at(place: Vec2) -> Spot? { if is_on_land(place) { spot_near(place) } else { none } }
+pub fn spot_at(place: Vec2) -> Spot? {
+  if is_on_land(place) { spot_near(place) } else { none }
+}
 
 // Where a straight line starts and ends on the land, or none if it misses the land.
 pub fn part_on_land(from: Vec2, to: Vec2) -> (Spot, Spot)? {
@@ -30,4 +32,6 @@ pub fn part_on_land(from: Vec2, to: Vec2) -> (Spot, Spot)? {
   (spot_near(from + (to - from) * head), spot_near(to + (from - to) * tail))
 }
 
-fn spot_near(place: Vec2) -> Spot { Spot.near(place.x.to_int_clamped(), place.y.to_int_clamped()) }
+fn spot_near(place: Vec2) -> Spot {
+  Spot.near(place.x.to_int_clamped(), place.y.to_int_clamped())
+}
