@@ -35,6 +35,16 @@ pub data Day { tick: Int, weather: Weather, crowd: Crowd, routes: read Routes }
 // `account` is the animal's place in the ledger.
 pub fn live(edit animal: Animal, account: Size, day: Day, edit ground: Land, edit ledger: Ledger) {
   claim ledger.fat.size == old ledger.fat.size and ledger.grown == old ledger.grown
+  claim animal.id == old animal.id
+
+  // It feeds and pays from its own account alone.
+  claim every other, fat in old ledger.fat {
+    if other == account {
+      ledger.fat[other] <= fat + (old animal).mouthful()
+    } else {
+      ledger.fat[other] == fat
+    }
+  }
 
   animal.follow_calendar(day.tick)
   (animal.came_from, animal.is_eating) = (animal.at, false)

@@ -28,6 +28,22 @@ pub type World {
 }
   // All the fat in the ledger belongs to a living animal.
   claim @ledger.fat.size == @animals.size
+  // No two animals share an id.
+  claim every later, animal in @animals {
+    animal.id < @next_id and every earlier in 0..later { @animals[earlier].id < animal.id }
+  }
+  claim every method { @next_id >= old @next_id }
+
+// Whether the animals of an earlier world are all still in their accounts, and any others are new.
+spec fn World.only_adds_to(self, earlier: World) -> Bool {
+  @animals.size >= earlier.animals.size and every account, animal in @animals {
+    if account < earlier.animals.size {
+      animal == Animal { ..earlier.animals[account], size: animal.size }
+    } else {
+      animal.id >= earlier.next_id
+    }
+  }
+}
 
 pub fn World.new(seed: Int) -> World {
   claim result.tick == 0
@@ -49,6 +65,9 @@ pub fn World.new(seed: Int) -> World {
 
 // Adds a grown animal, which has only the fat that it gets from the ferns around it.
 fn World.welcome(edit self, species: Species, at: Spot) {
+  claim @only_adds_to(old self) and @animals[..old @animals.size] == old @animals
+  claim @ledger.fat[..old @animals.size] == old @ledger.fat
+
   age = roll(species.lifespan_years - 2, @next_id, -3) + 1
   newcomer = Animal.adult(@next_id, species, @tick - age * calendar.ticks_per_year, at)
   @next_id += 1
@@ -75,16 +94,24 @@ pub fn World.paint(edit self, dab: Dab) {
 pub fn World.step(edit self, today: Weather) {
   claim @tick == old @tick + 1
 
+  // An id that has gone doesn't come back.
+  claim every after in @animals {
+    after.id >= old @next_id or any before in old @animals { before.id == after.id }
+  }
+
+  // Nobody comes by another's fat, whoever dies or hatches. It gains one mouthful at most.
+  claim every was, before in old @animals {
+    every now, after in @animals {
+      if after.id == before.id { @ledger.fat[now] <= old @ledger.fat[was] + before.mouthful() }
+    }
+  }
+
   @tick += 1
   if calendar.time_of_year(@tick) == 0 { @tallies.push(Tally {}) }
   @make_choices()
   @survey_routes()
   @grow_ferns()
-  day = Day { tick: @tick, weather: today, crowd: Crowd.of(@animals), routes: @routes.value }
-  for account in 0..@animals.size {
-    herd.live(edit @animals[account], account, day, edit @ground, edit @ledger)
-  }
-
+  @live_the_day(today)
   @bury_the_dead()
   @raise_the_young()
   @welcome_strays()
@@ -92,6 +119,11 @@ pub fn World.step(edit self, today: Weather) {
 
 // This isn't given the weather, not even today's.
 fn World.make_choices(edit self) {
+  claim @animals.size == old @animals.size and every account, before in old @animals {
+    after = @animals[account]
+    after == Animal { ..before, phase: after.phase, outlook: after.outlook, leanest: after.leanest }
+  }
+
   for account in 0..@animals.size {
     if not @animals[account].is_choosing(@tick) { continue }
     outlook = herd.outlook_of(@animals[account], @ledger.fat[account], @animals)
@@ -112,6 +144,8 @@ fn World.survey_routes(edit self) {
 const turns = 6
 
 fn World.grow_ferns(edit self) {
+  claim @ledger.fat == old @ledger.fat
+
   night_edge = calendar.night_edge(@tick)
   for cell in 0..cell_count {
     if (cell + grid.row_of(cell) + @tick) % turns != 0 { continue }
@@ -121,8 +155,45 @@ fn World.grow_ferns(edit self) {
   }
 }
 
+fn World.live_the_day(edit self, today: Weather) {
+  claim @animals.size == old @animals.size and every account, before in old @animals {
+    @animals[account].id == before.id
+      and @ledger.fat[account] <= old @ledger.fat[account] + before.mouthful()
+  }
+
+  day = Day { tick: @tick, weather: today, crowd: Crowd.of(@animals), routes: @routes.value }
+  for account in 0..@animals.size {
+    invariant every other, before in old @animals {
+      if other < account {
+        @ledger.fat[other] <= old @ledger.fat[other] + before.mouthful()
+      } else {
+        @animals[other] == before and @ledger.fat[other] == old @ledger.fat[other]
+      }
+    }
+
+    herd.live(edit @animals[account], account, day, edit @ground, edit @ledger)
+  }
+}
+
 fn World.bury_the_dead(edit self) {
+  // Each survivor is as it was and has just the fat that it had, though its account may have moved.
+  claim every now, after in @animals {
+    any was, before in old @animals { after == before and @ledger.fat[now] == old @ledger.fat[was] }
+  }
+
+  // The starved and the very old are buried, and nobody else.
+  claim every was, before in old @animals {
+    @animals.has(before) != lifetime.is_dying(before, old @ledger.fat[was], @tick)
+  }
+
   for account in reverse 0..@animals.size {
+    invariant @animals[..account] == (old @animals)[..account]
+    invariant @ledger.fat[..account] == (old @ledger.fat)[..account]
+    invariant every was in account..old @animals.size {
+      @animals.has(old @animals[was])
+        != lifetime.is_dying(old @animals[was], old @ledger.fat[was], @tick)
+    }
+
     fat = @ledger.fat[account]
     if not lifetime.is_dying(@animals[account], fat, @tick) { continue }
     dead = @animals.remove(account)
@@ -138,6 +209,9 @@ fn World.bury_the_dead(edit self) {
 }
 
 fn World.raise_the_young(edit self) {
+  claim @only_adds_to(old self)
+  claim every account, fat in old @ledger.fat { @ledger.fat[account] <= fat }
+
   for account in 0..@animals.size {
     if lifetime.is_nesting(@animals[account], @ledger.fat[account], @tick) { @nest(account) }
     if lifetime.is_growing(@animals[account], @ledger.fat[account], @tick) {
@@ -148,6 +222,14 @@ fn World.raise_the_young(edit self) {
 }
 
 fn World.nest(edit self, parent: Size) {
+  claim @only_adds_to(old self) and @animals[..old @animals.size] == old @animals
+
+  // A hatchling's fat is all from its own parent, and nobody else's changes.
+  claim every account, fat in old @ledger.fat {
+    given = if account == parent { @ledger.fat[old @animals.size..].sum() } else { 0 }
+    @ledger.fat[account] == fat - given
+  }
+
   hatchling = lifetime.hatchling_of(@animals[parent], @next_id, @tick)
   if @count_of(hatchling.species) >= hatchling.species.nests { return }
   @ledger.hatch(parent, lifetime.yolk_for(hatchling))
@@ -156,6 +238,9 @@ fn World.nest(edit self, parent: Size) {
 }
 
 fn World.welcome_strays(edit self) {
+  claim @only_adds_to(old self) and @animals[..old @animals.size] == old @animals
+  claim @ledger.fat[..old @animals.size] == old @ledger.fat
+
   if calendar.season_of(@tick) != :summer or @tick % 10 != 0 { return }
   for species in Species.all {
     if @count_of(species) >= lifetime.fewest_of_a_kind { continue }
