@@ -36,6 +36,8 @@ pub data Day { tick: Int, weather: Weather, crowd: Crowd, routes: read Routes }
 pub fn live(edit animal: Animal, account: Size, day: Day, edit ground: Land, edit ledger: Ledger) {
   claim ledger.fat.size == old ledger.fat.size and ledger.grown == old ledger.grown
   claim animal.id == old animal.id
+  claim ground.terrain == old ground.terrain
+  claim walking.is_one_step(old animal.at, animal.at, ground.terrain)
 
   // It feeds and pays from its own account alone.
   claim every other, fat in old ledger.fat {

@@ -12,13 +12,13 @@ pub const pasture_edge = 76
 pub const deepest_mark = 4000
 
 // `soil` runs from 0 to 100, which is a fern bed. `trodden` is worn by migrating feet, and `bedded`
-// by animals that shelter through the night. Each list has an entry for each cell.
+// by animals that shelter through the night.
 pub data Land {
   terrain: List<Terrain> = List.filled(cell_count, Terrain.open),
   soil: List<u8> = List.filled(cell_count, u8(0)),
   trodden: List<u16> = List.filled(cell_count, u16(0)),
   bedded: List<u16> = List.filled(cell_count, u16(0)),
-}
+} where terrain.size == soil.size == trodden.size == bedded.size == cell_count
 
 pub table Brush | radius: Int {
   ferns         | 240

@@ -1,10 +1,47 @@
 // Putting one foot in front of another.
 import ./animal { Animal }
-import ./grid { Spot }
-import ./land { Land }
+import ./grid { Cell, Spot, cell_count, cell_paces }
+import ./land { Land, Terrain }
+
+// A step is shorter than a cell. It goes along the land and then across it, and neither leg leads
+// onto a crag. One that had a crag raised under it may climb down.
+pub spec fn is_one_step(from: Spot, to: Spot, terrain: [Terrain]) -> Bool {
+  turn = Spot { x: to.x, y: from.y }
+  (to.x - from.x).abs() < cell_paces
+    and (to.y - from.y).abs() < cell_paces
+    and (terrain[turn.cell()] != :crag or terrain[from.cell()] == :crag)
+    and (terrain[to.cell()] != :crag or terrain[turn.cell()] == :crag)
+}
+
+spec fn share_a_side(one: Cell, other: Cell) -> Bool {
+  (grid.column_of(one) - grid.column_of(other)).abs()
+      + (grid.row_of(one) - grid.row_of(other)).abs()
+    == 1
+}
+
+// No step leads out of a pen of any shape, though its wall is one cell thick and its crags touch
+// only at their corners.
+pub proof fn walls_hold(pen: Set<Cell>, terrain: [Terrain], from: Spot, to: Spot) {
+  require terrain.size == cell_count
+  require every inside in pen {
+    terrain[inside] != :crag and every beside: Cell {
+      if share_a_side(inside, beside) { pen.has(beside) or terrain[beside] == :crag }
+    }
+  }
+
+  require pen.has(from.cell()) and is_one_step(from, to, terrain)
+  claim pen.has(to.cell())
+
+  turn = Spot { x: to.x, y: from.y }
+  prove turn.cell() == from.cell() or share_a_side(from.cell(), turn.cell())
+  prove to.cell() == turn.cell() or share_a_side(turn.cell(), to.cell())
+}
 
 // Moves an animal up to `pace` toward a place, and returns the effort that it took.
 pub fn walk(edit walker: Animal, toward: Spot, pace: Int, ground: Land) -> Size {
+  proved require 0 <= pace < cell_paces
+  claim is_one_step(old walker.at, walker.at, ground.terrain)
+
   // Nobody walks onto a crag. One that had a crag raised under it may climb down.
   claim if is_crag(walker.at, ground) { is_crag(old walker.at, ground) }
 

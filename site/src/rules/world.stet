@@ -12,6 +12,7 @@ import ./landscape
 import ./lifetime { Bones }
 import ./routes { Routes }
 import ./tally { Tally }
+import ./walking { is_one_step }
 import ./weather { Weather }
 
 // The ledger's accounts are in the same order as `animals`. There's a tally for each year so far.
@@ -45,6 +46,11 @@ spec fn World.only_adds_to(self, earlier: World) -> Bool {
   }
 }
 
+// Strays come in over open ground, at the land's northern edge.
+spec fn World.is_way_in(self, at: Spot) -> Bool {
+  at.column() == grid.columns - 1 and @ground.terrain[at.cell()] == :open
+}
+
 pub fn World.new(seed: Int) -> World {
   claim result.tick == 0
 
@@ -67,6 +73,7 @@ pub fn World.new(seed: Int) -> World {
 fn World.welcome(edit self, species: Species, at: Spot) {
   claim @only_adds_to(old self) and @animals[..old @animals.size] == old @animals
   claim @ledger.fat[..old @animals.size] == old @ledger.fat
+  claim every newcomer in @animals[old @animals.size..] { newcomer.at == at }
 
   age = roll(species.lifespan_years - 2, @next_id, -3) + 1
   newcomer = Animal.adult(@next_id, species, @tick - age * calendar.ticks_per_year, at)
@@ -97,6 +104,21 @@ pub fn World.step(edit self, today: Weather) {
   // An id that has gone doesn't come back.
   claim every after in @animals {
     after.id >= old @next_id or any before in old @animals { before.id == after.id }
+  }
+
+  // Nothing moves an animal but one step of its own, and nothing but the viewer moves a crag.
+  claim @ground.terrain == old @ground.terrain
+  claim every before in old @animals {
+    every after in @animals {
+      if after.id == before.id { is_one_step(before.at, after.at, @ground.terrain) }
+    }
+  }
+
+  // Nobody appears beyond a wall, unless it has come from the north.
+  claim every after in @animals {
+    after.id < old @next_id
+      or @is_way_in(after.at)
+      or any parent in @animals { parent.id < old @next_id and parent.at == after.at }
   }
 
   // Nobody comes by another's fat, whoever dies or hatches. It gains one mouthful at most.
@@ -144,7 +166,7 @@ fn World.survey_routes(edit self) {
 const turns = 6
 
 fn World.grow_ferns(edit self) {
-  claim @ledger.fat == old @ledger.fat
+  claim @ledger.fat == old @ledger.fat and @ground.terrain == old @ground.terrain
 
   night_edge = calendar.night_edge(@tick)
   for cell in 0..cell_count {
@@ -156,8 +178,10 @@ fn World.grow_ferns(edit self) {
 }
 
 fn World.live_the_day(edit self, today: Weather) {
+  claim @ground.terrain == old @ground.terrain
   claim @animals.size == old @animals.size and every account, before in old @animals {
     @animals[account].id == before.id
+      and is_one_step(before.at, @animals[account].at, @ground.terrain)
       and @ledger.fat[account] <= old @ledger.fat[account] + before.mouthful()
   }
 
@@ -165,7 +189,8 @@ fn World.live_the_day(edit self, today: Weather) {
   for account in 0..@animals.size {
     invariant every other, before in old @animals {
       if other < account {
-        @ledger.fat[other] <= old @ledger.fat[other] + before.mouthful()
+        is_one_step(before.at, @animals[other].at, @ground.terrain)
+          and @ledger.fat[other] <= old @ledger.fat[other] + before.mouthful()
       } else {
         @animals[other] == before and @ledger.fat[other] == old @ledger.fat[other]
       }
@@ -211,6 +236,9 @@ fn World.bury_the_dead(edit self) {
 fn World.raise_the_young(edit self) {
   claim @only_adds_to(old self)
   claim every account, fat in old @ledger.fat { @ledger.fat[account] <= fat }
+  claim every young in @animals[old @animals.size..] {
+    any parent in old @animals { parent.at == young.at }
+  }
 
   for account in 0..@animals.size {
     if lifetime.is_nesting(@animals[account], @ledger.fat[account], @tick) { @nest(account) }
@@ -223,6 +251,8 @@ fn World.raise_the_young(edit self) {
 
 fn World.nest(edit self, parent: Size) {
   claim @only_adds_to(old self) and @animals[..old @animals.size] == old @animals
+
+  claim every young in @animals[old @animals.size..] { young.at == old @animals[parent].at }
 
   // A hatchling's fat is all from its own parent, and nobody else's changes.
   claim every account, fat in old @ledger.fat {
@@ -240,6 +270,7 @@ fn World.nest(edit self, parent: Size) {
 fn World.welcome_strays(edit self) {
   claim @only_adds_to(old self) and @animals[..old @animals.size] == old @animals
   claim @ledger.fat[..old @animals.size] == old @ledger.fat
+  claim every stray in @animals[old @animals.size..] { @is_way_in(stray.at) }
 
   if calendar.season_of(@tick) != :summer or @tick % 10 != 0 { return }
   for species in Species.all {

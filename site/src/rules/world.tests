@@ -145,3 +145,12 @@ test "a forest full of fern beds persuades more of the herd to stay" {
   run_to(edit lush, 3 * calendar.ticks_per_year + 300, :bitter)
   expect lush.tallies[3].stayers.chose > lean.tallies[3].stayers.chose + 15
 }
+
+test "a slanting wall that's one cell thick holds the herd too" {
+  var world = World.new(1)
+  for row in 0..grid.rows { world.ground.terrain[row * grid.columns + 44 + row] = :crag }
+  run_to(edit world, calendar.midwinter)
+  past_the_wall = world.animals.map(a => a.at.column() - 44 - grid.row_of(a.at.cell()))
+  expect past_the_wall.all(columns => columns < 0)
+  expect past_the_wall.count(columns => columns >= -3) > 20
+}
