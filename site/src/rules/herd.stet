@@ -66,7 +66,6 @@ pub fn live(edit animal: Animal, account: Size, day: Day, edit ground: Land, edi
   chill = day.weather.cold * darkness_at(animal.at, day) / 100
   if chill > 20 and animal.still_for > 0 { ground.bed_down(animal.at, 60 + animal.size) }
   ledger.burn(account, effort + animal.upkeep(chill, day.crowd.around(cell) - 1))
-  animal.leanest = min(animal.leanest, animal.fullness(ledger.fat[account]))
 }
 
 fn darkness_at(at: Spot, day: Day) -> Int {

@@ -137,6 +137,7 @@ pub fn World.step(edit self, today: Weather) {
   @bury_the_dead()
   @raise_the_young()
   @welcome_strays()
+  @note_the_leanest()
 }
 
 // This isn't given the weather, not even today's.
@@ -277,6 +278,18 @@ fn World.welcome_strays(edit self) {
     if @count_of(species) >= lifetime.fewest_of_a_kind { continue }
     at = Spot.near(grid.columns * cell_paces, roll(grid.rows * cell_paces, @next_id, @tick))
     if @ground.terrain[at.cell()] == :open { @welcome(species, at) }
+  }
+}
+
+// This comes last in a tick, since growing makes an animal leaner too.
+fn World.note_the_leanest(edit self) {
+  claim @animals.size == old @animals.size and every account, before in old @animals {
+    leanest = min(before.leanest, before.fullness(@ledger.fat[account]))
+    @animals[account] == Animal { ..before, leanest }
+  }
+
+  for account, edit animal in @animals {
+    animal.leanest = min(animal.leanest, animal.fullness(@ledger.fat[account]))
   }
 }
 

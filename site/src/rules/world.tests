@@ -1,4 +1,4 @@
-import ./choice
+import ./choice { Memory }
 import ./weather { Winter }
 
 pub fn run_to(edit world: World, tick: Int, winter: Winter = :ordinary) {
@@ -153,4 +153,36 @@ test "a slanting wall that's one cell thick holds the herd too" {
   past_the_wall = world.animals.map(a => a.at.column() - 44 - grid.row_of(a.at.cell()))
   expect past_the_wall.all(columns => columns < 0)
   expect past_the_wall.count(columns => columns >= -3) > 20
+}
+
+// ## Watching from outside
+
+// What an onlooker has seen of one animal since its choice, and of the winter before.
+data Diary { this_winter: Memory? = none, last_winter: Memory? = none }
+
+fn Diary.note(edit self, animal: Animal, fat: Size, tick: Int) {
+  if tick % calendar.ticks_per_year == 0 { self = Diary { last_winter: @this_winter } }
+  fullness = min(fat * 100 / animal.most_fat(), 100)
+  if edit @this_winter is some(winter) {
+    winter.leanest = min(winter.leanest, fullness)
+  } else if animal.phase.plan is some(plan) {
+    outlook = animal.outlook else panic("it has chosen")
+    @this_winter = Memory { plan, leanest: min(outlook.fullness, fullness) }
+  }
+}
+
+test "each animal keeps its plan until the new year, and then remembers the winter that it lived" {
+  var world = World.new(each(1, 2)), diaries = Map<Int, Diary>()
+  winter = each(Winter.mild, Winter.bitter)
+  while world.tick < 2 * calendar.ticks_per_year {
+    run_to(edit world, world.tick + 1, winter)
+    for account, one in world.animals {
+      edit diary = diaries.get_or_insert(one.id, Diary {})
+      diary.note(one, world.ledger.fat[account], world.tick)
+      expect one.phase.plan == diary.this_winter?.plan
+      expect one.last_winter == diary.last_winter
+    }
+  }
+
+  expect world.animals.all(one => one.last_winter is not none)
 }
