@@ -85,10 +85,26 @@ pub fn Animal.settle_pose(edit self) {
 
 // Each animal has its own moment in early autumn, so the late ones see what the early ones chose.
 pub fn Animal.ticks_since_choosing(self, tick: Int) -> Int {
+  claim 190 <= calendar.time_of_year(tick) - result < 280
+
   calendar.time_of_year(tick) - 190 - roll(90, @id, calendar.year_of(tick))
 }
 
 pub fn Animal.is_choosing(self, tick: Int) -> Bool { @ticks_since_choosing(tick) == 0 }
+
+// An animal has a plan from its moment until the new year, and at no other time.
+pub spec fn Animal.is_on_schedule(self, tick: Size) -> Bool {
+  (@phase.plan is not none) == (@ticks_since_choosing(tick) >= 0)
+}
+
+// At the new year its plan becomes its memory. On any other day it keeps them both.
+pub spec fn Animal.carries_on_from(self, before: Animal, tick: Int) -> Bool {
+  if calendar.time_of_year(tick) == 0 and before.phase.plan is some(plan) {
+    @phase.plan is none and @last_winter == Memory { plan, leanest: before.leanest }
+  } else {
+    @phase.plan == before.phase.plan and @last_winter == before.last_winter
+  }
+}
 
 pub fn Animal.decide(edit self, outlook: Outlook) {
   claim @phase.plan == choice.choose(outlook)
@@ -102,6 +118,8 @@ const musters = [226, 244, 262, 280]
 const homing = 540
 
 pub fn Animal.follow_calendar(edit self, tick: Int) {
+  claim @carries_on_from(old self, tick)
+
   time = calendar.time_of_year(tick)
   if time == 0 and @phase.plan is some(plan) {
     (@last_winter, @phase) = (Memory { plan, leanest: @leanest }, :summering)

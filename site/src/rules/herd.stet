@@ -35,7 +35,9 @@ pub data Day { tick: Int, weather: Weather, crowd: Crowd, routes: read Routes }
 // `account` is the animal's place in the ledger.
 pub fn live(edit animal: Animal, account: Size, day: Day, edit ground: Land, edit ledger: Ledger) {
   claim ledger.fat.size == old ledger.fat.size and ledger.grown == old ledger.grown
-  claim animal.id == old animal.id
+  claim animal.id == old animal.id and animal.size == old animal.size
+  claim animal.outlook == old animal.outlook and animal.leanest == old animal.leanest
+  claim animal.carries_on_from(old animal, day.tick)
   claim ground.terrain == old ground.terrain
   claim walking.is_one_step(old animal.at, animal.at, ground.terrain)
 

@@ -12,16 +12,23 @@ import ./world { World }
 
 // The world as a tick begins, before any dabs of that tick.
 pub spec fn dawn_of(script: Script, tick: Int) -> World? {
+  claim if result is some(world) { world.is_on_schedule() }
+
   if tick <= 0 { return first_world(script.seed) }
   yesterday = try dawn_of(script, tick - 1)
   next_world(yesterday, script.dabs_at(tick - 1), script.winter_of(calendar.year_of(tick)))
 }
 
 // These two always give a world. Their results are optional only so that a proof can call them.
-fn first_world(seed: Int) -> World? { World.new(seed) }
+fn first_world(seed: Int) -> World? {
+  claim if result is some(first) { first.is_on_schedule() }
+
+  World.new(seed)
+}
 
 fn next_world(take world: World, dabs: [Dab], winter: Winter) -> World? {
   claim if result is some(next) { next.tick == world.tick + 1 }
+  claim if result is some(next) and world.is_on_schedule() { next.is_on_schedule() }
 
   var next = painted(world, dabs)
   next.step(weather.weather_at(next.tick + 1, winter))

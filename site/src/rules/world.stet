@@ -3,6 +3,7 @@
 import ./animal { Animal, Species }
 import ./calendar
 import ./chance { roll }
+import ./choice { Memory }
 import ./energy { Ledger }
 import ./foraging { Crowd }
 import ./grid { Spot, cell_count, cell_paces }
@@ -41,7 +42,7 @@ spec fn World.only_adds_to(self, earlier: World) -> Bool {
     if account < earlier.animals.size {
       animal == Animal { ..earlier.animals[account], size: animal.size }
     } else {
-      animal.id >= earlier.next_id
+      animal.id >= earlier.next_id and animal.phase.plan is none and animal.last_winter is none
     }
   }
 }
@@ -51,8 +52,14 @@ spec fn World.is_way_in(self, at: Spot) -> Bool {
   at.column() == grid.columns - 1 and @ground.terrain[at.cell()] == :open
 }
 
+// history.stet proves this of every tick's world. It can't be the type's claim, since it's false in
+// the middle of a step.
+pub spec fn World.is_on_schedule(self) -> Bool {
+  every animal in @animals { animal.is_on_schedule(@tick) }
+}
+
 pub fn World.new(seed: Int) -> World {
-  claim result.tick == 0
+  claim result.tick == 0 and result.is_on_schedule()
 
   ground = landscape.first_land(seed)
   var ledger = Ledger.new(cell_count)
@@ -99,7 +106,9 @@ pub fn World.paint(edit self, dab: Dab) {
 }
 
 pub fn World.step(edit self, today: Weather) {
+  spec was_on_schedule = old @is_on_schedule()
   claim @tick == old @tick + 1
+  claim if was_on_schedule { @is_on_schedule() }
 
   // An id that has gone doesn't come back.
   claim every after in @animals {
@@ -120,6 +129,32 @@ pub fn World.step(edit self, today: Weather) {
       or @is_way_in(after.at)
       or any parent in @animals { parent.id < old @next_id and parent.at == after.at }
   }
+
+  // A plan lasts until the new year, and all that time the animal keeps track of its leanest.
+  claim every before in old @animals {
+    every now, after in @animals {
+      if was_on_schedule and after.id == before.id and calendar.time_of_year(@tick) != 0 {
+        after.last_winter == before.last_winter
+          and if before.phase.plan is not none {
+            after.phase.plan == before.phase.plan
+              and after.outlook == before.outlook
+              and after.leanest == min(before.leanest, after.fullness(@ledger.fat[now]))
+          }
+      }
+    }
+  }
+
+  // Then it remembers that plan and that leanest, and a newcomer remembers nothing.
+  claim every before in old @animals {
+    every after in @animals {
+      if was_on_schedule and after.id == before.id and calendar.time_of_year(@tick) == 0 {
+        before.phase.plan is some(plan)
+          and after.last_winter == Memory { plan, leanest: before.leanest }
+      }
+    }
+  }
+
+  claim every after in @animals { after.id < old @next_id or after.last_winter is none }
 
   // Nobody comes by another's fat, whoever dies or hatches. It gains one mouthful at most.
   claim every was, before in old @animals {
@@ -145,6 +180,11 @@ fn World.make_choices(edit self) {
   claim @animals.size == old @animals.size and every account, before in old @animals {
     after = @animals[account]
     after == Animal { ..before, phase: after.phase, outlook: after.outlook, leanest: after.leanest }
+  }
+
+  claim every account, before in old @animals {
+    after = @animals[account]
+    if before.is_choosing(@tick) { after.phase.plan is not none } else { after == before }
   }
 
   for account in 0..@animals.size {
@@ -181,8 +221,12 @@ fn World.grow_ferns(edit self) {
 fn World.live_the_day(edit self, today: Weather) {
   claim @ground.terrain == old @ground.terrain
   claim @animals.size == old @animals.size and every account, before in old @animals {
-    @animals[account].id == before.id
-      and is_one_step(before.at, @animals[account].at, @ground.terrain)
+    after = @animals[account]
+    after.id == before.id
+      and after.outlook == before.outlook
+      and after.leanest == before.leanest
+      and after.carries_on_from(before, @tick)
+      and is_one_step(before.at, after.at, @ground.terrain)
       and @ledger.fat[account] <= old @ledger.fat[account] + before.mouthful()
   }
 
@@ -190,7 +234,11 @@ fn World.live_the_day(edit self, today: Weather) {
   for account in 0..@animals.size {
     invariant every other, before in old @animals {
       if other < account {
-        is_one_step(before.at, @animals[other].at, @ground.terrain)
+        after = @animals[other]
+        after.outlook == before.outlook
+          and after.leanest == before.leanest
+          and after.carries_on_from(before, @tick)
+          and is_one_step(before.at, after.at, @ground.terrain)
           and @ledger.fat[other] <= old @ledger.fat[other] + before.mouthful()
       } else {
         @animals[other] == before and @ledger.fat[other] == old @ledger.fat[other]
@@ -237,6 +285,7 @@ fn World.bury_the_dead(edit self) {
 fn World.raise_the_young(edit self) {
   claim @only_adds_to(old self)
   claim every account, fat in old @ledger.fat { @ledger.fat[account] <= fat }
+  claim @animals.size == old @animals.size or calendar.season_of(@tick) == :summer
   claim every young in @animals[old @animals.size..] {
     any parent in old @animals { parent.at == young.at }
   }
@@ -272,6 +321,7 @@ fn World.welcome_strays(edit self) {
   claim @only_adds_to(old self) and @animals[..old @animals.size] == old @animals
   claim @ledger.fat[..old @animals.size] == old @ledger.fat
   claim every stray in @animals[old @animals.size..] { @is_way_in(stray.at) }
+  claim @animals.size == old @animals.size or calendar.season_of(@tick) == :summer
 
   if calendar.season_of(@tick) != :summer or @tick % 10 != 0 { return }
   for species in Species.all {
