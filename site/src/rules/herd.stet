@@ -14,8 +14,30 @@ import ./weather { Weather }
 // An animal's neighbors are those within this many paces.
 pub const neighborhood = 700
 
+spec fn is_neighbor(other: Animal, chooser: Animal) -> Bool {
+  other.id != chooser.id and other.at.distance_to(chooser.at) <= 700
+}
+
+// Whether an outlook has an animal's own fat, size and memory, and just its neighbors.
+pub spec fn is_own_outlook(
+  outlook: Outlook,
+  chooser: Animal,
+  fat: Size,
+  animals: [Animal],
+) -> Bool {
+  outlook.fullness == chooser.fullness(fat)
+    and outlook.size == chooser.size
+    and outlook.last_winter == chooser.last_winter
+    and Int(outlook.leaving) + outlook.remaining
+      == animals.count(other => is_neighbor(other, chooser))
+}
+
 // What an animal knows: its own body and memory, and who's nearby.
 pub fn outlook_of(chooser: Animal, fat: Size, animals: [Animal]) -> Outlook {
+  claim is_own_outlook(result, chooser, fat, animals)
+  claim result.leaving
+    == animals.count(other => is_neighbor(other, chooser) and other.phase.plan == :walk)
+
   near = animals.filter(
     other => other.id != chooser.id and other.at.distance_to(chooser.at) <= neighborhood
   )

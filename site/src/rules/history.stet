@@ -16,7 +16,7 @@ pub spec fn dawn_of(script: Script, tick: Int) -> World? {
 
   if tick <= 0 { return first_world(script.seed) }
   yesterday = try dawn_of(script, tick - 1)
-  next_world(yesterday, script.dabs_at(tick - 1), script.winter_of(calendar.year_of(tick)))
+  next_world(yesterday, script.dabs_at(tick - 1), script.weather_at(tick))
 }
 
 // These two always give a world. Their results are optional only so that a proof can call them.
@@ -26,12 +26,12 @@ fn first_world(seed: Int) -> World? {
   World.new(seed)
 }
 
-fn next_world(take world: World, dabs: [Dab], winter: Winter) -> World? {
+fn next_world(take world: World, dabs: [Dab], today: Weather) -> World? {
   claim if result is some(next) { next.tick == world.tick + 1 }
   claim if result is some(next) and world.is_on_schedule() { next.is_on_schedule() }
 
   var next = painted(world, dabs)
-  next.step(weather.weather_at(next.tick + 1, winter))
+  next.step(today)
   next
 }
 
@@ -47,12 +47,14 @@ spec fn follows(script: Script, world: World) -> Bool {
   dawn_of(script, world.tick) is some(defined) and identical(defined, world)
 }
 
-// Nothing that's done later, and no later winter, can change the world at a tick.
+// Nothing that's done later, and no winter that has yet to show itself, can change the world at a
+// tick.
 pub proof fn future_leaves_past_alone(one: Script, other: Script, tick: Int) {
   require one.seed == other.seed
   require every earlier in 0..tick { identical(one.dabs.get(earlier), other.dabs.get(earlier)) }
   require every lived in 1..=tick {
-    one.winters.get(calendar.year_of(lived)) == other.winters.get(calendar.year_of(lived))
+    calendar.time_of_year(lived) <= weather.first_hint
+      or one.winters.get(calendar.year_of(lived)) == other.winters.get(calendar.year_of(lived))
   }
 
   claim identical(dawn_of(one, tick), dawn_of(other, tick))
@@ -121,9 +123,9 @@ fn History.step(edit self) {
   claim identical(@script, old @script) and @tick() == old @tick() + 1
 
   tick = @dawn.tick + 1
-  winter = @script.winter_of(calendar.year_of(tick))
+  today = @script.weather_at(tick)
   @dawn =
-    next_world(@dawn, @script.dabs_at(tick - 1), winter) else panic("there's always a next world")
+    next_world(@dawn, @script.dabs_at(tick - 1), today) else panic("there's always a next world")
   if tick % keep_every != 0 or @kept.any(world => world.tick == tick) { return }
   @kept.retain(
     world => world.tick % ticks_per_year == 0 or (world.tick - tick).abs() < 2 * ticks_per_year
@@ -149,7 +151,9 @@ pub fn History.paint(edit self, dab: Dab) {
 // Changes one year's winter. That year has to be lived again, so this goes back to before it.
 pub fn History.choose_winter(edit self, year: Size, winter: Winter) {
   claim @script.winter_of(year) == winter and identical(@script.dabs, old @script.dabs)
-  claim every tick in 0..year * ticks_per_year {
+
+  // No earlier year changes, and nor does any of this year's choices, which are all made by 280.
+  claim every tick in 0..=year * ticks_per_year + 280 {
     identical(dawn_of(@script, tick), dawn_of(old @script, tick))
   }
 

@@ -16,7 +16,7 @@ pub data Weather { cold: Percent, snow: Percent }
 pub fn winter_of(seed: Int, year: Int) -> Winter { Winter.all[roll(Winter.all.size, seed, year)] }
 
 // Every autumn begins alike, and a winter only shows its temper once the choices have been made.
-const first_hint = 300
+pub const first_hint = 300
 
 // The snow is deepest this long after midwinter.
 const snow_lag = 30

@@ -130,6 +130,18 @@ pub fn World.step(edit self, today: Weather) {
       or any parent in @animals { parent.id < old @next_id and parent.at == after.at }
   }
 
+  // A new plan is chosen from the animal's own state and its neighbors, as the tick found them.
+  claim every was, before in old @animals {
+    every now, after in @animals {
+      if after.id == before.id and before.phase.plan is none and after.phase.plan is some(plan) {
+        after.outlook is some(outlook)
+          and herd.is_own_outlook(outlook, before, old @ledger.fat[was], old @animals)
+          and plan == choice.choose(outlook)
+          and after.leanest == min(outlook.fullness, after.fullness(@ledger.fat[now]))
+      }
+    }
+  }
+
   // A plan lasts until the new year, and all that time the animal keeps track of its leanest.
   claim every before in old @animals {
     every now, after in @animals {
@@ -184,7 +196,14 @@ fn World.make_choices(edit self) {
 
   claim every account, before in old @animals {
     after = @animals[account]
-    if before.is_choosing(@tick) { after.phase.plan is not none } else { after == before }
+    if before.is_choosing(@tick) {
+      after.outlook is some(outlook)
+        and herd.is_own_outlook(outlook, before, @ledger.fat[account], old @animals)
+        and after.phase.plan == choice.choose(outlook)
+        and after.leanest == outlook.fullness
+    } else {
+      after == before
+    }
   }
 
   for account in 0..@animals.size {
