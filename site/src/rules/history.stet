@@ -73,7 +73,7 @@ pub type History { pub readonly script: Script, dawn: World, kept: List<Frozen<W
   claim every world in @kept { follows(@script, world.value) }
 
 pub fn History.new(seed: Int) -> History {
-  claim result.tick() == 0
+  claim result.tick() == 0 and identical(result.script, Script { seed })
 
   dawn = first_world(seed) else panic("there's always a first world")
   History { script: Script { seed }, dawn, kept: [Frozen.of(dawn)] }
@@ -100,6 +100,9 @@ pub fn History.seek(edit self, target: Size, most_steps: Size) {
   claim identical(@script, old @script)
   claim @tick() <= target and (most_steps < target or @tick() == target)
 
+  // Each call gains ground, so a few steps in each frame get there in the end.
+  claim if old @tick() <= target { @tick() >= min(old @tick() + most_steps, target) }
+
   @return_toward(target)
   for _ in 0..min(target - @dawn.tick, most_steps) { @step() }
 }
@@ -107,6 +110,7 @@ pub fn History.seek(edit self, target: Size, most_steps: Size) {
 // Takes up the latest world that's known and isn't after the target.
 fn History.return_toward(edit self, target: Size) {
   claim identical(@script, old @script) and @tick() <= target
+  claim if old @tick() <= target { @tick() >= old @tick() }
 
   for world in @kept {
     if world.tick <= target and (world.tick > @dawn.tick or @dawn.tick > target) {
@@ -139,6 +143,11 @@ fn History.step(edit self) {
 pub fn History.paint(edit self, dab: Dab) {
   claim identical(@dawn, old @dawn)
   claim @script.dabs_at(@tick()) == old @script.dabs_at(@tick()) + [dab]
+  claim every tick: Int {
+    tick == @tick() or @script.dabs_at(tick) == old @script.dabs_at(tick)
+  }
+
+  claim @script.seed == old @script.seed and identical(@script.winters, old @script.winters)
   claim every tick in 0..=@tick() {
     identical(dawn_of(@script, tick), dawn_of(old @script, tick))
   }
@@ -151,6 +160,9 @@ pub fn History.paint(edit self, dab: Dab) {
 // Changes one year's winter. That year has to be lived again, so this goes back to before it.
 pub fn History.choose_winter(edit self, year: Size, winter: Winter) {
   claim @script.winter_of(year) == winter and identical(@script.dabs, old @script.dabs)
+  claim @script.seed == old @script.seed and every other: Int {
+    other == year or @script.winters.get(other) == old @script.winters.get(other)
+  }
 
   // No earlier year changes, and nor does any of this year's choices, which are all made by 280.
   claim every tick in 0..=year * ticks_per_year + 280 {

@@ -69,3 +69,49 @@ test "another winter changes who lives to spring, but nothing up to the last cho
   go(edit history, 280)
   expect history.now() == autumn
 }
+
+// ## Against a plain replay
+
+type Early = Int where 0 <= it <= 760
+type Action = seek(Early, most_steps: Early) | paint(Dab) | choose_winter(Winter)
+type Actions = List<Action> where it.size <= 8
+
+// Lives every tick from the first, with each dab painted at its tick in the order that it came.
+fn replayed(dabs: [(Int, Dab)], winters: [Winter], until: Int) -> World {
+  var world = World.new(1)
+  loop {
+    for (tick, dab) in dabs {
+      if tick == world.tick { world.paint(dab) }
+    }
+
+    if world.tick == until { return world }
+    world.step(weather.weather_at(world.tick + 1, winters[(world.tick + 1) / ticks_per_year]))
+  }
+}
+
+// The claims take `dawn_of` as the definition of a tick's world, and this checks that definition.
+test "after any seeking, painting and choosing, the world is that of a plain replay" (
+  actions: Actions,
+  last: Early,
+) {
+  set_time_limit(120s)
+  var history = History.new(1), dabs = List<(Int, Dab)>()
+  var winters = [weather.winter_of(1, 0), weather.winter_of(1, 1)]
+  for action in actions {
+    year = history.tick() / ticks_per_year
+    match action {
+      :seek(target, most_steps) => history.seek(target, most_steps)
+      :paint(dab) => {
+        dabs.push((history.tick(), dab))
+        history.paint(dab)
+      }
+      :choose_winter(winter) => {
+        winters[year] = winter
+        history.choose_winter(year, winter)
+      }
+    }
+  }
+
+  go(edit history, last)
+  expect history.now() == replayed(dabs, winters, last)
+}
