@@ -64,7 +64,7 @@ pub fn Ledger.add_animal(edit self) {
 
 // Opens an account for a hatchling, with a yolk of its parent's fat.
 pub fn Ledger.hatch(edit self, parent: Size, yolk: Size) {
-  require parent < @fat.size and yolk <= @fat[parent]
+  proved require parent < @fat.size and yolk <= @fat[parent]
   claim @fat.last() == yolk and moved(old @fat, @fat[..@fat.size - 1], parent, -yolk)
   claim @ferns == old @ferns and @spent == old @spent and @grown == old @grown
 

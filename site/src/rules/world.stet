@@ -331,7 +331,11 @@ fn World.nest(edit self, parent: Size) {
 
   hatchling = lifetime.hatchling_of(@animals[parent], @next_id, @tick)
   if @count_of(hatchling.species) >= hatchling.species.nests { return }
-  @ledger.hatch(parent, lifetime.yolk_for(hatchling))
+
+  // A parent that hunger has kept small may be well fed for its size, and still have too little.
+  yolk = lifetime.yolk_for(hatchling)
+  if @ledger.fat[parent] <= yolk { return }
+  @ledger.hatch(parent, yolk)
   @animals.push(hatchling)
   @next_id += 1
 }

@@ -121,6 +121,21 @@ test "a newcomer can't eat the ferns that are buried under a crag" {
   expect world.ledger.fat[world.animals.size - 1] > 0
 }
 
+test "a stunted parent that can't afford a yolk lays no egg" {
+  var world = World.new(1)
+  parent = world.animals.size - 1
+  world.animals[parent].size = 16
+  world.ledger.burn(parent, 99_999)
+  world.ledger.grow(0, 7100)
+  world.ledger.graze(parent, 0, 7100)
+  while animal.full_size(world.next_id, :muttaburrasaurus) < 92 { world.next_id += 1 }
+  expect List
+    .filled_by(180, tick => 2 * calendar.ticks_per_year + tick)
+    .any(tick => lifetime.is_nesting(world.animals[parent], world.ledger.fat[parent], tick))
+  world.nest(parent)
+  expect world.animals.size == parent + 1 and world.ledger.fat[parent] == 7100
+}
+
 test "closing a pass moves its road to the others" {
   var open = World.new(1), closed = World.new(1)
   for x in 3800..=4700 by 100 { closed.paint(Dab { brush: :crags, at: Spot { x, y: 850 } }) }
@@ -185,4 +200,44 @@ test "each animal keeps its plan until the new year, and then remembers the wint
   }
 
   expect world.animals.all(one => one.last_winter is not none)
+}
+
+// ## Whatever the viewer does
+
+// A broad band of one brush, which is painted after a wait.
+type Wait = Int where 0 <= it <= 180
+type Breadth = Int where 1 <= it <= 12
+data Meddling { wait: Wait, winter: Winter, brush: land.Brush, from: Spot, breadth: Breadth }
+type Meddlings = List<Meddling> where it.size <= 6
+
+fn World.paint_band(edit self, meddling: Meddling) {
+  for right in 0..meddling.breadth {
+    for y in meddling.from.y..3600 by 150 {
+      @paint(Dab { brush: meddling.brush, at: Spot.near(meddling.from.x + right * 150, y) })
+    }
+  }
+}
+
+// The claims say nothing of a tick that panics, so this looks for one. It ends within two years,
+// before anyone dies of old age.
+test "the world lives on through any painting, and its tallies count each choice" (
+  seed: u8,
+  meddlings: Meddlings,
+) {
+  set_time_limit(120s)
+  var world = World.new(seed)
+  expect world.animals.all(one => world.ground.terrain[one.at.cell()] == :open)
+  for meddling in meddlings {
+    run_to(edit world, world.tick + meddling.wait, meddling.winter)
+    world.paint_band(meddling)
+  }
+
+  run_to(edit world, world.tick + 300)
+  tally = world.tallies[calendar.year_of(world.tick)]
+  for plan in choice.Plan.all {
+    living = world.animals.count(one => one.phase.plan == plan)
+    expect living == tally.of(plan).chose - tally.of(plan).starved
+  }
+
+  expect Species.all.all(species => world.count_of(species) <= species.nests)
 }
