@@ -63,6 +63,11 @@ pub fn live(edit animal: Animal, account: Size, day: Day, edit ground: Land, edi
   claim ground.terrain == old ground.terrain
   claim walking.is_one_step(old animal.at, animal.at, ground.terrain)
 
+  // It eats only where it stands, so one that has left takes nothing from the forest.
+  claim ledger.ferns.size == old ledger.ferns.size and every cell, ferns in old ledger.ferns {
+    cell == (old animal).at.cell() or ledger.ferns[cell] == ferns
+  }
+
   // It feeds and pays from its own account alone.
   claim every other, fat in old ledger.fat {
     if other == account {

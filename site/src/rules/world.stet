@@ -239,6 +239,12 @@ fn World.grow_ferns(edit self) {
 
 fn World.live_the_day(edit self, today: Weather) {
   claim @ground.terrain == old @ground.terrain
+
+  // Ferns are only eaten where somebody stands.
+  claim @ledger.ferns.size == old @ledger.ferns.size and every cell, ferns in old @ledger.ferns {
+    @ledger.ferns[cell] == ferns or any eater in old @animals { eater.at.cell() == cell }
+  }
+
   claim @animals.size == old @animals.size and every account, before in old @animals {
     after = @animals[account]
     after.id == before.id

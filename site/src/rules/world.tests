@@ -70,6 +70,56 @@ test "every departure leaves more for those who stay" {
   expect emptied.tallies[0].stayers.starved * 4 < crowded.tallies[0].stayers.starved
 }
 
+// Lives on to a tick, but turns back every chooser who isn't one of the `leavers`.
+fn run_with_leavers(edit world: World, leavers: [Int], tick: Int, winter: Winter) {
+  while world.tick < tick {
+    run_to(edit world, world.tick + 1, winter)
+    for edit one in world.animals {
+      if one.phase is :gathering | :staying {
+        one.phase = if leavers.has(one.id) { :gathering } else { :staying }
+      }
+    }
+  }
+}
+
+fn ferns_in_the_forest(world: World) -> Int {
+  world.ledger.ferns.chunks(grid.columns).list().sum(row => row[..land.forest_edge].sum())
+}
+
+fn rises(figures: [Int]) -> Bool {
+  List.filled_by(figures.size - 1, k => figures[k] < figures[k + 1]).all(is_up => is_up)
+}
+
+// One departure by itself is too small to measure, since it also changes where the others wander.
+test "each further quarter of the walkers leaves more ferns, and the same stayers fatter" {
+  set_time_limit(120s)
+  (seed, winter) = (each(1..=6), each(Winter.mild, Winter.ordinary, Winter.bitter))
+  var chosen = World.new(seed)
+  run_to(edit chosen, 280, winter)
+  walkers = chosen.animals.filter(one => one.phase.plan == :walk).map(one => one.id)
+  var midwinter_ferns = List<Int>(), stayers_fat = List<Int>()
+  for quarters in 0..=4 {
+    leavers = walkers.filter(id => id % 4 < quarters)
+    var world = World.new(seed)
+    run_with_leavers(edit world, leavers, calendar.midwinter, winter)
+    midwinter_ferns.push(ferns_in_the_forest(world))
+
+    // This is added up through the lean months, and a stayer that has starved adds nothing.
+    var fat = 0
+    for tick in calendar.midwinter..=630 by 10 {
+      run_to(edit world, tick, winter)
+      for account, one in world.animals {
+        if not walkers.has(one.id) { fat += world.ledger.fat[account] }
+      }
+    }
+
+    stayers_fat.push(fat)
+  }
+
+  expect rises(midwinter_ferns)
+  expect rises(stayers_fat)
+}
+
 test "for years on end, every kind lives on and the herd stays divided" {
   set_time_limit(120s)
   var world = World.new(1)
