@@ -200,7 +200,47 @@ fn wear_near(world: World, at: Spot) -> Int {
   grid.cells_around(at, 300).sum(cell => world.ground.wear(cell))
 }
 
-test "a forest full of fern beds persuades more of the herd to stay" {
+fn with_beds(seed: Int, paces_apart: Int) -> World {
+  var world = World.new(seed)
+  beds = 3400 / paces_apart
+  for column in 0..beds {
+    for row in 0..beds {
+      at = Spot.near(column * paces_apart + paces_apart / 2, row * paces_apart + paces_apart / 2)
+      world.paint(Dab { brush: :ferns, at })
+    }
+  }
+
+  world
+}
+
+// The share of this winter's stayers who've come through it well enough to favor staying again.
+fn percent_content(world: World) -> Int {
+  content = world.animals.count(one => one.phase.plan == :stay and one.leanest > choice.hard_winter)
+  content * 100 / world.tallies[calendar.year_of(world.tick)].stayers.chose
+}
+
+// How lean they got on average, counting those who starved as 0.
+fn leanest_of_all_who_stayed(world: World) -> Int {
+  stayers = world.animals.filter(one => one.phase.plan == :stay)
+  stayers.sum(one => one.leanest) / world.tallies[calendar.year_of(world.tick)].stayers.chose
+}
+
+test "however closely the forest is planted, its stayers come through bitter winters better" {
+  set_time_limit(120s)
+  seed = each(1..=3)
+  var lean = World.new(seed), lush = with_beds(seed, each(150, 300, 450, 600, 900))
+  for year in 0..4 {
+    run_to(edit lean, (year + 1) * calendar.ticks_per_year - 1, :bitter)
+    run_to(edit lush, (year + 1) * calendar.ticks_per_year - 1, :bitter)
+    expect lush.tallies[year].stayers.starved * 2 < lean.tallies[year].stayers.starved
+    expect leanest_of_all_who_stayed(lush) > leanest_of_all_who_stayed(lean) + 10
+    expect percent_content(lush) > percent_content(lean) + 20
+  }
+}
+
+// This records one layout, and isn't a rule. Good winters argue for staying, but fat argues for
+// walking, so with beds 300 paces apart fewer stay than in the unplanted forest.
+test "beds that are 600 paces apart happen to persuade more of the herd to stay" {
   var lean = World.new(1), lush = World.new(1)
   for x in 300..3400 by 600 {
     for y in 300..3600 by 600 { lush.paint(Dab { brush: :ferns, at: Spot { x, y } }) }
