@@ -48,11 +48,24 @@ pub fn center_of(cell: Cell) -> Spot {
 
 // The cells whose centers are within `radius` paces of a place.
 pub fn cells_around(center: Spot, radius: Int) -> List<Cell> {
+  claim every cell: Cell {
+    result.has(cell) == (center_of(cell).distance_to(center) <= radius)
+  }
+
   first = Spot.near(center.x - radius, center.y - radius).cell()
   last = Spot.near(center.x + radius, center.y + radius).cell()
   var cells = List<Cell>()
   for row in row_of(first)..=row_of(last) {
+    invariant every cell: Cell {
+      cells.has(cell) == (row_of(cell) < row and center_of(cell).distance_to(center) <= radius)
+    }
+
     for column in column_of(first)..=column_of(last) {
+      invariant every done: Cell {
+        cells.has(done)
+          == (done < row * columns + column and center_of(done).distance_to(center) <= radius)
+      }
+
       cell = row * columns + column
       if center_of(cell).distance_to(center) <= radius { cells.push(cell) }
     }

@@ -30,8 +30,37 @@ pub table Brush | radius: Int {
 // One touch of a brush.
 pub data Dab { brush: Brush, at: Spot }
 
+pub spec fn Dab.reaches(self, cell: Cell) -> Bool {
+  grid.center_of(cell).distance_to(@at) <= @brush.radius
+}
+
+// Any brush paints the cell of every place that's within 60 paces of its dab.
+pub proof fn paints_nearby_cells(dab: Dab, place: Spot) {
+  require place.distance_to(dab.at) <= 60
+  claim dab.reaches(place.cell())
+}
+
+// Whether a cell shows a brush's work.
+pub spec fn Land.shows(self, brush: Brush, cell: Cell) -> Bool {
+  match brush {
+    :ferns => @soil[cell] >= 70
+    :crags => @terrain[cell] == :crag
+    :water => @terrain[cell] == :water
+    :clear => @terrain[cell] == :open and @soil[cell] <= 20
+  }
+}
+
 // A brush changes only the ground. Ferns under rock or water wait there until it's cleared.
 pub fn Land.paint(edit self, dab: Dab) {
+  // Every cell in the brush's reach is painted, and no other.
+  claim every cell: Cell {
+    if dab.reaches(cell) {
+      @shows(dab.brush, cell)
+    } else {
+      @terrain[cell] == old @terrain[cell] and @soil[cell] == old @soil[cell]
+    }
+  }
+
   for cell in grid.cells_around(dab.at, dab.brush.radius) {
     match dab.brush {
       :ferns => {

@@ -6,7 +6,7 @@ import ./chance { roll }
 import ./choice { Memory }
 import ./energy { Ledger }
 import ./foraging { Crowd }
-import ./grid { Spot, cell_count, cell_paces }
+import ./grid { Cell, Spot, cell_count, cell_paces }
 import ./herd { Day }
 import ./land { Dab, Land }
 import ./landscape
@@ -96,6 +96,9 @@ fn World.welcome(edit self, species: Species, at: Spot) {
 // A new fern bed comes half grown, and that counts as growth.
 pub fn World.paint(edit self, dab: Dab) {
   claim @tick == old @tick and @animals == old @animals and @ledger.fat == old @ledger.fat
+  claim every cell: Cell {
+    if dab.reaches(cell) { @ground.shows(dab.brush, cell) }
+  }
 
   @ground.paint(dab)
   @has_new_ground = true
