@@ -1,6 +1,6 @@
 import shading { vec2 }
 import vectors
-import ./rules/land { Dab, Land }
+import ./rules/land { Brush, Dab, Land }
 
 test "a stroke has no gaps, and ends near the pointer" (from: Spot, to: Spot) {
   var last = from
@@ -58,7 +58,7 @@ data Drawn { path: List<Place>, dabs: List<Spot> = [], early: Size = 0 }
 
 fn place(x: Int, y: Int) -> Place { Place { x: F64(x), y: F64(y) } }
 
-fn path_of(press: Place, wavers: [(Tiny, Tiny)], moves: [Move]) -> List<Place> {
+fn path_of(press: Place, wavers: [(Slip, Slip)], moves: [Move]) -> List<Place> {
   var path: List<Place> = [press]
   for (x, y) in wavers { path.push(press + place(x, y)) }
   for move in moves {
@@ -74,7 +74,7 @@ fn path_of(press: Place, wavers: [(Tiny, Tiny)], moves: [Move]) -> List<Place> {
 }
 
 // The last move is only heard of as the pointer lifts.
-fn draw(press: Place, wavers: [(Tiny, Tiny)], moves: [Move]) -> Drawn {
+fn draw(press: Place, wavers: [(Slip, Slip)], moves: [Move]) -> Drawn {
   path = path_of(press, wavers, moves)
   var stroke = Stroke.new(press.to_f32()), drawn = Drawn { path }
   for k, at in path {
@@ -127,7 +127,7 @@ test "all of a path that's on the land is dabbed, right up to its edges" (
   wavers: Wavers,
   moves: Moves,
 ) {
-  drawn = draw(place(x, y), wavers, moves)
+  drawn = draw(place(x, y), wavers.map(((right, down)) => (Slip(right), Slip(down))), moves)
   for stretch in drawn.stretches(-0.25) {
     for k in 0..stretch.size by 10 { expect drawn.has_dab_within(75.0, stretch[k]) }
   }
@@ -146,7 +146,7 @@ test "nothing is dabbed but the part of a path that's on the land" (
   wavers: Wavers,
   moves: Moves,
 ) {
-  drawn = draw(place(x, y), wavers, moves)
+  drawn = draw(place(x, y), wavers.map(((right, down)) => (Slip(right), Slip(down))), moves)
   stretches = drawn.stretches(2.0)
   for k, dab in drawn.dabs {
     // While a stroke stays on the land it may round off a corner, by the spacing of its dabs.
@@ -154,6 +154,71 @@ test "nothing is dabbed but the part of a path that's on the land" (
     allowed = if k < drawn.early { 66.0 } else { 4.25 }
     expect stretches.any(stretch => is_beside(stretch, allowed, dab))
   }
+}
+
+// ## The cells under a stroke
+
+// Paints the dabs on ground that shows no such brush yet, and looks under each pace of the path.
+fn Drawn.bare_cells(self, brush: Brush) -> List<grid.Cell> {
+  var ground = Land {
+    terrain: List.filled(grid.cell_count, if brush == :crags { :open } else { :crag }),
+  }
+
+  before = copy ground
+  for at in @dabs { ground.paint(Dab { brush, at }) }
+  @stretches(-0.25)
+    .flat_map(
+      points => points.map(at => Spot.near(at.x.to_int_clamped(), at.y.to_int_clamped()).cell())
+    )
+    .filter(
+      cell => ground.terrain[cell] == before.terrain[cell]
+        and ground.soil[cell] == before.soil[cell]
+    )
+}
+
+// A finger may waver by ten pixels and still be a tap, which in a small window is this many paces.
+type Slip = Int where -250 <= it <= 250
+type Slips = List<(Slip, Slip)> where it.size <= 3
+
+test "every cell that a path passes over is painted, by any brush" (
+  x: FarAlong,
+  y: FarAcross,
+  wavers: Slips,
+  moves: Moves,
+  brush: Brush,
+) {
+  expect draw(place(x, y), wavers, moves).bare_cells(brush).is_empty()
+}
+
+// A waver that isn't dabbed is in a cell that the last dab reached, so it's within 210 paces of it.
+test "a wide waver bends a stroke only a little way from its path" (
+  x: FarAlong,
+  y: FarAcross,
+  wavers: Slips,
+  moves: Moves,
+) {
+  drawn = draw(place(x, y), wavers, moves)
+  stretches = drawn.stretches(2.0)
+  for dab in drawn.dabs {
+    expect stretches.any(stretch => is_beside(stretch, 210.0, dab))
+  }
+}
+
+// Generated paths almost never turn just so. These cut across a corner of the cell at (1050, 1050),
+// after a first move that's too short for a dab.
+test "a sharp turn that grazes a cell's corner still raises a crag there" {
+  (right, down) = (each(-1, 1), each(-1, 1))
+  for aside in 0..=60 by 3 {
+    for lag in 30..=43 {
+      (x, y) = (1050 + right * (48 - aside), 1050 + down * (48 + aside))
+      turn = [Move.jump(x, y), :jump(x + right * 900, y - down * 900)]
+      expect draw(place(x + right * lag, y + down * lag), [], turn).bare_cells(:crags).is_empty()
+    }
+  }
+}
+
+test "a press that wavers one way and is then dragged the other raises crags under both" {
+  expect draw(place(1010, 1050), [(110, 0)], [:jump(500, 1050)]).bare_cells(:crags).is_empty()
 }
 
 // Animals step along the land or across it, and never both at once.
