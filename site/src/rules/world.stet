@@ -313,6 +313,14 @@ fn World.bury_the_dead(edit self) {
 fn World.raise_the_young(edit self) {
   claim @only_adds_to(old self)
   claim every account, fat in old @ledger.fat { @ledger.fat[account] <= fat }
+
+  // Each pays for its own growing, and only one that's nesting pays for anything more.
+  claim every account, before in old @animals {
+    effort = (@animals[account].size - before.size) * lifetime.growing_effort
+    lifetime.is_nesting(before, old @ledger.fat[account], @tick)
+      or @ledger.fat[account] == old @ledger.fat[account] - effort
+  }
+
   claim @animals.size == old @animals.size or calendar.season_of(@tick) == :summer
   claim every young in @animals[old @animals.size..] {
     any parent in old @animals { parent.at == young.at }

@@ -152,6 +152,26 @@ test "in a barren land all starve and leave bones, and strays return once ferns 
   expect Species.all.all(species => world.count_of(species) >= lifetime.fewest_of_a_kind)
 }
 
+test "a well fed animal dies within three years after its kind's lifespan" {
+  var world = World.new(1)
+  for edit one in world.animals {
+    years = one.species.lifespan_years + (if one.id % 2 == 0 { 3 } else { 0 })
+    one.born = 1 - years * calendar.ticks_per_year
+  }
+
+  spared = world.animals.map(one => one.id).filter(id => id % 2 == 1)
+  run_to(edit world, 1)
+  expect world.animals.map(one => one.id) == spared
+}
+
+test "the ways are found again within four ticks of painting" {
+  var world = World.new(1)
+  before = world.routes.value
+  world.paint(Dab { brush: :crags, at: Spot { x: 4200, y: 850 } })
+  run_to(edit world, 4)
+  expect world.routes.value != before and world.routes.value == routes.survey(world.ground)
+}
+
 test "a painted bed comes half grown, which the ledger counts as growth" {
   var world = World.new(1)
   (before, at) = (world.ledger, Spot { x: 5050, y: 2050 })
