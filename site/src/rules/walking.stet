@@ -32,9 +32,10 @@ pub proof fn walls_hold(pen: Set<Cell>, terrain: [Terrain], from: Spot, to: Spot
   require pen.has(from.cell()) and is_one_step(from, to, terrain)
   claim pen.has(to.cell())
 
+  // Neither leg of a step gets further than the cell beside it.
   turn = Spot { x: to.x, y: from.y }
-  prove turn.cell() == from.cell() or share_a_side(from.cell(), turn.cell())
-  prove to.cell() == turn.cell() or share_a_side(turn.cell(), to.cell())
+  prove (turn.cell() == from.cell() or share_a_side(from.cell(), turn.cell()))
+    and (to.cell() == turn.cell() or share_a_side(turn.cell(), to.cell()))
 }
 
 // Moves an animal up to `pace` toward a place, and returns the effort that it took.

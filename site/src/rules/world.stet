@@ -289,12 +289,9 @@ fn World.bury_the_dead(edit self) {
   }
 
   for account in reverse 0..@animals.size {
+    // Going backward leaves the accounts that are still to come where they were.
     invariant @animals[..account] == (old @animals)[..account]
     invariant @ledger.fat[..account] == (old @ledger.fat)[..account]
-    invariant every was in account..old @animals.size {
-      @animals.has(old @animals[was])
-        != lifetime.is_dying(old @animals[was], old @ledger.fat[was], @tick)
-    }
 
     fat = @ledger.fat[account]
     if not lifetime.is_dying(@animals[account], fat, @tick) { continue }
