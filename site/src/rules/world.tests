@@ -49,6 +49,29 @@ test "no choice depends on the weather, even on the day that it's made" {
   }
 }
 
+test "a chooser counts the neighbors that have chosen to walk before it, even in the same tick" {
+  var world = World.new(1)
+  run_to(edit world, 189)
+  while world.tick < 280 {
+    before = copy world.animals
+    run_to(edit world, world.tick + 1)
+    for account, chooser in before {
+      if not chooser.is_choosing(world.tick) { continue }
+      leaving = List.filled_by(before.size, other => other).count(other => {
+        plan = if other < account {
+          world.animals[other].phase.plan
+        } else {
+          before[other].phase.plan
+        }
+
+        plan == :walk and before[other].at.distance_to(chooser.at) <= 700
+      })
+
+      expect world.animals[account].outlook?.leaving == u16(leaving)
+    }
+  }
+}
+
 fn choices(world: World) -> List<(choice.Outlook?, choice.Plan?)> {
   world.animals.map(a => (a.outlook, a.phase.plan))
 }
