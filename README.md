@@ -13,9 +13,18 @@ It's written in Stet, and needs a browser that has WebGPU.
     stet prove    # proves the claims
     stet test     # runs the tests, some of them in Chromium
 
+## Open questions
+
+- **May a stroke cut a corner?** No ground should be painted beyond the brush's reach from the path, but a stroke that stays on the land is also meant to keep its present shape. That can round off a sharp corner by some 60 paces, which is under two thirds of a cell, or by up to 210 where a finger wavered as it pressed in a small window. So a stroke rounds its corners until it's first off the land, unless that would miss a cell, and keeps to its path from then on.
+- **Must each single departure leave more?** One animal's leaving also changes where the others wander, and that can outweigh what it would have eaten. So the forest may have a few thousandths less at midwinter after one more departure. The rule is taken to be about the trend.
+
 ## The rules
 
-**Energy balances.** It's proved that the energy in ferns, in fat and spent as effort always adds up to all that has grown. Grazing, hatching and dying only move it, effort takes from an animal's fat exactly what it adds to the total spent, and there's one fat account for each living animal. The first ferns, and those that the viewer plants, count as growth. How much an animal eats or a step costs is only tested.
+Every proof is about a tick that finishes without a panic. That none panics is only tested, on generated painting and winters. Indexes, sums and the sizes of the land's lists are checked at run time wherever they aren't proved.
+
+**Energy balances.** It's proved that the energy in ferns, in fat and spent as effort always adds up to all that has grown. Grazing, hatching and dying only move it, and effort takes from an animal's fat exactly what it adds to the total spent. The first ferns, and those that the viewer plants, count as growth. How fast ferns grow, how much an animal eats and what a step costs are only tested.
+
+**Each animal keeps its own fat.** It's proved that there's one account for each living animal, and that no id is shared or used again. An animal feeds, walks and grows on its own account alone, and gains a mouthful in a tick at most. A death leaves each survivor just the fat that it had, and a hatchling's fat all comes from its own parent. When an animal nests or dies of old age is only tested.
 
 **An animal decides from what it knows.** The choice is a function of its fat, its size, its last winter and its neighbors. These are proved of that function:
 - An animal with under a quarter of its fat stays. Any other walks just when its four reasons add up in favor.
@@ -23,17 +32,21 @@ It's written in Stet, and needs a browser that has WebGPU.
 - A bad winter counts against what the animal did then, and a good one counts for it.
 - Once four neighbors are leaving, further departures never turn a stayer into a walker.
 
-The world is handed its weather one tick at a time, and the code that makes choices isn't given any. That choices don't depend on the weather, and that the right neighbors are counted, is only tested.
+It's also proved that each tick hands that function the animal's own fat, size and memory, and as many neighbors as are within 700 paces, and that the answer becomes its plan. The count of those who are leaving is proved right for the herd that it's given, and it's only tested that a tick gives it the right one. The distance is an estimate, which is tested to be within a twentieth.
 
-**The past is the same on every return.** The seed, the chosen winters and the viewer's painting define one world for each tick. It's proved that the history gives exactly that world, however it was played or scrubbed to get there. It's also proved that painting changes no earlier tick, and that choosing a winter changes no earlier year. These proofs assume that a step of the world finishes without a panic. That the slider asks for the right tick, and that the picture is then the same, is only tested. Wind, snowflakes, pterosaurs and the southern lights follow the clock, and don't rewind.
+**Nobody knows the coming weather.** It's proved that all of a year's choices are made in its autumn, and that choosing another winter for that year or a later one changes nothing in the world until they're all made. That a choice ignores even the weather of its own day is only tested.
 
-**Nobody walks onto a crag.** It's proved that a step from open ground or water never ends on one. An animal that has a crag raised under it may climb down. That a wall holds a whole herd is only tested.
+**A plan lasts until the new year, and is then remembered.** It's proved that every animal has a plan from its moment in autumn until the new year, and that the plan doesn't change. It then remembers that plan, and how lean it was at its leanest since choosing. Nothing else changes a memory, and a hatchling or a stray starts with none. That a walker really sets out, arrives and turns for home is only tested, as is turning fat into a percentage.
 
-**A stroke paints its path on the land.** The path is straight from each of the pointer's positions to the next. All of it that's on the land is painted, right up to the horizon and the other edges, at any speed or zoom. The part in the sky or beyond an edge paints nothing, and neither does a pinch or Watch. This is only tested: on generated paths, that the dabs leave no gaps, keep to the path and wall off the north, and in the browser, that the mouse and a finger give those paths.
+**The past is the same on every return.** The seed, the chosen winters and the viewer's painting define one world for each tick. It's proved that the history gives exactly that world, however it was played or scrubbed to get there, and that a jump which is taken a few steps at a time gains ground with each. It's also proved that painting changes no earlier tick, and that neither painting nor choosing a winter loses any other dab or winter. That the definition matches a plain replay, that the slider asks for the right tick, and that the picture is then the same, is only tested. Wind, snowflakes, pterosaurs and the southern lights follow the clock, and don't rewind.
 
-One question is open. No ground should be painted beyond the brush's reach from the path, but a stroke that stays on the land is also meant to keep its present shape, which can round off a sharp corner by some 60 paces. That's under two thirds of a cell. So a stroke rounds its corners until it's first off the land, and keeps to its path from then on.
+**Nobody crosses a wall of crags.** It's proved that a tick moves an animal by one step at most, which is shorter than a cell and never leads from open ground or water onto a crag. Such a step can't leave a pen of any shape, even if its wall is one cell thick and touches only at the corners. Painting moves nobody, a hatchling starts where an older animal stands, and a stray comes in at the northern edge. The exception is an animal that has a crag raised under it, which may walk along the top and climb down on either side. That the first animals start on open ground is only tested.
 
-**Every departure leaves more for those who stay.** This is only tested, by living one winter with and without its walkers. It's also only tested that the herd stays divided and all three kinds live on for eight years, and that closing a pass or planting the forest changes what they do.
+**A stroke paints its path on the land.** The path is straight from each of the pointer's positions to the next. Every cell of the land that it passes over is painted, right up to the horizon and the other edges, at any speed or zoom. The part in the sky or beyond an edge paints nothing, and neither does a pinch or Watch. It's proved that a dab paints every cell in its brush's reach and no other, and that this includes the cell of any place within 60 paces. Where the dabs fall is only tested, since paths are in floats: on generated paths, that they leave no cell bare, keep to the path and wall off the north, and in the browser, that the mouse and a finger give those paths. A stroke that cuts a corner also checks, as it's drawn, that this misses no cell.
+
+**Every departure leaves more for those who stay.** It's proved that an animal eats only from the cell that it stands on, so one that has left takes nothing from the forest. The rest is only tested, on six seeds and in each kind of winter: each further quarter of the walkers leaves more ferns in the forest at midwinter, and the same stayers fatter.
+
+**Planting the forest helps those who stay.** This is only tested, with beds from 150 to 900 paces apart: in bitter winters fewer stayers starve, they get less lean, and more of them remember a good winter. It needn't make more of them stay, since fat argues for walking. It's also only tested, on the page's own seed, that the herd stays divided and all three kinds live on for eight years, and that closing a pass moves its road.
 
 Nothing about the drawing is proved. site/src/app.tests opens the page on a software GPU, and looks in the picture for the animals, plants, crags, water, roads, refuges, bones, snow and sky. It hasn't been run on a real GPU.
 
