@@ -1,3 +1,5 @@
+import ./rules/grid { Spot }
+
 test "it plays eight ticks a second, or faster, and shows the animals between ticks" {
   var player = Player.new(1)
   player.advance(1.0 / 32.0)
@@ -26,4 +28,28 @@ test "a scrub far ahead takes a few frames, and one before the start stops there
   player.scrub_to(-50)
   player.advance(0.0)
   expect player.history.tick() == 0
+}
+
+const pond = Dab { brush: :water, at: Spot { x: 7200, y: 2100 } }
+
+fn has_pond_at(edit player: Player, tick: Int) -> Bool {
+  player.scrub_to(tick)
+  while player.is_catching_up() { player.advance(0.0) }
+  player.history.now().ground.terrain[pond.at.cell()] == :water
+}
+
+test "a dab that's made while a year is being lived again isn't there on an earlier day" {
+  var player = Player.new(1)
+  player.choose_winter(:mild)
+  player.advance(0.0)
+  player.paint(pond)
+  expect has_pond_at(edit player, opening_tick)
+  expect not has_pond_at(edit player, opening_tick - 1)
+}
+
+test "a dab that's made just after scrubbing back is there on that day" {
+  var player = Player.new(1)
+  player.scrub_to(900)
+  player.paint(pond)
+  expect has_pond_at(edit player, 900)
 }
