@@ -60,7 +60,17 @@ pub fn Player.scrub_to(edit self, tick: Int) {
 // A jump leaves the film playing if it was.
 pub fn Player.jump_to(edit self, tick: Size) { @playhead = F64(tick) }
 
-pub fn Player.paint(edit self, dab: Dab) { @history.paint(dab) }
+// A dab belongs to the date that the viewer sees, even if the history is still on its way there.
+pub fn Player.paint(edit self, dab: Dab) {
+  spec before = old @history.script
+  spec today = old @target()
+  claim @history.script.dabs_at(today) == before.dabs_at(today) + [dab]
+  claim every tick in 0..=today {
+    identical(history.dawn_of(@history.script, tick), history.dawn_of(before, tick))
+  }
+
+  @history.paint(dab)
+}
 
 pub fn Player.winter(self) -> Winter { @history.script.winter_of(calendar.year_of(@target())) }
 
