@@ -69,7 +69,7 @@ pub fn Player.paint(edit self, dab: Dab) {
     identical(history.dawn_of(@history.script, tick), history.dawn_of(before, tick))
   }
 
-  @history.paint(dab)
+  @history.paint(@target(), dab)
 }
 
 pub fn Player.winter(self) -> Winter { @history.script.winter_of(calendar.year_of(@target())) }

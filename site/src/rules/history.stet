@@ -139,22 +139,23 @@ fn History.step(edit self) {
 
 // ## Changing it
 
-// Paints the present. Later dabs stay in the script, but what followed has to be lived again.
-pub fn History.paint(edit self, dab: Dab) {
-  claim identical(@dawn, old @dawn)
-  claim @script.dabs_at(@tick()) == old @script.dabs_at(@tick()) + [dab]
-  claim every tick: Int {
-    tick == @tick() or @script.dabs_at(tick) == old @script.dabs_at(tick)
+// Paints the world of a tick. Later dabs stay in the script, but what followed has to be lived
+// again, so this goes back if it's past that tick.
+pub fn History.paint(edit self, tick: Size, dab: Dab) {
+  claim if old @tick() == tick { identical(@dawn, old @dawn) }
+  claim @script.dabs_at(tick) == old @script.dabs_at(tick) + [dab]
+  claim every other: Int {
+    other == tick or @script.dabs_at(other) == old @script.dabs_at(other)
   }
 
   claim @script.seed == old @script.seed and identical(@script.winters, old @script.winters)
-  claim every tick in 0..=@tick() {
-    identical(dawn_of(@script, tick), dawn_of(old @script, tick))
+  claim every earlier in 0..=tick {
+    identical(dawn_of(@script, earlier), dawn_of(old @script, earlier))
   }
 
-  now = @dawn.tick
-  @kept.retain(world => world.tick <= now)
-  @script.dabs.get_or_insert(now, []).push(dab)
+  if @dawn.tick > tick { @return_toward(tick) }
+  @kept.retain(world => world.tick <= tick)
+  @script.dabs.get_or_insert(tick, []).push(dab)
 }
 
 // Changes one year's winter. That year has to be lived again, so this goes back to before it.

@@ -12,7 +12,7 @@ test "an earlier season is exactly as it was, even after years and later paintin
   go(edit history, 307)
   autumn = history.now()
   go(edit history, 320)
-  history.paint(boulder)
+  history.paint(320, boulder)
   go(edit history, 4 * ticks_per_year)
   go(edit history, 307)
   expect history.now() == autumn
@@ -21,10 +21,10 @@ test "an earlier season is exactly as it was, even after years and later paintin
 test "painting the past changes what follows, and later dabs are painted again" {
   var history = History.new(1)
   go(edit history, 400)
-  history.paint(Dab { brush: :water, at: Spot { x: 50, y: 50 } })
+  history.paint(400, Dab { brush: :water, at: Spot { x: 50, y: 50 } })
   unblocked = history.now()
   go(edit history, 100)
-  history.paint(boulder)
+  history.paint(100, boulder)
   go(edit history, 400)
   expect history.now().animals != unblocked.animals
   expect history.now().ground.terrain[0] == :water
@@ -52,7 +52,7 @@ test "later years' tallies are remembered on going back, until the past is paint
   go(edit history, 1100)
   go(edit history, 100)
   expect history.tallies().size == 2 and history.tallies()[1].walkers.chose > 0
-  history.paint(boulder)
+  history.paint(100, boulder)
   expect history.tallies() == [Tally {}]
 }
 
@@ -73,7 +73,7 @@ test "another winter changes who lives to spring, but nothing up to the last cho
 // ## Against a plain replay
 
 type Early = Int where 0 <= it <= 760
-type Action = seek(Early, most_steps: Early) | paint(Dab) | choose_winter(Winter)
+type Action = seek(Early, most_steps: Early) | paint(Dab, tick: Early?) | choose_winter(Winter)
 type Actions = List<Action> where it.size <= 8
 
 // Lives every tick from the first, with each dab painted at its tick in the order that it came.
@@ -101,9 +101,10 @@ test "after any seeking, painting and choosing, the world is that of a plain rep
     year = history.tick() / ticks_per_year
     match action {
       :seek(target, most_steps) => history.seek(target, most_steps)
-      :paint(dab) => {
-        dabs.push((history.tick(), dab))
-        history.paint(dab)
+      :paint(dab, elsewhen) => {
+        tick = elsewhen else history.tick()
+        dabs.push((tick, dab))
+        history.paint(tick, dab)
       }
       :choose_winter(winter) => {
         winters[year] = winter
