@@ -56,6 +56,14 @@ test "later years' tallies are remembered on going back, until the past is paint
   expect history.tallies() == [Tally {}]
 }
 
+test "the last year that was lived keeps its tally while much earlier ones are watched" {
+  var history = History.new(1)
+  go(edit history, 4 * ticks_per_year - 1)
+  lived = history.tallies()
+  go(edit history, 100)
+  expect history.tallies() == lived
+}
+
 test "another winter changes who lives to spring, but nothing up to the last choice" {
   var history = History.new(1)
   history.choose_winter(0, :bitter)
