@@ -88,10 +88,17 @@ pub fn History.now(self) -> World {
   painted(@dawn, @script.dabs_at(@dawn.tick))
 }
 
-// How each year turned out, as far as any have been lived under the present script.
-pub fn History.tallies(self) -> List<Tally> {
+// The furthest world that has been lived under the present script.
+fn History.furthest(self) -> World {
   latest = @kept.max_by(world => world.tick)
-  if latest is some(world) and world.tick > @dawn.tick { world.tallies } else { @dawn.tallies }
+  if latest is some(world) and world.tick > @dawn.tick { world.value } else { @dawn }
+}
+
+// How each year turned out, as far as any have been lived.
+pub fn History.tallies(self) -> List<Tally> {
+  claim dawn_of(@script, @furthest().tick) is some(world) and result == world.tallies
+
+  @furthest().tallies
 }
 
 // Goes to a tick, or as near as `most_steps` of living allow, so that a long way can be spread over
@@ -102,6 +109,9 @@ pub fn History.seek(edit self, target: Size, most_steps: Size) {
 
   // Each call gains ground, so a few steps in each frame get there in the end.
   claim if old @tick() <= target { @tick() >= min(old @tick() + most_steps, target) }
+
+  // Moving through time forgets nothing of how the years turned out.
+  claim @furthest().tick >= max(old @furthest().tick, @tick())
 
   @return_toward(target)
   for _ in 0..min(target - @dawn.tick, most_steps) { @step() }
