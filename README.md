@@ -38,7 +38,7 @@ It's also proved that each tick hands that function the animal's own fat, size a
 
 **A plan lasts until the new year, and is then remembered.** It's proved that every animal has a plan from its moment in autumn until the new year, and that the plan doesn't change. It then remembers that plan, and how lean it was at its leanest since choosing. Nothing else changes a memory, and a hatchling or a stray starts with none. That a walker really sets out, arrives and turns for home is only tested, as is turning fat into a percentage.
 
-**The past is the same on every return.** The seed, the chosen winters and the viewer's painting define one world for each tick. It's proved that the history gives exactly that world, however it was played or scrubbed to get there, and that a jump which is taken a few steps at a time gains ground with each. It's also proved that a dab lands on the date that's shown, even while the world is still catching up with it, that it changes no earlier tick, and that neither painting nor choosing a winter loses any other dab or winter. That the definition matches a plain replay, that the slider asks for the right tick, and that the picture is then the same, is only tested. Wind, snowflakes, pterosaurs and the southern lights follow the clock, and don't rewind.
+**The past is the same on every return.** The seed, the chosen winters and the viewer's painting define one world for each tick. It's proved that the history gives exactly that world, however it was played or scrubbed to get there, and that a jump which is taken a few steps at a time gains ground with each. The chart of the years is proved to be that of the furthest world that's been lived, and to lose nothing by scrubbing. It's also proved that a dab lands on the date that's shown, even while the world is still catching up with it, that it changes no earlier tick, and that neither painting nor choosing a winter loses any other dab or winter. That the definition matches a plain replay, that the slider asks for the right tick, and that the picture is then the same, is only tested. Wind, snowflakes, pterosaurs and the southern lights follow the clock, and don't rewind.
 
 **Nobody crosses a wall of crags.** It's proved that a tick moves an animal by one step at most, which is shorter than a cell and never leads from open ground or water onto a crag. Such a step can't leave a pen of any shape, even if its wall is one cell thick and touches only at the corners. Painting moves nobody, a hatchling starts where an older animal stands, and a stray comes in at the northern edge. The exception is an animal that has a crag raised under it, which may walk along the top and climb down on either side. That the first animals start on open ground is only tested.
 

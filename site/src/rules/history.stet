@@ -67,16 +67,22 @@ pub proof fn future_leaves_past_alone(one: Script, other: Script, tick: Int) {
 // A world is kept this often near the present, and once a year elsewhere.
 const keep_every = 24
 
-// `dawn` is the present tick's.
-pub type History { pub readonly script: Script, dawn: World, kept: List<Frozen<World>> }
-  claim follows(@script, @dawn)
+// `dawn` is the present tick's world, and `turning_point` the latest that has been gone back from.
+pub type History {
+  pub readonly script: Script,
+  dawn: World,
+  kept: List<Frozen<World>>,
+  turning_point: Frozen<World>,
+}
+  claim follows(@script, @dawn) and follows(@script, @turning_point.value)
   claim every world in @kept { follows(@script, world.value) }
 
 pub fn History.new(seed: Int) -> History {
   claim result.tick() == 0 and identical(result.script, Script { seed })
 
   dawn = first_world(seed) else panic("there's always a first world")
-  History { script: Script { seed }, dawn, kept: [Frozen.of(dawn)] }
+  first = Frozen.of(dawn)
+  History { script: Script { seed }, dawn, kept: [first], turning_point: first }
 }
 
 pub fn History.tick(self) -> Size { @dawn.tick }
@@ -89,9 +95,8 @@ pub fn History.now(self) -> World {
 }
 
 // The furthest world that has been lived under the present script.
-fn History.furthest(self) -> World {
-  latest = @kept.max_by(world => world.tick)
-  if latest is some(world) and world.tick > @dawn.tick { world.value } else { @dawn }
+fn History.furthest(self) -> read World {
+  if @turning_point.tick > @dawn.tick { @turning_point.value } else { @dawn }
 }
 
 // How each year turned out, as far as any have been lived.
@@ -121,7 +126,9 @@ pub fn History.seek(edit self, target: Size, most_steps: Size) {
 fn History.return_toward(edit self, target: Size) {
   claim identical(@script, old @script) and @tick() <= target
   claim if old @tick() <= target { @tick() >= old @tick() }
+  claim @furthest().tick >= old @furthest().tick
 
+  if @dawn.tick > max(target, @turning_point.tick) { @turning_point = Frozen.of(@dawn) }
   for world in @kept {
     if world.tick <= target and (world.tick > @dawn.tick or @dawn.tick > target) {
       @dawn = world.value
@@ -140,6 +147,7 @@ fn History.step(edit self) {
   today = @script.weather_at(tick)
   @dawn =
     next_world(@dawn, @script.dabs_at(tick - 1), today) else panic("there's always a next world")
+  prove follows(@script, @dawn)
   if tick % keep_every != 0 or @kept.any(world => world.tick == tick) { return }
   @kept.retain(
     world => world.tick % ticks_per_year == 0 or (world.tick - tick).abs() < 2 * ticks_per_year
@@ -163,8 +171,7 @@ pub fn History.paint(edit self, tick: Size, dab: Dab) {
     identical(dawn_of(@script, earlier), dawn_of(old @script, earlier))
   }
 
-  if @dawn.tick > tick { @return_toward(tick) }
-  @kept.retain(world => world.tick <= tick)
+  @forget_after(tick)
   @script.dabs.get_or_insert(tick, []).push(dab)
 }
 
@@ -180,8 +187,14 @@ pub fn History.choose_winter(edit self, year: Size, winter: Winter) {
     identical(dawn_of(@script, tick), dawn_of(old @script, tick))
   }
 
-  eve = max(year * ticks_per_year - 1, 0)
-  @return_toward(eve)
-  @kept.retain(world => world.tick <= eve)
+  @forget_after(max(year * ticks_per_year - 1, 0))
   @script.winters[year] = winter
+}
+
+// Drops every world that's later than a tick, since a change to the script is about to outdate
+// them.
+fn History.forget_after(edit self, tick: Size) {
+  if @dawn.tick > tick { @return_toward(tick) }
+  @kept.retain(world => world.tick <= tick)
+  if @turning_point.tick > tick { @turning_point = Frozen.of(@dawn) }
 }
