@@ -303,6 +303,30 @@ test "a slanting wall that's one cell thick holds the herd too" {
   expect past_the_wall.count(columns => columns >= -3) > 20
 }
 
+fn World.raise_wall(edit self, from: Int, to: Int) {
+  for x in from..=to by 100 {
+    for y in 0..3600 by 100 { @paint(Dab { brush: :crags, at: Spot.near(x, y) }) }
+  }
+}
+
+test "walkers who are caught under the near side of a broad wall don't cross it" {
+  var world = World.new(1)
+  run_to(edit world, 284)
+  caught = world.animals.filter(one => 4400 <= one.at.x < 4800).map(one => one.id)
+  world.raise_wall(4500, 5500)
+  run_to(edit world, calendar.midwinter)
+  expect caught.size > 5
+  expect world.animals.count(one => caught.has(one.id) and one.at.x > 5500) == 0
+}
+
+test "animals that are caught in a field of crags climb down, and don't stand there to starve" {
+  var world = World.new(1)
+  run_to(edit world, 100)
+  world.raise_wall(500, 2500)
+  run_to(edit world, 220)
+  expect world.animals.count(one => world.ground.terrain[one.at.cell()] == :crag) == 0
+}
+
 // ## Watching from outside
 
 // What an onlooker has seen of one animal since its choice, and of the winter before.
