@@ -4,13 +4,30 @@ import ./grid { Cell, Spot, cell_count, cell_paces }
 import ./land { Land, Terrain }
 
 // A step is shorter than a cell. It goes along the land and then across it, and neither leg leads
-// onto a crag. One that had a crag raised under it may climb down.
+// onto a crag. One that had a crag raised under it may only take the shortest way down.
 pub spec fn is_one_step(from: Spot, to: Spot, terrain: [Terrain]) -> Bool {
   turn = Spot { x: to.x, y: from.y }
   (to.x - from.x).abs() < cell_paces
     and (to.y - from.y).abs() < cell_paces
     and (terrain[turn.cell()] != :crag or terrain[from.cell()] == :crag)
     and (terrain[to.cell()] != :crag or terrain[turn.cell()] == :crag)
+    and (terrain[from.cell()] != :crag or to == from or is_step_down(from, to, terrain))
+}
+
+spec fn is_step_down(from: Spot, to: Spot, terrain: [Terrain]) -> Bool {
+  any foot: Cell {
+    goal = grid.center_of(foot)
+    is_nearest_off_crags(foot, from, terrain)
+      and min(from.x, goal.x) <= to.x <= max(from.x, goal.x)
+      and min(from.y, goal.y) <= to.y <= max(from.y, goal.y)
+  }
+}
+
+spec fn is_nearest_off_crags(foot: Cell, from: Spot, terrain: [Terrain]) -> Bool {
+  terrain[foot] != :crag and every other: Cell {
+    terrain[other] == :crag
+      or grid.center_of(foot).distance_to(from) <= grid.center_of(other).distance_to(from)
+  }
 }
 
 spec fn share_a_side(one: Cell, other: Cell) -> Bool {

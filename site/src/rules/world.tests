@@ -327,6 +327,35 @@ test "animals that are caught in a field of crags climb down, and don't stand th
   expect world.animals.count(one => world.ground.terrain[one.at.cell()] == :crag) == 0
 }
 
+type AnyDay = Int where 0 <= it < 720
+type WallColumn = Int where 3 <= it <= 80
+
+// The wall is straight and the rest of the land is made open, so each animal's side is plain to
+// see.
+test "whenever a wall is raised, everyone gets off it and keeps to the nearer side" (
+  day: AnyDay,
+  first: WallColumn,
+  breadth: Breadth,
+) {
+  set_time_limit(120s)
+  var world = World.new(1)
+  run_to(edit world, day)
+  for cell in 0..cell_count {
+    is_wall = first <= grid.column_of(cell) < first + breadth
+    world.ground.terrain[cell] = if is_wall { :crag } else { :open }
+  }
+
+  world.has_new_ground = true
+  middle = first * cell_paces + breadth * cell_paces / 2
+  sides = Map.of(world.animals, one => (one.id, one.at.x - middle))
+  run_to(edit world, day + 120)
+  for one in world.animals {
+    expect world.ground.terrain[one.at.cell()] != :crag
+    side = sides.get(one.id) else continue
+    if side != 0 { expect (one.at.x > middle) == (side > 0) }
+  }
+}
+
 // ## Watching from outside
 
 // What an onlooker has seen of one animal since its choice, and of the winter before.
