@@ -40,7 +40,7 @@ It's also proved that each tick hands that function the animal's own fat, size a
 
 **The past is the same on every return.** The seed, the chosen winters and the viewer's painting define one world for each tick. It's proved that the history gives exactly that world, however it was played or scrubbed to get there, and that a jump which is taken a few steps at a time gains ground with each. The chart of the years is proved to be that of the furthest world that's been lived, and to lose nothing by scrubbing. It's also proved that a dab lands on the date that's shown, even while the world is still catching up with it, that it changes no earlier tick, and that neither painting nor choosing a winter loses any other dab or winter. That the definition matches a plain replay, that the slider asks for the right tick, and that the picture is then the same, is only tested. Wind, snowflakes, pterosaurs and the southern lights follow the clock, and don't rewind.
 
-**Nobody crosses a wall of crags.** It's proved that a tick moves an animal by one step at most, which is shorter than a cell and never leads from open ground or water onto a crag. Such a step can't leave a pen of any shape, even if its wall is one cell thick and touches only at the corners. Painting moves nobody, a hatchling starts where an older animal stands, and a stray comes in at the northern edge. The exception is an animal that has a crag raised under it, which may walk along the top and climb down on either side. That the first animals start on open ground is only tested.
+**Nobody crosses a wall of crags.** It's proved that a tick moves an animal by one step at most, which is shorter than a cell and never leads from open ground or water onto a crag. Such a step can't leave a pen of any shape, even if its wall is one cell thick and touches only at the corners. Painting moves nobody, a hatchling starts where an older animal stands, and a stray comes in at the northern edge. An animal that has a crag raised under it can only move toward the nearest cell that isn't one. That it does get down, on the side of a wall that it was nearer to, is only tested, as is that the first animals start on open ground.
 
 **A stroke paints its path on the land.** The path is straight from each of the pointer's positions to the next. Every cell of the land that it passes over is painted, right up to the horizon and the other edges, at any speed or zoom. The part in the sky or beyond an edge paints nothing, and neither does a pinch or Watch. It's proved that a dab paints every cell in its brush's reach and no other, and that this includes the cell of any place within 60 paces. Where the dabs fall is only tested, since paths are in floats: on generated paths, that they leave no cell bare, keep to the path and wall off the north, and in the browser, that the mouse and a finger give those paths. A stroke that cuts a corner also checks, as it's drawn, that this misses no cell.
 

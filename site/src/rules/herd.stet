@@ -153,7 +153,7 @@ fn forage(edit animal: Animal, day: Day, ground: Land, ferns: [Size]) -> Size {
     animal.goal = foraging.best_place(animal, around, day.tick)
   }
 
-  if animal.at == animal.goal { return 0 }
+  if animal.at == animal.goal and not walking.is_crag(animal.at, ground) { return 0 }
   effort = walk(edit animal, animal.goal, animal.species.pace / 2, ground)
   if animal.at.distance_to(animal.came_from) < 5 { animal.goal = animal.at }
   effort

@@ -55,15 +55,22 @@ pub proof fn walls_hold(pen: Set<Cell>, terrain: [Terrain], from: Spot, to: Spot
     and (to.cell() == turn.cell() or share_a_side(turn.cell(), to.cell()))
 }
 
-// Moves an animal up to `pace` toward a place, and returns the effort that it took.
-pub fn walk(edit walker: Animal, toward: Spot, pace: Int, ground: Land) -> Size {
+// Moves an animal up to `pace` toward a goal, and returns the effort that it took. One that had a
+// crag raised under it climbs down first, wherever it means to go.
+pub fn walk(edit walker: Animal, goal: Spot, pace: Int, ground: Land) -> Size {
   proved require 0 <= pace < cell_paces
   claim is_one_step(old walker.at, walker.at, ground.terrain)
 
-  // Nobody walks onto a crag. One that had a crag raised under it may climb down.
+  // Nobody walks onto a crag.
   claim if is_crag(walker.at, ground) { is_crag(old walker.at, ground) }
 
   from = walker.at
+  toward = if is_crag(from, ground) {
+    way_down(from, ground).map(grid.center_of) else from
+  } else {
+    goal
+  }
+
   is_wading = ground.terrain[from.cell()] != :open
   distance = max(from.distance_to(toward), 1)
   reach = min(if is_wading { pace / 2 } else { pace }, distance)
@@ -77,6 +84,33 @@ pub fn walk(edit walker: Animal, toward: Spot, pace: Int, ground: Land) -> Size 
   walker.walking_effort(paces * heaviness / 100)
 }
 
+// The nearest cell that isn't a crag, if there is one.
+fn way_down(from: Spot, ground: Land) -> Cell? {
+  claim if result is some(foot) { is_nearest_off_crags(foot, from, ground.terrain) }
+  claim if result is none {
+    every cell: Cell { ground.terrain[cell] == :crag }
+  }
+
+  var nearest: Cell? = none, least = 0
+  for cell in 0..cell_count {
+    invariant if nearest is some(foot) {
+      ground.terrain[foot] != :crag and least == grid.center_of(foot).distance_to(from)
+    }
+
+    invariant every seen: Cell {
+      seen >= cell
+        or ground.terrain[seen] == :crag
+        or (nearest is not none and least <= grid.center_of(seen).distance_to(from))
+    }
+
+    if ground.terrain[cell] == :crag { continue }
+    distance = grid.center_of(cell).distance_to(from)
+    if nearest is none or distance < least { (nearest, least) = (cell, distance) }
+  }
+
+  nearest
+}
+
 // Each way is tried by itself, so a walker slides along a wall and can't slip through its corners.
 fn stride(from: Spot, along: Int, across: Int, ground: Land) -> Spot {
   halfway = step_to(from, Spot.near(from.x + along, from.y), ground)
@@ -87,4 +121,4 @@ fn step_to(from: Spot, to: Spot, ground: Land) -> Spot {
   if is_crag(to, ground) and not is_crag(from, ground) { from } else { to }
 }
 
-fn is_crag(at: Spot, ground: Land) -> Bool { ground.terrain[at.cell()] == :crag }
+pub fn is_crag(at: Spot, ground: Land) -> Bool { ground.terrain[at.cell()] == :crag }

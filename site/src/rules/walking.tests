@@ -24,7 +24,7 @@ test "a road is cheaper than open ground, and water is slower and dearer" {
 test "a walker stops at a crag, but climbs off one that rose under it" {
   var ground = Land {}, animal = walker()
   ground.terrain[start.cell()] = :crag
-  ground.terrain[start.cell() + 3] = :crag
+  for row in 0..grid.rows { ground.terrain[row * grid.columns + 13] = :crag }
   for _ in 0..20 { _ = walk(edit animal, far_north, 50, ground) }
   expect animal.at.column() == 12
 }
