@@ -494,6 +494,16 @@ test "picking an animal rings it, and shows the reasons for its choice" {
   expect tab.count(css(".watched")) == 0 and brightness(color_on(tab, below)) < ringed - 15
 }
 
+test "a click on a giant's head picks the giant, and not the small one at its feet" {
+  set_time_limit(480s)
+  (tab, world) = (open_at(100, is_large: true), world_at(100))
+  giant = world.animals.first_where(one => one.id == 140) else panic("it's alive")
+  expect giant.size == 95 and giant.faces_north and giant.stoop == 0
+  head = Spot.near(giant.at.x + 120, giant.at.y - 170)
+  paint(tab, "Watch", head, head)
+  expect tab.texts(css(".watched h2")) == ["Muttaburrasaurus"]
+}
+
 // ## The night
 
 // The places where a mark on the ground is deepest.
