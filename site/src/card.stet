@@ -5,7 +5,7 @@ import ./session
 
 pub view Card(id: Int) {
   <aside class="watched" aria-label="The animal that you're watching">
-    <button class="ghost icon small" aria-label="Stop watching" on.click={session.watch(none)}>
+    <button class="ghost icon small" aria-label="Stop watching" on.click={session.stop_watching()}>
       <Icon name={icons.x}/>
     </button>
     if portrait.of(id, session.world) is some(animal) {

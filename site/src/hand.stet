@@ -2,7 +2,6 @@
 // the view.
 import shading { Vec2, vec2 }
 import extra/gestures { Pointers }
-import ./portrait
 import ./rules/land { Brush, Dab }
 import ./session
 import ./stroke { Stroke }
@@ -51,10 +50,7 @@ pub fn lift(event: PointerEvent) {
     paint()
   }
 
-  if is_tap and @brush is none {
-    spot = session.lens.spot_under(point_of(event)) else return session.watch(none)
-    session.watch(portrait.animal_near(spot, session.world.animals))
-  }
+  if is_tap and @brush is none { session.watch_at(session.lens.under(point_of(event))) }
 }
 
 // While the viewer drags the view, it doesn't follow an animal.

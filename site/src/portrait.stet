@@ -1,8 +1,6 @@
 // One animal's story, in the words that its card shows.
-import ./rules/animal { Animal }
 import ./rules/calendar { ticks_per_year }
 import ./rules/choice { Memory, Outlook, Plan, Reasons }
-import ./rules/grid { Spot }
 import ./rules/herd
 import ./rules/world { World }
 
@@ -16,14 +14,6 @@ pub data Portrait {
   fullness: Int,
   verdict: Text,
   reasons: List<Reason>,
-}
-
-// The animal that a touch on the land means. Bodies are drawn above their feet, so it looks a
-// little below the touch.
-pub fn animal_near(touch: Spot, animals: [Animal]) -> Int? {
-  feet = Spot.near(touch.x, touch.y + 60)
-  nearest = try animals.min_by(one => one.at.distance_to(feet))
-  if nearest.at.distance_to(feet) <= 220 { nearest.id } else { none }
 }
 
 // It's none if the animal is dead, or hasn't hatched yet.

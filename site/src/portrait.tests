@@ -29,9 +29,3 @@ test "every animal's card explains the choice that it really made" {
 
   expect of(-1, world) is none
 }
-
-test "a touch picks the nearest animal, or none if they're all far off" {
-  animals = [1000, 1200].map(x => Animal.adult(x, :leaellynasaura, 0, Spot { x, y: 1000 }))
-  expect animal_near(Spot { x: 1150, y: 950 }, animals) == 1200
-  expect animal_near(Spot { x: 1600, y: 950 }, animals) is none
-}

@@ -4,7 +4,9 @@ import extra/gestures { Motion }
 import ./player { Player }
 import ./rules/land { Dab }
 import ./rules/weather { Winter }
+import ./scene/air { Air }
 import ./scene/lens { Lens }
+import ./scene/picking
 
 const seed = 1
 
@@ -44,7 +46,19 @@ pub fn zoom_by(scale: F64) {
   @lens.follow(Motion { x: F64(@lens.size.x) * 0.3, y: F64(@lens.size.y) * 0.6, scale })
 }
 
-pub fn watch(id: Int?) { @watched = id }
+// The light and the weather, for a canvas that's so many pixels high.
+pub fn air_for(height: F32) -> Air {
+  pixel = @lens.camera().size.y / max(height, 1)
+  weather = @player.history.script.weather_at(@world.tick)
+  Air.new(@world.tick, F32(@player.progress()), weather, F32(@player.clock), @lens, pixel)
+}
+
+// Picks the animal at a place in the picture, if there is one.
+pub fn watch_at(place: Vec2) {
+  @watched = picking.animal_at(place, @world, air_for(@lens.size.y))
+}
+
+pub fn stop_watching() { @watched = none }
 
 // When the view is zoomed in, it drifts along with the watched animal.
 pub fn keep_in_view(place: Vec2, seconds: F64) {

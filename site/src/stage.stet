@@ -56,7 +56,7 @@ task play {
 fn show_frame(canvas: HTMLCanvasElement, maps: Maps, seconds: F64) {
   graphics.resize_to_display(canvas)
   session.resize(vec2(F32(canvas.client_width), F32(canvas.client_height)))
-  air = air_on(canvas)
+  air = session.air_for(F32(canvas.height))
   var pointed_out = brush_ring(air)
   if session.world.animals.first_where(one => one.id == session.watched) is some(watched) {
     pointed_out.append(rings.around(watched, air))
@@ -64,13 +64,6 @@ fn show_frame(canvas: HTMLCanvasElement, maps: Maps, seconds: F64) {
   }
 
   picture.draw(canvas, session.lens, session.world, air, maps, pointed_out)
-}
-
-fn air_on(canvas: HTMLCanvasElement) -> Air {
-  (player, tick) = (session.player, session.world.tick)
-  pixel = session.lens.camera().size.y / F32(max(canvas.height, 1))
-  weather = player.history.script.weather_at(tick)
-  Air.new(tick, F32(player.progress()), weather, F32(player.clock), session.lens, pixel)
 }
 
 fn brush_ring(air: Air) -> List<Ring> {
