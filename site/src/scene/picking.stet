@@ -1,13 +1,26 @@
 // Which animal the viewer means by pointing at a place in the picture.
-import shading { Vec2, vec2 }
-import ../rules/grid { Spot }
+import shading { Vec2 }
 import ../rules/world { World }
 import ./air { Air }
-import ./bounds
+import ./dinosaur { Dinosaur }
 
+// A touch may miss the middle of an animal by this much, in the picture's units.
+const leeway: F32 = 2.2
+
+// It's the animal that's seen there, or else the nearest.
 pub fn animal_at(place: Vec2, world: World, air: Air) -> Int? {
-  touch = try bounds.spot_at(place / vec2(1, air.tilt) * 100)
-  feet = Spot.near(touch.x, touch.y + 60)
-  nearest = try world.animals.min_by(one => one.at.distance_to(feet))
-  if nearest.at.distance_to(feet) <= 220 { nearest.id } else { none }
+  var drawn = List<(Int, Dinosaur)>()
+  for account, animal in world.animals {
+    drawn.push((animal.id, Dinosaur.of(animal, animal.fullness(world.ledger.fat[account]), air)))
+  }
+
+  drawn.sort_by(((_, body)) => body.foot.y)
+  if drawn.last_where(((_, body)) => body.color_at(place, air).a > 0.5) is some((id, _)) {
+    return id
+  }
+
+  (id, nearest) = try drawn.min_by(((_, body)) => miss(body, place))
+  if miss(nearest, place) <= leeway { id } else { none }
 }
+
+fn miss(body: Dinosaur, place: Vec2) -> F32 { (body.quad().center - place).length() }

@@ -1,3 +1,4 @@
+import shading { vec2 }
 import ../rules/weather { Weather }
 import ./figures
 import ./lens { Lens }
