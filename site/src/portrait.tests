@@ -29,3 +29,15 @@ test "every animal's card explains the choice that it really made" {
 
   expect of(-1, world) is none
 }
+
+test "after another winter, a hatchling's card isn't that of some other kind" {
+  var history = History.new(1)
+  history.seek(1740, 1740)
+  before = history.now()
+  history.choose_winter(1, :mild)
+  history.seek(1740, 1740)
+  after = history.now()
+  for one in before.animals {
+    if of(one.id, after) is some(card) { expect card.kind == one.species.title }
+  }
+}
