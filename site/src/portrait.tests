@@ -1,4 +1,7 @@
+import ./rules/grid { Spot }
 import ./rules/history { History }
+import ./rules/land { Brush, Dab }
+import ./rules/weather { Winter }
 
 const wary = Outlook {
   fullness: 70,
@@ -39,5 +42,27 @@ test "after another winter, a hatchling's card isn't that of some other kind" {
   after = history.now()
   for one in before.animals {
     if of(one.id, after) is some(card) { expect card.kind == one.species.title }
+  }
+}
+
+type FirstYear = Int where 0 <= it < ticks_per_year
+type Dabs = List<Dab> where it.size <= 4
+
+test "however the past is changed, a card is of the animal that was picked, or of none" (
+  winter: Winter,
+  day: FirstYear,
+  dabs: Dabs,
+) {
+  set_time_limit(120s)
+  var history = History.new(1)
+  history.seek(900, 900)
+  before = history.now()
+  history.choose_winter(0, winter)
+  for dab in dabs { history.paint(day, dab) }
+  history.seek(900, 900)
+  after = history.now()
+  for one in before.animals {
+    card = of(one.id, after) else continue
+    expect card.kind == one.species.title and card.age == of(one.id, before)?.age
   }
 }
