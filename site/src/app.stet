@@ -15,7 +15,7 @@ view Page() {
       <Stage/>
       <Title/>
       <WinterPicker/>
-      if session.watched is some(id) { <Card id={id}/> }
+      if session.watched is some(who) { <Card who={who}/> }
     </section>
     <footer class="dock">
       <div class="transport">

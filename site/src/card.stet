@@ -1,14 +1,15 @@
 // The card of the animal that the viewer is watching.
 import icons { Icon }
 import ./portrait { Reason }
+import ./rules/animal { Identity }
 import ./session
 
-pub view Card(id: Int) {
+pub view Card(who: Identity) {
   <aside class="watched" aria-label="The animal that you're watching">
     <button class="ghost icon small" aria-label="Stop watching" on.click={session.stop_watching()}>
       <Icon name={icons.x}/>
     </button>
-    if portrait.of(id, session.world) is some(animal) {
+    if portrait.of(who, session.world) is some(animal) {
       <h2>{animal.kind}</h2>
       <p class="doing">"{animal.age} · {animal.doing}"</p>
       <p class="fat">

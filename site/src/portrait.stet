@@ -1,4 +1,5 @@
 // One animal's story, in the words that its card shows.
+import ./rules/animal { Identity }
 import ./rules/calendar { ticks_per_year }
 import ./rules/choice { Memory, Outlook, Plan, Reasons }
 import ./rules/herd
@@ -16,9 +17,9 @@ pub data Portrait {
   reasons: List<Reason>,
 }
 
-// It's none if the animal is dead, or hasn't hatched yet.
-pub fn of(id: Int, world: World) -> Portrait? {
-  account = try world.animals.find_where(one => one.id == id)
+// It's none if the animal is dead, hasn't hatched yet, or never does now that the past has changed.
+pub fn of(who: Identity, world: World) -> Portrait? {
+  account = try world.animals.find_where(one => one.identity() == who)
   (animal, fat) = (world.animals[account], world.ledger.fat[account])
   chosen_on = if animal.phase.plan is none { none } else { animal.outlook }
   outlook = chosen_on else herd.outlook_of(animal, fat, world.animals)

@@ -1,4 +1,4 @@
-import ./rules/grid { Spot }
+import ./rules/animal { Animal }
 import ./rules/history { History }
 import ./rules/land { Brush, Dab }
 import ./rules/weather { Winter }
@@ -26,11 +26,11 @@ test "every animal's card explains the choice that it really made" {
   history.seek(500, 500)
   world = history.now()
   for one in world.animals {
-    card = of(one.id, world) else panic("it's alive")
+    card = of(one.identity(), world) else panic("it's alive")
     expect (card.verdict == "Why it chose to walk") == (one.phase.plan == :walk)
   }
 
-  expect of(-1, world) is none
+  expect of(Animal { ..world.animals[0], id: -1 }.identity(), world) is none
 }
 
 test "after another winter, a hatchling's card isn't that of some other kind" {
@@ -41,7 +41,7 @@ test "after another winter, a hatchling's card isn't that of some other kind" {
   history.seek(1740, 1740)
   after = history.now()
   for one in before.animals {
-    if of(one.id, after) is some(card) { expect card.kind == one.species.title }
+    if of(one.identity(), after) is some(card) { expect card.kind == one.species.title }
   }
 }
 
@@ -62,7 +62,7 @@ test "however the past is changed, a card is of the animal that was picked, or o
   history.seek(900, 900)
   after = history.now()
   for one in before.animals {
-    card = of(one.id, after) else continue
-    expect card.kind == one.species.title and card.age == of(one.id, before)?.age
+    card = of(one.identity(), after) else continue
+    expect card.kind == one.species.title and card.age == of(one.identity(), before)?.age
   }
 }

@@ -2,6 +2,7 @@
 import shading { Vec2 }
 import extra/gestures { Motion }
 import ./player { Player }
+import ./rules/animal { Identity }
 import ./rules/land { Dab }
 import ./rules/weather { Winter }
 import ./scene/air { Air }
@@ -13,8 +14,8 @@ const seed = 1
 pub var player = Player.new(seed)
 pub var lens = Lens.new()
 
-// The id of the animal that the viewer has picked.
-pub var watched: Int? = none
+// The animal that the viewer has picked.
+pub var watched: Identity? = none
 
 // The world at the history's present. `edition` changes whenever it does.
 pub var world = @player.history.now()

@@ -58,7 +58,7 @@ fn show_frame(canvas: HTMLCanvasElement, maps: Maps, seconds: F64) {
   session.resize(vec2(F32(canvas.client_width), F32(canvas.client_height)))
   air = session.air_for(F32(canvas.height))
   var pointed_out = brush_ring(air)
-  if session.world.animals.first_where(one => one.id == session.watched) is some(watched) {
+  if session.world.animals.first_where(one => one.identity() == session.watched) is some(watched) {
     pointed_out.append(rings.around(watched, air))
     if not hand.is_down { session.keep_in_view(air.foot_of(watched), seconds) }
   }

@@ -50,6 +50,12 @@ pub fn Animal.adult(id: Int, species: Species, born: Int, at: Spot) -> Animal {
   Animal { id, species, born, size, at, came_from: at, goal: at, faces_north: id % 2 == 0 }
 }
 
+// Ids go in order of hatching, so once the past is changed, the same id may go to another animal.
+// Anything outside the world remembers an animal by this.
+pub type Identity { id: Int, species: Species, born: Int }
+
+pub fn Animal.identity(self) -> Identity { Identity { id: @id, species: @species, born: @born } }
+
 // ## The body
 
 // Adults differ from their kind's usual size by up to a fifth.

@@ -40,7 +40,7 @@ test "in any window, a touch on a dinosaur picks the one that's seen there" (
       place = quad.center + quad.across * (F32(k % 11 - 5) / 6) + quad.down * (F32(k / 11 - 2) / 3)
       feet = seen_at(place, drawn, air) else continue
       picked = animal_at(place, world, air)
-      expect world.animals.any(one => one.id == picked and air.foot_of(one) == feet)
+      expect world.animals.any(one => one.identity() == picked and air.foot_of(one) == feet)
     }
   }
 }
@@ -49,6 +49,6 @@ test "a touch beside an animal picks it, and one that's far from them all picks 
   world = World.new(1)
   air = air_of(world, 1366, 657)
   northmost = world.animals.max_by(one => one.at.x) else panic("there's a herd")
-  expect animal_at(air.foot_of(northmost) + vec2(0.2, 0.2), world, air) == northmost.id
+  expect animal_at(air.foot_of(northmost) + vec2(0.2, 0.2), world, air) == northmost.identity()
   expect animal_at(air.foot_of(northmost) + vec2(4, 0), world, air) is none
 }
