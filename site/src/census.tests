@@ -1,4 +1,6 @@
+import ./rules/grid { Spot }
 import ./rules/history { History }
+import ./rules/land { Dab }
 
 fn world_at(tick: Size) -> World {
   var history = History.new(1)
@@ -22,4 +24,23 @@ test "the story of spring counts those who starved" {
   expect story(world).contains(
     "far {world.tallies[0].stayers.starved} of the stayers and {world.tallies[0].walkers.starved} of the walkers"
   )
+}
+
+// A wall goes up in the first winter, so the walkers can't come home, and some then choose to stay.
+fn shut_out(wall: Int, tick: Size) -> World {
+  var history = History.new(1)
+  for y in 0..3600 by 100 {
+    history.paint(450, Dab { brush: :crags, at: Spot.near(wall, y) })
+  }
+
+  history.seek(tick, tick)
+  history.now()
+}
+
+test "stayers who are shut out in the pasture aren't said to huddle under the southern lights" {
+  world = shut_out(7300, 720 + 450)
+  stayers = world.animals.filter(one => one.phase.plan == :stay)
+  at_home = stayers.count(one => one.at.x < 7300)
+  expect stayers.size > at_home + 10
+  expect story(world).starts_with("{at_home} huddle under the southern lights")
 }
