@@ -44,3 +44,17 @@ test "stayers who are shut out in the pasture aren't said to huddle under the so
   expect stayers.size > at_home + 10
   expect story(world).starts_with("{at_home} huddle under the southern lights")
 }
+
+test "wherever a wall shuts them out, the winter's caption agrees with where the animals stand" {
+  world = shut_out(each(3000, 5000, 6500, 7300, 8500), 720 + each(400, 450, 539))
+  figures = story(world).words().list().filter_map(word => word.to_int())
+  stayers = world.animals.filter(one => one.phase.plan == :stay)
+
+  // Even at midwinter, the southern lights end before the last quarter of the land.
+  expect stayers.count(one => one.at.x < 4000)
+    <= figures[0]
+    <= stayers.count(one => one.at.x < 7200)
+  expect stayers.count(one => one.at.x >= 7600)
+    <= figures[1]
+    <= world.animals.count(one => one.at.x >= 7000)
+}
