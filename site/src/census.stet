@@ -1,6 +1,7 @@
 // How the population has divided itself, in numbers and in a sentence.
 import ./rules/animal { Animal }
 import ./rules/calendar
+import ./rules/land
 import ./rules/world { World }
 
 pub data Census { staying: Size, walking: Size, undecided: Size }
@@ -21,12 +22,21 @@ pub fn story(world: World) -> Text {
   }
 
   (census, tally) = (count(world.animals), world.tallies[calendar.year_of(world.tick)])
-  in_the_sun = world.animals.count(one => one.phase == :abroad)
   match calendar.time_of_year(world.tick) {
     0..=189 => "The sun never sets. Everyone is fattening, and the well fed are nesting."
     190..=279 => "The light is failing. One by one, they choose whether to walk or stay."
     280..=399 => "{census.walking} have left to follow the sun, which leaves more ferns for the {census.staying} who stay."
-    400..=539 => "{census.staying} huddle under the southern lights, and {in_the_sun} have reached the sunlit pasture."
+    400..=539 => winter_story(world)
     else => "The sun is coming back. So far {tally.stayers.starved} of the stayers and {tally.walkers.starved} of the walkers have starved."
   }
+}
+
+// A stayer that a wall has shut out of the forest may be nowhere near the dark.
+fn winter_story(world: World) -> Text {
+  stayers = world.animals.filter(one => one.phase.plan == :stay)
+  night_edge = calendar.night_edge(world.tick)
+  in_the_dark = stayers.count(one => calendar.daylight(one.at.column(), night_edge) <= 50)
+  in_the_sun = world.animals.count(one => one.phase == :abroad)
+    + stayers.count(one => one.at.column() >= land.pasture_edge)
+  "{in_the_dark} huddle under the southern lights, and {in_the_sun} have reached the sunlit pasture."
 }
