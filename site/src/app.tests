@@ -630,3 +630,19 @@ test "on a phone, every control is on the screen" {
 
   expect tab.bounding_box(css(canvas)).height > 430.0
 }
+
+fn watch_anyone(tab: BrowserTab) {
+  feet = world_at(100).animals[0].at
+  paint(tab, "Watch", feet, feet)
+  expect tab.count(css(".watched")) == 1
+}
+
+test "on a phone that's held sideways, an animal's card leaves the slider and the zoom in reach" {
+  set_time_limit(480s)
+  tab = open_at(100)
+  watch_anyone(tab)
+  tab.resize(740, 360)
+  card = tab.bounding_box(css(".watched"))
+  expect not card.overlaps(tab.bounding_box("Time of year"))
+  expect not card.overlaps(tab.bounding_box("Zoom out"))
+}
