@@ -646,3 +646,22 @@ test "on a phone that's held sideways, an animal's card leaves the slider and th
   expect not card.overlaps(tab.bounding_box("Time of year"))
   expect not card.overlaps(tab.bounding_box("Zoom out"))
 }
+
+// The widths include those just past each change of layout.
+test "in any window, every control and an open card are on the screen, and none covers another" {
+  set_time_limit(480s)
+  tab = open_at(100)
+  watch_anyone(tab)
+  for width in [360, 568, 667, 701, 981, 1241, 1920] {
+    for height in [360, 430, 600, 1000] {
+      if width < 568 and height < 600 { continue }
+      tab.resize(width, height)
+      boxes = tab.bounding_boxes(css("button:not(.watched *), input, dl, .watched"))
+      for k, box in boxes {
+        expect box.x >= 0.0 and box.x + box.width <= F64(width)
+        expect box.y >= 0.0 and box.y + box.height <= F64(height)
+        expect not boxes[..k].any(other => other.overlaps(box))
+      }
+    }
+  }
+}
