@@ -34,7 +34,7 @@ canvas.watching { cursor: grab; }
 
 /* The watched animal */
 
-.watched { position: absolute; top: 58px; right: 14px; width: 310px; padding: 10px 14px 12px; border-radius: 10px; font-size: 13px; color: white; background: rgb(8 13 28 / 0.88); }
+.watched { position: absolute; top: 58px; right: 14px; width: 310px; max-height: calc(100% - 106px); overflow-y: auto; padding: 10px 14px 12px; border-radius: 10px; font-size: 13px; color: white; background: rgb(8 13 28 / 0.88); }
 .watched button { float: right; margin: -4px -8px 0 0; }
 .watched h2 { margin: 0; font: italic 19px/1.3 var(--font-heading); }
 .watched h3 { float: left; margin: 8px 0 2px; font-size: 13px; }
@@ -118,4 +118,10 @@ main .segmented [aria-pressed="true"] { background: #33446f; color: white; }
   .title { left: 10px; }
   .story { margin-top: 10px; }
   .watched { top: 48px; right: 8px; }
+}
+
+/* In a low window, the card goes beside the zoom buttons and the chart gives up its own row. */
+@media (max-height: 480px) and (min-width: 500px) {
+  .watched { right: 124px; max-height: calc(100% - 62px); }
+  .years { width: 252px; }
 }

@@ -634,6 +634,7 @@ test "on a phone, every control is on the screen" {
 fn watch_anyone(tab: BrowserTab) {
   feet = world_at(100).animals[0].at
   paint(tab, "Watch", feet, feet)
+  point_at_pixel(tab, (5, 5))
   expect tab.count(css(".watched")) == 1
 }
 
