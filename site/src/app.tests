@@ -666,3 +666,20 @@ test "in any window, every control and an open card are on the screen, and none 
     }
   }
 }
+
+// ## With only a keyboard
+
+fn press_often(tab: BrowserTab, key: Str, times: Int) {
+  for _ in 0..times { tab.press(key) }
+}
+
+test "the keys alone can wall off the north" {
+  set_time_limit(480s)
+  tab = open_at(100)
+  tab.press("3")
+  tab.focus(css(canvas))
+  press_often(tab, "right", 32)
+  press_often(tab, "up", 20)
+  press_often(tab, "shift+down", 36)
+  expect holds_the_herd(tab)
+}
