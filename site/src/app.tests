@@ -6,6 +6,7 @@ import ./rules/calendar { ticks_per_year }
 import ./rules/choice { Plan }
 import ./rules/grid { Spot }
 import ./rules/history { History }
+import ./rules/land { Brush }
 import ./rules/world { World }
 
 with test_tabs
@@ -682,4 +683,58 @@ test "the keys alone can wall off the north" {
   press_often(tab, "up", 20)
   press_often(tab, "shift+down", 36)
   expect holds_the_herd(tab)
+}
+
+fn pick_up(tab: BrowserTab, brush: Brush?) {
+  tab.press("{brush.map(held => Int(held) + 2) else 1}")
+}
+
+// What a tool has done by the next winter, as far as the page's words and figures tell.
+fn outcome(tab: BrowserTab) -> List<Text> {
+  scrub(tab, 400)
+  tab.texts(css(".energy dd, .watched"))
+}
+
+// The ring starts in the forest, at (1750, 1850).
+test "with any tool, Enter does at the ring what a click does there" {
+  set_time_limit(480s)
+  brush = each([none] + Brush.all.map(one => some(one)))
+  tab = open_at(100)
+  untouched = outcome(tab)
+  scrub(tab, 100)
+  pick_up(tab, brush)
+  tab.focus(css(canvas))
+  for key in ["left", "left", "left", "left", "left", "up", "up", "enter"] { tab.press(key) }
+  by_keys = outcome(tab)
+  expect by_keys != untouched
+
+  tab.reload()
+  tab.set_gpu_drawing(false)
+  scrub(tab, 100)
+  pick_up(tab, brush)
+  point_at(tab, Spot { x: 1250, y: 1650 })
+  tab.pointer_down()
+  tab.pointer_up()
+  expect outcome(tab) == by_keys
+}
+
+test "a zoomed view follows the ring to the north" {
+  set_time_limit(480s)
+  tab = open_at(100)
+  tab.press_in("Zoom in", "enter")
+  tab.focus(css(canvas))
+  press_often(tab, "right", 70)
+  wait(2s)
+  look(tab)
+
+  // The view is now of the northern half, so the river is near its left edge.
+  expect count_across(tab, 150, 330, 250.0, is_water) > 20
+  expect count_across(tab, 540, 660, 250.0, is_water) == 0
+}
+
+test "whatever has a tooltip can take the focus" {
+  tab = open_blank_tab()
+  tab.visit("/")
+  expect tab.count(css("[data-tip]")) > 5
+  expect tab.count(css(`[data-tip]:not(button, [tabindex="0"])`)) == 0
 }
