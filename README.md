@@ -6,6 +6,7 @@ A polar forest slips into months of night. Each autumn, each of its plant eaters
 - **Scrub** through the seasons, or jump to any year. Painting the past changes all that follows.
 - **Choose the winter:** mild, ordinary or bitter. The year is lived again to show what would have happened.
 - **Watch** one dinosaur, to follow it and see what it's weighing. Scroll or pinch to zoom, and press `?` for the keys.
+- **With only a keyboard,** Tab to the land and aim with the arrows. Enter uses the tool there, and Shift with an arrow draws.
 
 It's written in Stet, and needs a browser that has WebGPU.
 

@@ -21,6 +21,7 @@ p { margin: 0; }
 .stage { position: relative; flex: 1; min-height: 0; }
 canvas { position: absolute; inset: 0; width: 100%; height: 100%; touch-action: none; cursor: crosshair; }
 canvas.watching { cursor: grab; }
+canvas:focus-visible { outline-offset: -3px; }
 .notice { position: absolute; inset: 45% 0 auto; text-align: center; }
 
 .title { position: absolute; top: 12px; left: 18px; right: 18px; color: white; pointer-events: none; text-shadow: 0 1px 3px #000c, 0 0 14px #0009; }
@@ -31,6 +32,8 @@ canvas.watching { cursor: grab; }
 .south { left: 16px; }
 .north { right: 128px; }
 .hint { position: absolute; bottom: 8px; left: 50%; translate: -50%; padding: 2px 12px; border-radius: 12px; font-size: 12px; white-space: nowrap; color: white; background: var(--glass); pointer-events: none; }
+.hint.for-keys, canvas:focus-visible ~ .hint { display: none; }
+canvas:focus-visible ~ .hint.for-keys { display: block; }
 
 /* The watched animal */
 

@@ -732,6 +732,19 @@ test "a zoomed view follows the ring to the north" {
   expect count_across(tab, 540, 660, 250.0, is_water) == 0
 }
 
+test "the keys' ring shows over the forest, and goes when the land loses the focus" {
+  set_time_limit(480s)
+  tab = open_at(100)
+  tab.focus(css(canvas))
+  tab.press("enter")
+  look(tab)
+  rim = [(-240, 0), (240, 0), (0, -240), (0, 240)].map(((x, y)) => Spot.near(1750 + x, 1850 + y))
+  expect rim.all(spot => brightness(color_on(tab, spot)) > 200)
+  tab.press("tab")
+  look(tab)
+  expect rim.all(spot => brightness(color_on(tab, spot)) < 200)
+}
+
 test "whatever has a tooltip can take the focus" {
   tab = open_blank_tab()
   tab.visit("/")

@@ -18,6 +18,7 @@ pub view Title() {
     <p class="story">{census.story(session.world)}</p>
   </header>
   <p class="hint">{hint_for(hand.brush)}</p>
+  <p class="hint for-keys">"Arrows aim, Enter acts, and Shift draws"</p>
   <p class="compass south">"← South, to the pole"</p>
   <p class="compass north">"North, to the sun →"</p>
 }
@@ -38,6 +39,7 @@ pub view Energy() {
 
   <dl
     class="figures energy"
+    tabindex="0"
     data-tip="All the energy that has ever grown is in ferns, in fat, or spent as effort"
   >
     <div><dt>"Ferns"</dt><dd>{ledger.ferns.sum().with_commas()}</dd></div>

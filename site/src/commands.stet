@@ -52,6 +52,7 @@ pub view Help() {
       <li>"Fill the forest with ferns, and see who still leaves next year."</li>
       <li>"Scrub to spring, and try the same year with another winter."</li>
       <li>"Scroll or pinch to zoom in, and pick a dinosaur with Watch."</li>
+      <li>"Or Tab to the land, aim with the arrows, and press Enter. Hold Shift to draw."</li>
     </ul>
     <shortcuts.Sheet commands={commands}/>
     <button class="primary" on.click={@shows_help = false}>"Back to the forest"</button>

@@ -3,6 +3,7 @@ import shading { Vec2 }
 import extra/gestures { Motion }
 import ./player { Player }
 import ./rules/animal { Identity }
+import ./rules/grid { Spot }
 import ./rules/land { Dab }
 import ./rules/weather { Winter }
 import ./scene/air { Air }
@@ -53,6 +54,10 @@ pub fn air_for(height: F32) -> Air {
   weather = @player.history.script.weather_at(@world.tick)
   Air.new(@world.tick, F32(@player.progress()), weather, F32(@player.clock), @lens, pixel)
 }
+
+pub fn place_of(spot: Spot) -> Vec2 { air_for(@lens.size.y).place_of(spot) }
+
+pub fn center_on(spot: Spot) { @lens.drift_toward(place_of(spot), 1) }
 
 // Picks the animal at a place in the picture, if there is one.
 pub fn watch_at(place: Vec2) {

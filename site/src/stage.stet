@@ -4,7 +4,9 @@ import gpu
 import graphics
 import shading { vec2, white }
 import extra/zoomable/buttons { Buttons }
+import ./aim
 import ./hand
+import ./rules/grid
 import ./scene/air { Air }
 import ./scene/ground { Maps }
 import ./scene/lens
@@ -60,10 +62,10 @@ fn show_frame(canvas: HTMLCanvasElement, maps: Maps, seconds: F64) {
   var pointed_out = brush_ring(air)
   if session.world.animals.first_where(one => one.identity() == session.watched) is some(watched) {
     pointed_out.append(rings.around(watched, air))
-    if not hand.is_down { session.keep_in_view(air.foot_of(watched), seconds) }
+    if not hand.is_down and aim.spot is none { session.keep_in_view(air.foot_of(watched), seconds) }
   }
 
-  picture.draw(canvas, session.lens, session.world, air, maps, pointed_out)
+  picture.draw(canvas, session.lens, session.world, air, maps, pointed_out, aiming_ring(air))
 }
 
 fn brush_ring(air: Air) -> List<Ring> {
@@ -72,14 +74,29 @@ fn brush_ring(air: Air) -> List<Ring> {
   [Ring.reaching(air.place_of(spot), brush.radius, white.with_alpha(0.8), air)]
 }
 
+// The keys have no pointer to show where they are, so even Watch has a ring.
+fn aiming_ring(air: Air) -> List<Ring> {
+  spot = aim.spot else return []
+  [Ring.reaching(air.place_of(spot), hand.brush?.radius else grid.cell_paces, white.opaque(), air)]
+}
+
 pub view Stage() {
   <canvas
-    role="img"
+    role="application"
+    tabindex="0"
     aria-label="Dinosaurs between a polar forest on the left and sunlit pasture on the right"
     on.mount={@screen = element}
     class.watching={hand.brush is none}
-    on.pointerdown={hand.press(event)}
-    on.pointermove={hand.move(event)}
+    on.keydown={aim.press(event)}
+    on.blur={aim.hide()}
+    on.pointerdown={
+      aim.hide()
+      hand.press(event)
+    }
+    on.pointermove={
+      aim.hide()
+      hand.move(event)
+    }
     on.pointerup={hand.lift(event)}
     on.pointercancel={hand.cancel(event)}
     on.pointerleave={hand.leave()}

@@ -53,12 +53,7 @@ view Tool(brush: Brush?, label: Str, icon: Drawing, tip: Str) {
 }
 
 pub view WinterPicker() {
-  <div
-    class="winter"
-    role="group"
-    aria-label="This year's winter"
-    data-tip="You know what's coming. The animals don't."
-  >
+  <div class="winter" role="group" aria-label="This year's winter">
     <Icon name={icons.snowflake}/>
     <span class="wide-only">"This winter"</span>
     <div class="segmented">
@@ -66,6 +61,7 @@ pub view WinterPicker() {
         <button
           class="small"
           aria-pressed={session.player.winter() == winter}
+          data-tip="You know what's coming. The animals don't."
           on.click={session.choose_winter(winter)}
         >
           {winter.name}

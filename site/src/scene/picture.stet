@@ -13,6 +13,7 @@ import ./pterosaurs
 import ./rings { Ring }
 import ./sky
 
+// The rings that are `pointed_out` lie on the ground, and nothing hides those that are `overhead`.
 pub fn draw(
   canvas: HTMLCanvasElement,
   lens: Lens,
@@ -20,6 +21,7 @@ pub fn draw(
   air: Air,
   maps: Maps,
   pointed_out: [Ring],
+  overhead: [Ring],
 ) {
   ripples = world.animals.filter_map(animal => rings.ripple_of(animal, world.tick, air))
   Frame.new(canvas).render_to_screen(black, (edit pass) => {
@@ -28,6 +30,7 @@ pub fn draw(
     draw_rings(edit pass, ripples + pointed_out, air)
     draw_figures(edit pass, world, air)
     draw_motes(edit pass, world, air)
+    draw_rings(edit pass, overhead, air)
   })
 }
 
