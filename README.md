@@ -29,9 +29,9 @@ Every proof is about a tick that finishes without a panic. That none panics is o
 
 **An animal decides from what it knows.** The choice is a function of its fat, its size, its last winter and its neighbors. These are proved of that function:
 - An animal with under a quarter of its fat stays. Any other walks just when its four reasons add up in favor.
-- More fat or a larger body never turns a walker into a stayer.
+- More fat or a larger body counts for walking, and never turns a walker into a stayer.
 - A bad winter counts against what the animal did then, and a good one counts for it.
-- Once four neighbors are leaving, further departures never turn a stayer into a walker.
+- Each of the first four neighbors to leave counts for walking. After that, further departures never turn a stayer into a walker.
 
 It's also proved that each tick hands that function the animal's own fat, size and memory, and as many neighbors as are within 700 paces, and that the answer becomes its plan. The count of those who are leaving is proved right for the herd that it's given, and it's only tested that a tick gives it the right one. The distance is an estimate, which is tested to be within a twentieth.
 

@@ -53,7 +53,8 @@ pub fn choose(outlook: Outlook) -> Plan {
   // No animal sets out starving, however many of its neighbors do.
   claim if outlook.fullness < too_lean_to_walk { result == :stay }
   claim if outlook.fullness >= too_lean_to_walk {
-    (result == :walk) == (weigh(outlook).total() > 0)
+    reasons = weigh(outlook)
+    (result == :walk) == (reasons.fat + reasons.size + reasons.memory + reasons.company > 0)
   }
 
   if outlook.fullness >= too_lean_to_walk and weigh(outlook).total() > 0 { :walk } else { :stay }
@@ -65,6 +66,16 @@ pub proof fn strength_favors_walking(weaker: Outlook, stronger: Outlook) {
   require stronger.last_winter == weaker.last_winter
   require stronger.leaving == weaker.leaving and stronger.remaining == weaker.remaining
   claim if choose(weaker) == :walk { choose(stronger) == :walk }
+}
+
+// Fat and size both count, and so does each leaving neighbor until there's a herd to walk with.
+pub proof fn each_reason_counts(one: Outlook, other: Outlook) {
+  claim if other.fullness >= one.fullness + 5 { weigh(other).fat > weigh(one).fat }
+  claim if other.size >= one.size + 5 { weigh(other).size > weigh(one).size }
+  claim if one.leaving < other.leaving <= enough_for_a_herd
+      and Int(one.leaving) + one.remaining == Int(other.leaving) + other.remaining {
+    weigh(other).company > weigh(one).company
+  }
 }
 
 // Once there's a herd to walk with, further departures never turn a stayer into a walker.
