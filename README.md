@@ -43,7 +43,7 @@ It's also proved that each tick hands that function the animal's own fat, size a
 
 **Nobody crosses a wall of crags.** It's proved that a tick moves an animal by one step at most, which is shorter than a cell and never leads from open ground or water onto a crag. Such a step can't leave a pen of any shape, even if its wall is one cell thick and touches only at the corners. Painting moves nobody, a hatchling starts where an older animal stands, and a stray comes in at the northern edge. An animal that has a crag raised under it can only move toward the nearest cell that isn't one. That it does get down, on the side of a wall that it was nearer to, is only tested, as is that the first animals start on open ground.
 
-**A stroke paints its path on the land.** The path is straight from each of the pointer's positions to the next. Every cell of the land that it passes over is painted, right up to the horizon and the other edges, at any speed or zoom. The part in the sky or beyond an edge paints nothing, and neither does a pinch or Watch. It's proved that a dab paints every cell in its brush's reach and no other, and that this includes the cell of any place within 60 paces. Where the dabs fall is only tested, since paths are in floats: on generated paths, that they leave no cell bare, keep to the path and wall off the north, and in the browser, that the mouse and a finger give those paths. A stroke that cuts a corner also checks, as it's drawn, that this misses no cell.
+**A stroke paints its path on the land.** The path is straight from each of the pointer's positions to the next. Every cell of the land that it passes over is painted, right up to the horizon and the other edges, at any speed or zoom. The part in the sky or beyond an edge paints nothing, and neither does a pinch or Watch. It's proved that a dab paints every cell in its brush's reach and no other, that this includes the cell of any place within 60 paces, and that planting ferns moves no crag or water. Where the dabs fall is only tested, since paths are in floats: on generated paths, that they leave no cell bare, keep to the path and wall off the north, and in the browser, that the mouse and a finger give those paths. A stroke that cuts a corner also checks, as it's drawn, that this misses no cell.
 
 **Every departure leaves more for those who stay.** It's proved that an animal eats only from the cell that it stands on, so one that has left takes nothing from the forest. The rest is only tested, on six seeds and in each kind of winter: each further quarter of the walkers leaves more ferns in the forest at midwinter, and the same stayers fatter.
 

@@ -50,16 +50,25 @@ pub spec fn Land.shows(self, brush: Brush, cell: Cell) -> Bool {
   }
 }
 
-// A brush changes only the ground. Ferns under rock or water wait there until it's cleared.
-pub fn Land.paint(edit self, dab: Dab) {
-  // Every cell in the brush's reach is painted, and no other.
-  claim every cell: Cell {
+// Every cell in a dab's reach is painted, and no other. Ferns move no crag or water and spoil no
+// soil, and crags and water leave the soil under them.
+pub spec fn Land.is_painting_of(self, before: Land, dab: Dab) -> Bool {
+  every cell: Cell {
     if dab.reaches(cell) {
-      @shows(dab.brush, cell)
+      @shows(dab.brush, cell) and match dab.brush {
+        :ferns => @terrain[cell] == before.terrain[cell] and @soil[cell] >= before.soil[cell]
+        :crags | :water => @soil[cell] == before.soil[cell]
+        :clear => @soil[cell] <= before.soil[cell]
+      }
     } else {
-      @terrain[cell] == old @terrain[cell] and @soil[cell] == old @soil[cell]
+      @terrain[cell] == before.terrain[cell] and @soil[cell] == before.soil[cell]
     }
   }
+}
+
+// A brush changes only the ground. Ferns under rock or water wait there until it's cleared.
+pub fn Land.paint(edit self, dab: Dab) {
+  claim @is_painting_of(old self, dab)
 
   for cell in grid.cells_around(dab.at, dab.brush.radius) {
     match dab.brush {

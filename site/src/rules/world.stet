@@ -96,9 +96,7 @@ fn World.welcome(edit self, species: Species, at: Spot) {
 // A new fern bed comes half grown, and that counts as growth.
 pub fn World.paint(edit self, dab: Dab) {
   claim @tick == old @tick and @animals == old @animals and @ledger.fat == old @ledger.fat
-  claim every cell: Cell {
-    if dab.reaches(cell) { @ground.shows(dab.brush, cell) }
-  }
+  claim @ground.is_painting_of(old @ground, dab)
 
   @ground.paint(dab)
   @has_new_ground = true
