@@ -78,6 +78,7 @@ pub fn World.new(seed: Int) -> World {
 
 // Adds a grown animal, which has only the fat that it gets from the ferns around it.
 fn World.welcome(edit self, species: Species, at: Spot) {
+  claim @ledger.grown == old @ledger.grown
   claim @only_adds_to(old self) and @animals[..old @animals.size] == old @animals
   claim @ledger.fat[..old @animals.size] == old @ledger.fat
   claim every newcomer in @animals[old @animals.size..] { newcomer.at == at }
@@ -240,6 +241,7 @@ fn World.grow_ferns(edit self) {
 
 fn World.live_the_day(edit self, today: Weather) {
   claim @ground.terrain == old @ground.terrain
+  claim @ledger.grown == old @ledger.grown
 
   // Ferns are only eaten where somebody stands.
   claim @ledger.ferns.size == old @ledger.ferns.size and every cell, ferns in old @ledger.ferns {
@@ -276,6 +278,8 @@ fn World.live_the_day(edit self, today: Weather) {
 }
 
 fn World.bury_the_dead(edit self) {
+  claim @ledger.grown == old @ledger.grown
+
   // Each survivor is as it was and has just the fat that it had, though its account may have moved.
   claim every now, after in @animals {
     any was, before in old @animals { after == before and @ledger.fat[now] == old @ledger.fat[was] }
@@ -306,6 +310,7 @@ fn World.bury_the_dead(edit self) {
 }
 
 fn World.raise_the_young(edit self) {
+  claim @ledger.grown == old @ledger.grown
   claim @only_adds_to(old self)
   claim every account, fat in old @ledger.fat { @ledger.fat[account] <= fat }
 
@@ -331,6 +336,7 @@ fn World.raise_the_young(edit self) {
 }
 
 fn World.nest(edit self, parent: Size) {
+  claim @ledger.grown == old @ledger.grown
   claim @only_adds_to(old self) and @animals[..old @animals.size] == old @animals
 
   claim every young in @animals[old @animals.size..] { young.at == old @animals[parent].at }
@@ -353,6 +359,7 @@ fn World.nest(edit self, parent: Size) {
 }
 
 fn World.welcome_strays(edit self) {
+  claim @ledger.grown == old @ledger.grown
   claim @only_adds_to(old self) and @animals[..old @animals.size] == old @animals
   claim @ledger.fat[..old @animals.size] == old @ledger.fat
   claim every stray in @animals[old @animals.size..] { @is_way_in(stray.at) }
