@@ -18,14 +18,18 @@ It's written in Stet, and needs a browser that has WebGPU.
 
 - **May a stroke cut a corner?** No ground should be painted beyond the brush's reach from the path, but a stroke that stays on the land is also meant to keep its present shape. That can round off a sharp corner by some 60 paces, which is under two thirds of a cell, or by up to 210 where a finger wavered as it pressed in a small window. So a stroke rounds its corners until it's first off the land, unless that would miss a cell, and keeps to its path from then on.
 - **Must each single departure leave more?** One animal's leaving also changes where the others wander, and that can outweigh what it would have eaten. So the forest may have a few thousandths less at midwinter after one more departure. The rule is taken to be about the trend.
+- **Should painting outlast a reload?** Today a reload or a closed tab loses every stroke and chosen winter, with no warning, and that's also the only way to start over. Saving them would need a button for that.
+- **Should Clear spoil ordinary ground?** It takes any soil down to a poor heath's, and not just a bed's. So clearing a wall in the forest halves the ferns there for good, and clearing all of the forest between its beds starves about ten times as many in the next three years. It could put back the land's first soil instead.
+- **Should ferns take root on crags or water?** Today they show nothing and feed nobody there, so the ground has to be cleared first. They could replace it, but then a careless bed would breach a wall.
+- **Can an animal that's shut out of the forest "stay"?** Today it chooses as any other does, and may then winter in the sun as a stayer. The winter's caption counts it by where it stands, and the headcount and the chart by its choice.
 
 ## The rules
 
 Every proof is about a tick that finishes without a panic. That none panics is only tested, on generated painting and winters. Indexes, sums and the sizes of the land's lists are checked at run time wherever they aren't proved.
 
-**Energy balances.** It's proved that the energy in ferns, in fat and spent as effort always adds up to all that has grown. Grazing, hatching and dying only move it, and effort takes from an animal's fat exactly what it adds to the total spent. The first ferns, and those that the viewer plants, count as growth. How fast ferns grow, how much an animal eats and what a step costs are only tested.
+**Energy balances.** It's proved that the energy in ferns, in fat and spent as effort always adds up to all that has grown. Grazing, hatching, dying and a stray's arrival only move it, and effort takes from an animal's fat exactly what it adds to the total spent. The first ferns, and those that the viewer plants, count as growth. How fast ferns grow, how much an animal eats and what a step costs are only tested.
 
-**Each animal keeps its own fat.** It's proved that there's one account for each living animal, and that no id is shared or used again. An animal feeds, walks and grows on its own account alone, and gains a mouthful in a tick at most. A death leaves each survivor just the fat that it had, and a hatchling's fat all comes from its own parent. When an animal nests or dies of old age is only tested.
+**Each animal keeps its own fat.** It's proved that there's one account for each living animal, and that no id is shared or used again. An animal feeds, walks and grows on its own account alone, and gains a mouthful in a tick at most. The exception is a stray or one of the first animals, which arrives with no fat and takes its first from the ferns within 250 paces. A death leaves each survivor just the fat that it had, and a hatchling's fat all comes from its own parent. When an animal nests or dies of old age is only tested.
 
 **An animal decides from what it knows.** The choice is a function of its fat, its size, its last winter and its neighbors. These are proved of that function:
 - An animal with under a quarter of its fat stays. Any other walks just when its four reasons add up in favor.
@@ -45,11 +49,11 @@ It's also proved that each tick hands that function the animal's own fat, size a
 
 **A stroke paints its path on the land.** The path is straight from each of the pointer's positions to the next. Every cell of the land that it passes over is painted, right up to the horizon and the other edges, at any speed or zoom. The part in the sky or beyond an edge paints nothing, and neither does a pinch or Watch. It's proved that a dab paints every cell in its brush's reach and no other, that this includes the cell of any place within 60 paces, and that planting ferns moves no crag or water. Where the dabs fall is only tested, since paths are in floats: on generated paths, that they leave no cell bare, keep to the path and wall off the north, and in the browser, that the mouse and a finger give those paths. A stroke that cuts a corner also checks, as it's drawn, that this misses no cell.
 
-**Every departure leaves more for those who stay.** It's proved that an animal eats only from the cell that it stands on, so one that has left takes nothing from the forest. The rest is only tested, on six seeds and in each kind of winter: each further quarter of the walkers leaves more ferns in the forest at midwinter, and the same stayers fatter.
+**Every departure leaves more for those who stay.** It's proved that, apart from a newcomer's first meal, an animal eats only from the cell that it stands on, so one that has left takes nothing from the forest. The rest is only tested, on six seeds and in each kind of winter: each further quarter of the walkers leaves more ferns in the forest at midwinter, and the same stayers fatter.
 
 **Planting the forest helps those who stay.** This is only tested, with beds from 150 to 900 paces apart: in bitter winters fewer stayers starve, they get less lean, and more of them remember a good winter. It needn't make more of them stay, since fat argues for walking. It's also only tested, on the page's own seed, that the herd stays divided and all three kinds live on for eight years, and that closing a pass moves its road.
 
-Nothing about the drawing is proved. site/src/app.tests opens the page on a software GPU, and looks in the picture for the animals, plants, crags, water, roads, refuges, bones, snow and sky. It hasn't been run on a real GPU.
+Nothing about the drawing is proved. site/src/app.tests opens the page on a software GPU, and looks in the picture for the animals, plants, crags, water, roads, refuges, bones, snow and sky. It's also only tested that a touch picks the dinosaur that's seen there, that the card keeps to that animal when the past changes, that the keys do what the pointer does, and that no control covers another. It hasn't been run on a real GPU.
 
 ## Where the brief was silent
 
@@ -60,7 +64,8 @@ Nothing about the drawing is proved. site/src/app.tests opens the page on a soft
 - A finger's tap on the land is one dab, where it lifts.
 - Painting the past keeps whatever was painted later.
 - A kind that falls below six is joined in summer by strays from the north.
-- Trees are only scenery, and nothing is saved between visits.
+- Trees are only scenery.
+- The history keeps a world for each year that's been lived, which is about 150 KB.
 
 ## The code
 
@@ -68,6 +73,6 @@ It's all in site/src.
 
 - **rules/** is the world, in whole numbers. Start with world.stet, and then choice.stet, energy.stet and history.stet.
 - **scene/** draws it. Start with picture.stet. There are no images or meshes, since each shape is cut out of a quad by its shader.
-- The rest is the page. session.stet has its state, stage.stet the frame loop, and app.stet the layout.
+- The rest is the page. session.stet has its state, stage.stet the frame loop, and app.stet the layout. hand.stet takes the pointer, and aim.stet the keys.
 
 The page uses Stet's look, icons, dialog, tooltips, shortcuts, gestures and zoom buttons. It leaves extra/zoomable's frame, which would enlarge the canvas's pixels where the shaders can redraw them sharply, and which takes the drags that paint. It leaves extra/undo, since the history is a replay and not a stack of copies.
