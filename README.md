@@ -17,11 +17,7 @@ It's written in Stet, and needs a browser that has WebGPU.
 ## Open questions
 
 - **May a stroke cut a corner?** No ground should be painted beyond the brush's reach from the path, but a stroke that stays on the land is also meant to keep its present shape. That can round off a sharp corner by some 60 paces, which is under two thirds of a cell, or by up to 210 where a finger wavered as it pressed in a small window. So a stroke rounds its corners until it's first off the land, unless that would miss a cell, and keeps to its path from then on.
-- **Must each single departure leave more?** One animal's leaving also changes where the others wander, and that can outweigh what it would have eaten. So the forest may have a few thousandths less at midwinter after one more departure. The rule is taken to be about the trend.
-- **Should painting outlast a reload?** Today a reload or a closed tab loses every stroke and chosen winter, with no warning, and that's also the only way to start over. Saving them would need a button for that.
 - **Should Clear spoil ordinary ground?** It takes any soil down to a poor heath's, and not just a bed's. So clearing a wall in the forest halves the ferns there for good, and clearing all of the forest between its beds starves about ten times as many in the next three years. It could put back the land's first soil instead.
-- **Should ferns take root on crags or water?** Today they show nothing and feed nobody there, so the ground has to be cleared first. They could replace it, but then a careless bed would breach a wall.
-- **Can an animal that's shut out of the forest "stay"?** Today it chooses as any other does, and may then winter in the sun as a stayer. The winter's caption counts it by where it stands, and the headcount and the chart by its choice.
 
 ## The rules
 
@@ -49,7 +45,7 @@ It's also proved that each tick hands that function the animal's own fat, size a
 
 **A stroke paints its path on the land.** The path is straight from each of the pointer's positions to the next. Every cell of the land that it passes over is painted, right up to the horizon and the other edges, at any speed or zoom. The part in the sky or beyond an edge paints nothing, and neither does a pinch or Watch. It's proved that a dab paints every cell in its brush's reach and no other, that this includes the cell of any place within 60 paces, and that planting ferns moves no crag or water. Where the dabs fall is only tested, since paths are in floats: on generated paths, that they leave no cell bare, keep to the path and wall off the north, and in the browser, that the mouse and a finger give those paths. A stroke that cuts a corner also checks, as it's drawn, that this misses no cell.
 
-**Every departure leaves more for those who stay.** It's proved that, apart from a newcomer's first meal, an animal eats only from the cell that it stands on, so one that has left takes nothing from the forest. The rest is only tested, on six seeds and in each kind of winter: each further quarter of the walkers leaves more ferns in the forest at midwinter, and the same stayers fatter.
+**Every departure leaves more for those who stay.** This is about the trend, and needn't hold for each single animal. One's leaving also changes where the others wander, so the forest may have a few thousandths less at midwinter after one more departure. It's proved that, apart from a newcomer's first meal, an animal eats only from the cell that it stands on, so one that has left takes nothing from the forest. The rest is only tested, on six seeds and in each kind of winter: each further quarter of the walkers leaves more ferns in the forest at midwinter, and the same stayers fatter.
 
 **Planting the forest helps those who stay.** This is only tested, with beds from 150 to 900 paces apart: in bitter winters fewer stayers starve, they get less lean, and more of them remember a good winter. It needn't make more of them stay, since fat argues for walking. It's also only tested, on the page's own seed, that the herd stays divided and all three kinds live on for eight years, and that closing a pass moves its road.
 
@@ -60,9 +56,12 @@ Nothing about the drawing is proved. site/src/app.tests opens the page on a soft
 - North is to the right. The night spreads from the left, and never reaches the far pasture.
 - A few leaving neighbors draw an animal along, but an emptying forest tempts it to stay.
 - Ferns never vanish, since their energy has to balance. Snow, rock and water only put them out of reach, and a cleared bed stands until it's eaten.
+- Ferns don't take root on crags or water. The ground has to be cleared first.
+- To stay is not to set out. An animal that's shut out of the forest may stay where it is, even in the sun, and counts as a stayer in the headcount and the chart. The winter's caption counts it by where it stands.
 - When the view is zoomed in, a drag that runs out of the picture goes on painting the land that's out of sight.
 - A finger's tap on the land is one dab, where it lifts.
 - Painting the past keeps whatever was painted later.
+- A reload starts the world afresh, with no warning. No stroke or chosen winter is saved.
 - A kind that falls below six is joined in summer by strays from the north.
 - Trees are only scenery.
 - The history keeps a world for each year that's been lived, which is about 150 KB.
