@@ -11,14 +11,15 @@ pub const pasture_edge = 76
 // A mark on the ground is at most this deep.
 pub const deepest_mark = 4000
 
-// `soil` runs from 0 to 100, which is a fern bed. `trodden` is worn by migrating feet, and `bedded`
-// by animals that shelter through the night.
+// `soil` runs from 0 to 100, which is a fern bed, and `ordinary_soil` is what it is with no bed on
+// it. `trodden` is worn by migrating feet, and `bedded` by animals that shelter through the night.
 pub data Land {
   terrain: List<Terrain> = List.filled(cell_count, Terrain.open),
   soil: List<u8> = List.filled(cell_count, u8(0)),
+  ordinary_soil: List<u8> = List.filled(cell_count, u8(0)),
   trodden: List<u16> = List.filled(cell_count, u16(0)),
   bedded: List<u16> = List.filled(cell_count, u16(0)),
-} where terrain.size == soil.size == trodden.size == bedded.size == cell_count
+} where terrain.size == soil.size == ordinary_soil.size == trodden.size == bedded.size == cell_count
 
 pub table Brush | radius: Int {
   ferns         | 240
@@ -46,19 +47,20 @@ pub spec fn Land.shows(self, brush: Brush, cell: Cell) -> Bool {
     :ferns => @soil[cell] >= 70
     :crags => @terrain[cell] == :crag
     :water => @terrain[cell] == :water
-    :clear => @terrain[cell] == :open and @soil[cell] <= 20
+    :clear => @terrain[cell] == :open
   }
 }
 
 // Every cell in a dab's reach is painted, and no other. Ferns move no crag or water and spoil no
-// soil, and crags and water leave the soil under them.
+// soil, and crags and water leave the soil under them. No brush touches a road or a refuge, or
+// changes what's ordinary.
 pub spec fn Land.is_painting_of(self, before: Land, dab: Dab) -> Bool {
-  every cell: Cell {
+  self == Land { ..before, terrain: @terrain, soil: @soil } and every cell: Cell {
     if dab.reaches(cell) {
       @shows(dab.brush, cell) and match dab.brush {
         :ferns => @terrain[cell] == before.terrain[cell] and @soil[cell] >= before.soil[cell]
         :crags | :water => @soil[cell] == before.soil[cell]
-        :clear => @soil[cell] <= before.soil[cell]
+        :clear => @soil[cell] == before.ordinary_soil[cell]
       }
     } else {
       @terrain[cell] == before.terrain[cell] and @soil[cell] == before.soil[cell]

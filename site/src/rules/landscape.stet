@@ -15,9 +15,13 @@ const river_column = 59
 const fords = [4, 15, 26]
 
 pub fn first_land(seed: Int) -> Land {
+  claim every cell: Cell { result.ordinary_soil[cell] == first_soil(seed, cell) }
+
+  soil = List.filled_by(cell_count, cell => first_soil(seed, cell))
   var land = Land {
     terrain: List.filled_by(cell_count, cell => first_terrain(cell)),
-    soil: List.filled_by(cell_count, cell => first_soil(seed, cell)),
+    soil,
+    ordinary_soil: soil,
   }
 
   for (column, row) in beds {

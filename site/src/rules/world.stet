@@ -35,6 +35,8 @@ pub type World {
     animal.id < @next_id and every earlier in 0..later { @animals[earlier].id < animal.id }
   }
   claim every method { @next_id >= old @next_id }
+  // Whatever is painted or lived through, Clear has the same ground to go back to.
+  claim every method { @ground.ordinary_soil == old @ground.ordinary_soil }
 
 // Whether the animals of an earlier world are all still in their accounts, and any others are new.
 spec fn World.only_adds_to(self, earlier: World) -> Bool {
@@ -60,6 +62,7 @@ pub spec fn World.is_on_schedule(self) -> Bool {
 
 pub fn World.new(seed: Int) -> World {
   claim result.tick == 0 and result.is_on_schedule()
+  claim result.ground == landscape.first_land(seed)
 
   ground = landscape.first_land(seed)
   var ledger = Ledger.new(cell_count)
@@ -98,6 +101,11 @@ fn World.welcome(edit self, species: Species, at: Spot) {
 pub fn World.paint(edit self, dab: Dab) {
   claim @tick == old @tick and @animals == old @animals and @ledger.fat == old @ledger.fat
   claim @ground.is_painting_of(old @ground, dab)
+
+  // Only planting touches the ledger, and a dab leaves no other trace. So once the ground is as it
+  // was, a wall might never have been there.
+  claim dab.brush == :ferns or @ledger == old @ledger
+  claim identical(self, World { ..old self, ground: @ground, ledger: @ledger })
 
   @ground.paint(dab)
   @has_new_ground = true

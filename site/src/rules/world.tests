@@ -356,6 +356,24 @@ test "whenever a wall is raised, everyone gets off it and keeps to the nearer si
   }
 }
 
+// The place is cleared beforehand, so that it's ordinary ground wherever it is.
+test "on any day, crags or water that are cleared at once change nothing that follows" (
+  day: AnyDay,
+  at: Spot,
+  is_flood: Bool,
+) {
+  set_time_limit(120s)
+  var untouched = World.new(1)
+  untouched.paint(Dab { brush: :clear, at })
+  run_to(edit untouched, day + 4)
+  var world = copy untouched
+  world.paint(Dab { brush: if is_flood { :water } else { :crags }, at })
+  world.paint(Dab { brush: :clear, at })
+  run_to(edit untouched, day + 60)
+  run_to(edit world, day + 60)
+  expect world == untouched
+}
+
 // ## Watching from outside
 
 // What an onlooker has seen of one animal since its choice, and of the winter before.
