@@ -41,38 +41,44 @@ pub proof fn paints_nearby_cells(dab: Dab, place: Spot) {
   claim dab.reaches(place.cell())
 }
 
-// Whether a cell shows a brush's work.
-pub spec fn Land.shows(self, brush: Brush, cell: Cell) -> Bool {
+// Whether a cell shows a brush's work. Ferns move no crag or water and spoil no soil, crags and
+// water leave the soil under them, and Clear leaves ordinary ground.
+spec fn Land.is_painted(self, cell: Cell, before: Land, brush: Brush) -> Bool {
+  (terrain, soil) = (@terrain[cell], @soil[cell])
   match brush {
-    :ferns => @soil[cell] >= 70
-    :crags => @terrain[cell] == :crag
-    :water => @terrain[cell] == :water
-    :clear => @terrain[cell] == :open
+    :ferns => terrain == before.terrain[cell] and soil >= max(before.soil[cell], 70)
+    :crags => terrain == :crag and soil == before.soil[cell]
+    :water => terrain == :water and soil == before.soil[cell]
+    :clear => terrain == :open and soil == before.ordinary_soil[cell]
   }
 }
 
-// Every cell in a dab's reach is painted, and no other. Ferns move no crag or water and spoil no
-// soil, and crags and water leave the soil under them. No brush touches a road or a refuge, or
+// Every cell in a dab's reach is painted, and no other. No brush touches a road or a refuge, or
 // changes what's ordinary.
 pub spec fn Land.is_painting_of(self, before: Land, dab: Dab) -> Bool {
   self == Land { ..before, terrain: @terrain, soil: @soil } and every cell: Cell {
     if dab.reaches(cell) {
-      @shows(dab.brush, cell) and match dab.brush {
-        :ferns => @terrain[cell] == before.terrain[cell] and @soil[cell] >= before.soil[cell]
-        :crags | :water => @soil[cell] == before.soil[cell]
-        :clear => @soil[cell] == before.ordinary_soil[cell]
-      }
+      @is_painted(cell, before, dab.brush)
     } else {
       @terrain[cell] == before.terrain[cell] and @soil[cell] == before.soil[cell]
     }
   }
 }
 
-// A brush changes only the ground. Ferns under rock or water wait there until it's cleared.
+// A brush changes only the ground. Standing ferns wait under rock or water until it's cleared.
 pub fn Land.paint(edit self, dab: Dab) {
   claim @is_painting_of(old self, dab)
 
-  for cell in grid.cells_around(dab.at, dab.brush.radius) {
+  cells = grid.cells_around(dab.at, dab.brush.radius)
+  for done, cell in cells {
+    invariant every other: Cell {
+      if cells[..done].has(other) {
+        @is_painted(other, old self, dab.brush)
+      } else {
+        @terrain[other] == old @terrain[other] and @soil[other] == old @soil[other]
+      }
+    }
+
     match dab.brush {
       :ferns => {
         richness = 130 - 60 * grid.center_of(cell).distance_to(dab.at) / dab.brush.radius
@@ -80,7 +86,7 @@ pub fn Land.paint(edit self, dab: Dab) {
       }
       :crags => @terrain[cell] = :crag
       :water => @terrain[cell] = :water
-      :clear => (@terrain[cell], @soil[cell]) = (:open, min(@soil[cell], 20))
+      :clear => (@terrain[cell], @soil[cell]) = (:open, @ordinary_soil[cell])
     }
   }
 }

@@ -1,18 +1,22 @@
 const middle = grid.center_of(18 * grid.columns + 48)
 
 fn painted(brushes: [Brush]) -> Land {
-  var land = Land {}
+  var land = Land {
+    ordinary_soil: List.filled(cell_count, u8(7)),
+    soil: List.filled(cell_count, u8(7)),
+  }
+
   for brush in brushes { land.paint(Dab { brush, at: middle }) }
   land
 }
 
 test "each brush changes the ground under it, and not the ground beyond" {
   (here, beyond) = (middle.cell(), middle.cell() + 3)
-  expect painted([:ferns]).soil[here] == 100 and painted([:ferns]).soil[beyond] == 0
+  expect painted([:ferns]).soil[here] == 100 and painted([:ferns]).soil[beyond] == 7
   expect painted([:crags]).terrain[here] == :crag and painted([:crags]).terrain[beyond] == :open
   expect painted([:water]).terrain[here] == :water and painted([:water]).terrain[beyond] == :open
   cleared = painted([:ferns, :crags, :clear])
-  expect cleared.terrain[here] == :open and cleared.soil[here] == 20
+  expect cleared.terrain[here] == :open and cleared.soil[here] == 7
 }
 
 test "ferns grow in the light, up to their limit, and never on rock or water" {

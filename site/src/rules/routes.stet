@@ -2,19 +2,27 @@
 // easier going, so the ways gather into roads.
 import ./chance { roll }
 import ./grid { Cell, cell_count }
-import ./land { Land }
+import ./land { Land, Terrain }
 
 // A cell at the journey's end points to itself.
 pub type Route { onward: List<Cell> }
 
-pub data Routes { north: Route, home: Route }
+// `terrain` and `soil` are as they were when the ways were found.
+pub type Routes { pub north: Route, pub home: Route, terrain: List<Terrain>, soil: List<u8> }
 
 pub fn survey(ground: Land) -> Routes {
   efforts = List.filled_by(cell_count, cell => effort_of(ground, cell))
   Routes {
     north: route_to(efforts, column => column >= land.pasture_edge + 4),
     home: route_to(efforts, column => column < land.forest_edge - 12),
+    terrain: ground.terrain,
+    soil: ground.soil,
   }
+}
+
+// Painting that changed nothing, or that has been cleared again, leaves this true.
+pub fn Routes.were_found_on(self, ground: Land) -> Bool {
+  @terrain == ground.terrain and @soil == ground.soil
 }
 
 // Nobody can cross a crag, but counting it as very hard leads a herd that's walled in to the wall.

@@ -25,7 +25,6 @@ pub type World {
   pub readonly bones: List<Bones> = [],
   pub readonly tallies: List<Tally> = [Tally {}],
   routes: Frozen<Routes>,
-  has_new_ground: Bool = false,
   next_id: Int = 0,
 }
   // All the fat in the ledger belongs to a living animal.
@@ -108,7 +107,6 @@ pub fn World.paint(edit self, dab: Dab) {
   claim identical(self, World { ..old self, ground: @ground, ledger: @ledger })
 
   @ground.paint(dab)
-  @has_new_ground = true
   if dab.brush != :ferns { return }
   for cell in grid.cells_around(dab.at, dab.brush.radius) {
     @ledger.grow(cell, max(@ground.fern_limit(cell) / 2 - @ledger.ferns[cell], 0))
@@ -228,8 +226,9 @@ fn World.make_choices(edit self) {
 
 // The ways are found again now and then as roads wear in, and soon after the ground is changed.
 fn World.survey_routes(edit self) {
-  if @tick % (if @has_new_ground { 4 } else { 48 }) != 0 { return }
-  (@routes, @has_new_ground) = (Frozen.of(routes.survey(@ground)), false)
+  if @tick % 48 == 0 or (@tick % 4 == 0 and not @routes.were_found_on(@ground)) {
+    @routes = Frozen.of(routes.survey(@ground))
+  }
 }
 
 // To save work, each cell has one turn in this many ticks.

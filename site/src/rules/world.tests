@@ -190,9 +190,9 @@ test "a well fed animal dies within three years after its kind's lifespan" {
 test "the ways are found again within four ticks of painting" {
   var world = World.new(1)
   before = world.routes.value
-  world.paint(Dab { brush: :crags, at: Spot { x: 4200, y: 850 } })
+  world.paint(Dab { brush: each(land.Brush.all), at: Spot { x: 4300, y: 950 } })
   run_to(edit world, 4)
-  expect world.routes.value != before and world.routes.value == routes.survey(world.ground)
+  expect world.routes.north != before.north and world.routes.value == routes.survey(world.ground)
 }
 
 test "a painted bed comes half grown, which the ledger counts as growth" {
@@ -345,7 +345,6 @@ test "whenever a wall is raised, everyone gets off it and keeps to the nearer si
     world.ground.terrain[cell] = if is_wall { :crag } else { :open }
   }
 
-  world.has_new_ground = true
   middle = first * cell_paces + breadth * cell_paces / 2
   sides = Map.of(world.animals, one => (one.id, one.at.x - middle))
   run_to(edit world, day + 120)
