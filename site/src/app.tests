@@ -391,6 +391,25 @@ test "a click that slips from the sky onto the land plants it" {
   expect energy_figures(tab) != before
 }
 
+// A test's finger slides in eight moves, so going on to the window's edge makes them brisker. A
+// crag is drawn up to 140 paces to each side of its cell's center.
+test "a wall is two cells wide, though the finger that drew it wavered as it pressed" {
+  set_time_limit(480s)
+  tab = open_at(100, has_touch: true)
+  tab.click("Crags")
+  (left, top) = point_of(tab, Spot { x: 4930, y: 1050 })
+  (right, bottom) = point_of(tab, Spot { x: 5010, y: 3050 })
+  tab.finger_down(css(canvas), left, top)
+  tab.finger_move(css(canvas), right, top)
+  tab.finger_move(css(canvas), right, each(bottom, 599.0))
+  tab.finger_up()
+  look(tab)
+  for y in 1250..3100 by 100 {
+    stony = [4790, 4950, 5050, 5210].filter(x => is_stone(color_on(tab, Spot.near(x, y))))
+    expect stony == [4950, 5050]
+  }
+}
+
 // The figures were recorded from the page, so that a change in where dabs fall is noticed.
 test "strokes and taps that stay on the land plant just so many ferns" {
   set_time_limit(480s)

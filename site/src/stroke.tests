@@ -221,6 +221,25 @@ test "a press that wavers one way and is then dragged the other raises crags und
   expect draw(place(1010, 1050), [(110, 0)], [:jump(500, 1050)]).bare_cells(:crags).is_empty()
 }
 
+// The columns of each row that a stroke raises crags in, from y = 1200 to y = 3100.
+fn Drawn.columns_raised(self) -> List<List<Int>> {
+  var ground = Land {}
+  for at in @dabs { ground.paint(Dab { brush: :crags, at }) }
+  List.filled_by(19, k => {
+    row = ground.terrain[(12 + k) * grid.columns..]
+    List.filled_by(grid.columns, column => column).filter(column => row[column] == :crag)
+  })
+}
+
+test "a wall that starts with a slide or a waver to the right is no wider on its left" {
+  down = Move.jump(5010, 3050)
+  drawn = each(
+    draw(place(4960, 1050), [], [:jump(5010, 1050), down]),
+    draw(place(4930, 1050), [(80, 0)], [down]),
+  )
+  expect drawn.columns_raised().all(columns => columns == [49, 50])
+}
+
 // Animals step along the land or across it, and never both at once.
 fn has_a_way_north(ground: Land) -> Bool {
   var reached = Set.of([0]), frontier: List<Int> = [0]
