@@ -52,9 +52,8 @@ type Move = jump(FarAlong, FarAcross) | creep(Short, Short)
 type Moves = List<Move> where it.size <= 8
 type Wavers = List<(Tiny, Tiny)> where it.size <= 3
 
-// The pointer's positions, and the dabs that they gave. The first `early` of those came before it
-// had been off the land.
-data Drawn { path: List<Place>, dabs: List<Spot> = [], early: Size = 0 }
+// The pointer's positions, and the dabs that they gave.
+data Drawn { path: List<Place>, dabs: List<Spot> = [] }
 
 fn place(x: Int, y: Int) -> Place { Place { x: F64(x), y: F64(y) } }
 
@@ -87,7 +86,6 @@ fn draw(press: Place, wavers: [(Slip, Slip)], moves: [Move]) -> Drawn {
     }
 
     drawn.dabs.append(stroke.take_dabs())
-    if path[..k + 1].all(passed => is_within(1.0, passed)) { drawn.early = drawn.dabs.size }
   }
 
   drawn
@@ -140,40 +138,49 @@ test "all of a path that's on the land is dabbed, right up to its edges" (
   }
 }
 
+// Dabs are rounded to whole paces, by up to three each way at the land's far edges.
 test "nothing is dabbed but the part of a path that's on the land" (
   x: FarAlong,
   y: FarAcross,
-  wavers: Wavers,
+  wavers: Slips,
   moves: Moves,
 ) {
-  drawn = draw(place(x, y), wavers.map(((right, down)) => (Slip(right), Slip(down))), moves)
+  drawn = draw(place(x, y), wavers, moves)
   stretches = drawn.stretches(2.0)
-  for k, dab in drawn.dabs {
-    // While a stroke stays on the land it may round off a corner, by the spacing of its dabs.
-    // Otherwise there's only rounding, by up to three paces each way at the land's far edges.
-    allowed = if k < drawn.early { 66.0 } else { 4.25 }
-    expect stretches.any(stretch => is_beside(stretch, allowed, dab))
+  for dab in drawn.dabs {
+    expect stretches.any(stretch => is_beside(stretch, 4.25, dab))
   }
 }
 
 // ## The cells under a stroke
 
-// Paints the dabs on ground that shows no such brush yet, and looks under each pace of the path.
-fn Drawn.bare_cells(self, brush: Brush) -> List<grid.Cell> {
+// Paints the dabs on ground that shows no such brush yet.
+fn Drawn.painted_cells(self, brush: Brush) -> Set<grid.Cell> {
   var ground = Land {
     terrain: List.filled(grid.cell_count, if brush == :crags { :open } else { :crag }),
   }
 
   before = copy ground
   for at in @dabs { ground.paint(Dab { brush, at }) }
-  @stretches(-0.25)
-    .flat_map(
-      points => points.map(at => Spot.near(at.x.to_int_clamped(), at.y.to_int_clamped()).cell())
-    )
-    .filter(
-      cell => ground.terrain[cell] == before.terrain[cell]
-        and ground.soil[cell] == before.soil[cell]
-    )
+  Set.of(
+    List
+      .filled_by(grid.cell_count, cell => grid.Cell(cell))
+      .filter(
+        cell => ground.terrain[cell] != before.terrain[cell]
+          or ground.soil[cell] != before.soil[cell]
+      )
+  )
+}
+
+// Each pace of the path that's within a margin of the land.
+fn Drawn.spots(self, margin: F64) -> List<Spot> {
+  @stretches(margin)
+    .flat_map(points => points.map(at => Spot.near(at.x.to_int_clamped(), at.y.to_int_clamped())))
+}
+
+fn Drawn.bare_cells(self, brush: Brush) -> List<grid.Cell> {
+  painted = @painted_cells(brush)
+  @spots(-0.25).map(spot => spot.cell()).filter(cell => not painted.has(cell))
 }
 
 // A finger may waver by ten pixels and still be a tap, which in a small window is this many paces.
@@ -190,17 +197,29 @@ test "every cell that a path passes over is painted, by any brush" (
   expect draw(place(x, y), wavers, moves).bare_cells(brush).is_empty()
 }
 
-// A waver that isn't dabbed is in a cell that the last dab reached, so it's within 210 paces of it.
-test "a wide waver bends a stroke only a little way from its path" (
-  x: FarAlong,
-  y: FarAcross,
+type Turns = List<(Short, Short, Bool)> where it.size <= 6
+
+// These start on the land and mostly stay there, and mix short slides with brisk moves.
+test "a stroke paints every cell under its path, and none beyond its brush's reach from there" (
+  press: Spot,
   wavers: Slips,
-  moves: Moves,
+  turns: Turns,
+  brush: Brush,
 ) {
-  drawn = draw(place(x, y), wavers, moves)
-  stretches = drawn.stretches(2.0)
-  for dab in drawn.dabs {
-    expect stretches.any(stretch => is_beside(stretch, 210.0, dab))
+  var at = (Int(press.x), Int(press.y)), moves = List<Move>()
+  for (right, down, is_brisk) in turns {
+    scale = if is_brisk { 12 } else { 1 }
+    at = (at.0 + right * scale, at.1 + down * scale)
+    moves.push(:jump(at.0.clamp(-3000, 12_600), at.1.clamp(-3000, 6600)))
+  }
+
+  drawn = draw(place(press.x, press.y), wavers, moves)
+  expect drawn.bare_cells(brush).is_empty()
+
+  // The dab and the path are both rounded to whole paces, which can part them by three.
+  path = drawn.spots(2.0)
+  for cell in drawn.painted_cells(brush) {
+    expect path.any(spot => spot.distance_to(grid.center_of(cell)) <= brush.radius + 3)
   }
 }
 
