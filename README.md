@@ -14,10 +14,6 @@ It's written in Stet, and needs a browser that has WebGPU.
     stet prove    # proves the claims
     stet test     # runs the tests, some of them in Chromium
 
-## Open questions
-
-- **May a stroke cut a corner?** No ground should be painted beyond the brush's reach from the path, but a stroke that stays on the land is also meant to keep its present shape. That can round off a sharp corner by some 60 paces, which is under two thirds of a cell, or by up to 210 where a finger wavered as it pressed in a small window. So a stroke rounds its corners until it's first off the land, unless that would miss a cell, and keeps to its path from then on.
-
 ## The rules
 
 Every proof is about a tick that finishes without a panic. That none panics is only tested, on generated painting and winters. Indexes, sums and the sizes of the land's lists are checked at run time wherever they aren't proved.
@@ -42,7 +38,7 @@ It's also proved that each tick hands that function the animal's own fat, size a
 
 **Nobody crosses a wall of crags.** It's proved that a tick moves an animal by one step at most, which is shorter than a cell and never leads from open ground or water onto a crag. Such a step can't leave a pen of any shape, even if its wall is one cell thick and touches only at the corners. Painting moves nobody, a hatchling starts where an older animal stands, and a stray comes in at the northern edge. An animal that has a crag raised under it can only move toward the nearest cell that isn't one. That it does get down, on the side of a wall that it was nearer to, is only tested, as is that the first animals start on open ground.
 
-**A stroke paints its path on the land.** The path is straight from each of the pointer's positions to the next. Every cell of the land that it passes over is painted, right up to the horizon and the other edges, at any speed or zoom. The part in the sky or beyond an edge paints nothing, and neither does a pinch or Watch. It's proved that a dab paints every cell in its brush's reach and no other, that this includes the cell of any place within 60 paces, and that planting ferns moves no crag or water. Where the dabs fall is only tested, since paths are in floats: on generated paths, that they leave no cell bare, keep to the path and wall off the north, and in the browser, that the mouse and a finger give those paths. A stroke that cuts a corner also checks, as it's drawn, that this misses no cell.
+**A stroke paints its path on the land.** The path is straight from each of the pointer's positions to the next. Every cell of the land that it passes over is painted, right up to the horizon and the other edges, at any speed or zoom. No cell is painted beyond the brush's reach from that path, however sharply it turns or wavers, though dabs are rounded to whole paces and so may be up to three off it. The part in the sky or beyond an edge paints nothing, and neither does a pinch or Watch. It's proved that a dab paints every cell in its brush's reach and no other, that this includes the cell of any place within 60 paces, and that planting ferns moves no crag or water. Where the dabs fall is only tested, since paths are in floats: on generated paths, that they leave no cell bare, keep to the path and wall off the north, and in the browser, that the mouse and a finger give those paths.
 
 **Clear leaves ordinary ground.** It takes away crags, water and fern beds, whether painted or the land's own. What's left is the soil that the place would have had at the start with no bed on it, never poorer or richer. That's proved, whatever was painted there before, and so is that Clear leaves ferns, fat, roads and refuges as they are. It's also proved that a dab leaves no trace but on the ground and the ferns. So clearing ordinary ground changes nothing that follows, and nor does a wall on such ground that's cleared in the tick when it was raised. That the herd finds its ways again within four ticks of a real change is only tested.
 

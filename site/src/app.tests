@@ -417,12 +417,12 @@ test "strokes and taps that stay on the land plant just so many ferns" {
   draw(tab, "Ferns", [
     (900, 300), (903, 301), (907, 300), (912, 420), (1100, 425), (1104, 430), (950, 640),
   ])
-  expect energy_figures(tab)[3] == "21,537,953"
+  expect energy_figures(tab)[3] == "21,553,487"
 
   tab.finger_down(css(canvas), 500.0, 400.0)
   tab.finger_move(css(canvas), 509.0, 400.0)
   tab.finger_up()
-  expect energy_figures(tab)[3] == "21,637,109"
+  expect energy_figures(tab)[3] == "21,652,643"
 
   tab.finger_down(css(canvas), 700.0, 400.0)
   for (x, y) in [(709.0, 400.0), (700.0, 420.0), (760.0, 560.0)] {
@@ -430,7 +430,7 @@ test "strokes and taps that stay on the land plant just so many ferns" {
   }
 
   tab.finger_up()
-  expect energy_figures(tab)[3] == "22,197,011"
+  expect energy_figures(tab)[3] == "22,237,776"
 }
 
 // ## The controls

@@ -38,7 +38,7 @@ pub fn move(event: PointerEvent) {
   motion = @pointers.move(event)
   if motion is some(moved) and (@brush is none or @painter is none) { session.move_lens(moved) }
   if @painter != event.id { return }
-  if motion is none { @stroke.waver_to(paces_of(event)) } else { @stroke.drag_to(paces_of(event)) }
+  @stroke.drag_to(paces_of(event))
   if motion is not none or not event.touch { paint() }
 }
 

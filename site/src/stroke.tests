@@ -16,13 +16,14 @@ expect dabs_between(Spot { x: 5, y: 5 }, Spot { x: 5, y: 5 }).is_empty()
 
 fn dabs_of_tap(press: Vec2, lift: Vec2) -> List<Spot> {
   var stroke = Stroke.new(press)
-  stroke.waver_to(lift)
+  stroke.drag_to(lift)
   stroke.lift_at(lift, true)
   stroke.take_dabs()
 }
 
 test "a finger's tap is dabbed where it lifts, or else on its way to the horizon" {
   expect dabs_of_tap(vec2(500, 90), vec2(540, 20)) == [Spot { x: 540, y: 20 }]
+  expect dabs_of_tap(vec2(500, 90), vec2(740, 220)) == [Spot { x: 740, y: 220 }]
   expect dabs_of_tap(vec2(500, 20), vec2(540, -20)).last() == Spot { x: 520, y: 0 }
   expect dabs_of_tap(vec2(500, -20), vec2(540, 20)) == [Spot { x: 520, y: 0 }]
   expect dabs_of_tap(vec2(500, -20), vec2(540, -0.5)).is_empty()
@@ -35,8 +36,9 @@ test "a stroke along the horizon is dabbed, but not one just above it or past a 
 }
 
 // Every dab of the present tick is painted again in each frame of a stroke.
-test "a slow stroke from the sky isn't dabbed at every move" {
-  drawn = draw(place(500, -10), [], List.filled(600, Move.creep(0, 5)))
+test "a stroke isn't dabbed at every move, or more often for its speed" {
+  pace = each(5, 25, 40, 75)
+  drawn = draw(place(500, each(-10, 10)), [], List.filled(3000 / pace, Move.creep(0, pace)))
   expect 50 <= drawn.dabs.size <= 60
 }
 
@@ -79,10 +81,8 @@ fn draw(press: Place, wavers: [(Slip, Slip)], moves: [Move]) -> Drawn {
   for k, at in path {
     if k == path.size - 1 {
       stroke.lift_at(at.to_f32(), false)
-    } else if k > wavers.size {
-      stroke.drag_to(at.to_f32())
     } else if k > 0 {
-      stroke.waver_to(at.to_f32())
+      stroke.drag_to(at.to_f32())
     }
 
     drawn.dabs.append(stroke.take_dabs())
