@@ -20,6 +20,8 @@ Every proof is about a tick that finishes without a panic. That none panics is o
 
 **Energy balances.** It's proved that the energy in ferns, in fat and spent as effort always adds up to all that has grown. Grazing, hatching, dying and a stray's arrival only move it, and effort takes from an animal's fat exactly what it adds to the total spent. The first ferns, and those that the viewer plants, count as growth. How fast ferns grow, how much an animal eats and what a step costs are only tested.
 
+**Ferns don't grow in the dark.** It's proved that in any tick, a cell in full night gains no ferns, unless an animal dies on it and leaves its fat there. A bed that's planted by night still comes half grown. Where and when it's night is only tested, as is that ferns do grow in the light.
+
 **Each animal keeps its own fat.** It's proved that there's one account for each living animal, and that no id is shared or used again. An animal feeds, walks and grows on its own account alone, and gains a mouthful in a tick at most. The exception is a stray or one of the first animals, which arrives with no fat and takes its first from the ferns within 250 paces. A death leaves each survivor just the fat that it had, and a hatchling's fat all comes from its own parent. When an animal nests or dies of old age is only tested.
 
 **An animal decides from what it knows.** The choice is a function of its fat, its size, its last winter and its neighbors. These are proved of that function:

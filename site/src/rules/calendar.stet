@@ -42,3 +42,5 @@ pub fn night_edge(tick: Int) -> Int { depth_of_winter(tick) * 11 - 5400 }
 pub fn daylight(column: Int, night_edge: Int) -> Percent {
   ((column * 100 - night_edge) / twilight_width).clamp(0, 100)
 }
+
+pub spec fn is_dark(column: Int, tick: Int) -> Bool { daylight(column, night_edge(tick)) == 0 }

@@ -124,3 +124,23 @@ test "after any seeking, painting and choosing, the world is that of a plain rep
   go(edit history, last)
   expect history.now() == replayed(dabs, winters, last)
 }
+
+// ## What a tick costs and grows, in the page's own world
+
+// Each cell has its turn to grow once in these six ticks.
+test "at midwinter the whole forest is dark, and none of its cells gains any ferns" {
+  var history = History.new(1)
+  go(edit history, 1170)
+  for tick in 1171..=1176 {
+    before = history.now().ledger
+    go(edit history, tick)
+    after = history.now().ledger
+    expect calendar.daylight(land.forest_edge - 1, calendar.night_edge(tick)) == 0
+    for cell in 0..grid.cell_count {
+      if grid.column_of(cell) < land.forest_edge { expect after.ferns[cell] <= before.ferns[cell] }
+    }
+
+    // The pasture is still in the sun.
+    expect after.grown > before.grown
+  }
+}

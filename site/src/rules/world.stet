@@ -27,8 +27,8 @@ pub type World {
   routes: Frozen<Routes>,
   next_id: Int = 0,
 }
-  // All the fat in the ledger belongs to a living animal.
-  claim @ledger.fat.size == @animals.size
+  // All the fat in the ledger belongs to a living animal, and all its ferns to a cell.
+  claim @ledger.fat.size == @animals.size and @ledger.ferns.size == cell_count
   // No two animals share an id.
   claim every later, animal in @animals {
     animal.id < @next_id and every earlier in 0..later { @animals[earlier].id < animal.id }
@@ -51,6 +51,10 @@ spec fn World.only_adds_to(self, earlier: World) -> Bool {
 // Strays come in over open ground, at the land's northern edge.
 spec fn World.is_way_in(self, at: Spot) -> Bool {
   at.column() == grid.columns - 1 and @ground.terrain[at.cell()] == :open
+}
+
+spec fn World.has_death_at(self, cell: Cell) -> Bool {
+  any bones in @bones { bones.died == @tick and bones.at.cell() == cell }
 }
 
 // history.stet proves this of every tick's world. It can't be the type's claim, since it's false in
@@ -183,6 +187,13 @@ pub fn World.step(edit self, today: Weather) {
     }
   }
 
+  // Ferns don't grow in the dark. A cell there gains only the fat of an animal that dies on it.
+  claim every cell: Cell {
+    not calendar.is_dark(grid.column_of(cell), @tick)
+      or @ledger.ferns[cell] <= old @ledger.ferns[cell]
+      or @has_death_at(cell)
+  }
+
   @tick += 1
   if calendar.time_of_year(@tick) == 0 { @tallies.push(Tally {}) }
   @make_choices()
@@ -236,6 +247,11 @@ const turns = 6
 
 fn World.grow_ferns(edit self) {
   claim @ledger.fat == old @ledger.fat and @ground.terrain == old @ground.terrain
+  claim every cell: Cell {
+    if calendar.is_dark(grid.column_of(cell), @tick) {
+      @ledger.ferns[cell] == old @ledger.ferns[cell]
+    }
+  }
 
   night_edge = calendar.night_edge(@tick)
   for cell in 0..cell_count {
@@ -254,6 +270,8 @@ fn World.live_the_day(edit self, today: Weather) {
   claim @ledger.ferns.size == old @ledger.ferns.size and every cell, ferns in old @ledger.ferns {
     @ledger.ferns[cell] == ferns or any eater in old @animals { eater.at.cell() == cell }
   }
+
+  claim every cell: Cell { @ledger.ferns[cell] <= old @ledger.ferns[cell] }
 
   claim @animals.size == old @animals.size and every account, before in old @animals {
     after = @animals[account]
@@ -292,6 +310,10 @@ fn World.bury_the_dead(edit self) {
     any was, before in old @animals { after == before and @ledger.fat[now] == old @ledger.fat[was] }
   }
 
+  claim every cell: Cell {
+    @ledger.ferns[cell] == old @ledger.ferns[cell] or @has_death_at(cell)
+  }
+
   // The starved and the very old are buried, and nobody else.
   claim every was, before in old @animals {
     @animals.has(before) != lifetime.is_dying(before, old @ledger.fat[was], @tick)
@@ -317,7 +339,7 @@ fn World.bury_the_dead(edit self) {
 }
 
 fn World.raise_the_young(edit self) {
-  claim @ledger.grown == old @ledger.grown
+  claim @ledger.grown == old @ledger.grown and @ledger.ferns == old @ledger.ferns
   claim @only_adds_to(old self)
   claim every account, fat in old @ledger.fat { @ledger.fat[account] <= fat }
 
@@ -367,6 +389,7 @@ fn World.nest(edit self, parent: Size) {
 
 fn World.welcome_strays(edit self) {
   claim @ledger.grown == old @ledger.grown
+  claim every cell: Cell { @ledger.ferns[cell] <= old @ledger.ferns[cell] }
   claim @only_adds_to(old self) and @animals[..old @animals.size] == old @animals
   claim @ledger.fat[..old @animals.size] == old @ledger.fat
   claim every stray in @animals[old @animals.size..] { @is_way_in(stray.at) }
