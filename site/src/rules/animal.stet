@@ -78,6 +78,16 @@ pub fn Animal.upkeep(self, chill: Percent, companions: Size) -> Size {
   14 + @size + warming * (10 - min(companions, 5)) / 10
 }
 
+// Cold costs fat. Any company takes off some of that, and no more than half.
+pub proof fn company_eases_cold(animal: Animal, chill: Percent, companions: Size) {
+  spec alone = animal.upkeep(chill, 0) - animal.upkeep(0, 0)
+  spec together = animal.upkeep(chill, companions) - animal.upkeep(0, 0)
+  claim if chill >= 10 { together > 0 }
+  claim alone / 2 <= together <= alone
+  claim if companions > 0 and alone > 0 { together < alone }
+  claim if companions >= 5 { together == alone / 2 }
+}
+
 // A pace costs a small animal far more of its fat than it costs a large one.
 pub fn Animal.walking_effort(self, paces: Size) -> Size { paces * (52 + @size / 3) / 100 }
 

@@ -6,11 +6,30 @@ import ./grid { Cell, Spot, cell_count, cell_paces }
 import ./land { Land }
 
 // How many animals are in each cell.
-pub type Crowd { counts: List<u16> }
+pub type Crowd { counts: List<u16> } where counts.size == cell_count
+
+// How many of some places are in a cell or the eight around it.
+pub spec fn count_around(cell: Cell, places: [Spot]) -> Int {
+  places.count(
+    at => (at.column() - grid.column_of(cell)).abs() <= 1
+      and (grid.row_of(at.cell()) - grid.row_of(cell)).abs() <= 1
+  )
+}
 
 pub fn Crowd.of(animals: [Animal]) -> Crowd {
+  claim every cell: Cell {
+    result.around(cell) == count_around(cell, animals.map(one => one.at))
+  }
+
   var counts = List.filled(cell_count, u16(0))
-  for animal in animals { counts[animal.at.cell()] += 1 }
+  for done, animal in animals {
+    invariant every cell: Cell {
+      total_around(counts, cell) == count_around(cell, animals[..done].map(one => one.at))
+    }
+
+    counts[animal.at.cell()] += 1
+  }
+
   Crowd { counts }
 }
 
@@ -18,6 +37,8 @@ pub fn Crowd.in_cell(self, cell: Cell) -> Size { @counts[cell] }
 
 // The animals in a cell and the eight around it.
 pub fn Crowd.around(self, cell: Cell) -> Size {
+  claim result == total_around(@counts, cell)
+
   var total = 0
   for down in -1..=1 {
     for right in -1..=1 {
@@ -27,6 +48,28 @@ pub fn Crowd.around(self, cell: Cell) -> Size {
   }
 
   total
+}
+
+// This is `Crowd.around` with its loops written out, so that a proof can follow one more animal.
+spec fn total_around(counts: [u16], cell: Cell) -> Int {
+  (column, row) = (grid.column_of(cell), grid.row_of(cell))
+  total_along(counts, column, row - 1)
+    + total_along(counts, column, row)
+    + total_along(counts, column, row + 1)
+}
+
+spec fn total_along(counts: [u16], column: Int, row: Int) -> Int {
+  count_at(counts, column - 1, row)
+    + count_at(counts, column, row)
+    + count_at(counts, column + 1, row)
+}
+
+spec fn count_at(counts: [u16], column: Int, row: Int) -> Int {
+  if 0 <= column < grid.columns and 0 <= row < grid.rows {
+    counts.get(row * grid.columns + column) else 0
+  } else {
+    0
+  }
 }
 
 // What a forager can see today.

@@ -1,5 +1,6 @@
 // Putting one foot in front of another.
 import ./animal { Animal }
+import ./choice { Percent }
 import ./grid { Cell, Spot, cell_count, cell_paces }
 import ./land { Land, Terrain }
 
@@ -55,11 +56,29 @@ pub proof fn walls_hold(pen: Set<Cell>, terrain: [Terrain], from: Spot, to: Spot
     and (to.cell() == turn.cell() or share_a_side(turn.cell(), to.cell()))
 }
 
+// Wading or climbing is five times as hard as walking, and a road takes off up to three tenths.
+pub fn step_effort(walker: Animal, paces: Size, terrain: Terrain, wear: Percent) -> Size {
+  // Only a shuffle of a pace or two can round down to nothing, and standing still is free.
+  claim if paces >= 3 { result > 0 }
+  claim if paces == 0 { result == 0 }
+
+  heaviness = if terrain == :open { 100 - wear * 3 / 10 } else { 500 }
+  walker.walking_effort(paces * heaviness / 100)
+}
+
 // Moves an animal up to `pace` toward a goal, and returns the effort that it took. One that had a
 // crag raised under it climbs down first, wherever it means to go.
 pub fn walk(edit walker: Animal, goal: Spot, pace: Int, ground: Land) -> Size {
   proved require 0 <= pace < cell_paces
   claim is_one_step(old walker.at, walker.at, ground.terrain)
+
+  spec start = (old walker).at
+  claim result == step_effort(
+    walker,
+    start.distance_to(walker.at),
+    ground.terrain[start.cell()],
+    ground.wear(start.cell()),
+  )
 
   // Nobody walks onto a crag.
   claim if is_crag(walker.at, ground) { is_crag(old walker.at, ground) }
@@ -80,8 +99,7 @@ pub fn walk(edit walker: Animal, goal: Spot, pace: Int, ground: Land) -> Size {
 
   paces = from.distance_to(walker.at)
   walker.paces_walked += paces
-  heaviness = if is_wading { 500 } else { 100 - ground.wear(from.cell()) * 3 / 10 }
-  walker.walking_effort(paces * heaviness / 100)
+  step_effort(walker, paces, ground.terrain[from.cell()], ground.wear(from.cell()))
 }
 
 // The nearest cell that isn't a crag, if there is one.
