@@ -2,11 +2,11 @@
 import ./animal { Animal }
 import ./calendar
 import ./chance { roll }
-import ./choice { Outlook }
+import ./choice { Outlook, Percent }
 import ./energy { Ledger }
 import ./foraging { Crowd, Surroundings }
 import ./grid { Spot }
-import ./land { Land }
+import ./land { Land, Terrain }
 import ./routes { Route, Routes }
 import ./walking { walk }
 import ./weather { Weather }
@@ -54,6 +54,34 @@ pub fn outlook_of(chooser: Animal, fat: Size, animals: [Animal]) -> Outlook {
 // What's the same for every animal during one tick.
 pub data Day { tick: Int, weather: Weather, crowd: Crowd, routes: read Routes }
 
+// What an animal meets in a tick. `terrain` and `companions` are those of the place where it
+// starts.
+pub spec data Conditions { tick: Int, cold: Percent, terrain: Terrain, companions: Int }
+
+// An animal pays for its step, whatever it took it for, and for living through the cold where it
+// then stands. That's all of the weather's cold in full night, and none of it in full day.
+spec fn Conditions.cost(self, before: Animal, to: Spot, wear: Percent) -> Int {
+  opaque
+
+  darkness = 100 - calendar.daylight(to.column(), calendar.night_edge(@tick))
+  walking.step_effort(before, before.at.distance_to(to), @terrain, wear)
+    + before.upkeep(@cold * darkness / 100, @companions)
+}
+
+// A road wears in as the herd crosses it, so these take the best road and none at all.
+pub spec fn Conditions.least_loss(self, before: Animal, after: Animal) -> Int {
+  @cost(before, after.at, 100) - (if after.is_eating { before.mouthful() } else { 0 })
+}
+
+pub spec fn Conditions.most_loss(self, before: Animal, after: Animal) -> Int {
+  @cost(before, after.at, 0)
+}
+
+// Whether an animal's fat has gone down by the tick's cost, or to nothing if that was too much.
+pub spec fn Conditions.is_paid(self, before: Animal, after: Animal, had: Size, left: Size) -> Bool {
+  had - @most_loss(before, after) <= left <= max(had - @least_loss(before, after), 0)
+}
+
 // `account` is the animal's place in the ledger.
 pub fn live(edit animal: Animal, account: Size, day: Day, edit ground: Land, edit ledger: Ledger) {
   claim ledger.fat.size == old ledger.fat.size and ledger.grown == old ledger.grown
@@ -76,6 +104,23 @@ pub fn live(edit animal: Animal, account: Size, day: Day, edit ground: Land, edi
       ledger.fat[other] == fat
     }
   }
+
+  // It keeps its meal, and pays the tick's whole cost or else all that it has.
+  spec start = (old animal).at.cell()
+  spec conditions = Conditions {
+    tick: day.tick,
+    cold: day.weather.cold,
+    terrain: (old ground).terrain[start],
+    companions: day.crowd.around(start) - 1,
+  }
+
+  claim ledger.fat[account] == max(
+    old ledger.fat[account]
+      + (old ledger.ferns[start] - ledger.ferns[start])
+      - conditions.cost(old animal, animal.at, (old ground).wear(start)),
+    0,
+  )
+  claim conditions.is_paid(old animal, animal, old ledger.fat[account], ledger.fat[account])
 
   animal.follow_calendar(day.tick)
   (animal.came_from, animal.is_eating) = (animal.at, false)

@@ -7,7 +7,7 @@ import ./choice { Memory }
 import ./energy { Ledger }
 import ./foraging { Crowd }
 import ./grid { Cell, Spot, cell_count, cell_paces }
-import ./herd { Day }
+import ./herd { Conditions, Day }
 import ./land { Dab, Land }
 import ./landscape
 import ./lifetime { Bones }
@@ -51,6 +51,34 @@ spec fn World.only_adds_to(self, earlier: World) -> Bool {
 // Strays come in over open ground, at the land's northern edge.
 spec fn World.is_way_in(self, at: Spot) -> Bool {
   at.column() == grid.columns - 1 and @ground.terrain[at.cell()] == :open
+}
+
+// An animal's companions are the others in its cell and the eight around it.
+spec fn World.conditions_of(self, animal: Animal, tick: Int, today: Weather) -> Conditions {
+  opaque
+
+  cell = animal.at.cell()
+  companions = foraging.count_around(cell, @animals.map(one => one.at)) - 1
+  Conditions { tick, cold: today.cold, terrain: @ground.terrain[cell], companions }
+}
+
+// Whether each survivor has paid for the tick since yesterday's world, and for nothing else but its
+// growing and, in summer, a hatchling's yolk.
+spec fn World.has_paid_since(self, yesterday: World, today: Weather) -> Bool {
+  opaque
+
+  every was, before in yesterday.animals {
+    every now, after in @animals {
+      if after.id == before.id {
+        conditions = yesterday.conditions_of(before, @tick, today)
+        lost = yesterday.ledger.fat[was] - @ledger.fat[now]
+        growing = (after.size - before.size) * lifetime.growing_effort
+        lost >= conditions.least_loss(before, after)
+          and (lost <= conditions.most_loss(before, after) + growing
+            or calendar.season_of(@tick) == :summer)
+      }
+    }
+  }
 }
 
 spec fn World.has_death_at(self, cell: Cell) -> Bool {
@@ -187,6 +215,9 @@ pub fn World.step(edit self, today: Weather) {
     }
   }
 
+  // Every step is paid for in fat, and so is the cold, less what company takes off.
+  claim @has_paid_since(old self, today)
+
   // Ferns don't grow in the dark. A cell there gains only the fat of an animal that dies on it.
   claim every cell: Cell {
     not calendar.is_dark(grid.column_of(cell), @tick)
@@ -200,14 +231,45 @@ pub fn World.step(edit self, today: Weather) {
   @survey_routes()
   @grow_ferns()
   @live_the_day(today)
+
+  // Choosing and growing ferns changed nothing that the day's cost depends on.
+  prove every account, before in old @animals {
+    (old self).conditions_of(before, @tick, today)
+      .is_paid(before, @animals[account], old @ledger.fat[account], @ledger.fat[account])
+  }
+
   @bury_the_dead()
+  prove @has_paid_since(old self, today)
+  spec survivors = self
   @raise_the_young()
   @welcome_strays()
   @note_the_leanest()
+  proof stays_paid(old self, survivors, self, today)
+}
+
+// The end of a tick only adds newcomers, and takes fat for growing and yolks.
+proof fn stays_paid(yesterday: World, survivors: World, world: World, today: Weather) {
+  require survivors.has_paid_since(yesterday, today)
+  require world.tick == survivors.tick and world.animals.size >= survivors.animals.size
+  require every account, after in world.animals {
+    if account < survivors.animals.size {
+      (before, had) = (survivors.animals[account], survivors.ledger.fat[account])
+      growing = (after.size - before.size) * lifetime.growing_effort
+      after == Animal { ..before, size: after.size, leanest: after.leanest }
+        and world.ledger.fat[account] <= had
+        and (world.ledger.fat[account] == had - growing
+          or calendar.season_of(world.tick) == :summer)
+    } else {
+      after.id >= yesterday.next_id
+    }
+  }
+
+  claim world.has_paid_since(yesterday, today)
 }
 
 // This isn't given the weather, not even today's.
 fn World.make_choices(edit self) {
+  claim @animals.map(one => one.at) == (old @animals).map(one => one.at)
   claim @animals.size == old @animals.size and every account, before in old @animals {
     after = @animals[account]
     after == Animal { ..before, phase: after.phase, outlook: after.outlook, leanest: after.leanest }
@@ -283,6 +345,11 @@ fn World.live_the_day(edit self, today: Weather) {
       and @ledger.fat[account] <= old @ledger.fat[account] + before.mouthful()
   }
 
+  claim every account, before in old @animals {
+    (old self).conditions_of(before, @tick, today)
+      .is_paid(before, @animals[account], old @ledger.fat[account], @ledger.fat[account])
+  }
+
   day = Day { tick: @tick, weather: today, crowd: Crowd.of(@animals), routes: @routes.value }
   for account in 0..@animals.size {
     invariant every other, before in old @animals {
@@ -293,6 +360,8 @@ fn World.live_the_day(edit self, today: Weather) {
           and after.carries_on_from(before, @tick)
           and is_one_step(before.at, after.at, @ground.terrain)
           and @ledger.fat[other] <= old @ledger.fat[other] + before.mouthful()
+          and (old self).conditions_of(before, @tick, today)
+            .is_paid(before, after, old @ledger.fat[other], @ledger.fat[other])
       } else {
         @animals[other] == before and @ledger.fat[other] == old @ledger.fat[other]
       }
@@ -346,7 +415,8 @@ fn World.raise_the_young(edit self) {
   // Each pays for its own growing, and only one that's nesting pays for anything more.
   claim every account, before in old @animals {
     effort = (@animals[account].size - before.size) * lifetime.growing_effort
-    lifetime.is_nesting(before, old @ledger.fat[account], @tick)
+    (calendar.season_of(@tick) == :summer
+        and lifetime.is_nesting(before, old @ledger.fat[account], @tick))
       or @ledger.fat[account] == old @ledger.fat[account] - effort
   }
 
