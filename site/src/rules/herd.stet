@@ -93,7 +93,7 @@ pub fn live(edit animal: Animal, account: Size, day: Day, edit ground: Land, edi
 
   // It eats only where it stands, so one that has left takes nothing from the forest.
   claim ledger.ferns.size == old ledger.ferns.size and every cell, ferns in old ledger.ferns {
-    cell == (old animal).at.cell() or ledger.ferns[cell] == ferns
+    ledger.ferns[cell] == ferns or (cell == (old animal).at.cell() and ledger.ferns[cell] < ferns)
   }
 
   // It feeds and pays from its own account alone.
@@ -140,6 +140,10 @@ pub fn live(edit animal: Animal, account: Size, day: Day, edit ground: Land, edi
   chill = day.weather.cold * darkness_at(animal.at, day) / 100
   if chill > 20 and animal.still_for > 0 { ground.bed_down(animal.at, 60 + animal.size) }
   ledger.burn(account, effort + animal.upkeep(chill, day.crowd.around(cell) - 1))
+
+  // The road that it really had is between the best and none.
+  spec paces = (old animal).at.distance_to(animal.at)
+  proof walking.roads_only_help(old animal, paces, conditions.terrain, (old ground).wear(start))
 }
 
 fn darkness_at(at: Spot, day: Day) -> Int {

@@ -66,6 +66,12 @@ pub fn step_effort(walker: Animal, paces: Size, terrain: Terrain, wear: Percent)
   walker.walking_effort(paces * heaviness / 100)
 }
 
+pub proof fn roads_only_help(walker: Animal, paces: Size, terrain: Terrain, wear: Percent) {
+  require paces < 2 * cell_paces
+  claim step_effort(walker, paces, terrain, 100) <= step_effort(walker, paces, terrain, wear)
+  claim step_effort(walker, paces, terrain, wear) <= step_effort(walker, paces, terrain, 0)
+}
+
 // Moves an animal up to `pace` toward a goal, and returns the effort that it took. One that had a
 // crag raised under it climbs down first, wherever it means to go.
 pub fn walk(edit walker: Animal, goal: Spot, pace: Int, ground: Land) -> Size {

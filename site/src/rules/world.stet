@@ -352,6 +352,8 @@ fn World.live_the_day(edit self, today: Weather) {
 
   day = Day { tick: @tick, weather: today, crowd: Crowd.of(@animals), routes: @routes.value }
   for account in 0..@animals.size {
+    // Nobody's day adds to any cell's ferns.
+    invariant every cell: Cell { @ledger.ferns[cell] <= old @ledger.ferns[cell] }
     invariant every other, before in old @animals {
       if other < account {
         after = @animals[other]
