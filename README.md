@@ -20,7 +20,7 @@ Every proof is about a tick that finishes without a panic. That none panics is o
 
 **Energy balances.** It's proved that the energy in ferns, in fat and spent as effort always adds up to all that has grown. Grazing, hatching, dying and a stray's arrival only move it, and effort takes from an animal's fat exactly what it adds to the total spent. The first ferns, and those that the viewer plants, count as growth. How fast ferns grow and how much an animal eats are only tested.
 
-**Every step is paid for in fat,** whether the animal is traveling or foraging. It's proved that in each tick, every animal that survives it has paid for living and for the paces that it moved, at no less than a road's price. It pays for nothing else but the cold, its growing and, in summer, a yolk. The price is proved to be above nothing for three paces or more, while a shuffle of one or two can round down to nothing. The prices themselves are only tested: a road takes off up to three tenths, and wading costs five times as much.
+**Every step is paid for in fat,** whether the animal is traveling or foraging. It's proved that in each tick, every animal that survives it has paid for living and for the paces that it moved, at no less than a road's price. Outside summer, when it may also pay for a yolk, it's proved to pay for nothing else but the cold and its growing. The price is proved to be above nothing for three paces or more, while a shuffle of one or two can round down to nothing. The prices themselves are only tested: a road takes off up to three tenths, and wading costs five times as much.
 
 **Cold costs fat, and company takes off up to half of that.** An animal feels all of the weather's cold in full night, less in twilight and none in full day. Its companions are the others in its cell and the eight around it, as the tick begins. It's proved that each tick charges every survivor for that cold with just those companions, and that a cold of 10 or more out of 100 always costs something. It's also proved that any company lowers that cost, that five companions halve it, rounding down, and that no crowd saves more. How much it costs is only tested.
 
