@@ -5,6 +5,7 @@ A polar forest slips into months of night. Each autumn, each of its plant eaters
 - **Paint** fern beds, raise crags, flood the way, or clear it again.
 - **Scrub** through the seasons, or jump to any year. Painting the past changes all that follows.
 - **Choose the winter:** mild, ordinary or bitter. The year is lived again to show what would have happened.
+- **Take it back.** The journal lists your changes, each with a switch, and is kept in this browser. Undo and Redo go back as far as the page's opening.
 - **Watch** one dinosaur, to follow it and see what it's weighing. Scroll or pinch to zoom, and press `?` for the keys.
 - **With only a keyboard,** Tab to the land and aim with the arrows. Enter uses the tool there, and Shift with an arrow draws.
 
@@ -52,6 +53,12 @@ It's also proved that each tick hands that function the animal's own fat, size a
 
 **Planting the forest helps those who stay.** This is only tested, with beds from 150 to 900 paces apart: in bitter winters fewer stayers starve, they get less lean, and more of them remember a good winter. It needn't make more of them stay, since fat argues for walking. It's also only tested, on the page's own seed, that the herd stays divided and all three kinds live on for eight years, and that closing a pass moves its road.
 
+**The world is made of the changes that are on.** A change is one stroke, or one choice of a different winter. At every date, the world is what it would be if only the changes that are on had been made, in their order, and of a year's winters the last made counts. One that's off or undone leaves no trace.
+
+**What's taken back can be put back.** Undo takes back the last change, switch or Start over, whatever its date, and Redo puts it back until something new is done. Neither does anything in mid-stroke. They and the switches leave the date, the play and the view alone. Undo and then Redo, or a switch off and on again, gives the same journal and the same world.
+
+**The journal is kept.** A reload gives the same journal and world, paused at the date of the change at the top of the list. When another tab alters the journal, this one follows, and forgets its Undo and Redo. If it can't be saved, the page says so and loses nothing. If it can't be read, the page says so and opens an untouched world.
+
 Nothing about the drawing is proved. site/src/app.tests opens the page on a software GPU, and looks in the picture for the animals, plants, crags, water, roads, refuges, bones, snow and sky. It's also only tested that a touch picks the dinosaur that's seen there, that the card keeps to that animal when the past changes, that the keys do what the pointer does, and that no control covers another. It hasn't been run on a real GPU.
 
 ## Where the brief was silent
@@ -64,7 +71,12 @@ Nothing about the drawing is proved. site/src/app.tests opens the page on a soft
 - When the view is zoomed in, a drag that runs out of the picture goes on painting the land that's out of sight.
 - A finger's tap on the land is one dab, where it lifts.
 - Painting the past keeps whatever was painted later.
-- A reload starts the world afresh, with no warning. No stroke or chosen winter is saved.
+- A stroke joins the journal when it ends. So a winter, a switch, Start over or another tab's change that comes in mid-stroke goes before it, and leaves it whole.
+- A second finger or an interrupted touch ends a stroke, and so does leaving the land while Shift is down. An Enter that's held down is one change.
+- A pointer's stroke is one change even if the brush is changed on the way, and its row names each brush. What the keys paint meanwhile is part of it.
+- Start over leaves the film playing if it was. On an empty journal it only goes to the opening date, and isn't a step to undo.
+- If another tab alters the journal while this one has changes that it couldn't save, this one follows and keeps those on top.
+- An upright phone opens on the forest. Zooming out from there narrows the land until all of it shows.
 - A kind that falls below six is joined in summer by strays from the north.
 - Trees are only scenery.
 - The history keeps a world for each year that's been lived, which is about 150 KB.
