@@ -10,8 +10,9 @@ const ticks_per_second = 8.0
 // The page opens in the second autumn, so that there are already roads, memories and a past.
 pub const opening_tick = ticks_per_year + 284
 
-// A long jump is spread over frames, with no more steps than this in each.
+// A long jump is spread over frames, with no more steps and dabs than this in each.
 const most_steps_per_frame = 48
+const most_dabs_per_frame = 4000
 
 // `playhead` is in ticks, and lies between two of them while the film plays. `clock` counts the
 // seconds of play, at any speed.
@@ -45,7 +46,7 @@ pub fn Player.advance(edit self, seconds: F64) {
     @playhead += seconds * ticks_per_second * F64(@speed)
   }
 
-  if @is_catching_up() { @history.seek(@target(), most_steps_per_frame) }
+  @history.work_toward(@target(), most_steps_per_frame, most_dabs_per_frame)
 }
 
 // A pause is always on a whole tick, so that it's a moment which can be returned to.

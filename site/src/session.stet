@@ -28,6 +28,10 @@ var is_stale = false
 pub fn advance(seconds: F64) {
   @player.advance(seconds)
   if @player.history.tick() == @world.tick and not @is_stale { return }
+
+  // The last picture stays until all of the tick's dabs are painted.
+  @is_stale = true
+  if @player.history.dabs_waiting() > 0 { return }
   (@world, @is_stale) = (@player.history.now(), false)
   @edition += 1
 }

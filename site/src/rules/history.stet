@@ -15,31 +15,43 @@ pub spec fn dawn_of(script: Script, tick: Int) -> World? {
   claim if result is some(world) { world.is_on_schedule() }
 
   if tick <= 0 { return first_world(script.seed) }
-  yesterday = try dawn_of(script, tick - 1)
-  next_world(yesterday, script.dabs_at(tick - 1), script.weather_at(tick))
+  yesterday = try with_dabs(try dawn_of(script, tick - 1), script.dabs_at(tick - 1))
+  next_world(yesterday, script.weather_at(tick))
 }
 
-// These two always give a world. Their results are optional only so that a proof can call them.
+// The world that's shown at a tick, which has that tick's dabs on it.
+pub spec fn world_of(script: Script, tick: Int) -> World? {
+  with_dabs(try dawn_of(script, tick), script.dabs_at(tick))
+}
+
+spec fn with_dabs(world: World, dabs: [Dab]) -> World? {
+  claim if result is some(after) { after.tick == world.tick and after.animals == world.animals }
+
+  last = dabs.last() else return world
+  with_dab(try with_dabs(world, dabs[..dabs.size - 1]), last)
+}
+
+// These three always give a world. Their results are optional only so that a proof can call them.
 fn first_world(seed: Int) -> World? {
   claim if result is some(first) { first.is_on_schedule() }
 
   World.new(seed)
 }
 
-fn next_world(take world: World, dabs: [Dab], today: Weather) -> World? {
+fn next_world(take world: World, today: Weather) -> World? {
   claim if result is some(next) { next.tick == world.tick + 1 }
   claim if result is some(next) and world.is_on_schedule() { next.is_on_schedule() }
 
-  var next = painted(world, dabs)
+  var next = world
   next.step(today)
   next
 }
 
-fn painted(take world: World, dabs: [Dab]) -> World {
-  claim result.tick == world.tick and result.animals == world.animals
+fn with_dab(take world: World, dab: Dab) -> World? {
+  claim if result is some(after) { after.tick == world.tick and after.animals == world.animals }
 
   var changed = world
-  for dab in dabs { changed.paint(dab) }
+  changed.paint(dab)
   changed
 }
 
@@ -67,15 +79,35 @@ pub proof fn future_leaves_past_alone(one: Script, other: Script, tick: Int) {
 // A world is kept this often near the present, and once a year elsewhere.
 const keep_every = 24
 
+// A tick's world with the first so many of its dabs. A thousand strokes may share one tick, so they
+// can't all be painted again in each frame.
+type Painting { world: World, dabs_done: Size = 0 }
+
+spec fn Painting.is_of(self, dawn: World, dabs: [Dab]) -> Bool {
+  @dabs_done <= dabs.size and identical(with_dabs(dawn, dabs[..@dabs_done]), some(@world))
+}
+
+fn Painting.carried_on(take self, dabs: [Dab]) -> Painting {
+  Painting { world, dabs_done } = take self
+  var painted = world
+  for next in dabs_done..dabs.size {
+    painted = with_dab(painted, dabs[next]) else panic("a dab always gives a world")
+  }
+
+  Painting { world: painted, dabs_done: dabs.size }
+}
+
 // `dawn` is the present tick's world, and `turning_point` the latest that has been gone back from.
 pub type History {
   pub readonly script: Script,
   dawn: World,
+  painting: Painting? = none,
   kept: List<Frozen<World>>,
   turning_point: Frozen<World>,
 }
   claim follows(@script, @dawn) and follows(@script, @turning_point.value)
   claim every world in @kept { follows(@script, world.value) }
+  claim if @painting is some(begun) { begun.is_of(@dawn, @script.dabs_at(@dawn.tick)) }
 
 pub fn History.new(seed: Int) -> History {
   claim result.tick() == 0 and identical(result.script, Script { seed })
@@ -88,10 +120,14 @@ pub fn History.new(seed: Int) -> History {
 pub fn History.tick(self) -> Size { @dawn.tick }
 
 pub fn History.now(self) -> World {
-  claim dawn_of(@script, @tick()) is some(dawn)
-    and identical(result, painted(dawn, @script.dabs_at(@tick())))
+  claim identical(some(result), world_of(@script, @tick()))
 
-  painted(@dawn, @script.dabs_at(@dawn.tick))
+  (@painting else Painting { world: @dawn }).carried_on(@script.dabs_at(@dawn.tick)).world
+}
+
+// How many of the present tick's dabs `now` would still have to paint.
+pub fn History.dabs_waiting(self) -> Size {
+  @script.dabs_at(@dawn.tick).size - (@painting?.dabs_done else 0)
 }
 
 // The furthest world that has been lived under the present script.
@@ -122,6 +158,42 @@ pub fn History.seek(edit self, target: Size, most_steps: Size) {
   for _ in 0..min(target - @dawn.tick, most_steps) { @step() }
 }
 
+// Does one frame's share of the way to a tick, of which painting may be the most.
+pub fn History.work_toward(edit self, target: Size, most_steps: Size, most_dabs: Size) {
+  claim identical(@script, old @script) and @tick() <= target
+  claim @furthest().tick >= max(old @furthest().tick, @tick())
+
+  // Each call gains ground, by a tick or else by its whole share of the dabs.
+  claim if old @tick() <= target and most_steps > 0 {
+    @tick() > old @tick()
+      or (@tick() == old @tick()
+        and @dabs_waiting() == max(old @dabs_waiting() - most_dabs, 0)
+        and (@dabs_waiting() > 0 or @tick() == target))
+  }
+
+  @return_toward(target)
+  var dabs_left = most_dabs - @paint_waiting(most_dabs)
+  for _ in 0..most_steps {
+    if @dabs_waiting() > 0 or @dawn.tick == target { return }
+    @step()
+    dabs_left -= @paint_waiting(dabs_left)
+  }
+}
+
+// Returns how many dabs it painted.
+fn History.paint_waiting(edit self, most_dabs: Size) -> Size {
+  claim identical(self, History { ..old self, painting: @painting })
+  claim result == min(old @dabs_waiting(), most_dabs)
+  claim @dabs_waiting() == old @dabs_waiting() - result
+
+  count = min(@dabs_waiting(), most_dabs)
+  if count == 0 { return 0 }
+  begun = @painting.take() else Painting { world: @dawn }
+  until = begun.dabs_done + count
+  @painting = begun.carried_on(@script.dabs_at(@dawn.tick)[..until])
+  count
+}
+
 // Takes up the latest world that's known and isn't after the target.
 fn History.return_toward(edit self, target: Size) {
   claim identical(@script, old @script) and @tick() <= target
@@ -131,22 +203,24 @@ fn History.return_toward(edit self, target: Size) {
   if @dawn.tick > max(target, @turning_point.tick) { @turning_point = Frozen.of(@dawn) }
   for world in @kept {
     if world.tick <= target and (world.tick > @dawn.tick or @dawn.tick > target) {
-      @dawn = world.value
+      (@dawn, @painting) = (world.value, none)
     }
   }
 
   if @dawn.tick > target {
     @dawn = first_world(@script.seed) else panic("there's always a first world")
+    @painting = none
   }
 }
 
 fn History.step(edit self) {
   claim identical(@script, old @script) and @tick() == old @tick() + 1
 
+  _ = @paint_waiting(@dabs_waiting())
   tick = @dawn.tick + 1
   today = @script.weather_at(tick)
-  @dawn =
-    next_world(@dawn, @script.dabs_at(tick - 1), today) else panic("there's always a next world")
+  if take @painting.take() is some(finished) { @dawn = finished.world }
+  @dawn = next_world(@dawn, today) else panic("there's always a next world")
   prove follows(@script, @dawn)
   if tick % keep_every != 0 or @kept.any(world => world.tick == tick) { return }
   @kept.retain(

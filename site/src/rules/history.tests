@@ -42,6 +42,28 @@ test "a long way is covered a few steps at a time, and a short way back at once"
   expect history.tick() == 77
 }
 
+test "a tick's dabs are painted a few at a time, and only once" {
+  var history = History.new(1)
+  for k in 0..25 {
+    history.paint(3, Dab { brush: :ferns, at: Spot.near(k * 300, 900) })
+  }
+
+  var at_once = copy history
+  go(edit at_once, 5)
+  for waiting in [15, 5] {
+    history.work_toward(5, 48, 10)
+    expect history.tick() == 3 and history.dabs_waiting() == waiting
+  }
+
+  history.work_toward(3, 48, 10)
+  history.paint(3, boulder)
+  expect history.dabs_waiting() == 1
+  history.work_toward(5, 48, 10)
+  at_once.paint(3, boulder)
+  go(edit at_once, 5)
+  expect history.now() == at_once.now()
+}
+
 test "only one world is kept from each distant year" {
   var history = History.new(1)
   go(edit history, 4 * ticks_per_year)
@@ -82,7 +104,14 @@ test "another winter changes who lives to spring, but nothing up to the last cho
 // ## Against a plain replay
 
 type Early = Int where 0 <= it <= 760
-type Action = seek(Early, most_steps: Early) | paint(Dab, tick: Early?) | choose_winter(Winter)
+type Few = Int where 0 <= it <= 2
+
+type Action =
+  | seek(Early, most_steps: Early)
+  | work_toward(Early, most_steps: Early, most_dabs: Few)
+  | paint(Dab, tick: Early?)
+  | choose_winter(Winter)
+
 type Actions = List<Action> where it.size <= 8
 
 // Lives every tick from the first, with each dab painted at its tick in the order that it came.
@@ -110,6 +139,7 @@ test "after any seeking, painting and choosing, the world is that of a plain rep
     year = history.tick() / ticks_per_year
     match action {
       :seek(target, most_steps) => history.seek(target, most_steps)
+      :work_toward(target, steps, most_dabs) => history.work_toward(target, steps, most_dabs)
       :paint(dab, elsewhen) => {
         tick = elsewhen else history.tick()
         dabs.push((tick, dab))

@@ -14,4 +14,4 @@ pub fn Script.weather_at(self, tick: Int) -> Weather {
   weather.weather_at(tick, @winter_of(calendar.year_of(tick)))
 }
 
-pub fn Script.dabs_at(self, tick: Int) -> List<Dab> { @dabs.get(tick) else [] }
+pub fn Script.dabs_at(self, tick: Int) -> [Dab] { @dabs.get(tick) else [] }
