@@ -63,10 +63,10 @@ spec fn follows(script: Script, world: World) -> Bool {
 // tick.
 pub proof fn future_leaves_past_alone(one: Script, other: Script, tick: Int) {
   require one.seed == other.seed
-  require every earlier in 0..tick { identical(one.dabs.get(earlier), other.dabs.get(earlier)) }
+  require every earlier in 0..tick { one.dabs_at(earlier) == other.dabs_at(earlier) }
   require every lived in 1..=tick {
     calendar.time_of_year(lived) <= weather.first_hint
-      or one.winters.get(calendar.year_of(lived)) == other.winters.get(calendar.year_of(lived))
+      or one.winter_of(calendar.year_of(lived)) == other.winter_of(calendar.year_of(lived))
   }
 
   claim identical(dawn_of(one, tick), dawn_of(other, tick))
@@ -263,6 +263,19 @@ pub fn History.choose_winter(edit self, year: Size, winter: Winter) {
 
   @forget_after(max(year * ticks_per_year - 1, 0))
   @script.winters[year] = winter
+}
+
+// Takes up another script. Only what follows its first difference has to be lived again.
+pub fn History.rewrite(edit self, take revised: Script) {
+  require revised.seed == @script.seed
+  claim identical(@script, revised) and @tick() <= old @tick()
+
+  if @script.first_difference(revised) is some(tick) {
+    @forget_after(max(tick, 0))
+    @painting = none
+  }
+
+  @script = revised
 }
 
 // Drops every world that's later than a tick, since a change to the script is about to outdate

@@ -101,6 +101,26 @@ test "another winter changes who lives to spring, but nothing up to the last cho
   expect history.now() == autumn
 }
 
+test "another script is lived from its first difference, and one that's no different isn't" {
+  var history = History.new(1)
+  go(edit history, 600)
+  (untouched, blank) = (history.now(), copy history.script)
+  history.paint(250, boulder)
+  history.choose_winter(0, if blank.winter_of(0) == :mild { :bitter } else { :mild })
+  go(edit history, 600)
+  history.rewrite(Script { ..history.script, winters: Map() })
+  expect history.tick() == 288
+  history.rewrite(blank)
+  expect history.tick() == 240
+  go(edit history, 600)
+  expect history.now() == untouched
+
+  var same = blank
+  same.winters[0] = same.winter_of(0)
+  history.rewrite(same)
+  expect history.tick() == 600
+}
+
 // ## Against a plain replay
 
 type Early = Int where 0 <= it <= 760

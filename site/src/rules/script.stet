@@ -1,5 +1,5 @@
 // Everything that reaches the world from outside: its seed, its winters, and the viewer's brush.
-import ./calendar
+import ./calendar { ticks_per_year }
 import ./land { Dab }
 import ./weather { Weather, Winter }
 
@@ -15,3 +15,21 @@ pub fn Script.weather_at(self, tick: Int) -> Weather {
 }
 
 pub fn Script.dabs_at(self, tick: Int) -> [Dab] { @dabs.get(tick) else [] }
+
+// The first tick that the two paint differently, or after which their weather may differ.
+pub fn Script.first_difference(self, other: Script) -> Int? {
+  require @seed == other.seed
+  claim every tick: Int {
+    @dabs_at(tick) == other.dabs_at(tick) or (result is some(first) and first <= tick)
+  }
+
+  claim every year: Int {
+    @winter_of(year) == other.winter_of(year)
+      or (result is some(first) and first <= year * ticks_per_year + weather.first_hint)
+  }
+
+  ticks = (@dabs.keys() + other.dabs.keys()).filter(tick => @dabs_at(tick) != other.dabs_at(tick))
+  years = (@winters.keys() + other.winters.keys())
+    .filter(year => @winter_of(year) != other.winter_of(year))
+  (ticks + years.map(year => year * ticks_per_year + weather.first_hint)).min()
+}
