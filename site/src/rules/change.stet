@@ -1,0 +1,77 @@
+// One thing that the viewer has done to the world, and the script that a list of them makes.
+import ./calendar
+import ./land { Dab }
+import ./script { Script }
+import ./weather { Winter }
+
+pub const last_date = 1_000_000_000
+
+// A tick that the viewer can go to.
+pub type Date = Int where 0 <= it <= last_date
+
+// Time may pass during a stroke, so each dab has a date of its own.
+pub data DatedDab { date: Date, dab: Dab }
+
+pub type Dabs = List<DatedDab> where it.size > 0
+pub type Deed = stroke(Dabs) | winter(chosen_on: Date, Winter)
+pub data Change { deed: Deed, is_on: Bool = true }
+
+// They're in the order that they were made, and frozen so that Undo's copies share them.
+pub type Changes = List<Frozen<Change>>
+
+pub fn Change.date(self) -> Date {
+  match @deed {
+    :stroke(dabs) => dabs[0].date
+    :winter(chosen_on, _) => chosen_on
+  }
+}
+
+// ## What the changes ask for
+
+pub spec fn dabs_among(dabs: [DatedDab], tick: Int) -> [Dab] {
+  dabs.filter(one => one.date == tick).map(one => one.dab)
+}
+
+// A tick has the dabs that the strokes which are on put there, in their order.
+pub spec fn dabs_at(changes: [Frozen<Change>], tick: Int) -> [Dab] {
+  last = changes.last() else return []
+  earlier = dabs_at(changes[..changes.size - 1], tick)
+  if last.is_on and last.deed is :stroke(dabs) { earlier + dabs_among(dabs, tick) } else { earlier }
+}
+
+// Of a year's chosen winters that are on, the last made counts.
+pub spec fn winter_chosen(changes: [Frozen<Change>], year: Int) -> Winter? {
+  last = try changes.last()
+  if last.is_on and last.deed is :winter(date, winter) and calendar.year_of(date) == year {
+    return winter
+  }
+
+  winter_chosen(changes[..changes.size - 1], year)
+}
+
+// Whether a script has just these changes, and then the dabs of a stroke that's still being drawn.
+pub spec fn is_script_of(script: Script, changes: [Frozen<Change>], drawing: [DatedDab]) -> Bool {
+  (every tick: Int {
+    script.dabs_at(tick) == dabs_at(changes, tick) + dabs_among(drawing, tick)
+  }) and every year: Int { script.winters.get(year) == winter_chosen(changes, year) }
+}
+
+pub fn script_of(seed: Int, changes: [Frozen<Change>], drawing: [DatedDab]) -> Script {
+  claim result.seed == seed and is_script_of(result, changes, drawing)
+
+  var script = Script { seed }
+  for change in changes {
+    if not change.is_on { continue }
+    match change.deed {
+      :stroke(dabs) => add_dabs(edit script, dabs)
+      :winter(chosen_on, winter) => script.winters[calendar.year_of(chosen_on)] = winter
+    }
+  }
+
+  add_dabs(edit script, drawing)
+  script
+}
+
+fn add_dabs(edit script: Script, dabs: [DatedDab]) {
+  for one in dabs { script.dabs.get_or_insert(one.date, []).push(one.dab) }
+}
