@@ -1,6 +1,8 @@
 // Plays the history like a film, which can be paused, sped up and scrubbed.
 import ./rules/calendar { ticks_per_year }
+import ./rules/change { Change, Date, DatedDab }
 import ./rules/history { History }
+import ./rules/journal { Act, Journal }
 import ./rules/land { Dab }
 import ./rules/weather { Winter }
 
@@ -15,14 +17,19 @@ const most_steps_per_frame = 48
 const most_dabs_per_frame = 4000
 
 // `playhead` is in ticks, and lies between two of them while the film plays. `clock` counts the
-// seconds of play, at any speed.
+// seconds of play, at any speed. `drawing` is the stroke in hand, which joins the journal at its
+// end.
 pub type Player {
   pub readonly history: History,
+  pub readonly journal: Journal = Journal.new([]),
   pub readonly is_playing: Bool = true,
   pub speed: Int = 1,
   pub readonly clock: F64 = 0.0,
   playhead: F64,
+  drawing: List<DatedDab> = [],
 }
+  // The history is always that of the changes which are on, in their order, and of nothing else.
+  claim change.is_script_of(@history.script, @journal.changes(), @drawing)
 
 pub fn Player.new(seed: Int) -> Player {
   var history = History.new(seed)
@@ -31,7 +38,7 @@ pub fn Player.new(seed: Int) -> Player {
 }
 
 // The tick that's asked for. The history may still be on its way there.
-pub fn Player.target(self) -> Size { @playhead.ceil().to_int_clamped(0, 1_000_000_000) }
+pub fn Player.target(self) -> Date { @playhead.ceil().to_int_clamped(0, change.last_date) }
 
 pub fn Player.is_catching_up(self) -> Bool { @history.tick() != @target() }
 
@@ -61,6 +68,8 @@ pub fn Player.scrub_to(edit self, tick: Int) {
 // A jump leaves the film playing if it was.
 pub fn Player.jump_to(edit self, tick: Size) { @playhead = F64(tick) }
 
+// ## Making changes
+
 // A dab belongs to the date that the viewer sees, even if the history is still on its way there.
 pub fn Player.paint(edit self, dab: Dab) {
   spec before = old @history.script
@@ -70,12 +79,82 @@ pub fn Player.paint(edit self, dab: Dab) {
     identical(history.dawn_of(@history.script, tick), history.dawn_of(before, tick))
   }
 
-  @history.paint(@target(), dab)
+  date = @target()
+  @history.paint(date, dab)
+  @drawing.push(DatedDab { date, dab })
+}
+
+pub fn Player.is_drawing(self) -> Bool { not @drawing.is_empty() }
+
+// All the dabs since the last stroke ended become one change. With none, there's no change.
+pub fn Player.end_stroke(edit self) {
+  spec stroke = old @drawing
+  claim not @is_drawing() and identical(@history, old @history)
+  claim if stroke.is_empty() {
+    identical(@journal, old @journal)
+  } else {
+    @journal.changes() == old @journal.changes() + [Frozen.of(Change { deed: :stroke(stroke) })]
+  }
+
+  if @is_drawing() { @journal.add(:stroke(replace(edit @drawing, []))) }
 }
 
 pub fn Player.winter(self) -> Winter { @history.script.winter_of(calendar.year_of(@target())) }
 
 // The year is then lived again up to the playhead, which shows what would have happened.
 pub fn Player.choose_winter(edit self, winter: Winter) {
-  if winter != @winter() { @history.choose_winter(calendar.year_of(@target()), winter) }
+  claim @winter() == winter
+  claim if winter == old @winter() { identical(self, old self) }
+
+  if winter == @winter() { return }
+  date = @target()
+  @history.choose_winter(calendar.year_of(date), winter)
+  @journal.add(:winter(date, winter))
+}
+
+// ## Taking them back
+
+spec fn Player.plays_as(self, before: Player) -> Bool {
+  identical(self, Player { ..before, history: @history, journal: @journal })
+}
+
+pub fn Player.switch(edit self, place: Size) {
+  require place < @journal.changes().size
+  claim @plays_as(old self)
+
+  @journal.switch(place)
+  keep_to(edit @history, @journal.changes(), @drawing)
+}
+
+pub fn Player.undo(edit self) -> Act? {
+  claim @plays_as(old self) and if old @is_drawing() { identical(self, old self) }
+
+  if @is_drawing() { return none }
+  undone = @journal.undo()
+  keep_to(edit @history, @journal.changes(), @drawing)
+  undone
+}
+
+pub fn Player.redo(edit self) -> Act? {
+  claim @plays_as(old self) and if old @is_drawing() { identical(self, old self) }
+
+  if @is_drawing() { return none }
+  redone = @journal.redo()
+  keep_to(edit @history, @journal.changes(), @drawing)
+  redone
+}
+
+pub fn Player.start_over(edit self) {
+  claim @journal.changes().is_empty() and @target() == opening_tick
+
+  @journal.start_over()
+  keep_to(edit @history, @journal.changes(), @drawing)
+  @jump_to(opening_tick)
+}
+
+fn keep_to(edit past: History, changes: [Frozen<Change>], drawing: [DatedDab]) {
+  claim change.is_script_of(past.script, changes, drawing)
+    and past.script.seed == old past.script.seed
+
+  past.rewrite(change.script_of(past.script.seed, changes, drawing))
 }

@@ -1,6 +1,7 @@
 import shading { vec2 }
 import ./rules/grid { Spot }
-import ./rules/land { Brush }
+import ./rules/land { Brush, Terrain }
+import ./rules/tally { Outcome }
 import ./rules/world { World }
 import ./stroke { Stroke }
 
@@ -115,4 +116,250 @@ test "clearing ordinary heath changes nothing that follows" {
   before = world_at(edit player, 1010)
   expect dab(edit player, :clear, Spot { x: 5050, y: 2050 }).ground == before.ground
   expect world_at(edit player, 1100).animals == untouched.animals
+}
+
+// ## The journal
+
+fn paused() -> Player {
+  var player = Player.new(1)
+  player.set_playing(false)
+  player
+}
+
+fn tap(edit player: Player, brush: Brush, at: Spot) {
+  player.paint(Dab { brush, at })
+  player.end_stroke()
+}
+
+fn draw_the_wall(edit player: Player) {
+  var stroke = Stroke.new(vec2(5000, 0))
+  stroke.lift_at(vec2(5000, 3600), false)
+  for at in stroke.take_dabs() { player.paint(Dab { brush: :crags, at }) }
+  player.end_stroke()
+}
+
+// The world at the date that shows, once the history has caught up with it.
+fn shown(edit player: Player) -> World {
+  while player.is_catching_up() { player.advance(0.0) }
+  player.history.now()
+}
+
+fn terrain_at(edit player: Player, spot: Spot) -> Terrain {
+  shown(edit player).ground.terrain[spot.cell()]
+}
+
+fn dates(player: Player) -> List<Int> { player.journal.changes().map(one => Int(one.date())) }
+
+const open_heath = Spot { x: 4850, y: 2250 }
+
+test "Undo brings back a bed and then a river, and a new dab ends Redo" {
+  var player = paused()
+  (river, bed) = (Spot { x: 5750, y: 850 }, Spot { x: 1250, y: 1650 })
+  tap(edit player, :clear, river)
+  tap(edit player, :clear, bed)
+  expect shown(edit player).ground.soil[bed.cell()] == 38
+  _ = player.undo()
+  expect shown(edit player).ground.soil[bed.cell()] == 100
+  expect terrain_at(edit player, river) == :open
+  _ = player.undo()
+  expect terrain_at(edit player, river) == :water and not player.journal.can_undo()
+  _ = player.redo()
+  expect terrain_at(edit player, river) == :open and player.journal.can_redo()
+  tap(edit player, :ferns, open_heath)
+  expect not player.journal.can_redo() and player.journal.changes().size == 2
+}
+
+fn growth_and_ferns(edit player: Player) -> (Int, Int) {
+  ledger = shown(edit player).ledger
+  (ledger.grown, ledger.ferns.sum())
+}
+
+test "Undo takes planted ferns out of the figures, and Redo puts them back" {
+  var player = paused()
+  expect growth_and_ferns(edit player) == (24_023_053, 8_129_135)
+  tap(edit player, :ferns, open_heath)
+  expect growth_and_ferns(edit player) == (24_147_658, 8_253_740)
+  _ = player.undo()
+  expect growth_and_ferns(edit player) == (24_023_053, 8_129_135)
+  _ = player.redo()
+  expect growth_and_ferns(edit player) == (24_147_658, 8_253_740)
+}
+
+test "a change that's switched on again takes its old place, and Undo takes back a switch" {
+  var player = paused()
+  tap(edit player, :crags, open_heath)
+  tap(edit player, :water, open_heath)
+  for (place, terrain) in [(0, Terrain.water), (0, :water), (1, :crag), (0, :open)] {
+    player.switch(place)
+    expect terrain_at(edit player, open_heath) == terrain
+  }
+
+  _ = player.undo()
+  expect player.journal.changes().map(one => one.is_on) == [true, false]
+  expect terrain_at(edit player, open_heath) == :crag
+}
+
+test "Undo takes back the last made, whatever its date, and stays at the date that shows" {
+  set_time_limit(120s)
+  var player = paused()
+  player.scrub_to(1724)
+  tap(edit player, :ferns, Spot { x: 850, y: 1150 })
+  player.scrub_to(1004)
+  draw_the_wall(edit player)
+  walled = world_at(edit player, 2159)
+  expect dates(player) == [1724, 1004] and walled.ledger.grown == 30_817_791
+  expect walled.tallies[1].walkers == Outcome { chose: 93, starved: 69 }
+
+  _ = player.undo()
+  expect player.target() == 2159 and shown(edit player).ledger.grown == 36_555_496
+  expect dates(player) == [1724] and player.history.tallies()[1].walkers.starved == 0
+  _ = player.redo()
+  expect shown(edit player) == walled
+  player.switch(0)
+  expect shown(edit player).ledger.grown == 30_671_941
+  player.switch(1)
+  var untouched = paused()
+  expect shown(edit player).ledger.grown == 36_418_858
+  expect shown(edit player) == world_at(edit untouched, 2159)
+}
+
+fn winter_and_starved(edit player: Player) -> (Winter, Int) {
+  stayers = shown(edit player).tallies[1].stayers
+  expect stayers.chose == 102
+  (player.winter(), stayers.starved)
+}
+
+test "the last made of the winters that are on counts, or else the year's own" {
+  set_time_limit(120s)
+  var player = paused()
+  player.choose_winter(:bitter)
+  expect player.journal.changes().is_empty()
+  player.choose_winter(:mild)
+  player.choose_winter(:ordinary)
+  player.scrub_to(1439)
+  expect winter_and_starved(edit player) == (:ordinary, 17)
+  player.switch(1)
+  expect winter_and_starved(edit player) == (:mild, 3)
+  player.switch(0)
+  expect winter_and_starved(edit player) == (:bitter, 44)
+  for place in each([0, 1], [1, 0]) { player.switch(place) }
+  expect winter_and_starved(edit player) == (:ordinary, 17)
+}
+
+test "a stroke is one change though time passes, and Redo puts each dab on its own tick" {
+  set_time_limit(120s)
+  var player = Player.new(1)
+  for k, ticks in [1.0, 4.0, 1.0] {
+    player.paint(Dab { brush: :ferns, at: Spot.near(4000 + k * 500, 2250) })
+    player.advance(ticks / 8.0)
+  }
+
+  player.end_stroke()
+  painted = world_at(edit player, 1439)
+  expect dates(player) == [1004] and painted.ledger.grown != 27_334_562
+  _ = player.undo()
+  expect shown(edit player).ledger.grown == 27_334_562
+  _ = player.redo()
+  expect player.history.script.dabs.keys() == [1004, 1005, 1009] and shown(edit player) == painted
+
+  var in_the_sky = Stroke.new(vec2(3000, -500))
+  in_the_sky.lift_at(vec2(6000, -100), false)
+  for at in in_the_sky.take_dabs() { player.paint(Dab { brush: :ferns, at }) }
+  player.end_stroke()
+  expect dates(player) == [1004]
+}
+
+test "Undo and Redo wait for a stroke's end, and what else is done meanwhile goes before it" {
+  var player = paused()
+  tap(edit player, :crags, open_heath)
+  player.paint(pond)
+  expect player.undo() is none and player.redo() is none
+  player.start_over()
+  player.choose_winter(:mild)
+  player.paint(pond)
+  player.end_stroke()
+  in_the_pond = DatedDab { date: 1004, dab: pond }
+  expect player.journal.changes().map(one => one.deed)
+    == [:winter(1004, :mild), :stroke([in_the_pond, in_the_pond])]
+}
+
+test "Start over goes to the opening date, and its Undo and Redo leave the date and the play" {
+  var player = Player.new(1)
+  player.jump_to(900)
+  tap(edit player, :water, open_heath)
+  player.start_over()
+  expect player.target() == 1004 and terrain_at(edit player, open_heath) == :open
+  player.jump_to(950)
+  _ = player.undo()
+  expect terrain_at(edit player, open_heath) == :water
+  _ = player.redo()
+  expect player.target() == 950 and player.is_playing and dates(player) == []
+}
+
+// ## Against a plain replay
+
+// These are few and close together, so that changes often fall on the same tick, cell or year.
+type Day = Int where 0 <= it <= 3
+type Near = Int where 0 <= it <= 3
+
+type Move =
+  | go_to(Day)
+  | dab(Brush, Near)
+  | tap(Brush, Near)
+  | choose(Winter)
+  | switch(Near)
+  | undo
+  | redo
+  | start_over
+  | frame
+
+type Moves = List<Move> where it.size <= 24
+
+const days = [710, 1004, 1005, 1060]
+
+// Lives every tick from the first, making each change that's on as its time comes.
+fn replayed(changes: [Frozen<Change>], until: Int) -> World {
+  var world = World.new(1)
+  loop {
+    year = (world.tick + 1) / ticks_per_year
+    var winter = weather.winter_of(1, year)
+    for made in changes.filter(one => one.is_on) {
+      match made.deed {
+        :stroke(dabs) => for one in dabs {
+          if one.date == world.tick { world.paint(one.dab) }
+        }
+        :winter(date, chosen) => if date / ticks_per_year == year { winter = chosen }
+      }
+    }
+
+    if world.tick == until { return world }
+    world.step(weather.weather_at(world.tick + 1, winter))
+  }
+}
+
+test "after anything, the world is a plain replay of the changes that are on, and it balances" (
+  moves: Moves,
+  last: Day,
+) {
+  set_time_limit(120s)
+  var player = paused()
+  for move in moves {
+    match move {
+      :go_to(day) => player.scrub_to(days[day])
+      :dab(brush, near) => player.paint(Dab { brush, at: Spot.near(1200 + near * 100, 1650) })
+      :tap(brush, near) => tap(edit player, brush, Spot.near(1200 + near * 100, 1650))
+      :choose(winter) => player.choose_winter(winter)
+      :switch(place) => if place < player.journal.changes().size { player.switch(place) }
+      :undo => _ = player.undo()
+      :redo => _ = player.redo()
+      :start_over => player.start_over()
+      :frame => player.advance(0.0)
+    }
+  }
+
+  player.end_stroke()
+  world = world_at(edit player, days[last])
+  expect world == replayed(player.journal.changes(), days[last])
+  expect world.ledger.ferns.sum() + world.ledger.fat.sum() + world.ledger.spent
+    == world.ledger.grown
 }
