@@ -18,7 +18,7 @@ p { margin: 0; }
 
 /* The world */
 
-.stage { position: relative; flex: 1; min-height: 0; }
+.stage { position: relative; flex: 1; min-height: 0; anchor-name: --stage; }
 canvas { position: absolute; inset: 0; width: 100%; height: 100%; touch-action: none; cursor: crosshair; }
 canvas.watching { cursor: grab; }
 canvas:focus-visible { outline-offset: -3px; }
@@ -31,9 +31,19 @@ canvas:focus-visible { outline-offset: -3px; }
 .compass { position: absolute; bottom: 6px; font-size: 11px; letter-spacing: 0.06em; color: white; pointer-events: none; text-shadow: 0 0 4px black, 0 1px 2px black; }
 .south { left: 16px; }
 .north { right: 128px; }
-.hint { position: absolute; bottom: 8px; left: 50%; translate: -50%; padding: 2px 12px; border-radius: 12px; font-size: 12px; white-space: nowrap; color: white; background: var(--glass); pointer-events: none; }
+.hint, .toast { padding: 2px 12px; border-radius: 12px; font-size: 12px; color: white; background: var(--glass); pointer-events: none; }
+.hint { position: absolute; bottom: 8px; left: 50%; translate: -50%; white-space: nowrap; }
 .hint.for-keys, canvas:focus-visible ~ .hint { display: none; }
 canvas:focus-visible ~ .hint.for-keys { display: block; }
+
+/* The latest toast takes the hint's place, where it covers no control and stops no stroke. */
+.toasts { width: max-content; max-width: calc(100vw - 136px); pointer-events: none; }
+.toast { min-height: 0; margin: 0; background: #33446f; }
+.toast ~ .toast, .toast-dismiss { display: none; }
+main:has(.toast) .hint { visibility: hidden; }
+@supports (anchor-name: --stage) {
+  .toasts { --toasts-inset: auto auto calc(anchor(--stage bottom) + 8px) 50%; translate: -50%; }
+}
 
 /* The watched animal */
 
@@ -54,11 +64,13 @@ canvas:focus-visible ~ .hint.for-keys { display: block; }
 
 /* The controls */
 
-.dock { display: grid; gap: 6px; padding: 10px 16px 8px; border-top: 1px solid #ffffff22; }
+.dock { position: relative; display: grid; gap: 6px; padding: 10px 16px 8px; border-top: 1px solid #ffffff22; }
 .transport, .shelf { display: flex; align-items: center; gap: 8px 14px; min-width: 0; }
 .shelf { justify-content: space-between; }
 main .segmented { flex: none; flex-wrap: nowrap; background: #151d36; }
 main .segmented [aria-pressed="true"] { background: #33446f; color: white; }
+.journal-buttons { display: flex; flex: none; }
+.journal-buttons :disabled { background: none; }
 .date { flex: none; width: 8.2em; font: 1.2em var(--font-heading); white-space: nowrap; }
 
 .figures { display: flex; flex: none; gap: 14px; margin: 0; font-variant-numeric: tabular-nums; }
@@ -105,16 +117,24 @@ main .segmented [aria-pressed="true"] { background: #33446f; color: white; }
   .shelf { flex-wrap: wrap; row-gap: 2px; }
 }
 
+/* The scrubber has no width to spare here, and the corner beside the energy is empty. */
+@media (700px < width <= 980px) {
+  .journal-buttons { position: absolute; right: 16px; bottom: 0; }
+}
+
 @media (max-width: 700px) {
   .dock { padding-inline: 10px; }
   .transport { flex-wrap: wrap; column-gap: 8px; }
   .date { flex: 1; }
+  .journal-buttons { margin-right: auto; }
   .scrubber { order: 1; flex-basis: 100%; }
   .headcount { gap: 8px; }
   .years { width: 100%; }
   .year { flex: 1; }
   .compass { display: none; }
   .hint { left: 8px; translate: none; font-size: 11px; padding-inline: 8px; }
+  .toasts { left: 8px; translate: none; }
+  .toast { font-size: 11px; padding-inline: 8px; }
   .winter { top: 8px; right: 8px; padding-left: 3px; }
   .winter svg { display: none; }
   .winter button { padding-inline: 6px; }

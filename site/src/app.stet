@@ -1,9 +1,11 @@
 // The page: the world, with its captions over it and its controls beneath.
 import icons { Icon }
+import widgets/toasts { ToastList }
 import widgets/tooltips { Tooltips }
 import ./captions { Energy, Headcount, Title }
 import ./card { Card }
 import ./commands { Help }
+import ./logbook { JournalButtons }
 import ./session
 import ./stage { Stage }
 import ./timeline { Transport, Years }
@@ -20,6 +22,7 @@ view Page() {
     <footer class="dock">
       <div class="transport">
         <Transport/>
+        <JournalButtons/>
         <button class="ghost icon" aria-label="Help" on.click={commands.show_help()}>
           <Icon name={icons.info}/>
         </button>
@@ -32,6 +35,7 @@ view Page() {
       </div>
     </footer>
     if commands.shows_help { <Help/> }
+    <ToastList/>
     <Tooltips/>
   </main>
 }

@@ -14,7 +14,7 @@ with test_tabs
 const canvas = "canvas"
 
 // The page, at a time in its second year. Drawing is slow, so it's off until a test looks.
-fn open_at(time_of_year: Int, has_touch: Bool = false, is_large: Bool = false) -> BrowserTab {
+pub fn open_at(time_of_year: Int, has_touch: Bool = false, is_large: Bool = false) -> BrowserTab {
   tab = open_blank_tab()
   tab.add_gpu()
   if has_touch { tab.add_touch_screen() }
@@ -26,12 +26,12 @@ fn open_at(time_of_year: Int, has_touch: Bool = false, is_large: Bool = false) -
   tab
 }
 
-fn scrub(tab: BrowserTab, time_of_year: Int) {
+pub fn scrub(tab: BrowserTab, time_of_year: Int) {
   tab.type("Time of year", "{time_of_year}")
   wait(1600ms)
 }
 
-fn look(tab: BrowserTab) {
+pub fn look(tab: BrowserTab) {
   tab.set_gpu_drawing(true)
   wait(200ms)
   tab.set_gpu_drawing(false)
@@ -44,13 +44,13 @@ fn world_at(time_of_year: Int) -> World {
 }
 
 // The land fills the canvas's width, and the lower 68% of its height.
-fn point_of(tab: BrowserTab, spot: Spot) -> (F64, F64) {
+pub fn point_of(tab: BrowserTab, spot: Spot) -> (F64, F64) {
   box = tab.bounding_box(css(canvas))
   (box.width * F64(spot.x) / 9600.0, box.height * (0.32 + 0.68 * F64(spot.y) / 3600.0))
 }
 
 // `raised` is in pixels above the ground.
-fn color_on(tab: BrowserTab, spot: Spot, raised: F64 = 0.0) -> TestColor {
+pub fn color_on(tab: BrowserTab, spot: Spot, raised: F64 = 0.0) -> TestColor {
   (x, y) = point_of(tab, spot)
   tab.color_at(css(canvas), x, y - raised)
 }
@@ -151,11 +151,11 @@ test "scrubbing away and back shows the very same animals in the same places" {
 
 // ## The land
 
-fn any_near(tab: BrowserTab, spot: Spot, is_wanted: fn(TestColor) -> Bool) -> Bool {
+pub fn any_near(tab: BrowserTab, spot: Spot, is_wanted: fn(TestColor) -> Bool) -> Bool {
   [-40, 0, 40].any(aside => colors_over(tab, Spot.near(spot.x + aside, spot.y)).any(is_wanted))
 }
 
-fn is_stone(color: TestColor) -> Bool { color.r >= color.g and (color.g - color.b).abs() < 18 }
+pub fn is_stone(color: TestColor) -> Bool { color.r >= color.g and (color.g - color.b).abs() < 18 }
 
 fn is_fern_green(color: TestColor) -> Bool { color.g > color.r + 55 and color.g > color.b + 70 }
 
@@ -184,12 +184,12 @@ test "summer shows fern beds, crags, trees and last winter's bones" {
 
 // ## Painting
 
-fn point_at(tab: BrowserTab, spot: Spot) {
+pub fn point_at(tab: BrowserTab, spot: Spot) {
   (x, y) = point_of(tab, spot)
   tab.point_at(css(canvas), x, y)
 }
 
-fn paint(tab: BrowserTab, tool: Str, from: Spot, to: Spot) {
+pub fn paint(tab: BrowserTab, tool: Str, from: Spot, to: Spot) {
   tab.click(tool)
   point_at(tab, from)
   tab.pointer_down()
@@ -268,7 +268,7 @@ fn wet_ones(tab: BrowserTab, pixels: [Pixel]) -> List<Pixel> {
   pixels.filter(((x, y)) => is_water(tab.color_at(css(canvas), F64(x), F64(y))))
 }
 
-fn energy_figures(tab: BrowserTab) -> List<Text> {
+pub fn energy_figures(tab: BrowserTab) -> List<Text> {
   wait(200ms)
   tab.texts(css(".energy dd"))
 }
@@ -651,7 +651,7 @@ test "on a phone, every control is on the screen" {
   expect tab.bounding_box(css(canvas)).height > 430.0
 }
 
-fn watch_anyone(tab: BrowserTab) {
+pub fn watch_anyone(tab: BrowserTab) {
   feet = world_at(100).animals[0].at
   paint(tab, "Watch", feet, feet)
   point_at_pixel(tab, (5, 5))

@@ -2,11 +2,12 @@
 import widgets/dialog { Dialog }
 import widgets/shortcuts { Command, Listener }
 import ./hand
+import ./logbook
 import ./rules/calendar { ticks_per_season }
 import ./rules/land { Brush }
 import ./session
 
-type Action = toggle_playing | skip(ticks: Int) | pick_up(brush: Brush?) | help
+type Action = toggle_playing | skip(ticks: Int) | pick_up(brush: Brush?) | undo | redo | help
 
 const commands: List<Command<Action>> = [
   Command { id: :toggle_playing, label: "Play or pause", keys: "p" },
@@ -17,6 +18,8 @@ const commands: List<Command<Action>> = [
   Command { id: :pick_up(:crags), label: "Raise crags", keys: "3" },
   Command { id: :pick_up(:water), label: "Flood", keys: "4" },
   Command { id: :pick_up(:clear), label: "Clear", keys: "5" },
+  Command { id: :undo, label: "Undo", keys: "mod+z" },
+  Command { id: :redo, label: "Redo", keys: "mod+shift+z" },
   Command { id: :help, label: "Help", keys: "?" },
 ]
 
@@ -29,6 +32,8 @@ pub fn press(event: KeyEvent) {
     :toggle_playing => session.toggle_playing()
     :skip(ticks) => session.jump_to(max(session.player.target() + ticks, 0))
     :pick_up(brush) => hand.pick_up(brush)
+    :undo => logbook.undo()
+    :redo => logbook.redo()
     :help => show_help()
   }
 }

@@ -19,6 +19,8 @@ var stroke = Stroke.new(Vec2.zero())
 // paints, even after that finger lifts.
 var painter: Int? = none
 
+pub live is_pressing = @painter is not none
+
 pub fn pick_up(chosen: Brush?) { @brush = chosen }
 
 fn point_of(event: PointerEvent) -> Vec2 { vec2(F32(event.x), F32(event.y)) }
@@ -27,6 +29,7 @@ fn paces_of(event: PointerEvent) -> Vec2 { session.lens.paces_under(point_of(eve
 
 // A finger may be the first of a pinch, so it doesn't paint until it moves or lifts.
 pub fn press(event: PointerEvent) {
+  session.end_stroke()
   @pointers.press(event)
   @painter = if event.button == 0 and @pointers.count() == 1 { event.id } else { none }
   @stroke = Stroke.new(paces_of(event))
@@ -48,6 +51,7 @@ pub fn lift(event: PointerEvent) {
     @painter = none
     @stroke.lift_at(paces_of(event), is_tap and event.touch)
     paint()
+    session.end_stroke()
   }
 
   if is_tap and @brush is none { session.watch_at(session.lens.under(point_of(event))) }
@@ -58,7 +62,9 @@ pub live is_down = @pointers.count() > 0
 
 pub fn cancel(event: PointerEvent) {
   @pointers.cancel(event)
-  if @painter == event.id { @painter = none }
+  if @painter != event.id { return }
+  @painter = none
+  session.end_stroke()
 }
 
 pub fn leave() { @hovering = none }

@@ -4,6 +4,7 @@ import extra/gestures { Motion }
 import ./player { Player }
 import ./rules/animal { Identity }
 import ./rules/grid { Spot }
+import ./rules/journal { Act }
 import ./rules/land { Dab }
 import ./rules/weather { Winter }
 import ./scene/air { Air }
@@ -39,6 +40,20 @@ pub fn advance(seconds: F64) {
 pub fn paint(dab: Dab) {
   @player.paint(dab)
   @is_stale = true
+}
+
+pub fn end_stroke() { @player.end_stroke() }
+
+pub fn undo() -> Act? {
+  undone = try @player.undo()
+  @is_stale = true
+  undone
+}
+
+pub fn redo() -> Act? {
+  redone = try @player.redo()
+  @is_stale = true
+  redone
 }
 
 pub fn resize(size: Vec2) {

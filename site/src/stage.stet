@@ -62,7 +62,11 @@ fn show_frame(canvas: HTMLCanvasElement, maps: Maps, seconds: F64) {
   var pointed_out = brush_ring(air)
   if session.world.animals.first_where(one => one.identity() == session.watched) is some(watched) {
     pointed_out.append(rings.around(watched, air))
-    if not hand.is_down and aim.spot is none { session.keep_in_view(air.foot_of(watched), seconds) }
+
+    // A past that's being lived again mustn't drag the view off to where the animal was then.
+    if not hand.is_down and aim.spot is none and session.world.tick == session.player.target() {
+      session.keep_in_view(air.foot_of(watched), seconds)
+    }
   }
 
   picture.draw(canvas, session.lens, session.world, air, maps, pointed_out, aiming_ring(air))
@@ -88,7 +92,11 @@ pub view Stage() {
     on.mount={@screen = element}
     class.watching={hand.brush is none}
     on.keydown={aim.press(event)}
-    on.blur={aim.hide()}
+    on.keyup={aim.release(event)}
+    on.blur={
+      aim.hide()
+      aim.let_go()
+    }
     on.pointerdown={
       aim.hide()
       hand.press(event)

@@ -29,7 +29,8 @@ pub fn Script.first_difference(self, other: Script) -> Int? {
   }
 
   ticks = (@dabs.keys() + other.dabs.keys()).filter(tick => @dabs_at(tick) != other.dabs_at(tick))
-  years = (@winters.keys() + other.winters.keys())
-    .filter(year => @winter_of(year) != other.winter_of(year))
+  years = (@winters.keys() + other.winters.keys()).filter(
+    year => @winter_of(year) != other.winter_of(year)
+  )
   (ticks + years.map(year => year * ticks_per_year + weather.first_hint)).min()
 }

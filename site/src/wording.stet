@@ -1,0 +1,41 @@
+// What the journal calls each change, and what Undo and Redo say that they did.
+import ./rules/calendar
+import ./rules/change { Change }
+import ./rules/journal { Act }
+import ./rules/land { Brush }
+
+pub fn title_of(made: Change) -> Text {
+  year = calendar.year_of(made.date()) + 1
+  title = match made.deed {
+    :winter(_, winter) => "{winter.name} winter, year {year}"
+    :stroke(dabs) => {
+      // A key can change the brush in mid-drag.
+      var brushes = Set<Brush>()
+      for one in dabs { brushes.add(one.dab.brush) }
+      names = brushes.keys().map(brush => brush.name).join(" and ")
+      "{names}, {calendar.season_of(made.date()).name}, year {year}"
+    }
+  }
+
+  title[..1].upper_ascii() + title[1..]
+}
+
+pub fn undone(act: Act) -> Text {
+  match act {
+    :make(made) => "Took back {title_of(made.value)}"
+    :switch(made) => switched(made.value, to_on: not made.is_on)
+    :start_over => "Brought the journal back"
+  }
+}
+
+pub fn redone(act: Act) -> Text {
+  match act {
+    :make(made) => "Put back {title_of(made.value)}"
+    :switch(made) => switched(made.value, to_on: made.is_on)
+    :start_over => "Emptied the journal again"
+  }
+}
+
+fn switched(made: Change, to_on: Bool = true) -> Text {
+  "Switched {if to_on { "on" } else { "off" }} {title_of(made)}"
+}
