@@ -37,17 +37,36 @@ canvas:focus-visible { outline-offset: -3px; }
 canvas:focus-visible ~ .hint.for-keys { display: block; }
 
 /* The latest toast takes the hint's place, where it covers no control and stops no stroke. */
-.toasts { width: max-content; max-width: calc(100vw - 136px); pointer-events: none; }
+.toasts { --left: 50%; width: max-content; max-width: calc(100vw - 136px); pointer-events: none; }
 .toast { min-height: 0; margin: 0; background: #33446f; }
 .toast ~ .toast, .toast-dismiss { display: none; }
 main:has(.toast) .hint { visibility: hidden; }
 @supports (anchor-name: --stage) {
-  .toasts { --toasts-inset: auto auto calc(anchor(--stage bottom) + 8px) 50%; translate: -50%; }
+  .toasts { --toasts-inset: auto auto calc(anchor(--stage bottom) + 8px) var(--left); translate: -50%; }
 }
+
+/* The panels over the world share one corner, and scroll when they're short of room. */
+
+.panels { position: absolute; inset: 58px 14px 48px 8px; display: flex; flex-direction: column; align-items: end; gap: 6px; pointer-events: none; }
+.panels > * { width: 310px; min-height: 0; border-radius: 10px; font-size: 13px; color: white; background: rgb(8 13 28 / 0.88); pointer-events: auto; }
+
+/* The journal */
+
+.journal { display: flex; flex-direction: column; flex-shrink: 100; max-height: 300px; min-height: 130px; }
+.journal header { display: flex; align-items: center; padding: 4px 6px 2px 14px; }
+.journal h2 { flex: 1; min-width: 0; margin: 0; overflow: hidden; font: 17px/1.3 var(--font-heading); text-overflow: ellipsis; white-space: nowrap; }
+.journal p { padding: 0 14px 12px; color: #b7c3e0; }
+.journal ul { margin: 0 0 6px; padding: 0; overflow-y: auto; list-style: none; }
+.change { display: flex; margin: 0; }
+.change button { flex: 1; min-height: var(--control-height); padding-left: 14px; text-align: left; outline-offset: -2px; }
+.change:hover { background: #ffffff14; }
+.change label { display: flex; align-items: center; padding-inline: 12px; }
+.change input { align-self: center; margin: 0; }
+.change.off button { color: #93a1c4; text-decoration: line-through; }
 
 /* The watched animal */
 
-.watched { position: absolute; top: 58px; right: 14px; width: 310px; max-height: calc(100% - 106px); overflow-y: auto; padding: 10px 14px 12px; border-radius: 10px; font-size: 13px; color: white; background: rgb(8 13 28 / 0.88); }
+.watched { overflow-y: auto; padding: 10px 14px 12px; }
 .watched button { float: right; margin: -4px -8px 0 0; }
 .watched h2 { margin: 0; font: italic 19px/1.3 var(--font-heading); }
 .watched h3 { float: left; margin: 8px 0 2px; font-size: 13px; }
@@ -71,6 +90,7 @@ main .segmented { flex: none; flex-wrap: nowrap; background: #151d36; }
 main .segmented [aria-pressed="true"] { background: #33446f; color: white; }
 .journal-buttons { display: flex; flex: none; }
 .journal-buttons :disabled { background: none; }
+.journal-buttons [aria-expanded="true"] { background: #33446f; color: white; }
 .date { flex: none; width: 8.2em; font: 1.2em var(--font-heading); white-space: nowrap; }
 
 .figures { display: flex; flex: none; gap: 14px; margin: 0; font-variant-numeric: tabular-nums; }
@@ -94,8 +114,10 @@ main .segmented [aria-pressed="true"] { background: #33446f; color: white; }
 .seasons span + span { border-left: 1px solid #ffffff30; }
 
 .years { display: flex; flex: none; width: 252px; height: 54px; }
-.year { display: block; width: 21px; padding: 2px 3px 0; border-radius: 4px; text-align: center; font-size: 10px; line-height: 14px; color: #93a1c4; }
+.year { position: relative; display: block; width: 21px; padding: 2px 3px 0; border-radius: 4px; text-align: center; font-size: 10px; line-height: 14px; color: #93a1c4; }
 .year[aria-pressed="true"] { background: #33446f; color: white; }
+.year.changed { font-weight: 700; color: white; }
+.year.changed::after { content: ""; position: absolute; top: -1px; left: calc(50% - 4px); width: 8px; height: 8px; rotate: 45deg; border: 1px solid var(--night); background: white; }
 .bars { display: flex; flex-direction: column; justify-content: end; height: 37px; border-radius: 2px; overflow: hidden; background: #ffffff12; }
 .bars i { display: block; background: currentColor; }
 .bars .starved { opacity: 0.3; }
@@ -113,13 +135,13 @@ main .segmented [aria-pressed="true"] { background: #33446f; color: white; }
   .tools span { display: none; }
 }
 
-@media (max-width: 980px) {
+@media (max-width: 980px), (pointer: coarse) {
   .shelf { flex-wrap: wrap; row-gap: 2px; }
 }
 
 /* The scrubber has no width to spare here, and the corner beside the energy is empty. */
 @media (700px < width <= 980px) {
-  .journal-buttons { position: absolute; right: 16px; bottom: 0; }
+  .journal-buttons { --control-height: 36px; position: absolute; right: 16px; bottom: 3px; }
 }
 
 @media (max-width: 700px) {
@@ -127,24 +149,43 @@ main .segmented [aria-pressed="true"] { background: #33446f; color: white; }
   .transport { flex-wrap: wrap; column-gap: 8px; }
   .date { flex: 1; }
   .journal-buttons { margin-right: auto; }
+  .journal-buttons span { display: none; }
+  .journal-buttons button { width: var(--control-height); padding: 0; }
   .scrubber { order: 1; flex-basis: 100%; }
   .headcount { gap: 8px; }
   .years { width: 100%; }
-  .year { flex: 1; }
+  .year { flex: 1; min-width: 0; }
   .compass { display: none; }
   .hint { left: 8px; translate: none; font-size: 11px; padding-inline: 8px; }
-  .toasts { left: 8px; translate: none; }
+  .toasts { --left: 8px; translate: none; }
   .toast { font-size: 11px; padding-inline: 8px; }
   .winter { top: 8px; right: 8px; padding-left: 3px; }
   .winter svg { display: none; }
   .winter button { padding-inline: 6px; }
   .title { left: 10px; }
   .story { margin-top: 10px; }
-  .watched { top: 48px; right: 8px; }
+  .panels { inset: 54px 8px 52px; }
 }
 
-/* In a low window, the card goes beside the zoom buttons and the chart gives up its own row. */
+/* These go beside the chart, since a new row would come out of the picture. The narrowest touch
+   screens have a row for Help already, and they share that. */
+@media (400px < width <= 560px), (width <= 400px) and (not (pointer: coarse)) {
+  .journal-buttons { position: absolute; right: 6px; bottom: 48px; }
+  .journal-buttons button { width: 36px; min-width: 0; height: 44px; }
+  .years { width: calc(100% - 108px); }
+}
+
+/* On an upright phone, the journal stops short of most of the land, even with a card above it. */
+@media (max-width: 700px) and (min-height: 481px) {
+  .panels:has(.journal) { bottom: 35%; }
+  .journal { max-height: 220px; }
+}
+
+/* In a low window, the panels go beside the zoom buttons and the chart gives up its own row. */
 @media (max-height: 480px) and (min-width: 500px) {
-  .watched { right: 124px; max-height: calc(100% - 62px); }
+  .panels { right: 124px; bottom: 4px; flex-direction: row-reverse; align-items: start; }
+  .panels > * { min-width: 0; max-height: 100%; }
+  .panels > .journal { flex: none; width: 250px; min-height: 0; max-height: calc(100% + 50px); margin: -50px auto 0 0; }
+  main:has(.journal) .toasts { --left: 264px; max-width: calc(100vw - 388px); translate: none; }
   .years { width: 252px; }
 }

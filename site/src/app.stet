@@ -5,7 +5,7 @@ import widgets/tooltips { Tooltips }
 import ./captions { Energy, Headcount, Title }
 import ./card { Card }
 import ./commands { Help }
-import ./logbook { JournalButtons }
+import ./logbook { JournalButtons, Logbook }
 import ./session
 import ./stage { Stage }
 import ./timeline { Transport, Years }
@@ -17,7 +17,10 @@ view Page() {
       <Stage/>
       <Title/>
       <WinterPicker/>
-      if session.watched is some(who) { <Card who={who}/> }
+      <div class="panels">
+        if session.watched is some(who) { <Card who={who}/> }
+        if logbook.is_open { <Logbook/> }
+      </div>
     </section>
     <footer class="dock">
       <div class="transport">

@@ -7,7 +7,14 @@ import ./rules/calendar { ticks_per_season }
 import ./rules/land { Brush }
 import ./session
 
-type Action = toggle_playing | skip(ticks: Int) | pick_up(brush: Brush?) | undo | redo | help
+type Action =
+  | toggle_playing
+  | skip(ticks: Int)
+  | pick_up(brush: Brush?)
+  | undo
+  | redo
+  | journal
+  | help
 
 const commands: List<Command<Action>> = [
   Command { id: :toggle_playing, label: "Play or pause", keys: "p" },
@@ -20,6 +27,7 @@ const commands: List<Command<Action>> = [
   Command { id: :pick_up(:clear), label: "Clear", keys: "5" },
   Command { id: :undo, label: "Undo", keys: "mod+z" },
   Command { id: :redo, label: "Redo", keys: "mod+shift+z" },
+  Command { id: :journal, label: "Journal", keys: "j" },
   Command { id: :help, label: "Help", keys: "?" },
 ]
 
@@ -34,6 +42,7 @@ pub fn press(event: KeyEvent) {
     :pick_up(brush) => hand.pick_up(brush)
     :undo => logbook.undo()
     :redo => logbook.redo()
+    :journal => logbook.toggle()
     :help => show_help()
   }
 }

@@ -130,3 +130,129 @@ test "all that one brush draws while Shift stays down is one change" {
   tab.key_up("shift")
   expect undo_all(tab) == [took_crags, took_crags, took_ferns]
 }
+
+// ## The journal
+
+pub fn rows(tab: BrowserTab) -> List<Text> { tab.texts(css(".change")) }
+
+fn marked_years(tab: BrowserTab) -> List<Text> { tab.texts(css(".year.changed")) }
+
+test "the journal lists the last made first, and the chart marks the years of those that are on" {
+  tab = open_for_keys()
+  tab.click("Journal")
+  expect tab.is_visible("Nothing yet. Paint the land, or choose another winter.")
+  tab.click("Year 3")
+  tab.press_in(css(canvas), "shift+down")
+  tab.click("Year 2")
+  tab.click("Crags")
+  tab.press_in(css(canvas), "shift+down")
+  expect rows(tab) == ["Crags, autumn, year 2", "Ferns, autumn, year 3"]
+  expect marked_years(tab) == ["2", "3"]
+  expect tab.attribute("Year 3", "data-tip") == "You made a change. Go on to this year"
+
+  tab.click("Undo")
+  expect rows(tab) == ["Ferns, autumn, year 3"] and marked_years(tab) == ["3"]
+  tab.click("Redo")
+  tab.click("Include Ferns, autumn, year 3")
+  expect rows(tab).size == 2 and marked_years(tab) == ["2"]
+  expect not tab.is_checked("Include Ferns, autumn, year 3")
+  tab.click("Undo")
+  expect tab.is_checked("Include Ferns, autumn, year 3") and marked_years(tab) == ["2", "3"]
+  expect tab.is_visible("Switched on Ferns, autumn, year 3")
+
+  expect tab.is_visible("Pause") and tab.is_visible("Autumn, year 2")
+  tab.click("Ferns, autumn, year 3")
+  expect tab.is_visible("Play") and tab.is_visible("Autumn, year 3")
+}
+
+test "the winter's buttons follow the switches" {
+  tab = open_tab("/")
+  tab.click("Journal")
+  for winter in ["bitter", "mild", "ordinary"] { tab.click(winter) }
+  expect rows(tab) == ["Ordinary winter, year 2", "Mild winter, year 2"]
+  for (switch, winter) in [("Ordinary", "mild"), ("Mild", "bitter"), ("Ordinary", "ordinary")] {
+    tab.click("Include {switch} winter, year 2")
+    expect tab.texts(css(`.winter [aria-pressed="true"]`)) == [winter]
+  }
+}
+
+test "the keys alone open the journal, work it and close it" {
+  tab = open_for_keys()
+  tab.press("]")
+  tab.press("enter")
+  tab.press("]")
+  tab.press("j")
+  for key in ["tab", "tab", "tab", "enter", "tab", "space"] { tab.press(key) }
+  expect tab.is_visible("Winter, year 2") and not tab.is_checked("Include Ferns, winter, year 2")
+  tab.press("ctrl+z")
+  expect tab.is_checked("Include Ferns, winter, year 2")
+
+  // The row that has the focus goes, and the journal still hears the keys.
+  tab.press("ctrl+z")
+  expect rows(tab).is_empty()
+  tab.press("escape")
+  expect tab.count(css(".journal")) == 0 and tab.is_focused("Journal")
+}
+
+test "the picture and the watched animal's card follow a switch" {
+  set_time_limit(480s)
+  (tab, wall) = (open_at(100), Spot { x: 5000, y: 1800 })
+  app.watch_anyone(tab)
+  app.scrub(tab, 450)
+  free = tab.texts(css(".watched"))
+  app.scrub(tab, 100)
+  draw_the_wall(tab)
+  tab.click("Journal")
+  for is_on in [false, true] {
+    tab.click("Include Crags, summer, year 2")
+    app.look(tab)
+    expect app.any_near(tab, wall, app.is_stone) == is_on
+  }
+
+  app.scrub(tab, 450)
+  expect tab.texts(css(".watched")) != free
+  tab.click("Include Crags, summer, year 2")
+  wait(2s)
+  expect tab.texts(css(".watched")) == free
+}
+
+pub fn draw_the_wall(tab: BrowserTab) {
+  (x, bottom) = app.point_of(tab, Spot { x: 5000, y: 3599 })
+  tab.click("Crags")
+  tab.point_at(css(canvas), x + 0.01, 120.0)
+  tab.pointer_down()
+  tab.point_at(css(canvas), x + 0.01, bottom + 5.0)
+  tab.pointer_up()
+}
+
+// Whatever scrolls inside a panel counts as that panel.
+pub fn expect_no_overlaps(tab: BrowserTab, width: Int, height: Int) {
+  boxes = tab.bounding_boxes(css(":is(button, input):not(.panels *), dl, .panels > *"))
+  for k, box in boxes {
+    expect box.x >= 0.0 and box.x + box.width <= F64(width)
+    expect box.y >= 0.0 and box.y + box.height <= F64(height)
+    expect not boxes[..k].any(other => other.overlaps(box))
+  }
+}
+
+test "in any window, a long journal covers no control or card, and leaves most of the land" {
+  set_time_limit(480s)
+  tab = open_at(100, has_touch: each(false, true))
+  for _ in 0..8 {
+    tab.click("mild")
+    tab.click("bitter")
+  }
+
+  app.watch_anyone(tab)
+  tab.click("Journal")
+  for (width, height) in [
+    (360, 700), (390, 800), (412, 800), (568, 430), (667, 375), (701, 360), (701, 600), (980, 430),
+    (981, 600), (1241, 600), (1920, 1000),
+  ] {
+    tab.resize(width, height)
+    expect_no_overlaps(tab, width, height)
+    (journal, picture) = (tab.bounding_box(css(".journal")), tab.bounding_box(css(canvas)))
+    over_land = journal.y + journal.height - max(journal.y, picture.height * 0.32)
+    expect journal.width * over_land < picture.width * picture.height * 0.68 / 2.0
+  }
+}

@@ -56,6 +56,16 @@ pub fn redo() -> Act? {
   redone
 }
 
+pub fn switch(place: Size) {
+  @player.switch(place)
+  @is_stale = true
+}
+
+pub fn start_over() {
+  @player.start_over()
+  @is_stale = true
+}
+
 pub fn resize(size: Vec2) {
   if size != @lens.size { @lens.resize(size) }
 }

@@ -1,6 +1,7 @@
 // The controls for time: playing, scrubbing through a year, and a chart of the years to jump among.
 import icons { Icon }
 import ./rules/calendar { Season, ticks_per_year }
+import ./rules/change
 import ./rules/tally { Outcome, Tally }
 import ./session
 
@@ -62,11 +63,14 @@ pub view Years() {
 }
 
 view Year(number: Int, tally: Tally?) {
+  live is_changed = change.any_on_in(session.player.journal.changes(), number)
+
   <button
     class="plain year"
+    class.changed={@is_changed}
     aria-label="Year {number + 1}"
     aria-pressed={number == @year}
-    data-tip={story_of(tally)}
+    data-tip={if @is_changed { "You made a change. {story_of(tally)}" } else { story_of(tally) }}
     on.click={session.jump_to(number * ticks_per_year + calendar.time_of_year(@tick))}
   >
     <span class="bars">

@@ -26,6 +26,11 @@ pub fn Change.date(self) -> Date {
   }
 }
 
+// Whether the chart marks a year.
+pub fn any_on_in(changes: [Frozen<Change>], year: Int) -> Bool {
+  changes.any(one => one.is_on and calendar.year_of(one.date()) == year)
+}
+
 // ## What the changes ask for
 
 pub spec fn dabs_among(dabs: [DatedDab], tick: Int) -> [Dab] {
