@@ -1,6 +1,8 @@
 // One thing that the viewer has done to the world, and the script that a list of them makes.
+import json { Json }
 import ./calendar
-import ./land { Dab }
+import ./grid { Across, Along, Spot }
+import ./land { Brush, Dab }
 import ./script { Script }
 import ./weather { Winter }
 
@@ -12,9 +14,25 @@ pub type Date = Int where 0 <= it <= last_date
 // Time may pass during a stroke, so each dab has a date of its own.
 pub data DatedDab { date: Date, dab: Dab }
 
+// A browser keeps only about 5 MB, so a dab is saved as one number. Its digits are the date, one for
+// the brush, and four each for x and y.
+pub DatedDab is StandIn {
+  fn stand_in(self) -> Int {
+    ((@date * 10 + Int(@dab.brush)) * 10_000 + @dab.at.x) * 10_000 + @dab.at.y
+  }
+
+  fn from_stand_in(take digits: Int) -> DatedDab? {
+    if digits < 0 { return none }
+    at = Spot { x: try Along.of(digits / 10_000 % 10_000), y: try Across.of(digits % 10_000) }
+    brush = try Brush.all.get(digits / 100_000_000 % 10)
+    DatedDab { date: try Date.of(digits / 1_000_000_000), dab: Dab { brush, at } }
+  }
+}
+
 pub type Dabs = List<DatedDab> where it.size > 0
 pub type Deed = stroke(Dabs) | winter(chosen_on: Date, Winter)
 pub data Change { deed: Deed, is_on: Bool = true }
+pub Change is Json
 
 // They're in the order that they were made, and frozen so that Undo's copies share them.
 pub type Changes = List<Frozen<Change>>
