@@ -31,10 +31,12 @@ canvas:focus-visible { outline-offset: -3px; }
 .compass { position: absolute; bottom: 6px; font-size: 11px; letter-spacing: 0.06em; color: white; pointer-events: none; text-shadow: 0 0 4px black, 0 1px 2px black; }
 .south { left: 16px; }
 .north { right: 128px; }
-.hint, .toast { padding: 2px 12px; border-radius: 12px; font-size: 12px; color: white; background: var(--glass); pointer-events: none; }
+.hint, .trouble, .toast { padding: 2px 12px; border-radius: 12px; font-size: 12px; color: white; background: var(--glass); pointer-events: none; }
 .hint { position: absolute; bottom: 8px; left: 50%; translate: -50%; white-space: nowrap; }
 .hint.for-keys, canvas:focus-visible ~ .hint { display: none; }
 canvas:focus-visible ~ .hint.for-keys { display: block; }
+
+.trouble { position: absolute; bottom: 46px; left: 8px; max-width: calc(100% - 16px); background: #7a1f2bee; }
 
 /* The latest toast takes the hint's place, where it covers no control and stops no stroke. */
 .toasts { --left: 50%; width: max-content; max-width: calc(100vw - 136px); pointer-events: none; }
@@ -186,6 +188,8 @@ main .segmented [aria-pressed="true"] { background: #33446f; color: white; }
   .panels { right: 124px; bottom: 4px; flex-direction: row-reverse; align-items: start; }
   .panels > * { min-width: 0; max-height: 100%; }
   .panels > .journal { flex: none; width: 250px; min-height: 0; max-height: calc(100% + 50px); margin: -50px auto 0 0; }
+  .trouble { z-index: 1; }
+  main:has(.journal) .trouble { left: 264px; max-width: calc(100% - 272px); }
   main:has(.journal) .toasts { --left: 264px; max-width: calc(100vw - 388px); translate: none; }
   .years { width: 252px; }
 }

@@ -727,8 +727,10 @@ test "with any tool, Enter does at the ring what a click does there" {
   by_keys = outcome(tab)
   expect by_keys != untouched
 
+  tab.store(:local, "journal", none)
   tab.reload()
   tab.set_gpu_drawing(false)
+  expect outcome(tab) == untouched
   scrub(tab, 100)
   pick_up(tab, brush)
   point_at(tab, Spot { x: 1250, y: 1650 })

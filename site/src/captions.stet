@@ -1,6 +1,7 @@
 // The words and figures that describe the world.
 import ./census
 import ./hand
+import ./keeping
 import ./rules/land { Brush }
 import ./session
 
@@ -19,6 +20,7 @@ pub view Title() {
   </header>
   <p class="hint">{hint_for(hand.brush)}</p>
   <p class="hint for-keys">"Arrows aim, Enter acts, and Shift draws"</p>
+  if keeping.trouble is some(trouble) { <p class="trouble" role="alert">{trouble.notice}</p> }
   <p class="compass south">"← South, to the pole"</p>
   <p class="compass north">"North, to the sun →"</p>
 }

@@ -1,6 +1,6 @@
 // Plays the history like a film, which can be paused, sped up and scrubbed.
 import ./rules/calendar { ticks_per_year }
-import ./rules/change { Change, Date, DatedDab }
+import ./rules/change { Change, Changes, Date, DatedDab }
 import ./rules/history { History }
 import ./rules/journal { Act, Journal }
 import ./rules/land { Dab }
@@ -150,6 +150,15 @@ pub fn Player.start_over(edit self) {
   @journal.start_over()
   keep_to(edit @history, @journal.changes(), @drawing)
   @jump_to(opening_tick)
+}
+
+// Takes up a journal that was written elsewhere, which leaves nothing to undo or redo.
+pub fn Player.take_up(edit self, take changes: Changes) {
+  claim @plays_as(old self) and @journal.changes() == changes
+  claim not @journal.can_undo() and not @journal.can_redo()
+
+  @journal = Journal.new(changes)
+  keep_to(edit @history, @journal.changes(), @drawing)
 }
 
 fn keep_to(edit past: History, changes: [Frozen<Change>], drawing: [DatedDab]) {

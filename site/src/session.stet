@@ -1,6 +1,8 @@
 // What the page knows: the film, the world that it's showing, and where the viewer is looking.
 import shading { Vec2 }
+import storage
 import extra/gestures { Motion }
+import ./keeping
 import ./player { Player }
 import ./rules/animal { Identity }
 import ./rules/grid { Spot }
@@ -35,35 +37,6 @@ pub fn advance(seconds: F64) {
   if @player.history.dabs_waiting() > 0 { return }
   (@world, @is_stale) = (@player.history.now(), false)
   @edition += 1
-}
-
-pub fn paint(dab: Dab) {
-  @player.paint(dab)
-  @is_stale = true
-}
-
-pub fn end_stroke() { @player.end_stroke() }
-
-pub fn undo() -> Act? {
-  undone = try @player.undo()
-  @is_stale = true
-  undone
-}
-
-pub fn redo() -> Act? {
-  redone = try @player.redo()
-  @is_stale = true
-  redone
-}
-
-pub fn switch(place: Size) {
-  @player.switch(place)
-  @is_stale = true
-}
-
-pub fn start_over() {
-  @player.start_over()
-  @is_stale = true
 }
 
 pub fn resize(size: Vec2) {
@@ -106,9 +79,75 @@ pub fn jump_to(tick: Size) { @player.jump_to(tick) }
 
 pub fn toggle_playing() { @player.set_playing(not @player.is_playing) }
 
+pub fn pause() { @player.set_playing(false) }
+
 pub fn set_speed(speed: Int) { @player.speed = speed }
 
-pub fn choose_winter(winter: Winter) {
-  @player.choose_winter(winter)
+// ## The viewer's changes
+
+task open_the_journal {
+  follow_other_tabs()
+  if @player.journal.changes().last() is some(top) { scrub_to(top.date()) }
+}
+
+live other_tabs = storage.watch(keeping.key, on.outside_change: follow_other_tabs())
+
+// Returns true if the journal had been altered elsewhere. A sleeping tab isn't told of that, so this
+// also comes before each alteration, which would otherwise erase the other tab's.
+fn follow_other_tabs() -> ignorable Bool {
+  changes = keeping.news(@player.journal.changes()) else return false
+  @player.take_up(changes)
   @is_stale = true
+  true
+}
+
+fn save() {
+  keeping.save(@player.journal.changes())
+  @is_stale = true
+}
+
+pub fn paint(dab: Dab) {
+  @player.paint(dab)
+  @is_stale = true
+}
+
+pub fn end_stroke() {
+  if not @player.is_drawing() { return }
+  follow_other_tabs()
+  @player.end_stroke()
+  save()
+}
+
+pub fn choose_winter(winter: Winter) {
+  follow_other_tabs()
+  if winter == @player.winter() { return }
+  @player.choose_winter(winter)
+  save()
+}
+
+pub fn switch(place: Size) {
+  // The row that was meant may have gone.
+  if follow_other_tabs() { return }
+  @player.switch(place)
+  save()
+}
+
+pub fn undo() -> Act? {
+  follow_other_tabs()
+  undone = try @player.undo()
+  save()
+  undone
+}
+
+pub fn redo() -> Act? {
+  follow_other_tabs()
+  redone = try @player.redo()
+  save()
+  redone
+}
+
+pub fn start_over() {
+  follow_other_tabs()
+  @player.start_over()
+  save()
 }

@@ -32,7 +32,7 @@ task find_gpu {
 
 // Someone who has asked for less motion gets a still picture until they press Play.
 task respect_reduced_motion {
-  if Window.matches_media("(prefers-reduced-motion: reduce)") { session.toggle_playing() }
+  if Window.matches_media("(prefers-reduced-motion: reduce)") { session.pause() }
 }
 
 task play {

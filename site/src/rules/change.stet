@@ -49,6 +49,16 @@ pub fn any_on_in(changes: [Frozen<Change>], year: Int) -> Bool {
   changes.any(one => one.is_on and calendar.year_of(one.date()) == year)
 }
 
+// The changes that a journal has gained since an earlier copy of it, whatever their switches.
+pub fn made_since(earlier: [Frozen<Change>], now: [Frozen<Change>]) -> Changes {
+  var shared = 0
+  while shared < min(earlier.size, now.size) and earlier[shared].deed == now[shared].deed {
+    shared += 1
+  }
+
+  now[shared..]
+}
+
 // ## What the changes ask for
 
 pub spec fn dabs_among(dabs: [DatedDab], tick: Int) -> [Dab] {

@@ -1,0 +1,181 @@
+import test_tabs { BrowserTab, css, open_blank_tab, open_tab, role, wait }
+import ./app { energy_figures, scrub }
+import ./logbook { draw_the_wall, open_for_keys, open_paused, rows }
+import ./rules/grid { Spot }
+
+with test_tabs
+
+const unsaved = "Your latest changes couldn't be saved."
+const unreadable = "The saved journal couldn't be read."
+const mild = "Mild winter, year 2"
+const ferns = "Ferns, autumn, year 2"
+
+fn open_journal() -> BrowserTab {
+  tab = open_for_keys()
+  tab.click("Journal")
+  tab
+}
+
+fn plant(tab: BrowserTab) { tab.press_in(css("canvas"), "shift+down") }
+
+fn reload(tab: BrowserTab) {
+  tab.reload()
+  tab.click("Journal")
+}
+
+fn alerts(tab: BrowserTab) -> List<Text> { tab.texts(css(".trouble")) }
+
+// ## Reloading
+
+fn has_the_wall_and_no_winter(tab: BrowserTab) -> Bool {
+  rows(tab) == [mild, "Crags, autumn, year 2"]
+    and not tab.is_checked("Include {mild}")
+    and tab.is_checked("Include Crags, autumn, year 2")
+}
+
+test "a reload gives back the journal and its world, and so does Undo after Start over" {
+  set_time_limit(480s)
+  tab = open_paused()
+  draw_the_wall(tab)
+  scrub(tab, 380)
+  tab.click("mild")
+  tab.click("Journal")
+  tab.click("Include {mild}")
+  wait(2s)
+  before = energy_figures(tab)
+
+  reload(tab)
+  tab.set_gpu_drawing(false)
+  wait(2s)
+  expect tab.is_visible("Play") and tab.is_visible("Winter, year 2")
+  expect tab.value("Time of year") == "380" and energy_figures(tab) == before
+  expect has_the_wall_and_no_winter(tab) and tab.is_disabled("Undo")
+
+  // Stone is only known by its color in daylight.
+  scrub(tab, 719)
+  app.look(tab)
+  expect app.any_near(tab, Spot { x: 5000, y: 1800 }, app.is_stone)
+  expect energy_figures(tab)[3] == "26,257,055"
+  expect tab.has_text(css(".story"), " and 69 of the walkers have starved.")
+
+  tab.click("Start over")
+  expect rows(tab).is_empty() and tab.value("Time of year") == "284"
+  wait(1s)
+  expect energy_figures(tab)[3] == "24,023,053"
+  tab.click("Undo")
+  expect has_the_wall_and_no_winter(tab)
+  reload(tab)
+  expect has_the_wall_and_no_winter(tab)
+}
+
+test "a reload opens paused at the top change's date, even with less motion, or else as ever" {
+  tab = open_journal()
+  tab.set_reduced_motion(each(false, true))
+  tab.click("Year 5")
+  plant(tab)
+  tab.click("Year 3")
+  plant(tab)
+  reload(tab)
+  expect tab.is_visible("Play") and tab.is_visible("Autumn, year 3")
+  tab.click("Start over")
+  tab.set_reduced_motion(false)
+  reload(tab)
+  expect tab.is_visible("Pause") and tab.is_visible("Autumn, year 2") and rows(tab).is_empty()
+}
+
+// ## Two tabs
+
+test "a tab follows the other's changes and switches, and forgets its Undo and Redo" {
+  (one, other) = (open_journal(), open_journal())
+  for _ in 0..2 { plant(one) }
+  one.click("Undo")
+  expect rows(other) == [ferns] and other.is_disabled("Undo")
+  expect one.is_enabled("Undo") and one.is_enabled("Redo")
+  one.click("Year 4")
+  other.click("mild")
+  expect rows(one) == [mild, ferns] and one.is_disabled("Undo") and one.is_disabled("Redo")
+  expect one.is_visible("Autumn, year 4") and one.is_visible("Pause")
+  one.click("Include {mild}")
+  expect other.attribute("bitter", "aria-pressed") == "true" and other.is_disabled("Undo")
+  other.click("Start over")
+  expect rows(one).is_empty()
+}
+
+test "two tabs that draw at the same time keep both strokes whole" {
+  (one, other) = (open_journal(), open_journal())
+  one.focus(css("canvas"))
+  one.key_down("shift")
+  one.press("down")
+  other.click("Water")
+  plant(other)
+  one.press("down")
+  one.key_up("shift")
+  expect rows(one) == [ferns, "Water, autumn, year 2"] and rows(other) == rows(one)
+}
+
+test "a tab that slept through the other's change doesn't erase it" {
+  tab = open_journal()
+  plant(tab)
+  with_one = tab.stored(:local, key)
+  tab.click("mild")
+  with_both = tab.stored(:local, key)
+  tab.click("Undo")
+  expect tab.stored(:local, key) == with_one
+  tab.store(:local, key, with_both, is_heard: false)
+  match each("stroke", "Undo", "Include {ferns}") {
+    "stroke" => {
+      plant(tab)
+      expect rows(tab) == [ferns, mild, ferns]
+    }
+    button => {
+      tab.click(button)
+      expect rows(tab) == [mild, ferns] and tab.is_checked("Include {ferns}")
+      expect tab.stored(:local, key) == with_both
+    }
+  }
+}
+
+// ## Trouble
+
+test "what can't be saved stays on the page, and is saved with the next change that can be" {
+  tab = open_journal()
+  tab.set_storage_full(true)
+  plant(tab)
+  expect tab.texts(role(:alert)).has(unsaved) and rows(tab) == [ferns]
+  tab.set_storage_full(false)
+  tab.click("mild")
+  expect alerts(tab).is_empty()
+  reload(tab)
+  expect rows(tab) == [mild, ferns]
+}
+
+test "a tab that follows the other keeps the changes that it couldn't save" {
+  (one, other) = (open_journal(), open_journal())
+  one.click("mild")
+  one.set_storage_full(true)
+  plant(one)
+  one.set_storage_full(false)
+  other.click("Start over")
+  expect rows(one) == [ferns] and alerts(one) == [unsaved] and other.is_enabled("Undo")
+  plant(one)
+  expect rows(other) == [ferns, ferns] and alerts(one).is_empty()
+}
+
+test "a journal that can't be read is said to be so, and the world opens untouched" {
+  tab = open_blank_tab()
+  tab.store(:local, key, each("", "\{\"changes\":[\{\"deed\":\{\"winter\":[1100,\"mild\"]}},7]}"))
+  tab.visit("/")
+  tab.click("Journal")
+  expect alerts(tab) == [unreadable] and rows(tab).is_empty() and tab.is_visible("Pause")
+  expect tab.texts(css(".energy dd"))[3] == "24,023,053"
+  tab.click("mild")
+  reload(tab)
+  expect alerts(tab).is_empty() and rows(tab) == [mild]
+}
+
+test "damage to the saved journal takes nothing from a page that's open" {
+  tab = open_journal()
+  plant(tab)
+  tab.store(:local, key, "damaged")
+  expect alerts(tab) == [unreadable] and rows(tab) == [ferns]
+}
