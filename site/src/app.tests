@@ -197,7 +197,7 @@ pub fn paint(tab: BrowserTab, tool: Str, from: Spot, to: Spot) {
   tab.pointer_up()
 }
 
-fn is_water(color: TestColor) -> Bool { color.b > color.r + 25 }
+pub fn is_water(color: TestColor) -> Bool { color.b > color.r + 25 }
 
 test "each brush paints along the drag, and going back in time unpaints it" {
   set_time_limit(480s)
@@ -649,6 +649,21 @@ test "on a phone, every control is on the screen" {
   }
 
   expect tab.bounding_box(css(canvas)).height > 430.0
+}
+
+test "on an upright phone, a pinch reaches the whole land" {
+  set_time_limit(480s)
+  tab = open_at(100, has_touch: true)
+  tab.resize(390, 800)
+  wait(200ms)
+  expect tab.is_enabled("Show all")
+  tab.finger_down(css(canvas), 40.0, 300.0)
+  tab.finger_down(css(canvas), 350.0, 300.0, finger: 2)
+  tab.finger_move(css(canvas), 100.0, 300.0, finger: 2)
+  tab.finger_up(finger: 2)
+  tab.finger_up()
+  look(tab)
+  expect tab.is_disabled("Show all") and is_water(color_on(tab, Spot { x: 5750, y: 850 }))
 }
 
 pub fn watch_anyone(tab: BrowserTab) {

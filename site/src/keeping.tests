@@ -179,3 +179,35 @@ test "damage to the saved journal takes nothing from a page that's open" {
   tab.store(:local, key, "damaged")
   expect alerts(tab) == [unreadable] and rows(tab) == [ferns]
 }
+
+test "on a phone whose storage is full, a stroke is painted, listed and undone, and all is in reach" {
+  set_time_limit(480s)
+  (tab, canvas) = (open_paused(has_touch: true), css("canvas"))
+  tab.resize(390, 800)
+  tab.set_storage_full(true)
+  tab.tap("Journal")
+  untouched = energy_figures(tab)
+  tab.finger_down(canvas, 100.0, 380.0)
+  tab.finger_move(canvas, 300.0, 400.0)
+  tab.finger_up()
+  expect energy_figures(tab) != untouched and rows(tab) == [ferns] and alerts(tab) == [unsaved]
+  logbook.expect_no_overlaps(tab, 390, 800)
+  tab.tap("Undo")
+  expect energy_figures(tab) == untouched and rows(tab).is_empty()
+  logbook.expect_no_overlaps(tab, 390, 800)
+  tab.tap("Close the journal")
+
+  // From here on, the land fills the canvas's width as it does in a wide window.
+  tab.tap("Show all")
+  expect tab.is_disabled("Show all")
+  scrub(tab, 100)
+  (river, pasture) = (Spot { x: 5750, y: 850 }, Spot { x: 9000, y: 2250 })
+  app.look(tab)
+  expect app.is_water(app.color_on(tab, river)) and not app.any_near(tab, pasture, app.is_stone)
+  tab.tap("Crags")
+  (x, y) = app.point_of(tab, pasture)
+  tab.finger_down(canvas, x, y)
+  tab.finger_up()
+  app.look(tab)
+  expect app.any_near(tab, pasture, app.is_stone)
+}

@@ -112,7 +112,7 @@ pub view Stage() {
   ></canvas>
   <Buttons
     can_zoom_in={session.lens.zoom < lens.most_zoom}
-    can_zoom_out={session.lens.zoom > 1}
+    can_zoom_out={session.lens.zoom > session.lens.least_zoom()}
     on.zoom={session.zoom_by(value)}
   />
   if @has_gpu == false {

@@ -8,7 +8,9 @@ import ./bounds
 const sky_share: F32 = 0.32
 pub const most_zoom: F32 = 5
 
-// A narrow window shows only part of the land, since the picture is never taller than this.
+// A narrow window opens on only part of the land, since the picture is then no taller than this.
+// Below a zoom of 1 it grows taller, so that it still fills the window as more of the land comes
+// in.
 const tallest: F32 = 62
 
 // `size` is the canvas's, in CSS pixels. `corner` is its top left as a share of the whole picture.
@@ -20,8 +22,14 @@ pub type Lens {
 
 pub fn Lens.new() -> Lens { Lens {} }
 
+// The picture's height when all of the land just fills the window.
+fn Lens.whole_height(self) -> F32 { F32(columns) * @size.y / @size.x }
+
+// The zoom that shows all of the land.
+pub fn Lens.least_zoom(self) -> F32 { min(tallest / @whole_height(), 1) }
+
 fn Lens.picture_size(self) -> Vec2 {
-  vec2(F32(columns), min(F32(columns) * @size.y / @size.x, tallest))
+  vec2(F32(columns), min(@whole_height(), tallest / min(@zoom, 1)))
 }
 
 pub fn Lens.sky_height(self) -> F32 { @picture_size().y * sky_share }
@@ -32,7 +40,7 @@ pub fn Lens.tilt(self) -> F32 { @picture_size().y * (1 - sky_share) / F32(rows) 
 pub fn Lens.camera(self) -> Camera2d {
   Camera2d {
     top_left: @corner * @picture_size() - vec2(0, @sky_height()),
-    size: @size * (@picture_size().y / @size.y / @zoom),
+    size: @size * (@picture_size().y / @size.y / max(@zoom, 1)),
   }
 }
 
@@ -48,16 +56,18 @@ pub fn Lens.paces_under(self, point: Vec2) -> Vec2 {
 pub fn Lens.spot_under(self, point: Vec2) -> Spot? { bounds.spot_at(@paces_under(point)) }
 
 pub fn Lens.resize(edit self, size: Vec2) {
+  shows_all = @zoom < 1 and @zoom == @least_zoom()
   @size = size.max(vec2(1, 1))
+  if shows_all or @zoom < @least_zoom() { @zoom = @least_zoom() }
   @shift(Vec2.zero())
 }
 
 // Pans and zooms, so that what was under the gesture stays under it.
 pub fn Lens.follow(edit self, motion: Motion) {
   point = vec2(F32(motion.x), F32(motion.y))
-  held = @under(point - vec2(F32(motion.dx), F32(motion.dy)))
-  @zoom = clamp(@zoom * F32(motion.scale), 1, most_zoom)
-  @shift(held - @under(point))
+  (held, before) = (@under(point - vec2(F32(motion.dx), F32(motion.dy))), @picture_size())
+  @zoom = clamp(@zoom * F32(motion.scale), @least_zoom(), most_zoom)
+  @shift(held * (@picture_size() / before) - @under(point))
 }
 
 // Moves the middle of the view a share of the way to a place in the picture.

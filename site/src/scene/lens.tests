@@ -38,3 +38,28 @@ test "a zoomed view drifts to a place, and a whole one stays put" {
   lens.drift_toward(vec2(70, 18 * lens.tilt()), 1)
   expect is_at(lens, 480, 250, Spot { x: 7000, y: 1800 })
 }
+
+fn shows_all(lens: Lens) -> Bool {
+  is_at(lens, 0, lens.size.y * 0.3201, Spot { x: 0, y: 0 })
+    and is_at(lens, lens.size.x, lens.size.y, Spot { x: 9599, y: 3599 })
+}
+
+test "a phone zooms out to all of the land and no further, and keeps it as its window changes" {
+  var lens = lens_of(310, 620)
+  lens.follow(Motion { x: 100.0, y: 500.0, scale: each(1.0, 4.0) })
+  lens.follow(Motion { x: 100.0, y: 400.0, scale: each(0.0, 0.05) })
+  expect shows_all(lens) and lens.zoom == lens.least_zoom()
+  for height in [680, 560, 150] {
+    lens.resize(vec2(310, F32(height)))
+    expect shows_all(lens)
+  }
+}
+
+test "a phone's pinch keeps the same ground under the fingers, out to the whole land and in again" {
+  var lens = lens_of(310, 620)
+  lens.follow(Motion { x: 0.0, y: 0.0, dx: -325.0 })
+  for scale in [0.8, 0.5, 0.1, 2.0, 4.0, 0.3] {
+    lens.follow(Motion { x: 155.0, y: 409.2, scale })
+    expect is_at(lens, 155, 409.2, Spot { x: 4800, y: 1800 })
+  }
+}
