@@ -109,8 +109,12 @@ main .segmented [aria-pressed="true"] { background: #33446f; color: white; }
 }
 .scrubber input::-webkit-slider-runnable-track { height: 30px; background: none; border-image: none; }
 .scrubber input::-moz-range-track, .scrubber input::-moz-range-progress { background: none; }
-.scrubber input::-webkit-slider-thumb { appearance: none; margin-top: -3px; border: 0; border-image: none; width: 10px; height: 36px; border-radius: 5px; background: white; box-shadow: 0 0 8px black; }
-.scrubber input::-moz-range-thumb { width: 10px; height: 36px; border: 0; border-radius: 5px; background: white; box-shadow: 0 0 8px black; }
+
+/* The thumb is two pointers, one above the seasons' names and one below. */
+.scrubber { --thumb: conic-gradient(from -33deg at 50% 100%, white 66deg, transparent 68deg) top / 100% 11px no-repeat, conic-gradient(from 147deg at 50% 0, white 66deg, transparent 68deg) bottom / 100% 11px no-repeat; }
+.scrubber input::-webkit-slider-thumb { appearance: none; margin-top: -3px; border: 0; border-image: none; width: 14px; height: 36px; border-radius: 2px; background: var(--thumb); box-shadow: none; outline: none; }
+.scrubber input::-moz-range-thumb { width: 14px; height: 36px; border: 0; border-radius: 2px; background: var(--thumb); box-shadow: none; outline: none; }
+.scrubber input:focus-visible { outline: 2px solid var(--ring); outline-offset: 2px; }
 .seasons { position: absolute; inset: 0; display: flex; pointer-events: none; }
 .seasons span { flex: 1; text-align: center; font-size: 11px; line-height: 30px; letter-spacing: 0.12em; text-transform: uppercase; color: #fffe; }
 .seasons span + span { border-left: 1px solid #ffffff30; }
