@@ -131,9 +131,9 @@ main .segmented [aria-pressed="true"] { background: #33446f; color: white; }
 /* The help */
 
 .help { width: 36rem; background: #111934; }
-.help h2 { font-weight: 400; }
+.help h2 { font-weight: 400; outline: none; }
 .help p, .help ul, .help dl { margin: 0.8em 0; }
-.help dl { display: grid; grid-template-columns: repeat(auto-fill, minmax(9em, 1fr)); gap: 0 1.5em; }
+.help dl { display: grid; grid-template-columns: repeat(auto-fill, minmax(11em, 1fr)); gap: 0 1.5em; }
 
 /* Smaller windows */
 

@@ -51,7 +51,7 @@ pub fn show_help() { @shows_help = true }
 
 pub view Help() {
   <Dialog class="help" aria-label="About this world" on.close={@shows_help = false}>
-    <h2>"A long walk, or a lean winter"</h2>
+    <h2 tabindex="-1" autofocus>"A long walk, or a lean winter"</h2>
     <p>
       "A hundred million years ago, southern Australia lay near the pole. Each autumn, every plant "
       "eater here weighs its fat, its size, its last winter and its neighbors. Then it "
@@ -65,9 +65,15 @@ pub view Help() {
       <li>"Close a pass with crags, and watch a new road form."</li>
       <li>"Fill the forest with ferns, and see who still leaves next year."</li>
       <li>"Scrub to spring, and try the same year with another winter."</li>
-      <li>"Scroll or pinch to zoom in, and pick a dinosaur with Watch."</li>
+      <li>"Scroll or pinch to zoom, or press Show all. Pick a dinosaur with Watch."</li>
       <li>"Or Tab to the land, aim with the arrows, and press Enter. Hold Shift to draw."</li>
     </ul>
+    <p>
+      "The " <b>"journal"</b> " lists each stroke and chosen winter, and the chart marks their years. "
+      "Pick one to go to its date, or switch it off to see the world without it. Start over empties "
+      "the list. Undo takes back any of these, and Redo puts it back. The journal is kept in this "
+      "browser."
+    </p>
     <shortcuts.Sheet commands={commands}/>
     <button class="primary" on.click={@shows_help = false}>"Back to the forest"</button>
   </Dialog>

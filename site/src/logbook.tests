@@ -227,7 +227,8 @@ pub fn draw_the_wall(tab: BrowserTab) {
 
 // Whatever scrolls inside a panel counts as that panel.
 pub fn expect_no_overlaps(tab: BrowserTab, width: Int, height: Int) {
-  boxes = tab.bounding_boxes(css(":is(button, input):not(.panels *), dl, .panels > *, .trouble, .toast"))
+  boxes =
+    tab.bounding_boxes(css(":is(button, input):not(.panels *), dl, .panels > *, .trouble, .toast"))
   for k, box in boxes {
     expect box.x >= 0.0 and box.x + box.width <= F64(width)
     expect box.y >= 0.0 and box.y + box.height <= F64(height)
@@ -255,4 +256,14 @@ test "in any window, a long journal covers no control or card, and leaves most o
     over_land = journal.y + journal.height - max(journal.y, picture.height * 0.32)
     expect journal.width * over_land < picture.width * picture.height * 0.68 / 2.0
   }
+}
+
+test "the help tells of the journal, and lists its keys" {
+  tab = open_tab("/")
+  tab.click("Help")
+  for words in ["switch it off", "Start over", "kept in this browser", "Show all"] {
+    expect tab.has_text(css(".help"), words)
+  }
+
+  expect ["Undo", "Redo", "Journal"].all(label => tab.has_text(css(".help .shortcuts"), label))
 }
