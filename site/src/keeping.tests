@@ -1,7 +1,10 @@
-import test_tabs { BrowserTab, css, open_blank_tab, open_tab, role, wait }
+import test_tabs { BrowserTab, becomes_true, css, open_blank_tab, open_tab, role, wait }
 import ./app { energy_figures, scrub }
 import ./logbook { draw_the_wall, open_for_keys, open_paused, rows }
+import ./rules/change { DatedDab }
 import ./rules/grid { Spot }
+import ./rules/history { History }
+import ./rules/land { Brush, Dab }
 
 with test_tabs
 
@@ -210,4 +213,44 @@ test "on a phone whose storage is full, a stroke is painted, listed and undone, 
   tab.finger_up()
   app.look(tab)
   expect app.any_near(tab, pasture, app.is_stone)
+}
+
+// ## A thousand strokes
+
+// They're all on one day, and each is as long as a wall.
+fn thousand_strokes() -> Changes {
+  List.filled_by(1000, k => {
+    brush = Brush.all[k % 4]
+    dabs = List.filled_by(60, j => DatedDab {
+      date: 1724,
+      dab: Dab { brush, at: Spot.near(k * 37 % 9600, j * 60) },
+    })
+
+    Frozen.of(Change { deed: :stroke(dabs) })
+  })
+}
+
+test "a thousand strokes fit in storage, and the controls answer while the world catches up" {
+  set_time_limit(480s)
+  (tab, changes) = (open_paused(), thousand_strokes())
+  expect saved.write(changes).size < 1_000_000
+  tab.store(:local, key, saved.write(changes))
+  reload(tab)
+  tab.set_gpu_drawing(false)
+  expect rows(tab)[..2] == ["Clear, autumn, year 3", "Water, autumn, year 3"]
+  expect rows(tab).size < 50
+  tab.click("bitter")
+  expect rows(tab)[0] == "Bitter winter, year 3" and alerts(tab).is_empty()
+  expect tab.bounding_box("Bitter winter, year 3").overlaps(tab.bounding_box(css(".journal ul")))
+
+  var history = History.new(1)
+  history.rewrite(change.script_of(1, changes, []))
+  history.seek(1724, 1724)
+  growth = history.now().ledger.grown.with_commas()
+  expect energy_figures(tab)[3] != growth
+  expect becomes_true(10s, () => tab.texts(css(".energy dd"))[3] == growth)
+
+  tab.scroll_by(css(".journal ul"), 0.0, 100_000.0)
+  wait(300ms)
+  expect rows(tab).last() == "Ferns, autumn, year 3"
 }

@@ -46,6 +46,7 @@ test "Undo and Redo change the figures, say what they did, and are disabled with
   planted = energy_figures(tab)
   expect planted[0] == "8,253,740" and planted[3] == "24,147,658"
 
+  tab.click("Zoom in")
   tab.click("Undo")
   expect energy_figures(tab)[0] == "8,129,135" and energy_figures(tab)[3] == "24,023,053"
   expect tab.texts(css(".toast")) == [took_ferns] and tab.is_disabled("Undo")
@@ -54,7 +55,7 @@ test "Undo and Redo change the figures, say what they did, and are disabled with
   expect tab.texts(css(".toast")) == ["Put back Ferns, autumn, year 2"]
   tab.press("meta+z")
   expect energy_figures(tab)[3] == "24,023,053"
-  expect tab.value("Time of year") == "284" and tab.is_visible("Play")
+  expect tab.value("Time of year") == "284" and tab.is_visible("Play") and tab.is_enabled("Zoom out")
   wait(4s)
   expect tab.count(css(".toast")) == 0
 }
