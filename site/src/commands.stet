@@ -69,7 +69,9 @@ pub view Help() {
       <li>"Or Tab to the land, aim with the arrows, and press Enter. Hold Shift to draw."</li>
     </ul>
     <p>
-      "The " <b>"journal"</b> " lists each stroke and chosen winter, and the chart marks their years. "
+      "The "
+      <b>"journal"</b>
+      " lists each stroke and chosen winter, and the chart marks their years. "
       "Pick one to go to its date, or switch it off to see the world without it. Start over empties "
       "the list. Undo takes back any of these, and Redo puts it back. The journal is kept in this "
       "browser."

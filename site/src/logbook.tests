@@ -55,7 +55,9 @@ test "Undo and Redo change the figures, say what they did, and are disabled with
   expect tab.texts(css(".toast")) == ["Put back Ferns, autumn, year 2"]
   tab.press("meta+z")
   expect energy_figures(tab)[3] == "24,023,053"
-  expect tab.value("Time of year") == "284" and tab.is_visible("Play") and tab.is_enabled("Zoom out")
+  expect tab.value("Time of year") == "284"
+    and tab.is_visible("Play")
+    and tab.is_enabled("Zoom out")
   wait(4s)
   expect tab.count(css(".toast")) == 0
 }

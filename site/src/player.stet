@@ -79,6 +79,9 @@ pub fn Player.paint(edit self, dab: Dab) {
     identical(history.dawn_of(@history.script, tick), history.dawn_of(before, tick))
   }
 
+  claim @drawing == old @drawing + [DatedDab { date: today, dab }]
+  claim identical(@journal, old @journal)
+
   date = @target()
   @history.paint(date, dab)
   @drawing.push(DatedDab { date, dab })
@@ -104,7 +107,12 @@ pub fn Player.winter(self) -> Winter { @history.script.winter_of(calendar.year_o
 // The year is then lived again up to the playhead, which shows what would have happened.
 pub fn Player.choose_winter(edit self, winter: Winter) {
   claim @winter() == winter
-  claim if winter == old @winter() { identical(self, old self) }
+  claim if winter == old @winter() {
+    identical(self, old self)
+  } else {
+    @journal.changes()
+      == old @journal.changes() + [Frozen.of(Change { deed: :winter(@target(), winter) })]
+  }
 
   if winter == @winter() { return }
   date = @target()
@@ -120,7 +128,11 @@ spec fn Player.plays_as(self, before: Player) -> Bool {
 
 pub fn Player.switch(edit self, place: Size) {
   require place < @journal.changes().size
-  claim @plays_as(old self)
+  claim @plays_as(old self) and @journal.changes().size == old @journal.changes().size
+  claim every at, before in old @journal.changes() {
+    after = @journal.changes()[at]
+    after.deed == before.deed and (after.is_on == before.is_on) == (at != place)
+  }
 
   @journal.switch(place)
   keep_to(edit @history, @journal.changes(), @drawing)
@@ -166,4 +178,75 @@ fn keep_to(edit past: History, changes: [Frozen<Change>], drawing: [DatedDab]) {
     and past.script.seed == old past.script.seed
 
   past.rewrite(change.script_of(past.script.seed, changes, drawing))
+}
+
+// ## Rules about several calls
+
+// Two pages that have the same changes on show the same world at any date, whatever else was made,
+// undone, switched off or played on either. So does one page at two times.
+pub proof fn only_what_is_on_counts(one: Player, other: Player, tick: Size) {
+  require not one.is_drawing() and not other.is_drawing()
+  require one.history.script.seed == other.history.script.seed
+  require one.journal.changes().filter(made => made.is_on)
+    == other.journal.changes().filter(made => made.is_on)
+  claim identical(
+    history.world_of(one.history.script, tick),
+    history.world_of(other.history.script, tick),
+  )
+
+  change.off_leaves_no_trace(one.journal.changes())
+  change.off_leaves_no_trace(other.journal.changes())
+  history.future_leaves_past_alone(one.history.script, other.history.script, tick)
+  prove identical(one.history.script.dabs_at(tick), other.history.script.dabs_at(tick))
+}
+
+// Nothing calls the rest. They're functions only because a claim can't edit a player.
+pub fn undo_takes_back_a_stroke(player: Player) -> Bool {
+  require player.is_drawing()
+  claim result
+
+  var after = copy player
+  after.end_stroke()
+  after.undo() is not none and after.journal.changes() == player.journal.changes()
+}
+
+pub fn undo_takes_back_a_winter(player: Player, winter: Winter) -> Bool {
+  require not player.is_drawing() and winter != player.winter()
+  claim result
+
+  var after = copy player
+  after.choose_winter(winter)
+  after.undo() is not none and after.journal.changes() == player.journal.changes()
+}
+
+pub fn undo_takes_back_starting_over(player: Player) -> Bool {
+  require not player.is_drawing() and player.journal.changes().size > 0
+  claim result
+
+  var after = copy player
+  after.start_over()
+  after.undo() is not none and after.journal.changes() == player.journal.changes()
+}
+
+pub fn undo_or_switching_again_takes_back_a_switch(
+  player: Player,
+  place: Size,
+  by_undo: Bool,
+) -> Bool {
+  require not player.is_drawing() and place < player.journal.changes().size
+  claim result
+
+  var after = copy player
+  after.switch(place)
+  if by_undo { _ = after.undo() } else { after.switch(place) }
+  after.journal.changes() == player.journal.changes()
+}
+
+pub fn redo_puts_back(player: Player) -> Bool {
+  require player.journal.can_undo()
+  claim result
+
+  var after = copy player
+  undone = after.undo()
+  after.redo() == undone and after.journal.changes() == player.journal.changes()
 }

@@ -92,8 +92,8 @@ task open_the_journal {
 
 live other_tabs = storage.watch(keeping.key, on.outside_change: follow_other_tabs())
 
-// Returns true if the journal had been altered elsewhere. A sleeping tab isn't told of that, so this
-// also comes before each alteration, which would otherwise erase the other tab's.
+// Returns true if the journal had been altered elsewhere. A sleeping tab isn't told of that, so
+// this also comes before each alteration, which would otherwise erase the other tab's.
 fn follow_other_tabs() -> ignorable Bool {
   changes = keeping.news(@player.journal.changes()) else return false
   @player.take_up(changes)

@@ -14,8 +14,8 @@ pub type Date = Int where 0 <= it <= last_date
 // Time may pass during a stroke, so each dab has a date of its own.
 pub data DatedDab { date: Date, dab: Dab }
 
-// A browser keeps only about 5 MB, so a dab is saved as one number. Its digits are the date, one for
-// the brush, and four each for x and y.
+// A browser keeps only about 5 MB, so a dab is saved as one number. Its digits are the date, one
+// for the brush, and four each for x and y.
 pub DatedDab is StandIn {
   fn stand_in(self) -> Int {
     ((@date * 10 + Int(@dab.brush)) * 10_000 + @dab.at.x) * 10_000 + @dab.at.y
@@ -93,7 +93,9 @@ pub fn script_of(seed: Int, changes: [Frozen<Change>], drawing: [DatedDab]) -> S
   claim result.seed == seed and is_script_of(result, changes, drawing)
 
   var script = Script { seed }
-  for change in changes {
+  for done, change in changes {
+    invariant script.seed == seed and is_script_of(script, changes[..done], [])
+
     if not change.is_on { continue }
     match change.deed {
       :stroke(dabs) => add_dabs(edit script, dabs)
@@ -106,5 +108,25 @@ pub fn script_of(seed: Int, changes: [Frozen<Change>], drawing: [DatedDab]) -> S
 }
 
 fn add_dabs(edit script: Script, dabs: [DatedDab]) {
-  for one in dabs { script.dabs.get_or_insert(one.date, []).push(one.dab) }
+  claim identical(script, Script { ..old script, dabs: script.dabs })
+  claim every tick: Int {
+    script.dabs_at(tick) == (old script).dabs_at(tick) + dabs_among(dabs, tick)
+  }
+
+  for done, one in dabs {
+    invariant every tick: Int {
+      script.dabs_at(tick) == (old script).dabs_at(tick) + dabs_among(dabs[..done], tick)
+    }
+
+    script.dabs.get_or_insert(one.date, []).push(one.dab)
+  }
+}
+
+// Changes that are off might never have been made.
+pub proof fn off_leaves_no_trace(changes: [Frozen<Change>]) {
+  spec on = changes.filter(one => one.is_on)
+  claim every tick: Int { dabs_at(changes, tick) == dabs_at(on, tick) }
+  claim every year: Int { winter_chosen(changes, year) == winter_chosen(on, year) }
+
+  if changes.size > 0 { off_leaves_no_trace(changes[..changes.size - 1]) }
 }

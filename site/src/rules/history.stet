@@ -173,7 +173,13 @@ pub fn History.work_toward(edit self, target: Size, most_steps: Size, most_dabs:
 
   @return_toward(target)
   var dabs_left = most_dabs - @paint_waiting(most_dabs)
-  for _ in 0..most_steps {
+  for steps in 0..most_steps {
+    invariant if old @tick() <= target { @tick() >= old @tick() + steps }
+    invariant steps > 0
+      or old @tick() > target
+      or @tick() > old @tick()
+      or @dabs_waiting() == max(old @dabs_waiting() - most_dabs, 0)
+
     if @dabs_waiting() > 0 or @dawn.tick == target { return }
     @step()
     dabs_left -= @paint_waiting(dabs_left)
@@ -198,6 +204,7 @@ fn History.paint_waiting(edit self, most_dabs: Size) -> Size {
 fn History.return_toward(edit self, target: Size) {
   claim identical(@script, old @script) and @tick() <= target
   claim if old @tick() <= target { @tick() >= old @tick() }
+  claim @tick() != old @tick() or identical(@painting, old @painting)
   claim @furthest().tick >= old @furthest().tick
 
   if @dawn.tick > max(target, @turning_point.tick) { @turning_point = Frozen.of(@dawn) }
@@ -270,12 +277,30 @@ pub fn History.rewrite(edit self, take revised: Script) {
   require revised.seed == @script.seed
   claim identical(@script, revised) and @tick() <= old @tick()
 
-  if @script.first_difference(revised) is some(tick) {
+  spec before = @script
+  difference = @script.first_difference(revised)
+  if difference is some(tick) {
     @forget_after(max(tick, 0))
     @painting = none
   }
 
+  prove before.agrees_until(revised, @dawn.tick)
+    and before.agrees_until(revised, @turning_point.tick)
+  prove every world in @kept { before.agrees_until(revised, world.tick) }
+  proof still_follows(before, revised, @dawn)
+  proof still_follows(before, revised, @turning_point.value)
+  prove every world in @kept { follows(revised, world.value) } by {
+    still_follows(before, revised, world.value)
+  }
+
   @script = revised
+}
+
+proof fn still_follows(one: Script, other: Script, world: World) {
+  require follows(one, world) and one.agrees_until(other, world.tick)
+  claim follows(other, world)
+
+  future_leaves_past_alone(one, other, world.tick)
 }
 
 // Drops every world that's later than a tick, since a change to the script is about to outdate

@@ -76,37 +76,3 @@ pub fn Journal.redo(edit self) -> Act? {
 
   if @others.redo(edit @version) { @version.last_act } else { none }
 }
-
-// Nothing calls these three. They're rules about several calls in a row.
-pub fn undo_takes_back_any_act(before: Journal, act: Act, place: Size) -> Bool {
-  require place < before.changes().size or act is :make(_)
-  claim result
-
-  var journal = before
-  match act {
-    :make(made) => journal.add(made.deed)
-    :switch(_) => journal.switch(place)
-    :start_over => journal.start_over()
-  }
-
-  journal.undo() is not none and journal.changes() == before.changes()
-}
-
-pub fn redo_puts_back(before: Journal) -> Bool {
-  require before.can_undo()
-  claim result
-
-  var journal = before
-  undone = journal.undo()
-  journal.redo() == undone and journal.changes() == before.changes() and journal.can_undo()
-}
-
-pub fn switching_twice_changes_nothing(before: Journal, place: Size) -> Bool {
-  require place < before.changes().size
-  claim result
-
-  var journal = before
-  journal.switch(place)
-  journal.switch(place)
-  journal.changes() == before.changes()
-}

@@ -16,6 +16,17 @@ pub fn Script.weather_at(self, tick: Int) -> Weather {
 
 pub fn Script.dabs_at(self, tick: Int) -> [Dab] { @dabs.get(tick) else [] }
 
+// Whether nothing in which the two differ has shown itself by the dawn of a tick.
+pub spec fn Script.agrees_until(self, other: Script, tick: Int) -> Bool {
+  @seed == other.seed
+    and (every earlier in 0..tick { @dabs_at(earlier) == other.dabs_at(earlier) })
+    and every year: Int {
+      year < 0
+        or tick <= year * ticks_per_year + weather.first_hint
+        or @winter_of(year) == other.winter_of(year)
+    }
+}
+
 // The first tick that the two paint differently, or after which their weather may differ.
 pub fn Script.first_difference(self, other: Script) -> Int? {
   require @seed == other.seed
