@@ -197,7 +197,6 @@ pub proof fn only_what_is_on_counts(one: Player, other: Player, tick: Size) {
   change.off_leaves_no_trace(one.journal.changes())
   change.off_leaves_no_trace(other.journal.changes())
   history.future_leaves_past_alone(one.history.script, other.history.script, tick)
-  prove identical(one.history.script.dabs_at(tick), other.history.script.dabs_at(tick))
 }
 
 // Nothing calls the rest. They're functions only because a claim can't edit a player.

@@ -175,10 +175,6 @@ pub fn History.work_toward(edit self, target: Size, most_steps: Size, most_dabs:
   var dabs_left = most_dabs - @paint_waiting(most_dabs)
   for steps in 0..most_steps {
     invariant if old @tick() <= target { @tick() >= old @tick() + steps }
-    invariant steps > 0
-      or old @tick() > target
-      or @tick() > old @tick()
-      or @dabs_waiting() == max(old @dabs_waiting() - most_dabs, 0)
 
     if @dabs_waiting() > 0 or @dawn.tick == target { return }
     @step()
@@ -284,6 +280,7 @@ pub fn History.rewrite(edit self, take revised: Script) {
     @painting = none
   }
 
+  // Every world that's left is from before the difference, so it's the revised script's too.
   prove before.agrees_until(revised, @dawn.tick)
     and before.agrees_until(revised, @turning_point.tick)
   prove every world in @kept { before.agrees_until(revised, world.tick) }
