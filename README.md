@@ -41,7 +41,7 @@ It's also proved that each tick hands that function the animal's own fat, size a
 
 **A plan lasts until the new year, and is then remembered.** It's proved that every animal has a plan from its moment in autumn until the new year, and that the plan doesn't change. It then remembers that plan, and how lean it was at its leanest since choosing. Nothing else changes a memory, and a hatchling or a stray starts with none. That a walker really sets out, arrives and turns for home is only tested, as is turning fat into a percentage.
 
-**The past is the same on every return.** The seed, the chosen winters and the viewer's painting define one world for each tick. It's proved that the history gives exactly that world, however it was played or scrubbed to get there, and that a jump which is taken a few steps at a time gains ground with each. The chart of the years is proved to be that of the furthest world that's been lived, and to lose nothing by scrubbing. It's also proved that a dab lands on the date that's shown, even while the world is still catching up with it, that it changes no earlier tick, and that neither painting nor choosing a winter loses any other dab or winter. That the definition matches a plain replay, that the slider asks for the right tick, and that the picture is then the same, is only tested. Wind, snowflakes, pterosaurs and the southern lights follow the clock, and don't rewind.
+**The past is the same on every return.** The seed, the chosen winters and the viewer's painting define one world for each tick. It's proved that the history gives exactly that world, however it was played or scrubbed to get there, and that a jump which is taken a few steps at a time gains ground with each, by a tick or by some of a tick's dabs. The chart of the years is proved to be that of the furthest world that's been lived, and to lose nothing by scrubbing. It's also proved that a dab lands on the date that's shown, even while the world is still catching up with it, that it changes no earlier tick, and that neither painting nor choosing a winter loses any other dab or winter. That the definition matches a plain replay, that the slider asks for the right tick, and that the picture is then the same, is only tested. Wind, snowflakes, pterosaurs and the southern lights follow the clock, and don't rewind.
 
 **Nobody crosses a wall of crags.** It's proved that a tick moves an animal by one step at most, which is shorter than a cell and never leads from open ground or water onto a crag. Such a step can't leave a pen of any shape, even if its wall is one cell thick and touches only at the corners. Painting moves nobody, a hatchling starts where an older animal stands, and a stray comes in at the northern edge. An animal that has a crag raised under it can only move toward the nearest cell that isn't one. That it does get down, on the side of a wall that it was nearer to, is only tested, as is that the first animals start on open ground.
 
@@ -53,13 +53,13 @@ It's also proved that each tick hands that function the animal's own fat, size a
 
 **Planting the forest helps those who stay.** This is only tested, with beds from 150 to 900 paces apart: in bitter winters fewer stayers starve, they get less lean, and more of them remember a good winter. It needn't make more of them stay, since fat argues for walking. It's also only tested, on the page's own seed, that the herd stays divided and all three kinds live on for eight years, and that closing a pass moves its road.
 
-**The world is made of the changes that are on.** A change is one stroke, or one choice of a different winter. At every date, the world is what it would be if only the changes that are on had been made, in their order, and of a year's winters the last made counts. One that's off or undone leaves no trace.
+**The world is made of the changes that are on.** A change is one stroke, or one choice of a different winter. It's proved that the history always has just the dabs of the strokes that are on, each on its own tick and in their order, and then those of a stroke that's being drawn. Of a year's chosen winters that are on, it has the last made. So it's proved that any two journals with the same changes on give the same world at every date, and one that's off or undone leaves no trace. Energy balances in all of those worlds. Where the pointer and the keys end a stroke is only tested, as are the list's words and order, the chart's marks, and that the picture, figures and card follow.
 
-**What's taken back can be put back.** Undo takes back the last change, switch or Start over, whatever its date, and Redo puts it back until something new is done. Neither does anything in mid-stroke. They and the switches leave the date, the play and the view alone. Undo and then Redo, or a switch off and on again, gives the same journal and the same world.
+**What's taken back can be put back.** It's proved that Undo straight after a stroke, a winter, a switch or Start over gives back the journal as it was. So does Undo and then Redo, or a switch off and on again. It's also proved that a switch alters only its own change, that anything new ends Redo, that Undo, Redo and the switches leave the date and the play alone, and that Undo and Redo do nothing once a stroke has its first dab. That they also wait between the press and that dab, that Undo goes on back to the page's opening, and that the view stays, is only tested.
 
-**The journal is kept.** A reload gives the same journal and world, paused at the date of the change at the top of the list. When another tab alters the journal, this one follows, and forgets its Undo and Redo. If it can't be saved, the page says so and loses nothing. If it can't be read, the page says so and opens an untouched world.
+**The journal is kept.** It's proved that a journal reads back as it was written, and that taking one up leaves nothing to undo or redo. The rest is only tested. A reload gives the same journal and world, paused at the date of the change at the top of the list. When another tab alters the journal, this one follows. If it can't be saved, the page says so and loses nothing. If it can't be read, the page says so and opens an untouched world.
 
-Nothing about the drawing is proved. site/src/app.tests opens the page on a software GPU, and looks in the picture for the animals, plants, crags, water, roads, refuges, bones, snow and sky. It's also only tested that a touch picks the dinosaur that's seen there, that the card keeps to that animal when the past changes, that the keys do what the pointer does, and that no control covers another. It hasn't been run on a real GPU.
+Nothing about the drawing is proved. site/src/app.tests opens the page on a software GPU, and looks in the picture for the animals, plants, crags, water, roads, refuges, bones, snow and sky. It's also only tested that a touch picks the dinosaur that's seen there, that the card keeps to that animal when the past changes, that the keys do what the pointer does, that a phone can show the whole land, and that no control covers another. That the scrubber's thumb clears the seasons' names was only looked at. It hasn't been run on a real GPU.
 
 ## Where the brief was silent
 
@@ -75,18 +75,20 @@ Nothing about the drawing is proved. site/src/app.tests opens the page on a soft
 - A second finger or an interrupted touch ends a stroke, and so does leaving the land while Shift is down. An Enter that's held down is one change.
 - A pointer's stroke is one change even if the brush is changed on the way, and its row names each brush. What the keys paint meanwhile is part of it.
 - Start over leaves the film playing if it was. On an empty journal it only goes to the opening date, and isn't a step to undo.
-- If another tab alters the journal while this one has changes that it couldn't save, this one follows and keeps those on top.
+- If another tab alters the journal while this one has changes that it couldn't save, this one follows and keeps those on top. Switches, Undos and a Start over that it couldn't save give way to the other tab's journal.
+- A saved journal that can't be read is replaced at the next change or Start over. If it's damaged while the page is open, the page says so and keeps its own.
 - An upright phone opens on the forest. Zooming out from there narrows the land until all of it shows.
 - A kind that falls below six is joined in summer by strays from the north.
 - Trees are only scenery.
 - The history keeps a world for each year that's been lived, which is about 150 KB.
+- A dab takes 14 bytes of the browser's 5 MB, so a thousand walls take a sixth of it. A browser has no lock on that storage, so of two tabs that save within a few milliseconds, the later wins.
 
 ## The code
 
 It's all in site/src.
 
-- **rules/** is the world, in whole numbers. Start with world.stet, and then choice.stet, energy.stet and history.stet.
+- **rules/** is the world, in whole numbers. Start with world.stet, and then choice.stet, energy.stet and history.stet. change.stet and journal.stet have the viewer's changes, and saved.stet their form in storage.
 - **scene/** draws it. Start with picture.stet. There are no images or meshes, since each shape is cut out of a quad by its shader.
-- The rest is the page. session.stet has its state, stage.stet the frame loop, and app.stet the layout. hand.stet takes the pointer, and aim.stet the keys.
+- The rest is the page. session.stet has its state, stage.stet the frame loop, and app.stet the layout. hand.stet takes the pointer, and aim.stet the keys. player.stet keeps the history in step with the journal, logbook.stet shows the journal, and keeping.stet stores it.
 
-The page uses Stet's look, icons, dialog, tooltips, shortcuts, gestures and zoom buttons. It leaves extra/zoomable's frame, which would enlarge the canvas's pixels where the shaders can redraw them sharply, and which takes the drags that paint. It leaves extra/undo, since the history is a replay and not a stack of copies.
+The page uses Stet's look, icons, dialog, toasts, tooltips, shortcuts, gestures, zoom buttons, long lists and extra/undo. It leaves extra/zoomable's frame, which would enlarge the canvas's pixels where the shaders can redraw them sharply, and which takes the drags that paint. The journal isn't a dialog's sheet, which would lock the land, or an extra/data_table, since it's a list with one fixed order. It's kept by `storage.watch` and not in a slot, which stops following other tabs once a save has failed. That failure is a line and not a toast, since it has to go when a save works.
