@@ -71,10 +71,10 @@ pub view Help() {
     <p>
       "The "
       <b>"journal"</b>
-      " lists each stroke and chosen winter, and the chart marks their years. "
-      "Pick one to go to its date, or switch it off to see the world without it. Start over empties "
-      "the list. Undo takes back any of these, and Redo puts it back. The journal is kept in this "
-      "browser."
+      " lists each stroke and chosen winter, and the chart marks their years. Pick one to go to "
+      "its date, or switch it off to see the world without it. Start over empties the list. Undo "
+      "takes back your last change, switch or Start over, and Redo puts it back. The journal is "
+      "kept in this browser."
     </p>
     <shortcuts.Sheet commands={commands}/>
     <button class="primary" on.click={@shows_help = false}>"Back to the forest"</button>
