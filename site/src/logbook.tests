@@ -1,6 +1,8 @@
 import test_tabs { BrowserTab, css, open_tab, wait }
 import ./app { energy_figures, open_at, point_at }
+import ./keeping
 import ./rules/grid { Spot }
+import ./rules/saved
 
 with test_tabs
 
@@ -217,6 +219,33 @@ test "the picture and the watched animal's card follow a switch" {
   tab.click("Include Crags, summer, year 2")
   wait(2s)
   expect tab.texts(css(".watched")) == free
+}
+
+// Where the view is, as told by where a click at one pixel lands.
+fn spot_clicked(tab: BrowserTab) -> Spot {
+  tab.point_at(css(canvas), 300.0, 300.0)
+  tab.pointer_down()
+  tab.pointer_up()
+  changes = saved.read(tab.stored(:local, keeping.key) else "") else panic("it was saved")
+  :stroke(dabs) = changes[changes.size - 1].deed else panic("it's a stroke")
+  dabs[0].dab.at
+}
+
+test "a view that follows a walker stays where it is while its walk is lived again" {
+  set_time_limit(480s)
+  tab = open_at(100)
+  app.paint(tab, "Ferns", Spot { x: 6500, y: 200 }, Spot { x: 6500, y: 200 })
+  app.watch_anyone(tab)
+  app.scrub(tab, 450)
+  tab.click("Zoom in")
+  tab.click("Clear")
+  tab.click("Journal")
+  wait(3s)
+  before = spot_clicked(tab)
+  expect before.x > 5000
+  tab.click("Include Ferns, summer, year 2")
+  wait(400ms)
+  expect spot_clicked(tab) == before
 }
 
 pub fn draw_the_wall(tab: BrowserTab) {
