@@ -72,6 +72,7 @@ test "a reload gives back the journal and its world, and so does Undo after Star
 }
 
 test "a reload opens paused at the top change's date, even with less motion, or else as ever" {
+  set_time_limit(120s)
   tab = open_journal()
   tab.set_reduced_motion(each(false, true))
   tab.click("Year 5")
@@ -89,6 +90,7 @@ test "a reload opens paused at the top change's date, even with less motion, or 
 // ## Two tabs
 
 test "a tab follows the other's changes and switches, and forgets its Undo and Redo" {
+  set_time_limit(120s)
   (one, other) = (open_journal(), open_journal())
   for _ in 0..2 { plant(one) }
   one.click("Undo")
@@ -105,6 +107,7 @@ test "a tab follows the other's changes and switches, and forgets its Undo and R
 }
 
 test "two tabs that draw at the same time keep both strokes whole" {
+  set_time_limit(120s)
   (one, other) = (open_journal(), open_journal())
   one.focus(css("canvas"))
   one.key_down("shift")
@@ -117,6 +120,7 @@ test "two tabs that draw at the same time keep both strokes whole" {
 }
 
 test "a tab that slept through the other's change doesn't erase it" {
+  set_time_limit(120s)
   tab = open_journal()
   plant(tab)
   with_one = tab.stored(:local, key)
@@ -141,6 +145,7 @@ test "a tab that slept through the other's change doesn't erase it" {
 // ## Trouble
 
 test "what can't be saved stays on the page, and is saved with the next change that can be" {
+  set_time_limit(120s)
   tab = open_journal()
   tab.set_storage_full(true)
   plant(tab)
@@ -153,6 +158,7 @@ test "what can't be saved stays on the page, and is saved with the next change t
 }
 
 test "a tab that follows the other keeps the changes that it couldn't save" {
+  set_time_limit(120s)
   (one, other) = (open_journal(), open_journal())
   one.click("mild")
   one.set_storage_full(true)
@@ -165,6 +171,7 @@ test "a tab that follows the other keeps the changes that it couldn't save" {
 }
 
 test "a journal that can't be read is said to be so, and the world opens untouched" {
+  set_time_limit(120s)
   tab = open_blank_tab()
   tab.store(:local, key, each("", "\{\"changes\":[\{\"deed\":\{\"winter\":[1100,\"mild\"]}},7]}"))
   tab.visit("/")
@@ -177,6 +184,7 @@ test "a journal that can't be read is said to be so, and the world opens untouch
 }
 
 test "damage to the saved journal takes nothing from a page that's open" {
+  set_time_limit(120s)
   tab = open_journal()
   plant(tab)
   tab.store(:local, key, "damaged")

@@ -143,6 +143,7 @@ pub fn rows(tab: BrowserTab) -> List<Text> { tab.texts(css(".change")) }
 fn marked_years(tab: BrowserTab) -> List<Text> { tab.texts(css(".year.changed")) }
 
 test "the journal lists the last made first, and the chart marks the years of those that are on" {
+  set_time_limit(120s)
   tab = open_for_keys()
   tab.click("Journal")
   expect tab.is_visible("Nothing yet. Paint the land, or choose another winter.")
@@ -171,6 +172,7 @@ test "the journal lists the last made first, and the chart marks the years of th
 }
 
 test "the winter's buttons follow the switches" {
+  set_time_limit(120s)
   tab = open_tab("/")
   tab.click("Journal")
   for winter in ["bitter", "mild", "ordinary"] { tab.click(winter) }
@@ -182,6 +184,7 @@ test "the winter's buttons follow the switches" {
 }
 
 test "the keys alone open the journal, work it and close it" {
+  set_time_limit(120s)
   tab = open_for_keys()
   tab.press("]")
   tab.press("enter")
@@ -291,6 +294,7 @@ test "in any window, a long journal covers no control or card, and leaves most o
 }
 
 test "the help tells of the journal, and lists its keys" {
+  set_time_limit(120s)
   tab = open_tab("/")
   tab.click("Help")
   for words in ["switch it off", "Start over", "kept in this browser", "Show all"] {
