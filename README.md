@@ -5,7 +5,7 @@ A polar forest slips into months of night. Each autumn, each of its plant eaters
 - **Paint** fern beds, raise crags, flood the way, or clear it again.
 - **Scrub** through the seasons, or jump to any year. Painting the past changes all that follows.
 - **Choose the winter:** mild, ordinary or bitter. The year is lived again to show what would have happened.
-- **Take it back.** The journal lists your changes, each with a switch, and is kept in this browser. Undo and Redo go back as far as the page's opening.
+- **Take it back.** The journal lists your changes, with a switch for each row, and is kept in this browser. The strokes of one bed or wall share a row. Undo and Redo go a stroke at a time, back as far as the page's opening.
 - **Watch** one dinosaur, to follow it and see what it's weighing. Scroll or pinch to zoom, and press `?` for the keys.
 - **With only a keyboard,** Tab to the land and aim with the arrows. Enter uses the tool there, and Shift with an arrow draws.
 
@@ -55,6 +55,8 @@ It's also proved that each tick hands that function the animal's own fat, size a
 
 **The world is made of the changes that are on.** A change is one stroke, or one choice of a different winter. It's proved that the history always has just the dabs of the strokes that are on, each on its own tick and in their order, and then those of a stroke that's being drawn. Of a year's chosen winters that are on, it has the last made. So it's proved that any two journals with the same changes on give the same world at every date, and one that's off or undone leaves no trace. Energy balances in all of those worlds. Where the pointer and the keys end a stroke is only tested, as are the list's words and order, the chart's marks, and that the picture, figures and card follow.
 
+**One bed has one row.** A stroke shares the row at the top of the list when both use the same brush and no other, they're dated in the same season of the same year, and the stroke touches the row. That is, one of its dabs is within twice the brush's reach of a dab of any stroke in the row. A stroke that doesn't touch that row never joins it, and chosen winters never share one. A row counts its strokes, has the date of the last made, and has one switch for them all. Sharing a row changes nothing in the world.
+
 **What's taken back can be put back.** It's proved that Undo straight after a stroke, a winter, a switch or Start over gives back the journal as it was. So does Undo and then Redo, or a switch off and on again. It's also proved that a switch alters only its own change, that anything new ends Redo, that Undo, Redo and the switches leave the date and the play alone, and that Undo and Redo do nothing once a stroke has its first dab. That they also wait between the press and that dab, that Undo goes on back to the page's opening, and that the view stays, is only tested.
 
 **The journal is kept.** It's proved that a journal reads back as it was written, and that taking one up leaves nothing to undo or redo. The rest is only tested. A reload gives the same journal and world, paused at the date of the change at the top of the list. When another tab alters the journal, this one follows. If it can't be saved, the page says so and loses nothing. If it can't be read, the page says so and opens an untouched world.
@@ -74,8 +76,12 @@ Nothing about the drawing is proved. site/src/app.tests opens the page on a soft
 - A stroke joins the journal when it ends. So a winter, a switch, Start over or another tab's change that comes in mid-stroke goes before it, and leaves it whole.
 - A second finger or an interrupted touch ends a stroke, and so does leaving the land while Shift is down. An Enter that's held down is one change.
 - A pointer's stroke is one change even if the brush is changed on the way, and its row names each brush. What the keys paint meanwhile is part of it.
+- A stroke doesn't share a row that's switched off, since one switch would then hide the stroke or bring the row back. It starts a row of its own, and the two stay apart when both are on.
+- Whether two dabs touch goes by the exact distance, and not by the estimate that the animals use.
+- Undo and Redo name the one stroke that they took back or put back, with no count. For a switch they name the whole row.
+- The rows of a journal that was saved before they could be shared stay apart, though a new stroke may join the top one.
 - Start over leaves the film playing if it was. On an empty journal it only goes to the opening date, and isn't a step to undo.
-- If another tab alters the journal while this one has changes that it couldn't save, this one follows and keeps those on top. Switches, Undos and a Start over that it couldn't save give way to the other tab's journal.
+- If another tab alters the journal while this one has changes that it couldn't save, this one follows and keeps those on top. Such a stroke goes on sharing a row only if it still may. Switches, Undos and a Start over that it couldn't save give way to the other tab's journal.
 - A saved journal that can't be read is replaced at the next change or Start over. If it's damaged while the page is open, the page says so and keeps its own.
 - An upright phone opens on the forest. Zooming out from there narrows the land until all of it shows.
 - A kind that falls below six is joined in summer by strays from the north.
