@@ -31,8 +31,11 @@ pub DatedDab is StandIn {
 
 pub type Dabs = List<DatedDab> where it.size > 0
 pub type Deed = stroke(Dabs) | winter(chosen_on: Date, Winter)
-pub data Change { deed: Deed, is_on: Bool = true }
-pub Change is Json
+
+// A change that `shares_row` is listed with the one before it. That's settled when it's made, so
+// that no switch can join or part two rows.
+pub data Change { deed: Deed, is_on: Bool = true, shares_row: Bool = false }
+pub Change is Json { omits_defaults = true }
 
 // They're in the order that they were made, and frozen so that Undo's copies share them.
 pub type Changes = List<Frozen<Change>>

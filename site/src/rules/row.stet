@@ -1,0 +1,74 @@
+// The journal's rows. The strokes of one bed or wall share a row, and any other change has its own.
+import ./calendar { ticks_per_season }
+import ./change { Change, DatedDab }
+import ./land { Brush, Dab }
+
+// The places of a row's changes, which are counted from the first made.
+pub data Row { key first: Size, last: Size } where first <= last
+
+pub fn Row.size(self) -> Int { @last - @first + 1 }
+
+// The row that has the change at a place.
+pub fn around(changes: [Frozen<Change>], place: Size) -> Row {
+  require place < changes.size
+
+  var first = place, last = place
+  while first > 0 and changes[first].shares_row { first -= 1 }
+  while last + 1 < changes.size and changes[last + 1].shares_row { last += 1 }
+  Row { first, last }
+}
+
+// The last made comes first.
+pub fn listed(changes: [Frozen<Change>]) -> List<Row> {
+  var rows = List<Row>(), unlisted = changes.size
+  while unlisted > 0 {
+    row = around(changes, unlisted - 1)
+    rows.push(row)
+    unlisted = row.first
+  }
+
+  rows
+}
+
+// ## Who may share one
+
+// Whether a change that's put on top of these may share the row that's there.
+pub fn may_join(changes: [Frozen<Change>], made: Change) -> Bool {
+  top = changes.last() else return false
+  if not are_alike(top.value, made) { return false }
+
+  // A stroke is likeliest to touch those just before it.
+  for earlier in reverse changes[around(changes, changes.size - 1).first..] {
+    if touches(dabs_of(made), dabs_of(earlier.value)) { return true }
+  }
+
+  false
+}
+
+// Whether one name and one switch can stand for both.
+fn are_alike(one: Change, other: Change) -> Bool {
+  only_brush(one) is some(brush)
+    and only_brush(other) == brush
+    and one.date() / ticks_per_season == other.date() / ticks_per_season
+    and one.is_on == other.is_on
+}
+
+fn dabs_of(made: Change) -> [DatedDab] {
+  if made.deed is :stroke(dabs) { dabs } else { [] }
+}
+
+fn only_brush(made: Change) -> Brush? {
+  dabs = dabs_of(made)
+  brush = (try dabs.first()).dab.brush
+  if dabs.all(one => one.dab.brush == brush) { brush } else { none }
+}
+
+fn touches(stroke: [DatedDab], earlier: [DatedDab]) -> Bool {
+  stroke.any(one => earlier.any(other => are_in_touch(one.dab, other.dab)))
+}
+
+// `distance_to` is only an estimate, and would let in a dab that's a little too far on the slant.
+fn are_in_touch(one: Dab, other: Dab) -> Bool {
+  (along, across, most) = (one.at.x - other.at.x, one.at.y - other.at.y, 2 * one.brush.radius)
+  along * along + across * across <= most * most
+}

@@ -1,0 +1,72 @@
+import ./change { Date }
+import ./grid { Spot }
+
+fn stroke_of(brush: Brush, places: [(Int, Int)], date: Date = 1004) -> Change {
+  dabs = places.map(((x, y)) => DatedDab { date, dab: Dab { brush, at: Spot.near(x, y) } })
+  Change { deed: :stroke(dabs) }
+}
+
+fn sharing(made: Change) -> Change { Change { ..made, shares_row: true } }
+
+fn frozen(changes: [Change]) -> List<Frozen<Change>> { changes.map(one => Frozen.of(one)) }
+
+fn joins(changes: [Change], made: Change) -> Bool { may_join(frozen(changes), made) }
+
+const bed = stroke_of(:ferns, [(4850, 2250)])
+
+test "the rows are listed from the last made, and each has the strokes that share it" {
+  expect listed([]).is_empty()
+  changes = frozen([bed, sharing(bed), sharing(bed), bed, bed, sharing(bed)])
+  expect listed(changes).map(row => (row.first, row.last)) == [(4, 5), (3, 3), (0, 2)]
+  expect around(changes, each(0, 1, 2)) == Row { first: 0, last: 2 }
+}
+
+test "a dab touches at twice its brush's reach, and not a pace farther" {
+  (brush, most) = each((Brush.ferns, 480), (:crags, 260), (:water, 340), (:clear, 420))
+  (right, down) = each((1, 0), (-1, 0), (0, 1), (0, -1))
+  for gap in [0, most, most + 1] {
+    made = stroke_of(brush, [(4850 + right * gap, 2250 + down * gap)])
+    expect joins([stroke_of(brush, [(4850, 2250)])], made) == (gap <= most)
+  }
+}
+
+// The first is 260 paces away exactly. The estimate has the second at 261, and the last at 258.
+test "on the slant, touching goes by the exact distance" {
+  for (x, y, is_near) in [
+    (100, 240, true), (119, 231, true), (101, 240, false), (188, 188, false),
+  ] {
+    expect joins([stroke_of(:crags, [(0, 0)])], stroke_of(:crags, [(x, y)])) == is_near
+  }
+}
+
+test "any dab of a stroke may touch any dab in the top row, but a row below that doesn't count" {
+  (first, second) =
+    (stroke_of(:crags, [(0, 0), (1000, 0), (2000, 0)]), stroke_of(:crags, [(2200, 0)]))
+  made = stroke_of(:crags, [(1000, 3000), (1000, 260), (0, 3000)])
+  expect joins([first, sharing(second)], made) and not joins([first, second], made)
+  expect not joins([], made)
+}
+
+test "only strokes of one brush, and the same one, share a row" {
+  mixed = Change { deed: :stroke(dabs_of(bed) + dabs_of(stroke_of(:water, [(4850, 2250)]))) }
+  winter = Change { deed: :winter(1004, :mild) }
+  for other in [stroke_of(:water, [(4850, 2250)]), mixed, winter] {
+    expect not joins([bed], other) and not joins([other], bed)
+  }
+
+  expect not joins([mixed], mixed) and not joins([winter], winter)
+}
+
+test "strokes share a row within one season of one year, by the date of each one's first dab" {
+  for (date, is_same) in [(899, false), (900, true), (1079, true), (1080, false), (1724, false)] {
+    expect joins([bed], stroke_of(:ferns, [(4850, 2250)], date: date)) == is_same
+  }
+
+  in_winter = stroke_of(:ferns, [(4850, 2250)], date: 1080)
+  into_winter = Change { deed: :stroke(dabs_of(bed) + dabs_of(in_winter)) }
+  expect joins([bed], into_winter) and not joins([into_winter], in_winter)
+}
+
+test "a stroke doesn't join a row that's switched off" {
+  expect joins([bed], bed) and not joins([Change { ..bed, is_on: false }], bed)
+}
