@@ -87,6 +87,49 @@ test "a reload opens paused at the top change's date, even with less motion, or 
   expect tab.is_visible("Pause") and tab.is_visible("Autumn, year 2") and rows(tab).is_empty()
 }
 
+// Moves the ring so many cells, and dabs there. A pointer can't be put on an exact pace.
+fn dab_by_keys(tab: BrowserTab, right: Int, down: Int) {
+  tab.focus(css("canvas"))
+  for _ in 0..right { tab.press("right") }
+  for _ in 0..down { tab.press("down") }
+  tab.press("enter")
+}
+
+fn date_and_growth(tab: BrowserTab) -> (Text, Text) {
+  wait(2s)
+  expect tab.is_visible("Play") and tab.is_visible("Autumn, year 2")
+  (tab.value("Time of year"), energy_figures(tab)[3])
+}
+
+// The ring starts at (1750, 1850), so these dabs are at (4850, 2250) and (5250, 2250).
+test "picking a shared row, or a reload with it on top, pauses at its last stroke's date" {
+  set_time_limit(480s)
+  (tab, bed) = (open_paused(), "Ferns ×2, autumn, year 2")
+  dab_by_keys(tab, 31, 4)
+  scrub(tab, 320)
+  dab_by_keys(tab, 4, 0)
+  tab.click("Journal")
+  scrub(tab, 284)
+  expect rows(tab) == [bed] and date_and_growth(tab) == ("284", "24,147,658")
+  tab.click(bed)
+  expect date_and_growth(tab) == ("320", "24,395,728")
+  reload(tab)
+  tab.set_gpu_drawing(false)
+  expect rows(tab) == [bed] and date_and_growth(tab) == ("320", "24,395,728")
+}
+
+test "a journal from before rows were shared opens with its world, and a stroke joins its top row" {
+  set_time_limit(480s)
+  tab = open_paused()
+  strokes = [4450, 4850, 5250].map(x => `{"deed":{"stroke":[10040` + "{x}" + `2250]},"is_on":true}`)
+  tab.store(:local, key, `{"changes":[` + strokes.join(",") + "]}")
+  reload(tab)
+  tab.set_gpu_drawing(false)
+  expect rows(tab) == [ferns, ferns, ferns] and date_and_growth(tab) == ("284", "24,317,096")
+  app.paint(tab, "Ferns", Spot { x: 4250, y: 2250 }, Spot { x: 4850, y: 2250 })
+  expect rows(tab) == ["Ferns ×2, autumn, year 2", ferns, ferns]
+}
+
 // ## Two tabs
 
 test "a tab follows the other's changes and switches, and forgets its Undo and Redo" {
@@ -167,7 +210,7 @@ test "a tab that follows the other keeps the changes that it couldn't save" {
   other.click("Start over")
   expect rows(one) == [ferns] and alerts(one) == [unsaved] and other.is_enabled("Undo")
   plant(one)
-  expect rows(other) == [ferns, ferns] and alerts(one).is_empty()
+  expect rows(other) == ["Ferns ×2, autumn, year 2"] and alerts(one).is_empty()
 }
 
 test "a journal that can't be read is said to be so, and the world opens untouched" {

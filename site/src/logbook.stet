@@ -3,6 +3,7 @@ import icons { Icon }
 import widgets/toasts
 import ./hand
 import ./rules/change { Change }
+import ./rules/row
 import ./session
 import ./wording
 
@@ -80,16 +81,17 @@ pub view Logbook() {
       <p>"Nothing yet. Paint the land, or choose another winter."</p>
     } else {
       <ul>
-        for place in reverse 0..changes.size row_height 32 {
-          <Row place={place} made={changes[place]}/>
+        for listed in row.listed(changes) row_height 32 {
+          <Row place={listed.last} made={changes[listed.last]} count={listed.size()}/>
         }
       </ul>
     }
   </aside>
 }
 
-view Row(place: Size, made: Frozen<Change>) {
-  live title = wording.title_of(made.value)
+// `made` is the row's last change, which is at `place`.
+view Row(place: Size, made: Frozen<Change>, count: Int) {
+  live title = wording.title_of(made.value, count: count)
 
   <li class="change" class.off={not made.is_on}>
     <button class="plain" on.click={session.scrub_to(made.date())}>{@title}</button>

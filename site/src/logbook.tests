@@ -171,6 +171,37 @@ test "the journal lists the last made first, and the chart marks the years of th
   expect tab.is_visible("Play") and tab.is_visible("Autumn, year 3")
 }
 
+test "strokes by the keys share a row, with one switch, and Undo takes them one at a time" {
+  set_time_limit(120s)
+  tab = open_for_keys()
+  for key in ["enter", "right", "enter", "shift+down", "j"] { tab.press(key) }
+  bed = "Ferns ×3, autumn, year 2"
+  expect rows(tab) == [bed]
+  for key in ["tab", "tab", "tab", "tab", "space"] { tab.press(key) }
+  expect tab.is_focused("Include {bed}") and not tab.is_checked("Include {bed}")
+  expect marked_years(tab).is_empty()
+  tab.press("ctrl+z")
+  expect tab.is_checked("Include {bed}") and tab.texts(css(".toast")) == ["Switched on {bed}"]
+  tab.press("ctrl+z")
+  expect rows(tab) == ["Ferns ×2, autumn, year 2"] and tab.texts(css(".toast")) == [took_ferns]
+  expect tab.is_focused("Include Ferns ×2, autumn, year 2")
+  tab.press("ctrl+shift+z")
+  expect rows(tab) == [bed]
+}
+
+test "a finger's taps and drags share a row while they touch it" {
+  set_time_limit(480s)
+  tab = open_paused(has_touch: true)
+  for (from, to) in [(300.0, 300.0), (340.0, 420.0), (260.0, 260.0), (520.0, 520.0)] {
+    tab.finger_down(css(canvas), from, 300.0)
+    tab.finger_move(css(canvas), to, 300.0)
+    tab.finger_up()
+  }
+
+  tab.tap("Journal")
+  expect rows(tab) == ["Ferns, autumn, year 2", "Ferns ×3, autumn, year 2"]
+}
+
 test "the winter's buttons follow the switches" {
   set_time_limit(120s)
   tab = open_tab("/")

@@ -4,6 +4,7 @@ import ./rules/change { Change, Changes, Date, DatedDab }
 import ./rules/history { History }
 import ./rules/journal { Act, Journal }
 import ./rules/land { Dab }
+import ./rules/row
 import ./rules/weather { Winter }
 
 // At the usual speed, a year takes a minute and a half.
@@ -96,7 +97,9 @@ pub fn Player.end_stroke(edit self) {
   claim if stroke.is_empty() {
     identical(@journal, old @journal)
   } else {
-    @journal.changes() == old @journal.changes() + [Frozen.of(Change { deed: :stroke(stroke) })]
+    made = Change { deed: :stroke(stroke) }
+    shares_row = row.may_join(old @journal.changes(), made)
+    @journal.changes() == old @journal.changes() + [Frozen.of(Change { ..made, shares_row })]
   }
 
   if @is_drawing() { @journal.add(:stroke(replace(edit @drawing, []))) }
@@ -128,11 +131,7 @@ spec fn Player.plays_as(self, before: Player) -> Bool {
 
 pub fn Player.switch(edit self, place: Size) {
   require place < @journal.changes().size
-  claim @plays_as(old self) and @journal.changes().size == old @journal.changes().size
-  claim every at, before in old @journal.changes() {
-    after = @journal.changes()[at]
-    after.deed == before.deed and (after.is_on == before.is_on) == (at != place)
-  }
+  claim @plays_as(old self) and row.is_switched(@journal.changes(), old @journal.changes(), place)
 
   @journal.switch(place)
   keep_to(edit @history, @journal.changes(), @drawing)

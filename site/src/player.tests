@@ -4,6 +4,7 @@ import ./rules/land { Brush, Terrain }
 import ./rules/tally { Outcome }
 import ./rules/world { World }
 import ./stroke { Stroke }
+import ./wording
 
 test "it plays eight ticks a second, or faster, and shows the animals between ticks" {
   var player = Player.new(1)
@@ -131,9 +132,9 @@ fn tap(edit player: Player, brush: Brush, at: Spot) {
   player.end_stroke()
 }
 
-fn draw_the_wall(edit player: Player) {
-  var stroke = Stroke.new(vec2(5000, 0))
-  stroke.lift_at(vec2(5000, 3600), false)
+fn draw_the_wall(edit player: Player, from: F32 = 0, to: F32 = 3600) {
+  var stroke = Stroke.new(vec2(5000, from))
+  stroke.lift_at(vec2(5000, to), false)
   for at in stroke.take_dabs() { player.paint(Dab { brush: :crags, at }) }
   player.end_stroke()
 }
@@ -294,6 +295,87 @@ test "Start over goes to the opening date, and its Undo and Redo leave the date 
   expect terrain_at(edit player, open_heath) == :water
   _ = player.redo()
   expect player.target() == 950 and player.is_playing and dates(player) == []
+}
+
+// ## Sharing a row
+
+fn titles(player: Player) -> List<Text> {
+  changes = player.journal.changes()
+  row.listed(changes).map(one => wording.title_of(changes[one.last].value, count: one.size()))
+}
+
+fn titles_and_growth(edit player: Player) -> (List<Text>, Int) {
+  (titles(player), shown(edit player).ledger.grown)
+}
+
+fn with_a_bed_of_three() -> Player {
+  var player = paused()
+  for x in [4450, 4850, 5250] { tap(edit player, :ferns, Spot.near(x, 2250)) }
+  player
+}
+
+test "the dabs of a bed share a row, though one touches only the first" {
+  var player = with_a_bed_of_three()
+  expect titles_and_growth(edit player) == (["Ferns ×3, autumn, year 2"], 24_317_096)
+  tap(edit player, :ferns, Spot { x: 4050, y: 2250 })
+  expect titles(player) == ["Ferns ×4, autumn, year 2"]
+}
+
+test "Undo and Redo go through a row one stroke at a time" {
+  var player = with_a_bed_of_three()
+  _ = player.undo()
+  expect titles_and_growth(edit player) == (["Ferns ×2, autumn, year 2"], 24_213_364)
+  _ = player.undo()
+  expect titles_and_growth(edit player) == (["Ferns, autumn, year 2"], 24_103_045)
+  for _ in 0..2 { _ = player.redo() }
+  expect titles_and_growth(edit player) == (["Ferns ×3, autumn, year 2"], 24_317_096)
+}
+
+test "a wall of two strokes has one switch, which one Undo takes back" {
+  set_time_limit(120s)
+  var player = paused()
+  draw_the_wall(edit player, to: 1800)
+  draw_the_wall(edit player, from: 3600, to: 1800)
+  expect titles(player) == ["Crags ×2, autumn, year 2"]
+  walled = world_at(edit player, 1439)
+  expect walled.tallies[1].walkers.starved == 69 and walled.ledger.grown == 26_257_055
+  player.switch(1)
+  free = shown(edit player)
+  expect free.tallies[1].walkers.starved == 0 and free.ledger.grown == 27_334_562
+  _ = player.undo()
+  expect shown(edit player) == walled and titles(player) == ["Crags ×2, autumn, year 2"]
+}
+
+test "crags that are 260 paces apart share a row, and those that are 261 don't" {
+  var player = paused()
+  for y in [1000, 1260, 1521] { tap(edit player, :crags, Spot.near(4850, y)) }
+  expect titles(player) == ["Crags, autumn, year 2", "Crags ×2, autumn, year 2"]
+}
+
+test "another brush, a chosen winter or a new season starts a row" {
+  var player = paused()
+  for brush in [Brush.ferns, :water, :ferns] { tap(edit player, brush, open_heath) }
+  player.choose_winter(:mild)
+  tap(edit player, :ferns, open_heath)
+  ferns = "Ferns, autumn, year 2"
+  below: List<Text> = ["Mild winter, year 2", ferns, "Water, autumn, year 2", ferns]
+  expect titles(player) == [ferns] + below
+  player.scrub_to(1079)
+  tap(edit player, :ferns, open_heath)
+  expect titles(player) == ["Ferns ×2, autumn, year 2"] + below
+  player.scrub_to(1080)
+  tap(edit player, :ferns, open_heath)
+  expect titles(player) == ["Ferns, winter, year 2", "Ferns ×2, autumn, year 2"] + below
+}
+
+test "a stroke on a row that's off is in the world, and keeps a row of its own" {
+  var player = with_a_bed_of_three()
+  player.switch(2)
+  tap(edit player, :ferns, open_heath)
+  rows: List<Text> = ["Ferns, autumn, year 2", "Ferns ×3, autumn, year 2"]
+  expect titles_and_growth(edit player) == (rows, 24_147_658)
+  player.switch(2)
+  expect titles(player) == rows
 }
 
 // ## Against a plain replay

@@ -15,7 +15,14 @@ test "a stroke is named by its brushes and its first dab's date, and a winter by
 }
 
 test "Undo and Redo say which way a switch went" {
-  act = Act.switch(Frozen.of(Change { deed: :winter(1440, :bitter), is_on: false }))
+  act = Act.switch(Frozen.of(Change { deed: :winter(1440, :bitter), is_on: false }), 1)
   expect undone(act) == "Switched on Bitter winter, year 3"
   expect redone(act) == "Switched off Bitter winter, year 3"
+}
+
+test "a row of several strokes counts them, and so does what's said of its switch" {
+  made = stroke_of([(1004, :ferns)])
+  expect title_of(made, count: 3) == "Ferns ×3, autumn, year 2"
+  expect undone(:switch(Frozen.of(made), 2)) == "Switched off Ferns ×2, autumn, year 2"
+  expect redone(:switch(Frozen.of(made), 2)) == "Switched on Ferns ×2, autumn, year 2"
 }

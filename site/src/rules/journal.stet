@@ -1,9 +1,11 @@
 // The viewer's changes, with their switches, and Undo and Redo.
 import extra/undo
 import ./change { Change, Changes, Deed }
+import ./row
 
-// Something that Undo can take back. A switch has its change as the switch left it.
-pub type Act = make(Frozen<Change>) | switch(Frozen<Change>) | start_over
+// Something that Undo can take back. A switch has its row's last change, as the switch left it,
+// and the row's size.
+pub type Act = make(Frozen<Change>) | switch(Frozen<Change>, count: Int) | start_over
 
 // `last_act` is what led to these changes, if it was done on this page.
 data Version { changes: Changes, last_act: Act? = none }
@@ -30,24 +32,29 @@ pub fn Journal.can_redo(self) -> Bool { @others.can_redo() }
 // ## Doing
 
 pub fn Journal.add(edit self, take deed: Deed) {
-  claim @changes() == old @changes() + [Frozen.of(Change { deed })] and not @can_redo()
+  spec joins = row.may_join(old @changes(), Change { deed: old deed })
+  claim @changes() == old @changes() + [Frozen.of(Change { deed, shares_row: joins })]
+  claim not @can_redo()
 
-  made = Frozen.of(Change { deed })
+  made = Frozen.of(Change { deed, shares_row: row.may_join(@changes(), Change { deed }) })
   @go_on(@changes() + [made], :make(made))
 }
 
-// The change keeps its place, which is counted from the first made.
+// Switches the whole row that has a place, which is counted from the first made. Each change keeps
+// its place.
 pub fn Journal.switch(edit self, place: Size) {
   require place < @changes().size
-  claim @changes().size == old @changes().size and not @can_redo()
-  claim every at, before in old @changes() {
-    @changes()[at].deed == before.deed and (@changes()[at].is_on == before.is_on) == (at != place)
-  }
+  claim row.is_switched(@changes(), old @changes(), place) and not @can_redo()
 
   var changes = copy @version.changes
-  switched = Frozen.of(Change { ..changes[place].value, is_on: not changes[place].is_on })
-  changes[place] = switched
-  @go_on(changes, :switch(switched))
+  switched = row.around(changes, place)
+  for at in switched.first..=switched.last {
+    var made = copy changes[at].value
+    made.is_on = not made.is_on
+    changes[at] = Frozen.of(made)
+  }
+
+  @go_on(changes, :switch(changes[switched.last], switched.size()))
 }
 
 pub fn Journal.start_over(edit self) {

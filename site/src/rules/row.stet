@@ -30,6 +30,18 @@ pub fn listed(changes: [Frozen<Change>]) -> List<Row> {
   rows
 }
 
+// Whether the changes at two places are in one row.
+pub spec fn are_together(changes: [Frozen<Change>], one: Int, other: Int) -> Bool {
+  every at in min(one, other) + 1..=max(one, other) { changes[at].shares_row }
+}
+
+// Whether all that differs is the switch of each change in the row that has a place.
+pub spec fn is_switched(after: [Frozen<Change>], before: [Frozen<Change>], place: Int) -> Bool {
+  after.size == before.size and every at, made in before {
+    after[at].value == Change { ..made.value, is_on: made.is_on != are_together(before, at, place) }
+  }
+}
+
 // ## Who may share one
 
 // Whether a change that's put on top of these may share the row that's there.
