@@ -1,5 +1,6 @@
 // Keeps the journal in the browser's storage, which all of its tabs share.
 import ./rules/change { Change, Changes }
+import ./rules/row
 import ./rules/saved
 
 pub const key = "journal"
@@ -21,7 +22,7 @@ pub fn news(shown: [Frozen<Change>]) -> Changes? {
   if text == @stored_text { return none }
   @stored_text = text
   found: Changes? = if text is some(written) { saved.read(written) } else { some([]) }
-  changes = found else {
+  if found is not some(changes) or not row.are_sound(changes) {
     @trouble = :unreadable
     return none
   }
@@ -29,7 +30,7 @@ pub fn news(shown: [Frozen<Change>]) -> Changes? {
   unsaved = change.made_since(@stored, shown)
   @trouble = if unsaved.is_empty() { none } else { :unsaved }
   @stored = changes
-  changes + unsaved
+  row.stacked(changes, unsaved)
 }
 
 pub fn save(take changes: Changes) {

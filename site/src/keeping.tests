@@ -213,10 +213,27 @@ test "a tab that follows the other keeps the changes that it couldn't save" {
   expect rows(other) == ["Ferns ×2, autumn, year 2"] and alerts(one).is_empty()
 }
 
+test "an unsaved stroke leaves its row if the other tab's change comes between them" {
+  set_time_limit(120s)
+  (one, other) = (open_journal(), open_journal())
+  plant(one)
+  one.set_storage_full(true)
+  for _ in 0..2 { plant(one) }
+  expect rows(one) == ["Ferns ×3, autumn, year 2"]
+  one.set_storage_full(false)
+  other.click("mild")
+  expect rows(one) == ["Ferns ×2, autumn, year 2", mild, ferns]
+}
+
 test "a journal that can't be read is said to be so, and the world opens untouched" {
   set_time_limit(120s)
   tab = open_blank_tab()
-  tab.store(:local, key, each("", "\{\"changes\":[\{\"deed\":\{\"winter\":[1100,\"mild\"]}},7]}"))
+  damaged = each(
+    "",
+    `{"changes":[{"deed":{"winter":[1100,"mild"]}},7]}`,
+    `{"changes":[{"deed":{"winter":[1100,"mild"]},"shares_row":true}]}`,
+  )
+  tab.store(:local, key, damaged)
   tab.visit("/")
   tab.click("Journal")
   expect alerts(tab) == [unreadable] and rows(tab).is_empty() and tab.is_visible("Pause")

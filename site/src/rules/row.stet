@@ -1,6 +1,6 @@
 // The journal's rows. The strokes of one bed or wall share a row, and any other change has its own.
 import ./calendar { ticks_per_season }
-import ./change { Change, DatedDab }
+import ./change { Change, Changes, DatedDab }
 import ./land { Brush, Dab }
 
 // The places of a row's changes, which are counted from the first made.
@@ -55,6 +55,28 @@ pub fn may_join(changes: [Frozen<Change>], made: Change) -> Bool {
   }
 
   false
+}
+
+// Puts changes from another journal on top of these. The row below them is then another, so each
+// goes on sharing only if it still may.
+pub fn stacked(take changes: Changes, moved: [Frozen<Change>]) -> Changes {
+  for made in moved {
+    shares_row = made.shares_row and may_join(changes, made.value)
+    changes.push(Frozen.of(Change { ..made.value, shares_row }))
+  }
+
+  changes
+}
+
+// Whether one name and one switch can stand for each row.
+pub fn are_sound(changes: [Frozen<Change>]) -> Bool {
+  for at, made in changes {
+    if made.shares_row and (at == 0 or not are_alike(changes[at - 1].value, made.value)) {
+      return false
+    }
+  }
+
+  true
 }
 
 // Whether one name and one switch can stand for both.

@@ -70,3 +70,25 @@ test "strokes share a row within one season of one year, by the date of each one
 test "a stroke doesn't join a row that's switched off" {
   expect joins([bed], bed) and not joins([Change { ..bed, is_on: false }], bed)
 }
+
+test "a stroke that's moved onto another journal shares a row only if it did, and still may" {
+  (left, right) = (stroke_of(:ferns, [(4450, 2250)]), stroke_of(:ferns, [(5250, 2250)]))
+  moved = frozen([sharing(left), sharing(right), right])
+  expect stacked(frozen([bed]), moved) == frozen([bed, sharing(left), sharing(right), right])
+
+  // Without the bed between them, the two don't touch.
+  below: List<Change> =
+    each([], [Change { ..bed, is_on: false }], [bed, stroke_of(:ferns, [(0, 0)])])
+  expect stacked(frozen(below), moved) == frozen(below + [left, right, right])
+}
+
+test "a row isn't sound if it has no start, or two brushes, seasons or switches" {
+  expect are_sound(frozen([bed, sharing(bed)])) and not are_sound(frozen([sharing(bed)]))
+  odd = each(
+    stroke_of(:water, [(4850, 2250)]),
+    stroke_of(:ferns, [(4850, 2250)], date: 1080),
+    Change { ..bed, is_on: false },
+    Change { deed: :winter(1004, :mild) },
+  )
+  expect are_sound(frozen([bed, odd])) and not are_sound(frozen([bed, sharing(odd)]))
+}
