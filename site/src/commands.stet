@@ -76,6 +76,10 @@ pub view Help() {
       "takes back your last change, switch or Start over, and Redo puts it back. The journal is "
       "kept in this browser."
     </p>
+    <p>
+      "Strokes that touch share a row and its switch, if you make them one after another with one "
+      "brush in one season. Undo still takes them back one at a time."
+    </p>
     <shortcuts.Sheet commands={commands}/>
     <button class="primary" on.click={@shows_help = false}>"Back to the forest"</button>
   </Dialog>

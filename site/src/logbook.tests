@@ -328,7 +328,7 @@ test "the help tells of the journal, and lists its keys" {
   set_time_limit(120s)
   tab = open_tab("/")
   tab.click("Help")
-  for words in ["switch it off", "Start over", "kept in this browser", "Show all"] {
+  for words in ["switch it off", "Start over", "kept in this browser", "share a row", "Show all"] {
     expect tab.has_text(css(".help"), words)
   }
 
