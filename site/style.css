@@ -26,7 +26,8 @@ canvas:focus-visible { outline-offset: -3px; }
 
 .title { position: absolute; top: 12px; left: 18px; right: 18px; color: white; pointer-events: none; text-shadow: 0 1px 3px #000c, 0 0 14px #0009; }
 .title h1 { margin: 0; font: 400 clamp(20px, 2.3vw, 34px)/1.2 var(--font-heading); letter-spacing: 0.02em; }
-.story { max-width: 46em; }
+/* The caption wraps short of the winter's buttons, which are about 19em wide. */
+.story { max-width: min(46em, 100% - 21em); }
 .winter { position: absolute; top: 12px; right: 14px; display: flex; align-items: center; gap: 8px; padding: 3px 3px 3px 10px; border-radius: 10px; color: white; background: var(--glass); }
 .compass { position: absolute; bottom: 6px; font-size: 11px; letter-spacing: 0.06em; color: white; pointer-events: none; text-shadow: 0 0 4px black, 0 1px 2px black; }
 .south { left: 16px; }
@@ -169,7 +170,7 @@ main .segmented [aria-pressed="true"] { background: #33446f; color: white; }
   .winter svg { display: none; }
   .winter button { padding-inline: 6px; }
   .title { left: 10px; }
-  .story { margin-top: 10px; }
+  .story { max-width: 46em; margin-top: 14px; }
   .panels { inset: 54px 8px 52px; }
 }
 

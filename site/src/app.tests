@@ -683,6 +683,21 @@ test "on a phone that's held sideways, an animal's card leaves the slider and th
   expect not card.overlaps(tab.bounding_box("Zoom out"))
 }
 
+test "the caption is all in the picture and clear of the winter's buttons, on a sideways phone too" {
+  set_time_limit(480s)
+  tab = open_at(450, has_touch: each(true, false))
+  expect tab.texts(css(".story"))
+    == ["102 huddle under the southern lights, and 93 have reached the sunlit pasture."]
+  for (width, height) in [(844, 390), (800, 390), (667, 375), (701, 360), (390, 800), (1024, 768)] {
+    tab.resize(width, height)
+    (story, picture) = (tab.bounding_box(css(".story")), tab.bounding_box(css(canvas)))
+    expect story.x + story.width <= picture.width and story.y + story.height <= picture.height
+    expect not tab.overflows_horizontally(css(".story"))
+    expect not tab.bounding_boxes(css(".winter, .stage button, .hint"))
+      .any(box => box.overlaps(story))
+  }
+}
+
 // The widths include those just past each change of layout.
 test "in any window, every control and an open card are on the screen, and none covers another" {
   set_time_limit(480s)
