@@ -1,6 +1,7 @@
 // The journal's rows. The strokes of one bed or wall share a row, and any other change has its own.
 import ./calendar { ticks_per_season }
 import ./change { Change, Changes, DatedDab }
+import ./grid { Spot }
 import ./land { Brush, Dab }
 
 // The places of a row's changes, which are counted from the first made.
@@ -47,14 +48,8 @@ pub spec fn is_switched(after: [Frozen<Change>], before: [Frozen<Change>], place
 // Whether a change that's put on top of these may share the row that's there.
 pub fn may_join(changes: [Frozen<Change>], made: Change) -> Bool {
   top = changes.last() else return false
-  if not are_alike(top.value, made) { return false }
-
-  // A stroke is likeliest to touch those just before it.
-  for earlier in reverse changes[around(changes, changes.size - 1).first..] {
-    if touches(dabs_of(made), dabs_of(earlier.value)) { return true }
-  }
-
-  false
+  are_alike(top.value, made)
+    and touches_any(dabs_of(made), changes[around(changes, changes.size - 1).first..])
 }
 
 // Puts changes from another journal on top of these. The row below them is then another, so each
@@ -97,8 +92,25 @@ fn only_brush(made: Change) -> Brush? {
   if dabs.all(one => one.dab.brush == brush) { brush } else { none }
 }
 
-fn touches(stroke: [DatedDab], earlier: [DatedDab]) -> Bool {
-  stroke.any(one => earlier.any(other => are_in_touch(one.dab, other.dab)))
+// A row may have thousands of dabs, so only those in a box around the stroke are tried.
+fn touches_any(stroke: [DatedDab], row: [Frozen<Change>]) -> Bool {
+  (left, right) = span_of(stroke, at => at.x) else return false
+  (back, front) = span_of(stroke, at => at.y) else return false
+
+  // A stroke is likeliest to touch those just before it.
+  row.reversed().any(earlier => dabs_of(earlier.value).any(other => {
+    at = other.dab.at
+    left <= at.x <= right
+      and back <= at.y <= front
+      and stroke.any(one => are_in_touch(one.dab, other.dab))
+  }))
+}
+
+// How far a stroke can touch, each way along one axis.
+fn span_of(stroke: [DatedDab], axis: fn(Spot) -> Int) -> (Int, Int)? {
+  low = try stroke.map(one => axis(one.dab.at) - 2 * one.dab.brush.radius).min()
+  high = try stroke.map(one => axis(one.dab.at) + 2 * one.dab.brush.radius).max()
+  (low, high)
 }
 
 // `distance_to` is only an estimate, and would let in a dab that's a little too far on the slant.

@@ -1,5 +1,4 @@
 import ./change { Date }
-import ./grid { Spot }
 
 fn stroke_of(brush: Brush, places: [(Int, Int)], date: Date = 1004) -> Change {
   dabs = places.map(((x, y)) => DatedDab { date, dab: Dab { brush, at: Spot.near(x, y) } })
@@ -91,4 +90,12 @@ test "a row isn't sound if it has no start, or two brushes, seasons or switches"
     Change { deed: :winter(1004, :mild) },
   )
   expect are_sound(frozen([bed, odd])) and not are_sound(frozen([bed, sharing(odd)]))
+}
+
+test "a long stroke is tried against a row of a thousand walls" {
+  wall = stroke_of(:crags, List.filled_by(60, k => (5000, k * 60)))
+  walls = [wall] + List.filled(999, sharing(wall))
+  for (x, is_near) in [(4739, false), (4740, true)] {
+    expect joins(walls, stroke_of(:crags, List.filled_by(1000, k => (x, k * 3)))) == is_near
+  }
 }
