@@ -165,6 +165,7 @@ pub fn Player.start_over(edit self) {
 
 // Takes up a journal that was written elsewhere, which leaves nothing to undo or redo.
 pub fn Player.take_up(edit self, take changes: Changes) {
+  require row.are_sound(changes)
   claim @plays_as(old self) and @journal.changes() == changes
   claim not @journal.can_undo() and not @journal.can_redo()
 
@@ -182,12 +183,13 @@ fn keep_to(edit past: History, changes: [Frozen<Change>], drawing: [DatedDab]) {
 // ## Rules about several calls
 
 // Two pages that have the same changes on show the same world at any date, whatever else was made,
-// undone, switched off or played on either. So does one page at two times.
+// undone, switched off or played on either, and whichever share rows. So does one page at two
+// times.
 pub proof fn only_what_is_on_counts(one: Player, other: Player, tick: Size) {
   require not one.is_drawing() and not other.is_drawing()
   require one.history.script.seed == other.history.script.seed
-  require one.journal.changes().filter(made => made.is_on)
-    == other.journal.changes().filter(made => made.is_on)
+  require one.journal.changes().filter(made => made.is_on).map(made => made.deed)
+    == other.journal.changes().filter(made => made.is_on).map(made => made.deed)
   claim identical(
     history.world_of(one.history.script, tick),
     history.world_of(other.history.script, tick),
@@ -195,6 +197,10 @@ pub proof fn only_what_is_on_counts(one: Player, other: Player, tick: Size) {
 
   change.off_leaves_no_trace(one.journal.changes())
   change.off_leaves_no_trace(other.journal.changes())
+  change.rows_leave_no_trace(
+    one.journal.changes().filter(made => made.is_on),
+    other.journal.changes().filter(made => made.is_on),
+  )
   history.future_leaves_past_alone(one.history.script, other.history.script, tick)
 }
 
@@ -236,6 +242,11 @@ pub fn undo_or_switching_again_takes_back_a_switch(
 
   var after = copy player
   after.switch(place)
+  prove every at in 0..player.journal.changes().size {
+    row.are_together(after.journal.changes(), at, place)
+      == row.are_together(player.journal.changes(), at, place)
+  }
+
   if by_undo { _ = after.undo() } else { after.switch(place) }
   after.journal.changes() == player.journal.changes()
 }

@@ -133,3 +133,18 @@ pub proof fn off_leaves_no_trace(changes: [Frozen<Change>]) {
 
   if changes.size > 0 { off_leaves_no_trace(changes[..changes.size - 1]) }
 }
+
+// It makes no difference which of them share rows.
+pub proof fn rows_leave_no_trace(one: [Frozen<Change>], other: [Frozen<Change>]) {
+  require one.size == other.size
+  require every at, made in one {
+    made.deed == other[at].deed and made.is_on == other[at].is_on
+  }
+
+  claim every tick: Int { dabs_at(one, tick) == dabs_at(other, tick) }
+  claim every year: Int { winter_chosen(one, year) == winter_chosen(other, year) }
+
+  if one.size > 0 {
+    rows_leave_no_trace(one[..one.size - 1], other[..other.size - 1])
+  }
+}

@@ -8,7 +8,8 @@ import ./row
 pub type Act = make(Frozen<Change>) | switch(Frozen<Change>, count: Int) | start_over
 
 // `last_act` is what led to these changes, if it was done on this page.
-data Version { changes: Changes, last_act: Act? = none }
+type Version { changes: Changes, last_act: Act? = none }
+  claim row.are_sound(@changes)
 
 // Undo goes back as far as the page's opening, so this is only the most that a list can hold.
 const most_steps = 1 << 48
@@ -18,6 +19,7 @@ pub type Journal { version: Version, others: undo.History<Version> }
 
 // It has nothing to undo or redo.
 pub fn Journal.new(take changes: Changes) -> Journal {
+  require row.are_sound(changes)
   claim result.changes() == changes and not result.can_undo() and not result.can_redo()
 
   Journal { version: Version { changes }, others: undo.History<Version>.new(max_steps: most_steps) }
@@ -35,6 +37,9 @@ pub fn Journal.add(edit self, take deed: Deed) {
   spec joins = row.may_join(old @changes(), Change { deed: old deed })
   claim @changes() == old @changes() + [Frozen.of(Change { deed, shares_row: joins })]
   claim not @can_redo()
+  claim if @changes()[old @changes().size].shares_row {
+    row.touches_top_row(old @changes(), Change { deed })
+  }
 
   made = Frozen.of(Change { deed, shares_row: row.may_join(@changes(), Change { deed }) })
   @go_on(@changes() + [made], :make(made))
@@ -46,15 +51,8 @@ pub fn Journal.switch(edit self, place: Size) {
   require place < @changes().size
   claim row.is_switched(@changes(), old @changes(), place) and not @can_redo()
 
-  var changes = copy @version.changes
-  switched = row.around(changes, place)
-  for at in switched.first..=switched.last {
-    var made = copy changes[at].value
-    made.is_on = not made.is_on
-    changes[at] = Frozen.of(made)
-  }
-
-  @go_on(changes, :switch(changes[switched.last], switched.size()))
+  (changes, flipped) = (row.switched(@changes(), place), row.around(@changes(), place))
+  @go_on(changes, :switch(changes[flipped.last], flipped.size()))
 }
 
 pub fn Journal.start_over(edit self) {
@@ -65,6 +63,8 @@ pub fn Journal.start_over(edit self) {
 }
 
 fn Journal.go_on(edit self, take changes: Changes, take act: Act) {
+  proved require row.are_sound(changes)
+
   @others.record(replace(edit @version, Version { changes, last_act: act }))
 }
 
