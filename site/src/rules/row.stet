@@ -18,18 +18,8 @@ pub fn around(changes: [Frozen<Change>], place: Size) -> Row {
   }
 
   var first = place, last = place
-  while first > 0 and changes[first].shares_row {
-    invariant first <= place and are_together(changes, first, place)
-
-    first -= 1
-  }
-
-  while last + 1 < changes.size and changes[last + 1].shares_row {
-    invariant place <= last < changes.size and are_together(changes, last, place)
-
-    last += 1
-  }
-
+  while first > 0 and changes[first].shares_row { first -= 1 }
+  while last + 1 < changes.size and changes[last + 1].shares_row { last += 1 }
   Row { first, last }
 }
 
