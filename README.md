@@ -55,13 +55,13 @@ It's also proved that each tick hands that function the animal's own fat, size a
 
 **The world is made of the changes that are on.** A change is one stroke, or one choice of a different winter. It's proved that the history always has just the dabs of the strokes that are on, each on its own tick and in their order, and then those of a stroke that's being drawn. Of a year's chosen winters that are on, it has the last made. So it's proved that any two journals with the same changes on give the same world at every date, and one that's off or undone leaves no trace. Energy balances in all of those worlds. Where the pointer and the keys end a stroke is only tested, as are the list's words and order, the chart's marks, and that the picture, figures and card follow.
 
-**One bed has one row.** A stroke shares the row at the top of the list when both use the same brush and no other, they're dated in the same season of the same year, and the stroke touches the row. That is, one of its dabs is within twice the brush's reach of a dab of any stroke in the row. A stroke that doesn't touch that row never joins it, and chosen winters never share one. A row counts its strokes, has the date of the last made, and has one switch for them all. Sharing a row changes nothing in the world.
+**One bed has one row.** A stroke shares the row at the top of the list when both use the same brush and no other, they're dated in the same season of the same year, and the stroke touches the row. That is, one of its dabs is within twice the brush's reach of a dab of any stroke in the row. A row counts its strokes, has the date of the last made, and has one switch for them all. It's proved that a stroke which doesn't touch the top row never joins it, that chosen winters never share one, and that a row's strokes always have one brush, one season and year, and are all on or all off. It's also proved that sharing a row changes nothing in the world. That a stroke does join whenever it may is only tested, as are the list's rows, counts and dates.
 
-**What's taken back can be put back.** It's proved that Undo straight after a stroke, a winter, a switch or Start over gives back the journal as it was. So does Undo and then Redo, or a switch off and on again. It's also proved that a switch alters only its own change, that anything new ends Redo, that Undo, Redo and the switches leave the date and the play alone, and that Undo and Redo do nothing once a stroke has its first dab. That they also wait between the press and that dab, that Undo goes on back to the page's opening, and that the view stays, is only tested.
+**What's taken back can be put back.** It's proved that Undo straight after a stroke, a winter, a switch or Start over gives back the journal as it was. So does Undo and then Redo, or a switch off and on again. It's also proved that a switch flips all of its own row and alters nothing else, that anything new ends Redo, that Undo, Redo and the switches leave the date and the play alone, and that Undo and Redo do nothing once a stroke has its first dab. That they also wait between the press and that dab, that Undo goes on back to the page's opening, and that the view stays, is only tested.
 
-**The journal is kept.** It's proved that a journal reads back as it was written, and that taking one up leaves nothing to undo or redo. The rest is only tested. A reload gives the same journal and world, paused at the date of the change at the top of the list. When another tab alters the journal, this one follows. If it can't be saved, the page says so and loses nothing. If it can't be read, the page says so and opens an untouched world.
+**The journal is kept.** It's proved that a journal reads back as it was written, rows and all, and that taking one up leaves nothing to undo or redo. The rest is only tested. A reload gives the same journal and world, paused at the date of the change at the top of the list. When another tab alters the journal, this one follows. If it can't be saved, the page says so and loses nothing. If it can't be read, the page says so and opens an untouched world.
 
-Nothing about the drawing is proved. site/src/app.tests opens the page on a software GPU, and looks in the picture for the animals, plants, crags, water, roads, refuges, bones, snow and sky. It's also only tested that a touch picks the dinosaur that's seen there, that the card keeps to that animal when the past changes, that the keys do what the pointer does, that a phone can show the whole land, and that no control covers another. That the scrubber's thumb clears the seasons' names was only looked at. It hasn't been run on a real GPU.
+Nothing about the drawing is proved. site/src/app.tests opens the page on a software GPU, and looks in the picture for the animals, plants, crags, water, roads, refuges, bones, snow and sky. It's also only tested that a touch picks the dinosaur that's seen there, that the card keeps to that animal when the past changes, that the keys do what the pointer does, that a phone can show the whole land, that no control covers another, and that the winter's buttons leave the caption clear. That the scrubber's thumb clears the seasons' names was only looked at. It hasn't been run on a real GPU.
 
 ## Where the brief was silent
 
@@ -82,6 +82,7 @@ Nothing about the drawing is proved. site/src/app.tests opens the page on a soft
 - The rows of a journal that was saved before they could be shared stay apart, though a new stroke may join the top one.
 - Start over leaves the film playing if it was. On an empty journal it only goes to the opening date, and isn't a step to undo.
 - If another tab alters the journal while this one has changes that it couldn't save, this one follows and keeps those on top. Such a stroke goes on sharing a row only if it still may. Switches, Undos and a Start over that it couldn't save give way to the other tab's journal.
+- A saved row with two brushes, seasons or switches makes the journal unreadable. Whether a saved row's strokes touch isn't checked again.
 - A saved journal that can't be read is replaced at the next change or Start over. If it's damaged while the page is open, the page says so and keeps its own.
 - An upright phone opens on the forest. Zooming out from there narrows the land until all of it shows.
 - A kind that falls below six is joined in summer by strays from the north.
@@ -93,7 +94,7 @@ Nothing about the drawing is proved. site/src/app.tests opens the page on a soft
 
 It's all in site/src.
 
-- **rules/** is the world, in whole numbers. Start with world.stet, and then choice.stet, energy.stet and history.stet. change.stet and journal.stet have the viewer's changes, and saved.stet their form in storage.
+- **rules/** is the world, in whole numbers. Start with world.stet, and then choice.stet, energy.stet and history.stet. change.stet and journal.stet have the viewer's changes, row.stet their rows, and saved.stet their form in storage.
 - **scene/** draws it. Start with picture.stet. There are no images or meshes, since each shape is cut out of a quad by its shader.
 - The rest is the page. session.stet has its state, stage.stet the frame loop, and app.stet the layout. hand.stet takes the pointer, and aim.stet the keys. player.stet keeps the history in step with the journal, logbook.stet shows the journal, and keeping.stet stores it.
 
