@@ -5,7 +5,7 @@ A polar forest slips into months of night. Each autumn, each of its plant eaters
 - **Paint** fern beds, raise crags, flood the way, or clear it again.
 - **Scrub** through the seasons, or jump to any year. Painting the past changes all that follows.
 - **Choose the winter:** mild, ordinary or bitter. The year is lived again to show what would have happened.
-- **Take it back.** The journal lists your changes, with a switch for each row, and is kept in this browser. The strokes of one bed or wall share a row. Undo and Redo go a stroke at a time, back as far as the page's opening.
+- **Take it back.** The journal lists your changes, with a switch for each row, and is kept in this browser. The strokes of one bed or wall share a row. Undo and Redo go a stroke at a time, back as far as the page's opening or another tab's last change.
 - **Watch** one dinosaur, to follow it and see what it's weighing. Scroll or pinch to zoom, and press `?` for the keys.
 - **With only a keyboard,** Tab to the land and aim with the arrows. Enter uses the tool there, and Shift with an arrow draws.
 
@@ -17,51 +17,101 @@ It's written in Stet, and needs a browser that has WebGPU.
 
 ## The rules
 
-Every proof is about a tick that finishes without a panic. That none panics is only tested, on generated painting and winters. Indexes, sums and the sizes of the land's lists are checked at run time wherever they aren't proved.
+A *tick* is half a day, and a *cell* is a square of land 100 paces across. A *dab* is one touch of a brush, and a *stroke* is the dabs from a press to its lift.
 
-**Energy balances.** It's proved that the energy in ferns, in fat and spent as effort always adds up to all that has grown. Grazing, hatching, dying and a stray's arrival only move it, and effort takes from an animal's fat exactly what it adds to the total spent. The first ferns, and those that the viewer plants, count as growth. How fast ferns grow and how much an animal eats are only tested.
+Three gaps apply to all of the rules:
+- The proofs are about the world and the journal. That the page hands them the right clicks, keys and dates, and shows the right picture, figures, list and card, is only tested.
+- They hold when nothing panics. That no tick panics is only tested, on generated painting and winters. Indexes and sums that aren't proved safe are checked at run time.
+- A step's length, a neighbor's distance and a brush's reach are estimates, which are tested to be within a twentieth.
 
-**Every step is paid for in fat,** whether the animal is traveling or foraging. It's proved that in each tick, every animal that survives it has paid for living and for the paces that it moved, at no less than a road's price. Outside summer, when it may also pay for a yolk, it's proved to pay for nothing else but the cold and its growing. The price is proved to be above nothing for three paces or more, while a shuffle of one or two can round down to nothing. The prices themselves are only tested: a road takes off up to three tenths, and wading costs five times as much.
+### The world
 
-**Cold costs fat, and company takes off up to half of that.** An animal feels all of the weather's cold in full night, less in twilight and none in full day. Its companions are the others in its cell and the eight around it, as the tick begins. It's proved that each tick charges every survivor for that cold with just those companions, and that a cold of 10 or more out of 100 always costs something. It's also proved that any company lowers that cost, that five companions halve it, rounding down, and that no crowd saves more. How much it costs is only tested.
+**Energy balances.** The energy in ferns, in fat and spent as effort always adds up to all that has grown.
+- Proved: that sum. Grazing, hatching, dying and a stray's arrival add no energy, and effort takes from an animal's fat just what it adds to the total spent. The first ferns, and those that you plant, count as growth.
+- Only tested: how fast ferns grow, and how much an animal eats.
 
-**Ferns don't grow in the dark.** It's proved that in any tick, a cell in full night gains no ferns, unless an animal dies on it and leaves its fat there. A bed that's planted by night still comes half grown. Where and when it's night is only tested, as is that ferns do grow in the light.
+**Every step is paid for in fat,** whether the animal is traveling or foraging.
+- Proved: each animal that survives a tick has paid for living and for the paces that it moved, at no less than a road's price. Three paces or more always cost something, though one or two may be free. Outside summer, when it may nest, it pays for nothing else but the cold and its growing.
+- Only tested: the prices. A road takes off up to three tenths, and wading costs five times as much.
 
-**Each animal keeps its own fat.** It's proved that there's one account for each living animal, and that no id is shared or used again. An animal feeds, walks and grows on its own account alone, and gains a mouthful in a tick at most. The exception is a stray or one of the first animals, which arrives with no fat and takes its first from the ferns within 250 paces. A death leaves each survivor just the fat that it had, and a hatchling's fat all comes from its own parent. When an animal nests or dies of old age is only tested.
+**Cold costs fat, and company takes off up to half of that.** An animal feels all of the cold in full night, less in twilight and none in full day. Its companions are the others in its cell and the eight around it, as the tick begins.
+- Proved: each tick charges every survivor for the cold that it feels, with just those companions. Feeling 10 or more out of 100 always costs something. Any company lowers the cost, five companions halve it, and no crowd saves more.
+- Only tested: how much it costs.
 
-**An animal decides from what it knows.** The choice is a function of its fat, its size, its last winter and its neighbors. These are proved of that function:
-- An animal with under a quarter of its fat stays. Any other walks just when its four reasons add up in favor.
-- More fat or a larger body counts for walking, and never turns a walker into a stayer.
-- A bad winter counts against what the animal did then, and a good one counts for it.
-- Each of the first four neighbors to leave counts for walking. After that, further departures never turn a stayer into a walker.
+**Ferns don't grow in the dark,** though a bed that you plant by night still comes half grown.
+- Proved: a cell in full night gains no ferns in a tick, unless an animal dies on it and leaves its fat there.
+- Only tested: where and when it's night, and that ferns do grow in the light.
 
-It's also proved that each tick hands that function the animal's own fat, size and memory, and as many neighbors as are within 700 paces, and that the answer becomes its plan. The count of those who are leaving is proved right for the herd that it's given, and it's only tested that a tick gives it the right one. The distance is an estimate, which is tested to be within a twentieth.
+**Each animal keeps its own fat.** A stray, or one of the first animals, arrives with none, and takes its first meal from the ferns within 250 paces.
+- Proved: each living animal has its own fat, and an id that's never shared or used again. It feeds, walks and grows on that fat alone, and after its first meal it gains at most a mouthful in a tick. A death leaves the others' fat as it was, and a hatchling's all comes from its own parent.
+- Only tested: when an animal nests, or dies of old age.
 
-**Nobody knows the coming weather.** It's proved that all of a year's choices are made in its autumn, and that choosing another winter for that year or a later one changes nothing in the world until they're all made. That a choice ignores even the weather of its own day is only tested.
+**An animal decides from what it knows:** its fat, its size, its last winter and its neighbors within 700 paces.
+- Proved: it's given its own fat, size and memory, and the right number of neighbors, and what it chooses becomes its plan. It chooses like this:
+  - With under a quarter of its fat, it stays. Otherwise it walks just when its four reasons add up in favor.
+  - More fat or a larger body counts for walking, and never turns a walker into a stayer.
+  - A bad winter counts against what it did then, and a good one counts for it.
+  - Each of the first four neighbors to leave counts for walking. Further departures never turn a stayer into a walker.
+- Only tested: that it's told rightly how many of those neighbors are leaving.
 
-**A plan lasts until the new year, and is then remembered.** It's proved that every animal has a plan from its moment in autumn until the new year, and that the plan doesn't change. It then remembers that plan, and how lean it was at its leanest since choosing. Nothing else changes a memory, and a hatchling or a stray starts with none. That a walker really sets out, arrives and turns for home is only tested, as is turning fat into a percentage.
+**Nobody knows the coming weather.**
+- Proved: all of a year's choices are made in its autumn. Choosing another winter for that year, or a later one, changes nothing until they're all made.
+- Only tested: that a choice ignores even the weather of its own day.
 
-**The past is the same on every return.** The seed, the chosen winters and the viewer's painting define one world for each tick. It's proved that the history gives exactly that world, however it was played or scrubbed to get there, and that a jump which is taken a few steps at a time gains ground with each, by a tick or by some of a tick's dabs. The chart of the years is proved to be that of the furthest world that's been lived, and to lose nothing by scrubbing. It's also proved that a dab lands on the date that's shown, even while the world is still catching up with it, that it changes no earlier tick, and that neither painting nor choosing a winter loses any other dab or winter. That the definition matches a plain replay, that the slider asks for the right tick, and that the picture is then the same, is only tested. Wind, snowflakes, pterosaurs and the southern lights follow the clock, and don't rewind.
+**A plan lasts until the new year, and is then remembered.**
+- Proved: every animal keeps one plan from its moment in autumn until the new year. It then remembers that plan, and how lean it got after choosing. Nothing else changes a memory, and a hatchling or a stray starts with none.
+- Only tested: that a walker really sets out, arrives and turns for home, and that fat is rightly turned into a percentage.
 
-**Nobody crosses a wall of crags.** It's proved that a tick moves an animal by one step at most, which is shorter than a cell and never leads from open ground or water onto a crag. Such a step can't leave a pen of any shape, even if its wall is one cell thick and touches only at the corners. Painting moves nobody, a hatchling starts where an older animal stands, and a stray comes in at the northern edge. An animal that has a crag raised under it can only move toward the nearest cell that isn't one. That it does get down, on the side of a wall that it was nearer to, is only tested, as is that the first animals start on open ground.
+**The past is the same on every return.** Wind, snowflakes, pterosaurs and the southern lights follow the clock, and don't rewind.
+- Proved: the seed, the chosen winters and your painting define one world for each tick, and you get exactly that world, however you play or scrub to it. A long jump ahead keeps gaining ground. The chart's counts are those of the furthest date that's been lived, and scrubbing loses none of them.
+- Only tested: that this world matches a plain replay, and that the chart counts rightly who walked, stayed and starved.
 
-**A stroke paints its path on the land.** The path is straight from each of the pointer's positions to the next. Every cell of the land that it passes over is painted, right up to the horizon and the other edges, at any speed or zoom. No cell is painted beyond the brush's reach from that path, however sharply it turns or wavers, though dabs are rounded to whole paces and so may be up to three off it. The part in the sky or beyond an edge paints nothing, and neither does a pinch or Watch. It's proved that a dab paints every cell in its brush's reach and no other, that this includes the cell of any place within 60 paces, and that planting ferns moves no crag or water. Where the dabs fall is only tested, since paths are in floats: on generated paths, that they leave no cell bare, keep to the path and wall off the north, and in the browser, that the mouse and a finger give those paths.
+**Nobody crosses a wall of crags.** An animal that has crags raised under it climbs down on the nearer side, which may be the far one.
+- Proved: an animal takes at most one step in a tick, which is shorter than a cell and never leads onto a crag from open ground or water. So it can't leave a pen of any shape, even if the wall is one cell thick and touches only at the corners. On a crag, it can only move toward the nearest cell that isn't one. Painting moves nobody, a hatchling starts where an older animal stands, and a stray comes in at the northern edge.
+- Only tested: that an animal on a crag does get down, and that the first animals start on open ground.
 
-**Clear leaves ordinary ground.** It takes away crags, water and fern beds, whether painted or the land's own. What's left is the soil that the place would have had at the start with no bed on it, never poorer or richer. That's proved, whatever was painted there before, and so is that Clear leaves ferns, fat, roads and refuges as they are. It's also proved that a dab leaves no trace but on the ground and the ferns. So clearing ordinary ground changes nothing that follows, and nor does a wall on such ground that's cleared in the tick when it was raised. That the herd finds its ways again within four ticks of a real change is only tested.
+**Every departure leaves more for those who stay.** That's the trend, and needn't hold for each single animal. One's leaving also changes where the others wander, so one more departure may leave a few thousandths less at midwinter.
+- Proved: after its first meal, an animal eats only from the cell that it stands on. So one that has left takes nothing from the forest.
+- Only tested: the trend itself, on six seeds and in each kind of winter. Each further quarter of the walkers leaves more ferns in the forest at midwinter, and the same stayers fatter.
 
-**Every departure leaves more for those who stay.** This is about the trend, and needn't hold for each single animal. One's leaving also changes where the others wander, so the forest may have a few thousandths less at midwinter after one more departure. It's proved that, apart from a newcomer's first meal, an animal eats only from the cell that it stands on, so one that has left takes nothing from the forest. The rest is only tested, on six seeds and in each kind of winter: each further quarter of the walkers leaves more ferns in the forest at midwinter, and the same stayers fatter.
+**Planting the forest helps those who stay.** It needn't make more of them stay, since fat argues for walking.
+- Only tested, with beds from 150 to 900 paces apart: in bitter winters fewer stayers starve, they get less lean, and more of them remember a good winter.
 
-**Planting the forest helps those who stay.** This is only tested, with beds from 150 to 900 paces apart: in bitter winters fewer stayers starve, they get less lean, and more of them remember a good winter. It needn't make more of them stay, since fat argues for walking. It's also only tested, on the page's own seed, that the herd stays divided and all three kinds live on for eight years, and that closing a pass moves its road.
+It's also only tested, on the page's own seed, that the herd stays divided and all three kinds live on for eight years, and that closing a pass moves its road.
 
-**The world is made of the changes that are on.** A change is one stroke, or one choice of a different winter. It's proved that the history always has just the dabs of the strokes that are on, each on its own tick and in their order, and then those of a stroke that's being drawn. Of a year's chosen winters that are on, it has the last made. So it's proved that any two journals with the same changes on give the same world at every date, and one that's off or undone leaves no trace. Energy balances in all of those worlds. Where the pointer and the keys end a stroke is only tested, as are the list's words and order, the chart's marks, and that the picture, figures and card follow.
+### Your changes
 
-**One bed has one row.** A stroke shares the row at the top of the list when both use the same brush and no other, they're dated in the same season of the same year, and the stroke touches the row. That is, one of its dabs is within twice the brush's reach of a dab of any stroke in the row. A row counts its strokes, has the date of the last made, and has one switch for them all. It's proved that a stroke which doesn't touch the top row never joins it, that chosen winters never share one, and that a row's strokes always have one brush, one season and year, and are all on or all off. It's also proved that sharing a row changes nothing in the world. That a stroke does join whenever it may is only tested, as are the list's rows, counts and dates.
+**A stroke paints its path on the land,** which runs straight from each of the pointer's positions to the next. It paints every cell under that path, right up to the horizon and the other edges, at any speed or zoom. It paints none beyond the brush's reach from it, give or take three paces. The part in the sky or beyond an edge paints nothing, and neither does a pinch or Watch.
+- Proved: a dab paints every cell in its brush's reach and no other, which includes the cell of any place within 60 paces. Planting ferns moves no crag or water. A dab lands on the date that's shown, even while the world is catching up with it, and changes no earlier date.
+- Only tested: where the dabs fall, and so that a stroke leaves no gap and keeps to its path.
 
-**What's taken back can be put back.** It's proved that Undo straight after a stroke, a winter, a switch or Start over gives back the journal as it was. So does Undo and then Redo, or a switch off and on again. It's also proved that a switch flips all of its own row and alters nothing else, that anything new ends Redo, that Undo, Redo and the switches leave the date and the play alone, and that Undo and Redo do nothing once a stroke has its first dab. That they also wait between the press and that dab, that Undo goes on back to the page's opening, and that the view stays, is only tested.
+**Clear leaves ordinary ground.** It takes away crags, water and fern beds, whether painted or the land's own.
+- Proved: whatever was painted there, what's left is the soil that the place would have had at the start with no bed on it. Standing ferns, fat, roads and refuges stay as they are. So clearing ordinary ground changes nothing that follows, and nor does a wall on such ground that's cleared in the tick when it was raised.
+- Only tested: that the herd finds its ways again within four ticks of a real change.
 
-**The journal is kept.** It's proved that a journal reads back as it was written, rows and all, and that taking one up leaves nothing to undo or redo. The rest is only tested. A reload gives the same journal and world, paused at the date of the change at the top of the list. When another tab alters the journal, this one follows. If it can't be saved, the page says so and loses nothing. If it can't be read, the page says so and opens an untouched world.
+**The world is made of the changes that are on.** A change is one stroke, or one choice of a different winter.
+- Proved: the world has just the dabs of the strokes that are on, each on its own date and in their order, and then those of a stroke that's being drawn. Of a year's chosen winters that are on, the last made counts. So the same changes, in the same order, give the same world at every date, and one that's off or undone leaves no trace.
+- Only tested: where the pointer and the keys end a stroke.
 
-Nothing about the drawing is proved. site/src/app.tests opens the page on a software GPU, and looks in the picture for the animals, plants, crags, water, roads, refuges, bones, snow and sky. It's also only tested that a touch picks the dinosaur that's seen there, that the card keeps to that animal when the past changes, that the keys do what the pointer does, that a phone can show the whole land, that no control covers another, and that the winter's buttons leave the caption clear. That the scrubber's thumb clears the seasons' names was only looked at. It hasn't been run on a real GPU.
+**One bed has one row.** A stroke joins the row at the top of the list if that row is on, both use the same brush and no other, they're dated in the same season of the same year, and they touch. They touch if one of the stroke's dabs is within twice the brush's reach of any dab in the row. A row counts its strokes, has the date of the last made, and has one switch. A stroke's date is that of its first dab.
+- Proved: sharing a row changes nothing in the world. A new stroke that doesn't touch the top row never joins it, and chosen winters never share one. Strokes that share a row have one brush, are dated in one season of one year, and are all on or all off.
+- Only tested: that a stroke does join whenever it may, and each row's count and date.
+
+**What's taken back can be put back,** until you reload or another tab alters the journal. Either of those leaves nothing to undo or redo.
+- Proved: Undo straight after a stroke, a winter, a switch or Start over gives back the journal as it was. So does Undo and then Redo, or a switch off and on again. A switch flips all of its own row and nothing else, and anything new ends Redo. Undo, Redo and the switches leave the date and the play alone. Undo and Redo do nothing between a stroke's first dab and its end.
+- Only tested: that Undo goes on back through many steps, that it also waits between a press and the first dab, and that the view stays.
+
+**The journal is kept** in this browser. A reload gives the same journal and world, paused at the date of the top row. When another tab alters the journal, this one follows. If it can't be saved, the page says so, and keeps your changes only until it's reloaded or closed. If it can't be read, the page says so and opens an untouched world.
+- Proved: only that the text which is written for a journal reads back as the same journal, rows and all.
+- Only tested: all the rest, including the saving itself.
+
+### The picture and the layout
+
+Nothing here is proved, and the page hasn't been run on a real GPU. site/src/app.tests opens it on a software one, and looks in the picture for the animals, plants, crags, water, roads, refuges, bones, snow and sky.
+
+It's also tested that a touch picks the dinosaur that's seen there, that the card keeps to that animal when the past changes, that the keys do what the pointer does, and that a phone can show the whole land. That the scrubber's thumb clears the seasons' names was only looked at.
+
+No control should cover another, and the winter's buttons should leave the caption clear. That's tested at some window sizes, and controls do overlap on the short phone screens that REVIEWS.md lists.
 
 ## Where the brief was silent
 
