@@ -1,6 +1,9 @@
+import shading { vec2 }
 import ./rules/grid { Spot }
 import ./rules/history { History }
 import ./rules/land { Dab }
+import ./rules/tally { Outcome, Tally }
+import ./stroke { Stroke }
 
 fn world_at(tick: Size) -> World {
   var history = History.new(1)
@@ -57,4 +60,59 @@ test "wherever a wall shuts them out, the winter's caption agrees with where the
   expect stayers.count(one => one.at.x >= 7600)
     <= figures[1]
     <= world.animals.count(one => one.at.x >= 7000)
+}
+
+// ## The page's own world
+
+// A wall of crags from the horizon to the near edge, as the pointer draws it.
+fn walled(x: F32, tick: Size) -> History {
+  var history = History.new(1), stroke = Stroke.new(vec2(x, 0))
+  stroke.lift_at(vec2(x, 3600), false)
+  for at in stroke.take_dabs() { history.paint(tick, Dab { brush: :crags, at }) }
+  history
+}
+
+fn story_at(edit history: History, tick: Size) -> Text {
+  history.seek(tick, tick)
+  story(history.now())
+}
+
+const nesting = "The sun never sets, and the well fed are nesting."
+
+test "walkers who starve behind a wall in summer count against last year's walk" {
+  set_time_limit(120s)
+  var history = walled(5000, 1170)
+  history.seek(2159, 2159)
+  expect history.now().ledger.grown == 31_419_613
+  chart = history.tallies()
+  expect chart[1..] == [
+    Tally {
+      stayers: Outcome { chose: 102, starved: 45 },
+      walkers: Outcome { chose: 93, starved: 69 },
+    },
+    Tally {
+      stayers: Outcome { chose: 79, starved: 24 },
+      walkers: Outcome { chose: 32, starved: 28 },
+    },
+  ]
+  expect story_at(edit history, 1439).contains("So far 44 of the stayers and 1 of the walkers")
+  expect history.tallies() == chart
+}
+
+test "the summer's caption counts those who have starved since the new year" {
+  set_time_limit(120s)
+  var history = walled(5000, 1170)
+  expect story_at(edit history, 1466) == nesting
+  expect story_at(edit history, 1560) == "{nesting} 26 have starved since spring."
+  expect story_at(edit history, 1629) == "{nesting} 49 have starved since spring."
+}
+
+test "in the untouched world, one stayer starves in the next summer" {
+  set_time_limit(120s)
+  var history = History.new(1)
+  expect story_at(edit history, 1466) == nesting and history.tallies()[1].stayers.starved == 44
+  expect story_at(edit history, 1467) == "{nesting} 1 has starved since spring."
+  expect history.tallies()[1].stayers.starved == 45
+  history.seek(2159, 2159)
+  expect history.now().ledger.grown == 36_418_858
 }
