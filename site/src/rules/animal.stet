@@ -122,6 +122,15 @@ pub spec fn Animal.carries_on_from(self, before: Animal, tick: Int) -> Bool {
   }
 }
 
+// Everyone chooses each autumn, so a choice that's only a memory now was last year's.
+pub spec fn Animal.last_chose(self, plan: Plan, year: Int, tick: Int) -> Bool {
+  if @phase.plan is none {
+    @last_winter?.plan == plan and year == calendar.year_of(tick) - 1
+  } else {
+    @phase.plan == plan and year == calendar.year_of(tick)
+  }
+}
+
 pub fn Animal.decide(edit self, outlook: Outlook) {
   claim @phase.plan == choice.choose(outlook)
 

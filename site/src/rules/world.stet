@@ -3,7 +3,7 @@
 import ./animal { Animal, Species }
 import ./calendar
 import ./chance { roll }
-import ./choice { Memory }
+import ./choice { Memory, Plan }
 import ./energy { Ledger }
 import ./foraging { Crowd }
 import ./grid { Cell, Spot, cell_count, cell_paces }
@@ -36,6 +36,23 @@ pub type World {
   claim every method { @next_id >= old @next_id }
   // Whatever is painted or lived through, Clear has the same ground to go back to.
   claim every method { @ground.ordinary_soil == old @ground.ordinary_soil }
+  // The starved are counted as they're buried, and at no other time.
+  claim every method except [step, bury_the_dead] {
+    every year: Int {
+      every plan: Plan { @starved_in(year, plan) == old @starved_in(year, plan) }
+    }
+  }
+
+// What a year's bar says.
+spec fn World.starved_in(self, year: Int, plan: Plan) -> Int {
+  if 0 <= year < @tallies.size { @tallies[year].of(plan).starved } else { 0 }
+}
+
+// How many have run out of fat, of those whose last choice was this plan in this year.
+spec fn World.starving_after(self, year: Int, plan: Plan) -> Int {
+  range_list(0, @animals.size)
+    .count(account => @ledger.fat[account] == 0 and @animals[account].last_chose(plan, year, @tick))
+}
 
 // Whether the animals of an earlier world are all still in their accounts, and any others are new.
 spec fn World.only_adds_to(self, earlier: World) -> Bool {
@@ -388,6 +405,13 @@ fn World.bury_the_dead(edit self) {
   // The starved and the very old are buried, and nobody else.
   claim every was, before in old @animals {
     @animals.has(before) != lifetime.is_dying(before, old @ledger.fat[was], @tick)
+  }
+
+  // Each of the starved counts once, against its last choice. Old age counts against nothing.
+  claim every year: Int {
+    every plan: Plan {
+      @starved_in(year, plan) == old @starved_in(year, plan) + old @starving_after(year, plan)
+    }
   }
 
   for account in reverse 0..@animals.size {

@@ -1,4 +1,4 @@
-import ./choice { Memory }
+import ./choice { Memory, Plan }
 import ./weather { Winter }
 
 pub fn run_to(edit world: World, tick: Int, winter: Winter = :ordinary) {
@@ -443,4 +443,64 @@ test "the world lives on through any painting, and its tallies count each choice
   }
 
   expect Species.all.all(species => world.count_of(species) <= species.nests)
+}
+
+// What an onlooker has counted, who notes each animal's latest choice and sees who goes missing.
+data Roll { choices: Map<Int, (Int, Plan)> = Map(), tallies: List<Tally> = [Tally {}] }
+
+fn Roll.note_choice(edit self, id: Int, year: Int, plan: Plan) {
+  @choices[id] = (year, plan)
+  @tallies[year].of(plan).chose += 1
+}
+
+fn Roll.watch_a_tick(edit self, edit world: World, winter: Winter) {
+  before = copy world.animals
+  run_to(edit world, world.tick + 1, winter)
+  living = Map.of(world.animals, one => (one.id, one.phase.plan))
+  year = calendar.year_of(world.tick)
+  if year == @tallies.size { @tallies.push(Tally {}) }
+  for one in before {
+    if living.get(one.id) is some(now) {
+      if one.phase.plan is none and now is some(plan) { @note_choice(one.id, year, plan) }
+      continue
+    }
+
+    // One that starves in the very tick of its choice was too lean to walk.
+    if one.is_choosing(world.tick) { @note_choice(one.id, year, :stay) }
+    if @choices.get(one.id) is some((chosen_in, plan)) { @tallies[chosen_in].of(plan).starved += 1 }
+  }
+}
+
+// Nobody dies of old age in the first two years, so all who go missing have starved.
+test "whatever is painted, each animal that starves counts once, against its last choice" (
+  seed: u8,
+  meddlings: Meddlings,
+) {
+  set_time_limit(240s)
+  var world = World.new(seed), onlooker = Roll {}
+  for meddling in meddlings {
+    for _ in 0..meddling.wait { onlooker.watch_a_tick(edit world, meddling.winter) }
+    world.paint_band(meddling)
+  }
+
+  while world.tick < calendar.ticks_per_year + 290 { onlooker.watch_a_tick(edit world, :bitter) }
+  expect world.tallies == onlooker.tallies
+}
+
+fn starve(edit world: World, account: Size) {
+  world.ledger.burn(account, world.ledger.fat[account])
+  world.ground.terrain[world.animals[account].at.cell()] = :water
+}
+
+test "a death counts against the last choice up to the tick of the next, unless it's of old age" {
+  (tick, is_old) = (each(719, 720, 721, 909), each(false, true))
+  var world = World.new(1)
+  run_to(edit world, tick - 1, :mild)
+  (doomed, expected) = (copy world.animals[0], copy world.tallies[0])
+  plan = doomed.phase.plan else doomed.last_winter?.plan else panic("it has chosen")
+  if is_old { world.animals[0].born = -99_999 } else { starve(edit world, 0) }
+  run_to(edit world, tick, :mild)
+  expect world.animals[0].id != doomed.id
+  expect world.tallies[0].of(plan).starved == expected.of(plan).starved + Int(not is_old)
+  expect world.tallies[1..].all(later => later.stayers.starved + later.walkers.starved == 0)
 }
