@@ -23,12 +23,18 @@ pub fn story(world: World) -> Text {
 
   (census, tally) = (count(world.animals), world.tallies[calendar.year_of(world.tick)])
   match calendar.time_of_year(world.tick) {
-    0..=189 => "The sun never sets. Everyone is fattening, and the well fed are nesting."
+    0..=189 => summer_story(world.starved_this_year)
     190..=279 => "The light is failing. One by one, they choose whether to walk or stay."
     280..=399 => "{census.walking} have left to follow the sun, which leaves more ferns for the {census.staying} who stay."
     400..=539 => winter_story(world)
     else => "The sun is coming back. So far {tally.stayers.starved} of the stayers and {tally.walkers.starved} of the walkers have starved."
   }
+}
+
+fn summer_story(starved: Size) -> Text {
+  nesting = "The sun never sets, and the well fed are nesting."
+  if starved == 0 { return nesting }
+  "{nesting} {starved.with_noun("has", "have")} starved since spring."
 }
 
 // A stayer that a wall has shut out of the forest may be nowhere near the dark.

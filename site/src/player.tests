@@ -84,7 +84,7 @@ test "a wall in the forest that's cleared on the same day leaves the next years 
   years = world_at(edit player, 5 * ticks_per_year - 1).tallies[2..]
   expect years.sum(year => year.walkers.chose) == 323
   expect years.sum(year => year.stayers.chose) == 260
-  expect years.sum(year => year.stayers.starved) == 32
+  expect years.sum(year => year.stayers.starved) == 33
 }
 
 fn dab(edit player: Player, brush: Brush, at: Spot) -> World {
@@ -209,7 +209,7 @@ test "Undo takes back the last made, whatever its date, and stays at the date th
   draw_the_wall(edit player)
   walled = world_at(edit player, 2159)
   expect dates(player) == [1724, 1004] and walled.ledger.grown == 30_817_791
-  expect walled.tallies[1].walkers == Outcome { chose: 93, starved: 69 }
+  expect walled.tallies[1].walkers == Outcome { chose: 93, starved: 76 }
 
   _ = player.undo()
   expect player.target() == 2159 and shown(edit player).ledger.grown == 36_555_496

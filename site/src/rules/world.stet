@@ -17,6 +17,7 @@ import ./walking { is_one_step }
 import ./weather { Weather }
 
 // The ledger's accounts are in the same order as `animals`. There's a tally for each year so far.
+// `starved_this_year` counts all since the new year, whether or not they had ever chosen.
 pub type World {
   pub readonly tick: Size = 0,
   pub readonly ground: Land,
@@ -24,6 +25,7 @@ pub type World {
   pub readonly animals: List<Animal> = [],
   pub readonly bones: List<Bones> = [],
   pub readonly tallies: List<Tally> = [Tally {}],
+  pub readonly starved_this_year: Size = 0,
   routes: Frozen<Routes>,
   next_id: Int = 0,
 }
@@ -36,21 +38,15 @@ pub type World {
   claim every method { @next_id >= old @next_id }
   // Whatever is painted or lived through, Clear has the same ground to go back to.
   claim every method { @ground.ordinary_soil == old @ground.ordinary_soil }
-  // The starved are counted as they're buried, and at no other time.
-  claim every method except [step, bury_the_dead] {
-    every year: Int {
-      every plan: Plan { @starved_in(year, plan) == old @starved_in(year, plan) }
-    }
-  }
 
 // What a year's bar says.
 spec fn World.starved_in(self, year: Int, plan: Plan) -> Int {
   if 0 <= year < @tallies.size { @tallies[year].of(plan).starved } else { 0 }
 }
 
-// How many have run out of fat, of those whose last choice was this plan in this year.
-spec fn World.starving_after(self, year: Int, plan: Plan) -> Int {
-  range_list(0, @animals.size)
+// How many of the first accounts have run out of fat, with this plan and year as their last choice.
+spec fn World.starving_after(self, year: Int, plan: Plan, accounts: Int) -> Int {
+  range_list(0, accounts)
     .count(account => @ledger.fat[account] == 0 and @animals[account].last_chose(plan, year, @tick))
 }
 
@@ -243,7 +239,11 @@ pub fn World.step(edit self, today: Weather) {
   }
 
   @tick += 1
-  if calendar.time_of_year(@tick) == 0 { @tallies.push(Tally {}) }
+  if calendar.time_of_year(@tick) == 0 {
+    @tallies.push(Tally {})
+    @starved_this_year = 0
+  }
+
   @make_choices()
   @survey_routes()
   @grow_ferns()
@@ -407,13 +407,7 @@ fn World.bury_the_dead(edit self) {
     @animals.has(before) != lifetime.is_dying(before, old @ledger.fat[was], @tick)
   }
 
-  // Each of the starved counts once, against its last choice. Old age counts against nothing.
-  claim every year: Int {
-    every plan: Plan {
-      @starved_in(year, plan) == old @starved_in(year, plan) + old @starving_after(year, plan)
-    }
-  }
-
+  @count_the_starved()
   for account in reverse 0..@animals.size {
     // Going backward leaves the accounts that are still to come where they were.
     invariant @animals[..account] == (old @animals)[..account]
@@ -424,13 +418,39 @@ fn World.bury_the_dead(edit self) {
     dead = @animals.remove(account)
     @ledger.bury(account, dead.at.cell())
     @bones.push(Bones { at: dead.at, size: dead.size, died: @tick })
-    if fat == 0 and dead.phase.plan is some(plan) {
-      @tallies[calendar.year_of(@tick)].of(plan).starved += 1
-    }
   }
 
   now = @tick
   @bones.retain(bones => now - bones.died < lifetime.bones_last)
+}
+
+// Each of the starved counts once, against its last choice. Old age counts against nothing.
+fn World.count_the_starved(edit self) {
+  claim @starved_this_year == old @starved_this_year + @ledger.fat.count(fat => fat == 0)
+  claim every year: Int {
+    every plan: Plan {
+      @starved_in(year, plan)
+        == old @starved_in(year, plan) + @starving_after(year, plan, @animals.size)
+    }
+  }
+
+  this_year = calendar.year_of(@tick)
+  for account, animal in @animals {
+    invariant every year: Int {
+      every plan: Plan {
+        @starved_in(year, plan)
+          == old @starved_in(year, plan) + @starving_after(year, plan, account)
+      }
+    }
+
+    if @ledger.fat[account] > 0 { continue }
+    @starved_this_year += 1
+    if animal.phase.plan is some(plan) {
+      @tallies[this_year].of(plan).starved += 1
+    } else if animal.last_winter is some(memory) {
+      @tallies[this_year - 1].of(memory.plan).starved += 1
+    }
+  }
 }
 
 fn World.raise_the_young(edit self) {

@@ -446,7 +446,11 @@ test "the world lives on through any painting, and its tallies count each choice
 }
 
 // What an onlooker has counted, who notes each animal's latest choice and sees who goes missing.
-data Roll { choices: Map<Int, (Int, Plan)> = Map(), tallies: List<Tally> = [Tally {}] }
+data Roll {
+  choices: Map<Int, (Int, Plan)> = Map(),
+  tallies: List<Tally> = [Tally {}],
+  starved_this_year: Int = 0,
+}
 
 fn Roll.note_choice(edit self, id: Int, year: Int, plan: Plan) {
   @choices[id] = (year, plan)
@@ -458,12 +462,18 @@ fn Roll.watch_a_tick(edit self, edit world: World, winter: Winter) {
   run_to(edit world, world.tick + 1, winter)
   living = Map.of(world.animals, one => (one.id, one.phase.plan))
   year = calendar.year_of(world.tick)
-  if year == @tallies.size { @tallies.push(Tally {}) }
+  if year == @tallies.size {
+    @tallies.push(Tally {})
+    @starved_this_year = 0
+  }
+
   for one in before {
     if living.get(one.id) is some(now) {
       if one.phase.plan is none and now is some(plan) { @note_choice(one.id, year, plan) }
       continue
     }
+
+    @starved_this_year += 1
 
     // One that starves in the very tick of its choice was too lean to walk.
     if one.is_choosing(world.tick) { @note_choice(one.id, year, :stay) }
@@ -485,6 +495,7 @@ test "whatever is painted, each animal that starves counts once, against its las
 
   while world.tick < calendar.ticks_per_year + 290 { onlooker.watch_a_tick(edit world, :bitter) }
   expect world.tallies == onlooker.tallies
+  expect world.starved_this_year == onlooker.starved_this_year
 }
 
 fn starve(edit world: World, account: Size) {
@@ -503,4 +514,15 @@ test "a death counts against the last choice up to the tick of the next, unless 
   expect world.animals[0].id != doomed.id
   expect world.tallies[0].of(plan).starved == expected.of(plan).starved + Int(not is_old)
   expect world.tallies[1..].all(later => later.stayers.starved + later.walkers.starved == 0)
+}
+
+test "a hatchling that starves is in no bar, but is among the year's starved" {
+  var world = World.new(1)
+  run_to(edit world, calendar.ticks_per_year + 140, :bitter)
+  before = copy world
+  young = world.animals.find_where(one => one.last_winter is none) else panic("some have hatched")
+  starve(edit world, young)
+  run_to(edit world, world.tick + 1)
+  expect world.animals.size == before.animals.size - 1 and world.tallies == before.tallies
+  expect world.starved_this_year == before.starved_this_year + 1
 }
