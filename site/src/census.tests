@@ -116,3 +116,20 @@ test "in the untouched world, one stayer starves in the next summer" {
   history.seek(2159, 2159)
   expect history.now().ledger.grown == 36_418_858
 }
+
+test "in autumn, only the walkers who are out of the forest have left it" {
+  set_time_limit(120s)
+  var untouched = History.new(1), penned = walled(3400, 820)
+  expect story_at(edit untouched, 1004)
+    == "61 of the 93 walkers have left the forest, which leaves more ferns for the 102 who stay."
+  expect story_at(edit untouched, 1110).starts_with("93 of the 93 walkers have left the forest")
+  expect story_at(edit penned, 1110).starts_with("1 of the 93 walkers has left the forest")
+}
+
+test "in winter, walkers who stand at a wall inside the pasture have reached it" {
+  set_time_limit(120s)
+  (wall, reached) = each((some(8100), 91), (some(7900), 81), (none, 93))
+  var history = if wall is some(x) { walled(F32(x), 820) } else { History.new(1) }
+  expect story_at(edit history, 1170)
+    == "102 huddle under the southern lights, and {reached} have reached the sunlit pasture."
+}
