@@ -1,5 +1,5 @@
 import shading { vec2 }
-import ./rules/grid { Spot }
+import ./rules/grid { Along, Spot }
 import ./rules/history { History }
 import ./rules/land { Dab }
 import ./rules/tally { Outcome, Tally }
@@ -132,4 +132,32 @@ test "in winter, walkers who stand at a wall inside the pasture have reached it"
   var history = if wall is some(x) { walled(F32(x), 820) } else { History.new(1) }
   expect story_at(edit history, 1170)
     == "102 huddle under the southern lights, and {reached} have reached the sunlit pasture."
+}
+
+// ## Wherever a wall stands
+
+type EarlyDay = Int where 100 <= it < 280
+type AutumnDay = Int where 280 <= it < 400
+type WinterDay = Int where 400 <= it < 540
+
+// A clause that counts nobody begins with a word.
+fn opening_figure(clause: Str) -> Int { clause.cut(' ').0.to_int() else 0 }
+
+test "wherever a wall stands, the captions count the walkers by where they are" (
+  wall: Along,
+  raised: EarlyDay,
+  autumn: AutumnDay,
+  winter: WinterDay,
+) {
+  set_time_limit(240s)
+  var history = walled(F32(wall), raised)
+  caption = story_at(edit history, autumn)
+  gone = history.now().animals.count(one => one.phase.plan == :walk and one.at.x >= 3500)
+  expect opening_figure(caption) == gone
+  expect caption.contains("more ferns") == (gone > 0)
+
+  (_, some(of_the_pasture)) =
+    story_at(edit history, winter).cut_text(", and ") else panic("it has two clauses")
+  expect opening_figure(of_the_pasture)
+    == history.now().animals.count(one => one.at.x >= 7600 or one.phase == :abroad)
 }
