@@ -16,16 +16,31 @@ pub fn count(animals: [Animal]) -> Census {
   }
 }
 
+// A walker may be held up by a wall, so it has only left while it stands north of the forest.
+fn have_left(animals: [Animal]) -> Size {
+  claim result == animals.count(one => one.phase.plan == :walk and one.at.x >= 3500)
+
+  animals.count(one => one.phase.plan == :walk and one.at.column() >= land.forest_edge)
+}
+
+// Whoever stands in the pasture has reached it, and so has a walker that got there and wandered
+// out.
+fn have_reached_the_pasture(animals: [Animal]) -> Size {
+  claim result == animals.count(one => one.at.x >= 7600 or one.phase == :abroad)
+
+  animals.count(one => one.at.column() >= land.pasture_edge or one.phase == :abroad)
+}
+
 pub fn story(world: World) -> Text {
   if world.animals.is_empty() {
     return "The land is empty. Strays will come in summer, and stay if there are ferns."
   }
 
-  (census, tally) = (count(world.animals), world.tallies[calendar.year_of(world.tick)])
+  tally = world.tallies[calendar.year_of(world.tick)]
   match calendar.time_of_year(world.tick) {
     0..=189 => summer_story(world.starved_this_year)
     190..=279 => "The light is failing. One by one, they choose whether to walk or stay."
-    280..=399 => "{census.walking} have left to follow the sun, which leaves more ferns for the {census.staying} who stay."
+    280..=399 => autumn_story(count(world.animals), have_left(world.animals))
     400..=539 => winter_story(world)
     else => "The sun is coming back. So far {tally.stayers.starved} of the stayers and {tally.walkers.starved} of the walkers have starved."
   }
@@ -37,12 +52,17 @@ fn summer_story(starved: Size) -> Text {
   "{nesting} {starved.with_noun("has", "have")} starved since spring."
 }
 
+fn autumn_story(census: Census, gone: Size) -> Text {
+  leaving = "{gone} of the {census.walking} walkers {if gone == 1 { "has" } else { "have" }} left the forest"
+  if gone == 0 { return "{leaving}." }
+  "{leaving}, which leaves more ferns for the {census.staying} who stay."
+}
+
 // A stayer that a wall has shut out of the forest may be nowhere near the dark.
 fn winter_story(world: World) -> Text {
   stayers = world.animals.filter(one => one.phase.plan == :stay)
   night_edge = calendar.night_edge(world.tick)
   in_the_dark = stayers.count(one => calendar.daylight(one.at.column(), night_edge) <= 50)
-  in_the_sun = world.animals.count(one => one.phase == :abroad)
-    + stayers.count(one => one.at.column() >= land.pasture_edge)
+  in_the_sun = have_reached_the_pasture(world.animals)
   "{in_the_dark} huddle under the southern lights, and {in_the_sun} have reached the sunlit pasture."
 }

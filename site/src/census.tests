@@ -18,8 +18,9 @@ test "nobody has chosen in summer, and everybody has by winter" {
   chosen = world.tallies[0]
   expect count(world.animals)
     == Census { staying: chosen.stayers.chose, walking: chosen.walkers.chose, undecided: 0 }
+  gone = world.animals.count(one => one.phase.plan == :walk and one.at.x >= 3500)
   expect story(world)
-    == "{chosen.walkers.chose} have left to follow the sun, which leaves more ferns for the {chosen.stayers.chose} who stay."
+    == "{gone} of the {chosen.walkers.chose} walkers have left the forest, which leaves more ferns for the {chosen.stayers.chose} who stay."
 }
 
 test "the story of spring counts those who starved" {
