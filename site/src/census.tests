@@ -135,6 +135,29 @@ test "in winter, walkers who stand at a wall inside the pasture have reached it"
     == "102 huddle under the southern lights, and {reached} have reached the sunlit pasture."
 }
 
+fn flooded(tick: Size) -> History {
+  var history = History.new(1)
+  for x in 100..9600 by 200 {
+    for y in 100..3600 by 200 {
+      history.paint(tick, Dab { brush: :water, at: Spot { x, y } })
+    }
+  }
+
+  history
+}
+
+const no_strays = "The land is empty, and no stray can come until its northern edge is cleared."
+const strays = "The land is empty. Strays may come in summer, and stay if there are ferns."
+
+test "a flooded land promises no strays, until a part of its northern edge is cleared" {
+  set_time_limit(120s)
+  var history = flooded(1004)
+  expect story_at(edit history, 1439) == no_strays and story_at(edit history, 3599) == no_strays
+  history.paint(1439, Dab { brush: :clear, at: Spot { x: 9550, y: 1850 } })
+  expect story_at(edit history, 1439) == strays and story_at(edit history, 1519) == strays
+  expect story_at(edit history, 1520).starts_with(nesting)
+}
+
 // ## Wherever a wall stands
 
 type EarlyDay = Int where 100 <= it < 280
