@@ -1,8 +1,9 @@
 import shading { vec2 }
-import ./rules/grid { Along, Spot }
+import ./rules/grid { Across, Along, Spot }
 import ./rules/history { History }
-import ./rules/land { Dab }
+import ./rules/land { Brush, Dab }
 import ./rules/tally { Outcome, Tally }
+import ./rules/world { run_to }
 import ./stroke { Stroke }
 
 fn world_at(tick: Size) -> World {
@@ -184,4 +185,30 @@ test "wherever a wall stands, the captions count the walkers by where they are" 
     story_at(edit history, winter).cut_text(", and ") else panic("it has two clauses")
   expect opening_figure(of_the_pasture)
     == history.now().animals.count(one => one.at.x >= 7600 or one.phase == :abroad)
+}
+
+// ## However the empty land is painted
+
+type NearTheEdge = Int where 9200 <= it < 9600
+data Touch { brush: Brush, x: NearTheEdge, y: Across }
+type Touches = List<Touch> where it.size <= 4
+
+test "the empty land's caption holds out hope just when there's a way in from the north" (
+  touches: Touches,
+) {
+  set_time_limit(240s)
+  var history = flooded(0)
+  history.seek(719, 719)
+  var world = history.now()
+  for touch in touches {
+    world.paint(Dab { brush: touch.brush, at: Spot { x: touch.x, y: touch.y } })
+  }
+
+  edge = List.filled_by(36, row => world.ground.terrain[Spot.near(9599, row * 100).cell()])
+  expect story(world) == (if edge.has(:open) { strays } else { no_strays })
+  if edge.has(:open) { return }
+  while world.tick < 900 {
+    run_to(edit world, world.tick + 1)
+    expect story(world) == no_strays
+  }
 }
