@@ -32,10 +32,7 @@ fn have_reached_the_pasture(animals: [Animal]) -> Size {
 }
 
 pub fn story(world: World) -> Text {
-  if world.animals.is_empty() {
-    return "The land is empty. Strays will come in summer, and stay if there are ferns."
-  }
-
+  if world.animals.is_empty() { return empty_story(world) }
   tally = world.tallies[calendar.year_of(world.tick)]
   match calendar.time_of_year(world.tick) {
     0..=189 => summer_story(world.starved_this_year)
@@ -43,6 +40,14 @@ pub fn story(world: World) -> Text {
     280..=399 => autumn_story(count(world.animals), have_left(world.animals))
     400..=539 => winter_story(world)
     else => "The sun is coming back. So far {tally.stayers.starved} of the stayers and {tally.walkers.starved} of the walkers have starved."
+  }
+}
+
+fn empty_story(world: World) -> Text {
+  if world.has_way_in() {
+    "The land is empty. Strays may come in summer, and stay if there are ferns."
+  } else {
+    "The land is empty, and no stray can come until its northern edge is cleared."
   }
 }
 

@@ -534,3 +534,14 @@ fn World.note_the_leanest(edit self) {
 pub fn World.count_of(self, species: Species) -> Size {
   @animals.count(other => other.species == species)
 }
+
+pub fn World.has_way_in(self) -> Bool {
+  claim result == any at: Spot { @is_way_in(at) }
+
+  for row in 0..grid.rows {
+    at = Spot.near(grid.columns * cell_paces, row * cell_paces)
+    if @ground.terrain[at.cell()] == :open { return true }
+  }
+
+  false
+}
