@@ -159,6 +159,14 @@ test "a flooded land promises no strays, until a part of its northern edge is cl
   expect story_at(edit history, 1520).starts_with(nesting)
 }
 
+test "a caption puts none in words, and speaks of one in the singular" {
+  set_time_limit(120s)
+  var history = walled(3400, 820)
+  expect story_at(edit history, 1170).ends_with(", and 1 has reached the sunlit pasture.")
+  history = walled(5000, 820)
+  expect story_at(edit history, 1170).ends_with(", and nobody has reached the sunlit pasture.")
+}
+
 // ## Wherever a wall stands
 
 type EarlyDay = Int where 100 <= it < 280
