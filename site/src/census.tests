@@ -3,7 +3,7 @@ import ./rules/grid { Across, Along, Spot }
 import ./rules/history { History }
 import ./rules/land { Brush, Dab }
 import ./rules/tally { Outcome, Tally }
-import ./rules/world { run_to }
+import ./rules/world { keep_only, run_to, starve }
 import ./stroke { Stroke }
 
 fn world_at(tick: Size) -> World {
@@ -218,5 +218,41 @@ test "the empty land's caption holds out hope just when there's a way in from th
   while world.tick < 900 {
     run_to(edit world, world.tick + 1)
     expect story(world) == no_strays
+  }
+}
+
+// ## However few are left
+
+type Id = Int where 0 <= it < 145
+type Few = List<Id> where it.size <= 4
+type LateDay = Int where 181 <= it < 720
+type Deaths = List<LateDay> where it.size <= 3
+
+fn expect_to_read_well(caption: Str, living: Size) {
+  padded = " {caption.replace(".", " ").replace(",", " ")} "
+  for slip in [
+    " 0 ", " 1 have ", " 1 huddle ", " 1 walkers ", " 1 who stay ", " 2 has ", " 2 huddles ",
+  ] {
+    expect not padded.contains(slip)
+  }
+
+  if living == 1 { expect not padded.contains(" they ") }
+}
+
+// No strays or hatchlings come after the summer.
+test "however few are left, and whenever they starve, every caption reads well" (
+  few: Few,
+  deaths: Deaths,
+) {
+  set_time_limit(240s)
+  var world = world_at(180)
+  keep_only(edit world, one => few.any(id => id == one.id))
+  while world.tick < 730 {
+    if deaths.any(day => day == world.tick) and not world.animals.is_empty() {
+      starve(edit world, 0)
+    }
+
+    run_to(edit world, world.tick + 1)
+    expect_to_read_well(story(world), world.animals.size)
   }
 }

@@ -498,7 +498,15 @@ test "whatever is painted, each animal that starves counts once, against its las
   expect world.starved_this_year == onlooker.starved_this_year
 }
 
-fn starve(edit world: World, account: Size) {
+// Takes all but the wanted animals out of the world, and counts none of them.
+pub fn keep_only(edit world: World, is_wanted: fn(Animal) -> Bool) {
+  for account in reverse 0..world.animals.size {
+    if is_wanted(world.animals[account]) { continue }
+    world.ledger.bury(account, world.animals.remove(account).at.cell())
+  }
+}
+
+pub fn starve(edit world: World, account: Size) {
   world.ledger.burn(account, world.ledger.fat[account])
   world.ground.terrain[world.animals[account].at.cell()] = :water
 }
