@@ -275,7 +275,7 @@ pub fn energy_figures(tab: BrowserTab) -> List<Text> {
 
 fn holds_the_herd(tab: BrowserTab) -> Bool {
   scrub(tab, 450)
-  tab.has_text(css(".story"), ", and 0 have reached the sunlit pasture.")
+  tab.has_text(css(".story"), ", and nobody has reached the sunlit pasture.")
 }
 
 test "a wall that's drawn briskly down from the sky, or up into it, holds the herd" {

@@ -2,6 +2,7 @@
 import ./rules/animal { Animal }
 import ./rules/calendar
 import ./rules/land
+import ./rules/tally { Tally }
 import ./rules/world { World }
 
 pub data Census { staying: Size, walking: Size, undecided: Size }
@@ -33,14 +34,17 @@ fn have_reached_the_pasture(animals: [Animal]) -> Size {
 
 pub fn story(world: World) -> Text {
   if world.animals.is_empty() { return empty_story(world) }
-  tally = world.tallies[calendar.year_of(world.tick)]
   match calendar.time_of_year(world.tick) {
     0..=189 => summer_story(world.starved_this_year)
-    190..=279 => "The light is failing. One by one, they choose whether to walk or stay."
+    190..=279 => choosing_story(world.animals.size)
     280..=399 => autumn_story(count(world.animals), have_left(world.animals))
     400..=539 => winter_story(world)
-    else => "The sun is coming back. So far {tally.stayers.starved} of the stayers and {tally.walkers.starved} of the walkers have starved."
+    else => spring_story(world.tallies[calendar.year_of(world.tick)])
   }
+}
+
+fn have_or_has(animals: Int) -> Str {
+  if animals > 1 { "have" } else { "has" }
 }
 
 fn empty_story(world: World) -> Text {
@@ -54,13 +58,26 @@ fn empty_story(world: World) -> Text {
 fn summer_story(starved: Size) -> Text {
   nesting = "The sun never sets, and the well fed are nesting."
   if starved == 0 { return nesting }
-  "{nesting} {starved.with_noun("has", "have")} starved since spring."
+  "{nesting} {starved} {have_or_has(starved)} starved since spring."
+}
+
+fn choosing_story(living: Size) -> Text {
+  choosing = if living == 1 { "The only animal chooses" } else { "One by one, they choose" }
+  "The light is failing. {choosing} whether to walk or stay."
 }
 
 fn autumn_story(census: Census, gone: Size) -> Text {
-  leaving = "{gone} of the {census.walking} walkers {if gone == 1 { "has" } else { "have" }} left the forest"
-  if gone == 0 { return "{leaving}." }
-  "{leaving}, which leaves more ferns for the {census.staying} who stay."
+  leaving: Text = match (gone, census.walking) {
+    (_, 0) => "There are no walkers to leave the forest"
+    (0, 1) => "The only walker hasn't left the forest"
+    (_, 1) => "The only walker has left the forest"
+    (0, walking) => "None of the {walking} walkers has left the forest"
+    (_, walking) => "{gone} of the {walking} walkers {have_or_has(gone)} left the forest"
+  }
+
+  if gone == 0 or census.staying == 0 { return "{leaving}." }
+  stayers: Text = if census.staying == 1 { "one who stays" } else { "{census.staying} who stay" }
+  "{leaving}, which leaves more ferns for the {stayers}."
 }
 
 // A stayer that a wall has shut out of the forest may be nowhere near the dark.
@@ -69,5 +86,25 @@ fn winter_story(world: World) -> Text {
   night_edge = calendar.night_edge(world.tick)
   in_the_dark = stayers.count(one => calendar.daylight(one.at.column(), night_edge) <= 50)
   in_the_sun = have_reached_the_pasture(world.animals)
-  "{in_the_dark} huddle under the southern lights, and {in_the_sun} have reached the sunlit pasture."
+  huddle: Text = if in_the_dark == 0 {
+    "Nobody huddles"
+  } else {
+    in_the_dark.with_noun("huddles", "huddle")
+  }
+
+  have: Text = if in_the_sun == 0 { "nobody has" } else { in_the_sun.with_noun("has", "have") }
+  "{huddle} under the southern lights, and {have} reached the sunlit pasture."
+}
+
+fn spring_story(tally: Tally) -> Text {
+  toll: Text = match (tally.stayers.starved, tally.walkers.starved) {
+    (0, 0) => "none of the stayers or walkers has starved"
+    (stayers, 0) =>
+      "{stayers} of the stayers {have_or_has(stayers)} starved, and none of the walkers"
+    (0, walkers) =>
+      "{walkers} of the walkers {have_or_has(walkers)} starved, and none of the stayers"
+    (stayers, walkers) => "{stayers} of the stayers and {walkers} of the walkers have starved"
+  }
+
+  "The sun is coming back. So far {toll}."
 }

@@ -2,7 +2,7 @@ import shading { vec2 }
 import ./rules/grid { Across, Along, Spot }
 import ./rules/history { History }
 import ./rules/land { Brush, Dab }
-import ./rules/tally { Outcome, Tally }
+import ./rules/tally { Outcome }
 import ./rules/world { keep_only, run_to, starve }
 import ./stroke { Stroke }
 
@@ -26,8 +26,9 @@ test "nobody has chosen in summer, and everybody has by winter" {
 
 test "the story of spring counts those who starved" {
   world = world_at(700)
+  expect world.tallies[0].walkers.starved == 0
   expect story(world).contains(
-    "far {world.tallies[0].stayers.starved} of the stayers and {world.tallies[0].walkers.starved} of the walkers"
+    "far {world.tallies[0].stayers.starved} of the stayers have starved, and none of the walkers"
   )
 }
 
@@ -52,7 +53,7 @@ test "stayers who are shut out in the pasture aren't said to huddle under the so
 
 test "wherever a wall shuts them out, the winter's caption agrees with where the animals stand" {
   world = shut_out(each(3000, 5000, 6500, 7300, 8500), 720 + each(400, 450, 539))
-  figures = story(world).words().list().filter_map(word => word.to_int())
+  figures = story(world).split_text(", and ").list().map(opening_figure)
   stayers = world.animals.filter(one => one.phase.plan == :stay)
 
   // Even at midwinter, the southern lights end before the last quarter of the land.
@@ -255,4 +256,29 @@ test "however few are left, and whenever they starve, every caption reads well" 
     run_to(edit world, world.tick + 1)
     expect_to_read_well(story(world), world.animals.size)
   }
+}
+
+fn autumn_of(gone: Size, walking: Size, staying: Size) -> Text {
+  autumn_story(Census { staying, walking, undecided: 0 }, gone)
+}
+
+test "autumn promises more ferns only if a walker has left, and somebody stays to eat them" {
+  expect autumn_of(0, 0, 1) == "There are no walkers to leave the forest."
+  expect autumn_of(0, 1, 5) == "The only walker hasn't left the forest."
+  expect autumn_of(0, 93, 102) == "None of the 93 walkers has left the forest."
+  expect autumn_of(2, 3, 0) == "2 of the 3 walkers have left the forest."
+  expect autumn_of(1, 1, 1)
+    == "The only walker has left the forest, which leaves more ferns for the one who stays."
+}
+
+fn toll_of(stayers: Int, walkers: Int) -> Text {
+  tally = Tally { stayers: Outcome { starved: stayers }, walkers: Outcome { starved: walkers } }
+  spring_story(tally).replace("The sun is coming back. ", "")
+}
+
+test "spring tells of one who starved, or of none" {
+  expect toll_of(0, 0) == "So far none of the stayers or walkers has starved."
+  expect toll_of(1, 0) == "So far 1 of the stayers has starved, and none of the walkers."
+  expect toll_of(0, 2) == "So far 2 of the walkers have starved, and none of the stayers."
+  expect toll_of(1, 1) == "So far 1 of the stayers and 1 of the walkers have starved."
 }
