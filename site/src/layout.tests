@@ -1,5 +1,6 @@
 // These measure the page on small screens.
-import test_tabs { BoundingBox, BrowserTab, css }
+import random
+import test_tabs { BoundingBox, BrowserTab, css, open_blank_tab }
 import ./app { open_at }
 import ./logbook { expect_no_overlaps }
 
@@ -37,5 +38,80 @@ test "a short phone has half of its height for the picture, and nothing covers t
     tab.tap("Journal")
     expect_room_beside_the_journal(tab, width, height)
     tab.tap("Close the journal")
+  }
+}
+
+// ## Every size
+
+fn is_catered_for(width: Int, height: Int) -> Bool {
+  if height >= width { width >= 320 and height >= 460 } else { width >= 568 and height >= 280 }
+}
+
+// The sizes on both sides of each change of layout, and others at random.
+fn sizes() -> List<(Int, Int)> {
+  var sizes = List<(Int, Int)>(), rng = random.new(1)
+  for width in [320, 359, 360, 389, 390, 400, 401, 560, 561, 568, 700, 701, 980, 981] {
+    for height in [280, 359, 360, 460, 480, 481, 599, 600, 659, 660, 699, 700] {
+      sizes.push((width, height))
+    }
+  }
+
+  for _ in 0..80 { sizes.push((320 + rng.below(700), 280 + rng.below(660))) }
+  sizes.filter(((width, height)) => is_catered_for(width, height))
+}
+
+// With no GPU the page stays on its opening date, whose caption is as long as any.
+fn open_still(has_touch: Bool) -> BrowserTab {
+  tab = open_blank_tab()
+  if has_touch { tab.add_touch_screen() }
+  tab.visit("/")
+  tab
+}
+
+test "at every size, the picture has half of the height, and a finger fits every control" {
+  set_time_limit(480s)
+  has_touch = each(true, false)
+  tab = open_still(has_touch)
+  for (width, height) in sizes() {
+    tab.resize(width, height)
+    expect_room_for_the_picture(tab, width, height)
+    if not has_touch { continue }
+
+    // Only the chart's bars are narrower, where it's in the dock.
+    controls = tab.bounding_boxes(css("button:not(.dock .year), input"))
+    expect controls.size >= 20 and controls.all(box => min(box.width, box.height) >= 30.0)
+  }
+}
+
+// Fills the journal, and picks the animal at the keys' ring.
+fn open_busy(has_touch: Bool) -> BrowserTab {
+  tab = open_still(has_touch)
+  for _ in 0..5 {
+    tab.click("mild")
+    tab.click("bitter")
+  }
+
+  tab.focus(css(canvas))
+  for key in ["1", "enter", "enter", "j"] { tab.press(key) }
+  expect tab.count(css(".watched, .journal")) == 2
+  tab
+}
+
+fn holds(outer: BoundingBox, inner: BoundingBox) -> Bool {
+  inner.y >= outer.y and inner.y + inner.height <= outer.y + outer.height
+}
+
+test "at every size, the journal leaves half of the picture, and it and the card can be worked" {
+  set_time_limit(480s)
+  (has_touch, has_card) = (each(true, false), each(true, false))
+  tab = open_busy(has_touch)
+  if not has_card { tab.click("Stop watching") }
+  for (width, height) in sizes() {
+    tab.resize(width, height)
+    expect_room_beside_the_journal(tab, width, height)
+    expect holds(tab.bounding_box(css(".journal")), tab.bounding_boxes(css(".change"))[0])
+    if has_card {
+      expect holds(tab.bounding_box(css(".watched")), tab.bounding_box("Stop watching"))
+    }
   }
 }
