@@ -129,6 +129,16 @@ main .segmented [aria-pressed="true"] { background: #33446f; color: white; }
 .bars i { display: block; background: currentColor; }
 .bars .starved { opacity: 0.3; }
 
+/* A small screen keeps the chart and the figures on a sheet. */
+
+.figures-button { display: none; }
+.figures-sheet { padding: 12px 14px; background: #111934; }
+.figures-sheet header { display: flex; align-items: center; justify-content: space-between; margin: 0; }
+.figures-sheet .years { flex-wrap: wrap; width: auto; height: auto; margin: 10px 0; }
+.figures-sheet .year { flex: 1 0 calc(100% / 12); }
+.figures-sheet .energy { flex-wrap: wrap; justify-content: space-between; }
+.figures-sheet .energy dd { min-width: 0; }
+
 /* The help */
 
 .help { width: 36rem; background: #111934; }
@@ -182,14 +192,18 @@ main .segmented [aria-pressed="true"] { background: #33446f; color: white; }
   .years { width: calc(100% - 108px); }
 }
 
+@media (width <= 560px) {
+  .figures-sheet .year { flex-basis: calc(100% / 6); }
+}
+
 /* On an upright phone, the journal stops short of most of the land, even with a card above it. */
-@media (max-width: 700px) and (min-height: 481px) {
+@media (width <= 560px), (width <= 700px) and (height > 480px) {
   .panels:has(.journal) { bottom: 35%; }
   .journal { max-height: 220px; }
 }
 
 /* In a low window, the panels go beside the zoom buttons and the chart gives up its own row. */
-@media (max-height: 480px) and (min-width: 500px) {
+@media (height <= 480px) and (width > 560px) {
   .panels { right: 124px; bottom: 4px; flex-direction: row-reverse; align-items: start; }
   .panels > * { min-width: 0; max-height: 100%; }
   .panels > .journal { flex: none; width: 250px; min-height: 0; max-height: calc(100% + 50px); margin: -50px auto 0 0; }
@@ -197,4 +211,43 @@ main .segmented [aria-pressed="true"] { background: #33446f; color: white; }
   main:has(.journal) .trouble { left: 264px; max-width: calc(100% - 272px); }
   main:has(.journal) .toasts { --left: 264px; max-width: calc(100vw - 388px); translate: none; }
   .years { width: 252px; }
+}
+
+/* Where all of that would crowd the picture, the title and the hint go, and the dock has only the
+   controls. They take three rows upright, and two sideways. */
+@media (width < 360px), (height < 360px), (width < 390px) and (height < 700px),
+  (width <= 400px) and (height < 660px), (width <= 700px) and (height < 600px) {
+  .title h1 { position: absolute; clip-path: inset(50%); }
+  .hint { visibility: hidden; }
+
+  .dock { align-items: center; gap: 4px 2px; padding: 4px 6px; }
+  .transport, .shelf { display: contents; }
+  .shelf > :is(.figures, .years) { display: none; }
+  .transport > .primary { grid-area: play; }
+  .transport > .segmented { grid-area: speed; }
+  .transport > .segmented button { min-width: 36px; padding-inline: 0; }
+  .date { width: auto; }
+  .scrubber { grid-area: time; }
+  .tools { grid-area: tools; justify-self: start; }
+  .help-button { grid-area: help; }
+  .figures-button { grid-area: figures; display: inline-flex; }
+  .journal-buttons { --control-height: inherit; position: static; grid-area: journal; margin: 0 0 0 auto; }
+  .journal-buttons span { display: none; }
+  .journal-buttons button { width: var(--control-height); height: var(--control-height); padding: 0; }
+
+  @media (width <= 560px) {
+    .dock { grid-template: "play speed journal journal journal" "time time time time time" "tools tools tools figures help" / auto auto 1fr auto auto; }
+    .date { position: fixed; top: 15px; left: 10px; color: white; pointer-events: none; text-shadow: 0 1px 3px #000c; }
+    .story { margin-top: 42px; font-size: 14px; }
+    .journal { min-height: 100px; }
+  }
+
+  @media (width > 560px) {
+    .dock { grid-template: "play speed date journal help" "tools tools time time figures" / min-content auto 1fr auto auto; column-gap: 6px; }
+    .date { grid-area: date; }
+  }
+
+  @media (560px < width <= 700px) {
+    .story { max-width: calc(100% - 150px); margin-top: 0; font-size: 14px; }
+  }
 }

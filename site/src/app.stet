@@ -1,5 +1,6 @@
 // The page: the world, with its captions over it and its controls beneath.
 import icons { Icon }
+import widgets/dialog { Sheet }
 import widgets/toasts { ToastList }
 import widgets/tooltips { Tooltips }
 import ./captions { Energy, Headcount, Title }
@@ -12,6 +13,8 @@ import ./timeline { Transport, Years }
 import ./toolbox { Toolbox, WinterPicker }
 
 view Page() {
+  var shows_figures = false
+
   <main class="dark" on.keydown={commands.press(event)}>
     <section class="stage">
       <Stage/>
@@ -26,7 +29,7 @@ view Page() {
       <div class="transport">
         <Transport/>
         <JournalButtons/>
-        <button class="ghost icon" aria-label="Help" on.click={commands.show_help()}>
+        <button class="ghost icon help-button" aria-label="Help" on.click={commands.show_help()}>
           <Icon name={icons.info}/>
         </button>
       </div>
@@ -35,10 +38,28 @@ view Page() {
         <Headcount/>
         <Years/>
         <Energy/>
+        <button class="ghost icon figures-button" aria-label="Chart and figures" on.click={@shows_figures = true}>
+          <Icon name={icons.chart_column}/>
+        </button>
       </div>
     </footer>
+    if @shows_figures { <FiguresSheet on.close={@shows_figures = false}/> }
     if commands.shows_help { <Help/> }
     <ToastList/>
     <Tooltips/>
   </main>
+}
+
+// A small screen has no room for these in its dock.
+view FiguresSheet(on.close) {
+  <Sheet side={:bottom} class="figures-sheet" aria-label="The chart and the figures" on.close={on.close()}>
+    <header>
+      <Headcount/>
+      <button class="ghost icon" aria-label="Close the chart" on.click={on.close()}>
+        <Icon name={icons.x}/>
+      </button>
+    </header>
+    <Years/>
+    <Energy/>
+  </Sheet>
 }

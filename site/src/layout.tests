@@ -1,6 +1,6 @@
 // These measure the page on small screens.
 import random
-import test_tabs { BoundingBox, BrowserTab, css, open_blank_tab }
+import test_tabs { BoundingBox, BrowserTab, css, open_blank_tab, wait }
 import ./app { open_at }
 import ./logbook { expect_no_overlaps }
 
@@ -39,6 +39,29 @@ test "a short phone has half of its height for the picture, and nothing covers t
     expect_room_beside_the_journal(tab, width, height)
     tab.tap("Close the journal")
   }
+}
+
+test "on a short phone, the chart and the figures are one tap away" {
+  set_time_limit(480s)
+  (width, height) = each((320, 460), (568, 280))
+  tab = open_still(true)
+  figures = tab.texts(css("dd"))
+  expect not tab.is_visible("Chart and figures")
+  tab.resize(width, height)
+  expect not tab.is_visible("Year 3")
+  tab.tap("Chart and figures")
+  wait(1s)
+  expect tab.texts(css("dd")) == figures and figures.size == 7
+  boxes = tab.bounding_boxes(css("dialog :is(button, dl)"))
+  for k, box in boxes {
+    expect box.x >= 0.0 and box.x + box.width <= F64(width) and box.width >= 44.0
+    expect box.y >= 0.0 and box.y + box.height <= F64(height)
+    expect not boxes[..k].any(other => other.overlaps(box))
+  }
+
+  tab.tap("Year 3")
+  tab.tap("Close the chart")
+  expect tab.count(css("dialog")) == 0 and tab.is_visible("Autumn, year 3")
 }
 
 // ## Every size
