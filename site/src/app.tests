@@ -37,7 +37,7 @@ pub fn look(tab: BrowserTab) {
   tab.set_gpu_drawing(false)
 }
 
-fn world_at(time_of_year: Int) -> World {
+pub fn world_at(time_of_year: Int) -> World {
   var history = History.new(1)
   history.seek(ticks_per_year + time_of_year, 2 * ticks_per_year)
   history.now()
@@ -67,7 +67,7 @@ fn untouched_ground(world: World) -> Spot {
   grid.center_of(cell else panic("it's all trampled"))
 }
 
-fn brightness(color: TestColor) -> Int { (color.r + color.g + color.b) / 3 }
+pub fn brightness(color: TestColor) -> Int { (color.r + color.g + color.b) / 3 }
 
 fn sky_column(tab: BrowserTab, x: F64) -> List<TestColor> {
   List.filled_by(10, k => tab.color_at(css(canvas), x, 10.0 + F64(k) * 10.0))
@@ -106,7 +106,7 @@ fn loners(world: World, species: Species, plan: Plan) -> List<Animal> {
   candidates.sorted_by(one => -room_around(one, world))[..3]
 }
 
-fn room_around(one: Animal, world: World) -> Int {
+pub fn room_around(one: Animal, world: World) -> Int {
   others = world.animals.filter(other => other.id != one.id)
   others.map(other => other.at.distance_to(one.at)).min() else 0
 }

@@ -256,8 +256,8 @@ test "the picture and the watched animal's card follow a switch" {
 }
 
 // Where the view is, as told by where a click at one pixel lands.
-fn spot_clicked(tab: BrowserTab) -> Spot {
-  tab.point_at(css(canvas), 300.0, 300.0)
+pub fn spot_clicked(tab: BrowserTab, x: F64 = 300.0, y: F64 = 300.0) -> Spot {
+  tab.point_at(css(canvas), x, y)
   tab.pointer_down()
   tab.pointer_up()
   changes = saved.read(tab.stored(:local, keeping.key) else "") else panic("it was saved")

@@ -1,0 +1,82 @@
+// These follow an animal on a phone, and find where the view has put it.
+import test_tabs { BoundingBox, BrowserTab, css, wait }
+import ./app
+import ./logbook
+import ./rules/animal { Animal }
+import ./rules/grid { Spot }
+import ./scene/dinosaur
+
+with test_tabs
+
+const land = "canvas"
+
+// Of the stayers in the middle of the forest, the one with most room around it.
+fn lone_stayer(is_giant: Bool) -> Animal {
+  world = app.world_at(284)
+  stayers = world.animals.filter(
+    one => one.phase.plan == :stay
+      and (one.size > 60) == is_giant
+      and one.at.distance_to(Spot { x: 1900, y: 1800 }) < 700
+  )
+  stayers.max_by(one => app.room_around(one, world)) else panic("some stay there")
+}
+
+// The page is paused at tick 1004, with the animal picked by a finger.
+fn open_watching(stayer: Animal, width: Int, height: Int) -> BrowserTab {
+  tab = logbook.open_paused(has_touch: true)
+  tab.resize(width, height)
+  tab.tap("Watch")
+  wait(200ms)
+  picture = tab.bounding_box(css(land))
+  per_cell = max(picture.width / 96.0, picture.height / 62.0)
+  feet = picture.height * (0.32 + 0.68 * F64(stayer.at.y) / 3600.0)
+  tab.finger_down(css(land), F64(stayer.at.x) / 100.0 * per_cell, feet - per_cell / 2.0)
+  tab.finger_up()
+  expect tab.has_text(css(".watched"), "Size {stayer.size} of 100")
+  tab
+}
+
+// The box of an animal and the ring at its feet. Two dabs, which are taken back, tell where the
+// view is.
+fn box_around(tab: BrowserTab, watched: Animal) -> BoundingBox {
+  picture = tab.bounding_box(css(land))
+  (across, down) = (picture.width - 4.0, picture.height - 4.0)
+  tab.press("5")
+  (near, far) =
+    (logbook.spot_clicked(tab, 2.0, 2.0), logbook.spot_clicked(tab, 2.0 + across, 2.0 + down))
+  for key in ["ctrl+z", "ctrl+z", "1"] { tab.press(key) }
+  x = 2.0 + across * F64(watched.at.x - near.x) / F64(far.x - near.x)
+  y = 2.0 + down * F64(watched.at.y - near.y) / F64(far.y - near.y)
+  unit = across * 100.0 / F64(far.x - near.x) * F64(dinosaur.scale_of(watched.size))
+  BoundingBox { x: x - 1.5 * unit, y: y - unit, width: 3.0 * unit, height: 1.6 * unit }
+}
+
+fn expect_in_sight(tab: BrowserTab, watched: Animal) -> ignorable BoundingBox {
+  wait(3s)
+  (box, picture) = (box_around(tab, watched), tab.bounding_box(css(land)))
+  expect box.x >= 0.0 and box.x + box.width <= picture.width
+  expect box.y >= 0.0 and box.y + box.height <= picture.height
+  covers = tab.bounding_boxes(css(".watched, .journal, .winter, button:not(.panels *)"))
+  expect not covers.any(cover => cover.overlaps(box))
+  box
+}
+
+test "on a phone, a followed animal and its ring are in sight beside its card, even after a drag" {
+  set_time_limit(480s)
+  (stayer, (width, height)) = (lone_stayer(false), each((390, 664), (844, 390), (667, 375)))
+  tab = open_watching(stayer, width, height)
+  for _ in 0..2 { tab.tap("Zoom in") }
+  expect_in_sight(tab, stayer)
+  tab.finger_down(css(land), 30.0, 120.0)
+  tab.finger_move(css(land), 200.0, 60.0)
+  tab.finger_up()
+  box = expect_in_sight(tab, stayer)
+
+  // The front of the ring is at the bottom of the box.
+  app.look(tab)
+  rim = List.filled_by(
+    5,
+    k => tab.color_at(css(land), box.x + box.width / 2.0, box.y + box.height - 2.0 + F64(k)),
+  )
+  expect rim.any(color => app.brightness(color) > 230)
+}
