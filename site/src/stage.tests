@@ -22,17 +22,17 @@ fn lone_stayer(is_giant: Bool) -> Animal {
 }
 
 // The page is paused at tick 1004, with the animal picked by a finger.
-fn open_watching(stayer: Animal, width: Int, height: Int) -> BrowserTab {
+fn open_watching(watched: Animal, width: Int, height: Int) -> BrowserTab {
   tab = logbook.open_paused(has_touch: true)
   tab.resize(width, height)
   tab.tap("Watch")
   wait(200ms)
   picture = tab.bounding_box(css(land))
   per_cell = max(picture.width / 96.0, picture.height / 62.0)
-  feet = picture.height * (0.32 + 0.68 * F64(stayer.at.y) / 3600.0)
-  tab.finger_down(css(land), F64(stayer.at.x) / 100.0 * per_cell, feet - per_cell / 2.0)
+  feet = picture.height * (0.32 + 0.68 * F64(watched.at.y) / 3600.0)
+  tab.finger_down(css(land), F64(watched.at.x) / 100.0 * per_cell, feet - per_cell / 2.0)
   tab.finger_up()
-  expect tab.has_text(css(".watched"), "Size {stayer.size} of 100")
+  expect tab.has_text(css(".watched"), "Size {watched.size} of 100")
   tab
 }
 
@@ -51,8 +51,12 @@ fn box_around(tab: BrowserTab, watched: Animal) -> BoundingBox {
   BoundingBox { x: x - 1.5 * unit, y: y - unit, width: 3.0 * unit, height: 1.6 * unit }
 }
 
-fn expect_in_sight(tab: BrowserTab, watched: Animal) -> ignorable BoundingBox {
-  wait(3s)
+fn expect_in_sight(
+  tab: BrowserTab,
+  watched: Animal,
+  after: Duration = 3s,
+) -> ignorable BoundingBox {
+  wait(after)
   (box, picture) = (box_around(tab, watched), tab.bounding_box(css(land)))
   expect box.x >= 0.0 and box.x + box.width <= picture.width
   expect box.y >= 0.0 and box.y + box.height <= picture.height
@@ -79,4 +83,49 @@ test "on a phone, a followed animal and its ring are in sight beside its card, e
     k => tab.color_at(css(land), box.x + box.width / 2.0, box.y + box.height - 2.0 + F64(k)),
   )
   expect rim.any(color => app.brightness(color) > 230)
+}
+
+const phones = [
+  (320, 460), (320, 700), (375, 553), (360, 700), (390, 664), (412, 600), (430, 830), (568, 280),
+  (568, 320), (640, 280), (667, 375), (740, 360), (844, 340), (844, 390), (932, 430),
+]
+
+test "on any phone, there's room for a giant at the closest zoom, with the journal open or shut" {
+  set_time_limit(480s)
+  giant = lone_stayer(true)
+  tab = open_watching(giant, 844, 390)
+  for _ in 0..3 { tab.tap("Zoom in") }
+  if each(false, true) {
+    // The last of these is the year's own winter, so the world is as it was.
+    for _ in 0..4 {
+      tab.tap("mild")
+      tab.tap("bitter")
+    }
+
+    tab.tap("Journal")
+  }
+
+  for (width, height) in phones {
+    tab.resize(width, height)
+    expect_in_sight(tab, giant)
+  }
+}
+
+test "at any speed, a walker doesn't outrun the view or slip under its card" {
+  set_time_limit(480s)
+  (width, height) = each((390, 664), (667, 375))
+  (speed, time) = each(("1×", 3s), ("3×", 1500ms), ("10×", 600ms))
+  world = app.world_at(284)
+  walkers = world.animals.filter(one => one.phase == :outbound and 2500 < one.at.x < 3500)
+  walker = walkers.max_by(one => app.room_around(one, world)) else panic("some are on their way")
+  tab = open_watching(walker, width, height)
+  for _ in 0..2 { tab.tap("Zoom in") }
+  expect_in_sight(tab, walker)
+  for control in [speed, "Play"] { tab.tap(control) }
+  wait(time)
+  tab.tap("Pause")
+  later = app.world_at(tab.value("Time of year").to_int() else panic("it's a number"))
+  moved = later.animals.first_where(one => one.id == walker.id) else panic("it's alive")
+  expect moved.at.x > walker.at.x + 800
+  expect_in_sight(tab, moved, after: 100ms)
 }
