@@ -196,8 +196,10 @@ main .segmented [aria-pressed="true"] { background: #33446f; color: white; }
   .figures-sheet .year { flex-basis: calc(100% / 6); }
 }
 
-/* On an upright phone, the journal stops short of most of the land, even with a card above it. */
+/* On an upright phone, the panels stop short of most of the land, which leaves room to follow an
+   animal beneath them. */
 @media (width <= 560px), (width <= 700px) and (height > 480px) {
+  .panels { bottom: 30%; }
   .panels:has(.journal) { bottom: 35%; }
   .journal { max-height: 220px; }
 }
@@ -211,6 +213,15 @@ main .segmented [aria-pressed="true"] { background: #33446f; color: white; }
   main:has(.journal) .trouble { left: 264px; max-width: calc(100% - 272px); }
   main:has(.journal) .toasts { --left: 264px; max-width: calc(100vw - 388px); translate: none; }
   .years { width: 252px; }
+}
+
+/* A sideways phone keeps room to follow an animal: left of the card, or else right of the journal,
+   which the card then goes above. */
+@media (height <= 480px) and (width > 560px) and ((width <= 700px) or (pointer: coarse)) {
+  .watched { max-width: calc(68vw - 124px); }
+  .panels:has(.journal) { top: 4px; flex-direction: column; }
+  .panels:has(.journal) > * { width: 250px; }
+  .panels > .journal { flex: 0 100 auto; min-height: 110px; margin: 0; }
 }
 
 /* Where all of that would crowd the picture, the title and the hint go, and the dock has only the

@@ -38,7 +38,11 @@ view Page() {
         <Headcount/>
         <Years/>
         <Energy/>
-        <button class="ghost icon figures-button" aria-label="Chart and figures" on.click={@shows_figures = true}>
+        <button
+          class="ghost icon figures-button"
+          aria-label="Chart and figures"
+          on.click={@shows_figures = true}
+        >
           <Icon name={icons.chart_column}/>
         </button>
       </div>
@@ -52,7 +56,12 @@ view Page() {
 
 // A small screen has no room for these in its dock.
 view FiguresSheet(on.close) {
-  <Sheet side={:bottom} class="figures-sheet" aria-label="The chart and the figures" on.close={on.close()}>
+  <Sheet
+    side={:bottom}
+    class="figures-sheet"
+    aria-label="The chart and the figures"
+    on.close={on.close()}
+  >
     <header>
       <Headcount/>
       <button class="ghost icon" aria-label="Close the chart" on.click={on.close()}>

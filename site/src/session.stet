@@ -12,6 +12,7 @@ import ./rules/weather { Winter }
 import ./scene/air { Air }
 import ./scene/lens { Lens }
 import ./scene/picking
+import ./scene/sight { Covers, Subject }
 
 const seed = 1
 
@@ -69,8 +70,8 @@ pub fn watch_at(place: Vec2) {
 pub fn stop_watching() { @watched = none }
 
 // When the view is zoomed in, it drifts along with the watched animal.
-pub fn keep_in_view(place: Vec2, seconds: F64) {
-  @lens.drift_toward(place, F32(min(seconds * 3.0, 1.0)))
+pub fn keep_in_view(subject: Subject, covers: Covers, seconds: F64) {
+  sight.follow(edit @lens, subject, covers, F32(min(seconds * 3.0, 1.0)))
 }
 
 pub fn scrub_to(tick: Int) { @player.scrub_to(tick) }

@@ -1,4 +1,5 @@
 // These follow an animal on a phone, and find where the view has put it.
+import math
 import test_tabs { BoundingBox, BrowserTab, css, wait }
 import ./app
 import ./logbook
@@ -70,19 +71,26 @@ test "on a phone, a followed animal and its ring are in sight beside its card, e
   (stayer, (width, height)) = (lone_stayer(false), each((390, 664), (844, 390), (667, 375)))
   tab = open_watching(stayer, width, height)
   for _ in 0..2 { tab.tap("Zoom in") }
-  expect_in_sight(tab, stayer)
+  settled = expect_in_sight(tab, stayer)
+  expect not settled.overlaps(tab.bounding_box(css(".story")))
   tab.finger_down(css(land), 30.0, 120.0)
   tab.finger_move(css(land), 200.0, 60.0)
   tab.finger_up()
   box = expect_in_sight(tab, stayer)
 
-  // The front of the ring is at the bottom of the box.
+  // The ring is drawn just there, though a tree stands in front of much of it.
   app.look(tab)
-  rim = List.filled_by(
-    5,
-    k => tab.color_at(css(land), box.x + box.width / 2.0, box.y + box.height - 2.0 + F64(k)),
-  )
-  expect rim.any(color => app.brightness(color) > 230)
+  unit = box.width / 3.0
+  rim = List.filled_by(16, k => {
+    angle = F64(k) * math.pi / 8.0
+    tab.color_at(
+      css(land),
+      box.x + unit * 1.5 * (1.0 + angle.cos()),
+      box.y + unit * (1.0 + 0.6 * angle.sin()),
+    )
+  })
+
+  expect rim.count(color => app.brightness(color) > 230) >= 3
 }
 
 const phones = [

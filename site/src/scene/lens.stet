@@ -55,6 +55,17 @@ pub fn Lens.paces_under(self, point: Vec2) -> Vec2 {
 // The place on the land that's under a point of the canvas, or none if it's off the land.
 pub fn Lens.spot_under(self, point: Vec2) -> Spot? { bounds.spot_at(@paces_under(point)) }
 
+// The point of the canvas that shows a place in the picture.
+pub fn Lens.point_of(self, place: Vec2) -> Vec2 {
+  (place - @camera().top_left) / @camera().size * @size
+}
+
+// The least and the greatest point at which panning can show a place.
+pub fn Lens.reach_of(self, place: Vec2) -> (Vec2, Vec2) {
+  (first, last) = (Lens { ..self, corner: Vec2.zero() }, Lens { ..self, corner: @slack() })
+  (last.point_of(place), first.point_of(place))
+}
+
 pub fn Lens.resize(edit self, size: Vec2) {
   shows_all = @zoom < 1 and @zoom == @least_zoom()
   @size = size.max(vec2(1, 1))
@@ -76,7 +87,11 @@ pub fn Lens.drift_toward(edit self, place: Vec2, share: F32) {
 }
 
 // Moves the view by a distance in the picture, but never past the picture's edge.
-fn Lens.shift(edit self, by: Vec2) {
-  slack = (vec2(1, 1) - @camera().size / @picture_size()).max(Vec2.zero())
-  @corner = (@corner + by / @picture_size()).min(slack).max(Vec2.zero())
+pub fn Lens.shift(edit self, by: Vec2) {
+  @corner = (@corner + by / @picture_size()).min(@slack()).max(Vec2.zero())
+}
+
+// The share of the picture that's out of view.
+fn Lens.slack(self) -> Vec2 {
+  (vec2(1, 1) - @camera().size / @picture_size()).max(Vec2.zero())
 }

@@ -5,6 +5,7 @@ import ../rules/grid { cell_paces }
 import ../rules/herd
 import ./air { Air, color_of }
 import ./dinosaur
+import ./sight { Box }
 
 // `radii` are in the picture's units, and `fill` is how strongly the inside is tinted.
 pub data Ring { center: Vec2, radii: Vec2, color: Rgba, fill: F32 = 0 }
@@ -14,6 +15,9 @@ pub fn Ring.reaching(center: Vec2, paces: Int, color: Rgba, air: Air) -> Ring {
   Ring { center, radii: vec2(1, air.tilt) * (F32(paces) / F32(cell_paces)), color, fill: 0.08 }
 }
 
+// The radii of the ring at the watched animal's feet, in the animal's own units.
+const foot_ring = vec2(1.5, 0.6)
+
 // A ring at the watched animal's feet, and a faint one around those that it counts as neighbors.
 pub fn around(watched: Animal, air: Air) -> List<Ring> {
   foot = air.foot_of(watched)
@@ -21,11 +25,18 @@ pub fn around(watched: Animal, air: Air) -> List<Ring> {
     Ring.reaching(foot, herd.neighborhood, white.with_alpha(0.25), air),
     Ring {
       center: foot,
-      radii: vec2(1.5, 0.6) * dinosaur.scale_of(watched.size),
+      radii: foot_ring * dinosaur.scale_of(watched.size),
       color: white.opaque(),
       fill: 0.25,
     },
   ]
+}
+
+// The room that the watched animal and its ring take up, from its foot. No head is higher than
+// this.
+pub fn extent_of(watched: Animal) -> Box {
+  scale = dinosaur.scale_of(watched.size)
+  Box { low: vec2(-foot_ring.x, -1) * scale, high: foot_ring * scale }
 }
 
 const ripple_ticks = 8
