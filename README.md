@@ -64,7 +64,15 @@ Three gaps apply to all of the rules:
 
 **The past is the same on every return.** Wind, snowflakes, pterosaurs and the southern lights follow the clock, and don't rewind.
 - Proved: the seed, the chosen winters and your painting define one world for each tick, and you get exactly that world, however you play or scrub to it. A long jump ahead keeps gaining ground. The chart's counts are those of the furthest date that's been lived, and scrubbing loses none of them.
-- Only tested: that this world matches a plain replay, and that the chart counts rightly who walked, stayed and starved.
+- Only tested: that this world matches a plain replay.
+
+**Every animal that starves after a choice is in the chart exactly once.** It counts against its last choice, in that year's bar, even if it starves in the next summer. One that has never chosen is in no bar, and old age isn't starving. The summer's caption counts all who have starved since the new year, young included.
+- Proved: when the starved are counted, each animal with no fat adds one to the bar of its last choice, if it has made one, and one to the year's total. No other animal adds anything. Every animal with no fat is buried.
+- Only tested: that whole ticks count each death just once, that the total starts again at the new year, and the counts of who walked and stayed.
+
+**The captions go by where the animals stand.** In autumn a walker has left only while it's north of the forest, at x = 3500 or beyond, and more ferns are promised only if one has left and somebody stays. In winter the pasture is reached by whoever stands at x = 7600 or beyond, and by a walker that has arrived and not yet turned for home. An empty land says that strays may come, unless no part of its northern edge is open ground.
+- Proved: those two counts, and that the edge is taken as closed just when a stray has no way in.
+- Only tested: the sentences, and that they read well for one animal and for none.
 
 **Nobody crosses a wall of crags.** An animal that has crags raised under it climbs down on the nearer side, which may be the far one.
 - Proved: an animal takes at most one step in a tick, which is shorter than a cell and never leads onto a crag from open ground or water. So it can't leave a pen of any shape, even if the wall is one cell thick and touches only at the corners. On a crag, it can only move toward the nearest cell that isn't one. Painting moves nobody, a hatchling starts where an older animal stands, and a stray comes in at the northern edge.
@@ -111,7 +119,21 @@ Nothing here is proved, and the page hasn't been run on a real GPU. site/src/app
 
 It's also tested that a touch picks the dinosaur that's seen there, that the card keeps to that animal when the past changes, that the keys do what the pointer does, and that a phone can show the whole land. That the scrubber's thumb clears the seasons' names was only looked at.
 
-No control should cover another, and the winter's buttons should leave the caption clear. That's tested at some window sizes, and controls do overlap on the short phone screens that REVIEWS.md lists.
+**The page fits a phone,** from 320 by 460 upright and from 568 by 280 sideways. The picture has at least half of the height, and no control covers another. With the card and the journal closed, all of the caption can be read, and an open journal leaves at least half of the picture. On a small screen the title and the hint go, and the chart and the figures are on a sheet that's one tap away. This is tested on both sides of each change of layout and at some other sizes, with emulated touch and not on a real phone.
+
+**The view keeps a followed animal in sight,** with the ring at its feet, and clear of the card, the journal and the controls. It takes the clear place that's nearest to the middle, and avoids the caption if it can. This is tested on 15 phones at the closest zoom, on two at each speed, and with generated panels.
+
+## Limits
+
+- **A followed animal may stay covered** where the land's edge stops the view, as it does when all of the land shows. A tree may also stand in front of it.
+- **No stray can come** while the whole northern edge is water or crags, so an empty land stays empty until some is cleared. Each stray tries one place by chance, so a narrow gap may take several summers to find.
+- **Two tabs** share one journal. Start over in one empties the other with no message and no Undo, and a change in that one then ends the first one's Undo too.
+- **An unreadable journal** isn't set aside. The next change in any tab replaces it, and another tab that still had the good rows then drops them.
+- **An unsaved journal** is lost on reloading or closing, with no warning beyond the line that says it couldn't be saved.
+- **A reload** pauses at the first dab of the last stroke. If that was drawn while the film played, the rest of it shows only as time goes on.
+- **While the world is catching up,** as after a long jump or a reload, the date is already the one that was asked for. The picture, caption and figures are still those of earlier dates, and nothing says so.
+- **In a wide lake,** an animal that's far from the shore may stand still and starve.
+- **The chart's numbers** are in a tooltip, which a finger can't open.
 
 ## Where the brief was silent
 
@@ -120,6 +142,7 @@ No control should cover another, and the winter's buttons should leave the capti
 - Ferns never vanish, since their energy has to balance. Snow, rock and water only put them out of reach, and a cleared bed stands until it's eaten.
 - Ferns don't take root on crags or water. The ground has to be cleared first.
 - To stay is not to set out. An animal that's shut out of the forest may stay where it is, even in the sun, and counts as a stayer in the headcount and the chart. The winter's caption counts it by where it stands.
+- An animal that runs out of fat on the day that it would have died of old age has starved.
 - When the view is zoomed in, a drag that runs out of the picture goes on painting the land that's out of sight.
 - A finger's tap on the land is one dab, where it lifts.
 - Painting the past keeps whatever was painted later.
@@ -145,7 +168,7 @@ No control should cover another, and the winter's buttons should leave the capti
 It's all in site/src.
 
 - **rules/** is the world, in whole numbers. Start with world.stet, and then choice.stet, energy.stet and history.stet. change.stet and journal.stet have the viewer's changes, row.stet their rows, and saved.stet their form in storage.
-- **scene/** draws it. Start with picture.stet. There are no images or meshes, since each shape is cut out of a quad by its shader.
+- **scene/** draws it. Start with picture.stet, and see sight.stet for how the view follows an animal. There are no images or meshes, since each shape is cut out of a quad by its shader.
 - The rest is the page. session.stet has its state, stage.stet the frame loop, and app.stet the layout. hand.stet takes the pointer, and aim.stet the keys. player.stet keeps the history in step with the journal, logbook.stet shows the journal, and keeping.stet stores it.
 
-The page uses Stet's look, icons, dialog, toasts, tooltips, shortcuts, gestures, zoom buttons, long lists and extra/undo. It leaves extra/zoomable's frame, which would enlarge the canvas's pixels where the shaders can redraw them sharply, and which takes the drags that paint. The journal isn't a dialog's sheet, which would lock the land, or an extra/data_table, since it's a list with one fixed order. It's kept by `storage.watch` and not in a slot, which stops following other tabs once a save has failed. That failure is a line and not a toast, since it has to go when a save works.
+The page uses Stet's look, icons, dialog and its sheet, toasts, tooltips, shortcuts, gestures, zoom buttons, long lists and extra/undo. It leaves extra/zoomable's frame, which would enlarge the canvas's pixels where the shaders can redraw them sharply, and which takes the drags that paint. The journal isn't a dialog's sheet, which would lock the land, or an extra/data_table, since it's a list with one fixed order. It's kept by `storage.watch` and not in a slot, which stops following other tabs once a save has failed. That failure is a line and not a toast, since it has to go when a save works.
