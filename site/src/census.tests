@@ -82,6 +82,23 @@ fn story_at(edit history: History, tick: Size) -> Text {
 
 const nesting = "The sun never sets, and the well fed are nesting."
 
+test "the caption changes with the choosing, the winter and the first turn for home" {
+  set_time_limit(120s)
+  var history = History.new(1)
+  for (tick, opening) in [
+    (909, "The sun never sets"),
+    (910, "The light is failing"),
+    (999, "The light is failing"),
+    (1000, "55 of the 93 walkers"),
+    (1119, "93 of the 93 walkers"),
+    (1120, "102 huddle"),
+    (1259, "93 huddle"),
+    (1260, "The sun is coming back. So far 9 of the stayers"),
+  ] {
+    expect story_at(edit history, tick).starts_with(opening)
+  }
+}
+
 test "walkers who starve behind a wall in summer count against last year's walk" {
   set_time_limit(120s)
   var history = walled(5000, 1170)
@@ -135,6 +152,20 @@ test "in winter, walkers who stand at a wall inside the pasture have reached it"
   var history = if wall is some(x) { walled(F32(x), 820) } else { History.new(1) }
   expect story_at(edit history, 1170)
     == "102 huddle under the southern lights, and {reached} have reached the sunlit pasture."
+}
+
+test "walkers wade a wall of water, and reach the pasture" {
+  set_time_limit(120s)
+  var history = History.new(1)
+  for y in 0..=3540 by 60 {
+    history.paint(820, Dab { brush: :water, at: Spot { x: 5000, y } })
+  }
+
+  expect story_at(edit history, 1170)
+    == "102 huddle under the southern lights, and 92 have reached the sunlit pasture."
+  expect story_at(edit history, 1439)
+    == "The sun is coming back. So far 51 of the stayers and 2 of the walkers have starved."
+  expect history.now().ledger.grown == 27_197_598
 }
 
 fn flooded(tick: Size) -> History {

@@ -64,6 +64,31 @@ test "on a short phone, the chart and the figures are one tap away" {
   expect tab.count(css("dialog")) == 0 and tab.is_visible("Autumn, year 3")
 }
 
+test "a small phone's picture has just the height that its dock leaves, and its chart is on a sheet" {
+  set_time_limit(480s)
+  tab = open_still(true)
+  for (width, height, left) in [
+    (320, 460, 325), (375, 553, 418), (640, 280, 179), (667, 375, 274),
+  ] {
+    tab.resize(width, height)
+    expect tab.bounding_box(css(canvas)).height == F64(left)
+    expect tab.is_visible("Chart and figures")
+  }
+
+  for (width, height) in [(390, 664), (844, 390)] {
+    tab.resize(width, height)
+    expect not tab.is_visible("Chart and figures")
+  }
+}
+
+test "on a desk, a touch screen's larger controls take 12 pixels from the picture" {
+  set_time_limit(480s)
+  (has_touch, height) = each((true, 645.0), (false, 657.0))
+  tab = open_still(has_touch)
+  tab.resize(1366, 768)
+  expect tab.bounding_box(css(canvas)).height == height
+}
+
 // ## Every size
 
 fn is_catered_for(width: Int, height: Int) -> Bool {

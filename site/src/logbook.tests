@@ -64,6 +64,15 @@ test "Undo and Redo change the figures, say what they did, and are disabled with
   expect tab.count(css(".toast")) == 0
 }
 
+test "Undo and Redo of Start over say what became of the journal" {
+  set_time_limit(120s)
+  tab = open_tab("/")
+  for control in ["mild", "Journal", "Start over", "Undo"] { tab.click(control) }
+  expect tab.texts(css(".toast")) == ["Brought the journal back"]
+  tab.click("Redo")
+  expect tab.texts(css(".toast")) == ["Emptied the journal again"]
+}
+
 test "a drag is one change, though time passes and the brush changes, and Undo waits for its end" {
   set_time_limit(480s)
   tab = open_paused()

@@ -378,6 +378,42 @@ test "a stroke on a row that's off is in the world, and keeps a row of its own" 
   expect titles(player) == rows
 }
 
+// ## The page's own world
+
+// These figures were recorded from the page, so that a change to any rule is noticed.
+test "after twelve untouched years, just so many live and just so much has grown" {
+  set_time_limit(120s)
+  var player = paused()
+  world = world_at(edit player, 8639)
+  expect world.animals.size == 179
+  expect world.ledger.ferns.sum() == 7_514_885 and world.ledger.fat.sum() == 2_271_232
+  expect world.ledger.spent == 106_906_697 and world.ledger.grown == 116_692_814
+  expect world.tallies[11].stayers == Outcome { chose: 82, starved: 1 }
+  expect world.tallies[11].walkers == Outcome { chose: 110, starved: 0 }
+}
+
+test "so it is after a dab of each brush, and two chosen winters" {
+  set_time_limit(120s)
+  var player = paused()
+  for (tick, brush, x, y) in [
+    (820, Brush.ferns, 1750, 1850),
+    (820, :crags, 4250, 1850),
+    (1004, :water, 5050, 950),
+    (1170, :clear, 1250, 1650),
+  ] {
+    player.scrub_to(tick)
+    tap(edit player, brush, Spot.near(x, y))
+  }
+
+  player.choose_winter(:mild)
+  player.scrub_to(2159)
+  player.choose_winter(:bitter)
+  world = shown(edit player)
+  expect world.animals.size == 180 and world.ledger.grown == 37_336_588
+  expect world.tallies[2].stayers == Outcome { chose: 87, starved: 8 }
+  expect world.tallies[2].walkers == Outcome { chose: 108, starved: 0 }
+}
+
 // ## Against a plain replay
 
 // These are few and close together, so that changes often fall on the same tick, cell or year.

@@ -21,6 +21,40 @@ expect reasons_of(wary) == [
 expect verdict(wary) == "Today it would stay"
 expect verdict(Outlook { ..wary, fullness: 10 }, has_chosen: true) == "It was too lean to walk"
 
+fn world_at(tick: Size) -> World {
+  var history = History.new(1)
+  history.seek(tick, tick)
+  history.now()
+}
+
+fn identity_of(id: Int, world: World) -> Identity {
+  world.animals.first_where(one => one.id == id)?.identity() else panic("it's alive")
+}
+
+fn facts_of(card: Portrait) -> List<Text> { card.reasons.map(reason => reason.fact) }
+
+test "a hatchling has a card from the tick when it hatches, with no last winter" {
+  world = world_at(772)
+  hatchling = identity_of(195, world)
+  expect of(hatchling, world_at(771)) is none
+  card = of(hatchling, world) else panic("it has hatched")
+  expect card.kind == "Leaellynasaura" and card.age == "In its first year"
+  expect card.doing == "Has not chosen yet" and card.verdict == "Today it would stay"
+  expect facts_of(card) == ["50% full", "4 of 100", "none yet", "0 of 27 leaving"]
+}
+
+test "a card gives today's reasons until the animal chooses, and then those of its choice" {
+  (autumn, spring) = (world_at(900), world_at(1439))
+  walker = identity_of(0, autumn)
+  undecided = of(walker, autumn) else panic("it's alive")
+  expect undecided.age == "3 years old" and undecided.verdict == "Today it would walk"
+  expect facts_of(undecided)[3] == "0 of 35 leaving"
+  home = of(walker, spring) else panic("it has survived")
+  expect home.doing == "Home again" and home.fullness == 85
+  expect home.verdict == "Why it chose to walk"
+  expect facts_of(home) == ["98% full", "24 of 100", "walked, fell to 37%", "4 of 35 leaving"]
+}
+
 test "every animal's card explains the choice that it really made" {
   var history = History.new(1)
   history.seek(500, 500)
