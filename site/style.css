@@ -8,6 +8,14 @@
   --glass: rgb(8 13 28 / 0.78);
   --stay: #59e4ed;
   --walk: #ffa238;
+  --highlight: #33446f;
+
+  /* The room that one box leaves for another. The zoom buttons are Stet's own, and are 104px wide
+     and 8px from the right edge. The winter's buttons are above the panels. */
+  --edge: 8px;
+  --panel-gap: 6px;
+  --zoom-room: calc(104px + var(--edge));
+  --winter-room: 58px;
 }
 
 html, body { margin: 0; height: 100%; overflow: hidden; background: var(--night); }
@@ -31,17 +39,17 @@ canvas:focus-visible { outline-offset: -3px; }
 .winter { position: absolute; top: 12px; right: 14px; display: flex; align-items: center; gap: 8px; padding: 3px 3px 3px 10px; border-radius: 10px; color: white; background: var(--glass); }
 .compass { position: absolute; bottom: 6px; font-size: 11px; letter-spacing: 0.06em; color: white; pointer-events: none; text-shadow: 0 0 4px black, 0 1px 2px black; }
 .south { left: 16px; }
-.north { right: 128px; }
+.north { right: calc(var(--zoom-room) + 16px); }
 .hint, .trouble, .toast { padding: 2px 12px; border-radius: 12px; font-size: 12px; color: white; background: var(--glass); pointer-events: none; }
 .hint { position: absolute; bottom: 8px; left: 50%; translate: -50%; white-space: nowrap; }
 .hint.for-keys, canvas:focus-visible ~ .hint { display: none; }
 canvas:focus-visible ~ .hint.for-keys { display: block; }
 
-.trouble { position: absolute; bottom: 46px; left: 8px; max-width: calc(100% - 16px); background: #7a1f2bee; }
+.trouble { position: absolute; bottom: 46px; left: var(--edge); max-width: calc(100% - 2 * var(--edge)); background: #7a1f2bee; }
 
 /* The latest toast takes the hint's place, where it covers no control and stops no stroke. */
-.toasts { --left: 50%; width: max-content; max-width: calc(100vw - 136px); pointer-events: none; }
-.toast { min-height: 0; margin: 0; background: #33446f; }
+.toasts { --left: 50%; width: max-content; max-width: calc(100vw - var(--edge) - var(--zoom-room) - 16px); pointer-events: none; }
+.toast { min-height: 0; margin: 0; background: var(--highlight); }
 .toast ~ .toast, .toast-dismiss { display: none; }
 main:has(.toast) .hint { visibility: hidden; }
 @supports (anchor-name: --stage) {
@@ -50,7 +58,7 @@ main:has(.toast) .hint { visibility: hidden; }
 
 /* The panels over the world share one corner, and scroll when they're short of room. */
 
-.panels { position: absolute; inset: 58px 14px 48px 8px; display: flex; flex-direction: column; align-items: end; gap: 6px; pointer-events: none; }
+.panels { position: absolute; inset: var(--winter-room) 14px 48px var(--edge); display: flex; flex-direction: column; align-items: end; gap: var(--panel-gap); pointer-events: none; }
 .panels > * { width: 310px; min-height: 0; border-radius: 10px; font-size: 13px; color: white; background: rgb(8 13 28 / 0.88); pointer-events: auto; }
 
 /* The journal */
@@ -90,10 +98,10 @@ main:has(.toast) .hint { visibility: hidden; }
 .transport, .shelf { display: flex; align-items: center; gap: 8px 14px; min-width: 0; }
 .shelf { justify-content: space-between; }
 main .segmented { flex: none; flex-wrap: nowrap; background: #151d36; }
-main .segmented [aria-pressed="true"] { background: #33446f; color: white; }
+main .segmented [aria-pressed="true"] { background: var(--highlight); color: white; }
 .journal-buttons { display: flex; flex: none; }
 .journal-buttons :disabled { background: none; }
-.journal-buttons [aria-expanded="true"] { background: #33446f; color: white; }
+.journal-buttons [aria-expanded="true"] { background: var(--highlight); color: white; }
 .date { flex: none; width: 8.2em; font: 1.2em var(--font-heading); white-space: nowrap; }
 
 .figures { display: flex; flex: none; gap: 14px; margin: 0; font-variant-numeric: tabular-nums; }
@@ -122,7 +130,7 @@ main .segmented [aria-pressed="true"] { background: #33446f; color: white; }
 
 .years { display: flex; flex: none; width: 252px; height: 54px; }
 .year { position: relative; display: block; width: 21px; padding: 2px 3px 0; border-radius: 4px; text-align: center; font-size: 10px; line-height: 14px; color: #93a1c4; }
-.year[aria-pressed="true"] { background: #33446f; color: white; }
+.year[aria-pressed="true"] { background: var(--highlight); color: white; }
 .year.changed { font-weight: 700; color: white; }
 .year.changed::after { content: ""; position: absolute; top: -1px; left: calc(50% - 4px); width: 8px; height: 8px; rotate: 45deg; border: 1px solid var(--night); background: white; }
 .bars { display: flex; flex-direction: column; justify-content: end; height: 37px; border-radius: 2px; overflow: hidden; background: #ffffff12; }
@@ -146,92 +154,102 @@ main .segmented [aria-pressed="true"] { background: #33446f; color: white; }
 .help p, .help ul, .help dl { margin: 0.8em 0; }
 .help dl { display: grid; grid-template-columns: repeat(auto-fill, minmax(11em, 1fr)); gap: 0 1.5em; }
 
-/* Smaller windows */
+/* Layouts
 
-@media (max-width: 1240px) {
+   The rules above are the desk's. The dock and the panels each have the other layouts that are
+   listed here, and a window has just one from each list. So a layout only ever changes the desk's
+   rules, and never another layout's. layout.tests tries both sides of each size.
+
+   The dock
+     desk           over 980 wide       two rows
+     tablet         701 to 980 wide     the figures wrap, and the journal's buttons go to a corner
+     tall phone     up to 700 wide      the scrubber and the chart get rows of their own
+     small screen   too low for those   only the controls, upright or sideways
+
+   The panels
+     desk           over 700 wide and over 480 high    down the right side
+     low window     over 560 wide and up to 480 high   beside the zoom buttons
+     upright        any other                          over the upper part of the picture */
+
+/* First, things give up width as the window narrows, whatever the layout. */
+
+@media (width <= 1240px) {
   .tools span { display: none; }
 }
 
-@media (max-width: 980px), (pointer: coarse) {
+/* A finger's larger controls may not fit in one row even on a desk. */
+@media (width <= 980px), (pointer: coarse) {
   .shelf { flex-wrap: wrap; row-gap: 2px; }
 }
 
-/* The scrubber has no width to spare here, and the corner beside the energy is empty. */
-@media (700px < width <= 980px) {
-  .journal-buttons { --control-height: 36px; position: absolute; right: 16px; bottom: 3px; }
-}
-
-@media (max-width: 700px) {
-  .dock { padding-inline: 10px; }
-  .transport { flex-wrap: wrap; column-gap: 8px; }
-  .date { flex: 1; }
-  .journal-buttons { margin-right: auto; }
-  .journal-buttons span { display: none; }
-  .journal-buttons button { width: var(--control-height); padding: 0; }
-  .scrubber { order: 1; flex-basis: 100%; }
-  .headcount { gap: 8px; }
-  .years { width: 100%; }
-  .year { flex: 1; min-width: 0; }
+/* The compass goes, and the hint and the toasts move into its corner to clear the zoom buttons. */
+@media (width <= 700px) {
+  :root { --winter-room: 54px; }
   .compass { display: none; }
-  .hint { left: 8px; translate: none; font-size: 11px; padding-inline: 8px; }
-  .toasts { --left: 8px; translate: none; }
+  .hint { left: var(--edge); translate: none; font-size: 11px; padding-inline: 8px; }
+  .toasts { --left: var(--edge); translate: none; }
   .toast { font-size: 11px; padding-inline: 8px; }
-  .winter { top: 8px; right: 8px; padding-left: 3px; }
+  .winter { top: var(--edge); right: var(--edge); padding-left: 3px; }
   .winter svg { display: none; }
   .winter button { padding-inline: 6px; }
   .title { left: 10px; }
-  .story { max-width: 46em; margin-top: 14px; }
-  .panels { inset: 54px 8px 52px; }
+  .headcount { gap: 8px; }
+  .year { min-width: 0; }
 }
 
-/* These go beside the chart, since a new row would come out of the picture. The narrowest touch
-   screens have a row for Help already, and they share that. */
-@media (400px < width <= 560px), (width <= 400px) and (not (pointer: coarse)) {
-  .journal-buttons { position: absolute; right: 6px; bottom: 48px; }
-  .journal-buttons button { width: 36px; min-width: 0; height: 44px; }
-  .years { width: calc(100% - 108px); }
-}
-
+/* The sheet's years take two rows, so that a finger still fits each. */
 @media (width <= 560px) {
   .figures-sheet .year { flex-basis: calc(100% / 6); }
 }
 
-/* On an upright phone, the panels stop short of most of the land, which leaves room to follow an
-   animal beneath them. */
-@media (width <= 560px), (width <= 700px) and (height > 480px) {
-  .panels { bottom: 30%; }
-  .panels:has(.journal) { bottom: 35%; }
-  .journal { max-height: 220px; }
+/* The dock on a tablet. The scrubber has no width to spare, and the corner beside the energy is
+   empty. */
+@media (700px < width <= 980px) and (height >= 360px) {
+  .journal-buttons { --control-height: 36px; position: absolute; right: 16px; bottom: 3px; }
 }
 
-/* In a low window, the panels go beside the zoom buttons and the chart gives up its own row. */
-@media (height <= 480px) and (width > 560px) {
-  .panels { right: 124px; bottom: 4px; flex-direction: row-reverse; align-items: start; }
-  .panels > * { min-width: 0; max-height: 100%; }
-  .panels > .journal { flex: none; width: 250px; min-height: 0; max-height: calc(100% + 50px); margin: -50px auto 0 0; }
-  .trouble { z-index: 1; }
-  main:has(.journal) .trouble { left: 264px; max-width: calc(100% - 272px); }
-  main:has(.journal) .toasts { --left: 264px; max-width: calc(100vw - 388px); translate: none; }
-  .years { width: 252px; }
+/* The dock on a tall phone. The narrower it is, the more rows it has, and so the more height it
+   needs to leave half for the picture. The caption goes below the winter's buttons. */
+@media (360px <= width < 390px) and (height >= 700px),
+  (390px <= width <= 400px) and (height >= 660px),
+  (400px < width <= 700px) and (height >= 600px) {
+  .story { max-width: 46em; margin-top: 14px; }
+  .dock { padding-inline: 10px; }
+  .transport { flex-wrap: wrap; column-gap: 8px; }
+  .date { flex: 1; }
+  .scrubber { order: 1; flex-basis: 100%; }
+  .year { flex: 1; }
+  .journal-buttons span { display: none; }
+  .journal-buttons button { padding: 0; }
+
+  /* The journal's three buttons share a row with Help where there's room: on the widest of these,
+     and on the narrowest touch screens, where Help has wrapped onto a row of its own. */
+  @media (width > 560px), (width <= 400px) and (pointer: coarse) {
+    .journal-buttons { margin-right: auto; }
+    .journal-buttons button { width: var(--control-height); }
+    .years { width: 100%; }
+  }
+
+  /* Otherwise they go beside the chart, since a new row would come out of the picture. */
+  @media (400px < width <= 560px), (width <= 400px) and (not (pointer: coarse)) {
+    :root { --journal-button-width: 36px; }
+    .journal-buttons { position: absolute; right: 6px; bottom: 48px; }
+    .journal-buttons button { width: var(--journal-button-width); min-width: 0; height: 44px; }
+    .years { width: calc(100% - 3 * var(--journal-button-width)); }
+  }
 }
 
-/* A sideways phone keeps room to follow an animal: left of the card, or else right of the journal,
-   which the card then goes above. */
-@media (height <= 480px) and (width > 560px) and ((width <= 700px) or (pointer: coarse)) {
-  .watched { max-width: calc(68vw - 124px); }
-  .panels:has(.journal) { top: 4px; flex-direction: column; }
-  .panels:has(.journal) > * { width: 250px; }
-  .panels > .journal { flex: 0 100 auto; min-height: 110px; margin: 0; }
-}
-
-/* Where all of that would crowd the picture, the title and the hint go, and the dock has only the
-   controls. They take three rows upright, and two sideways. */
-@media (width < 360px), (height < 360px), (width < 390px) and (height < 700px),
-  (width <= 400px) and (height < 660px), (width <= 700px) and (height < 600px) {
+/* The dock on a small screen, which is any that's too low or too narrow for the three above. It has
+   only the controls, and the title and the hint go too, or they'd crowd the picture. */
+@media (width < 360px),
+  (360px <= width < 390px) and (height < 700px),
+  (390px <= width <= 400px) and (height < 660px),
+  (400px < width <= 700px) and (height < 600px),
+  (width > 700px) and (height < 360px) {
   .title h1 { position: absolute; clip-path: inset(50%); }
   .hint { visibility: hidden; }
 
-  .dock { align-items: center; gap: 4px 2px; padding: 4px 6px; }
+  .dock { align-items: center; padding: 4px 6px; }
   .transport, .shelf { display: contents; }
   .shelf > :is(.figures, .years) { display: none; }
   .transport > .primary { grid-area: play; }
@@ -242,23 +260,67 @@ main .segmented [aria-pressed="true"] { background: #33446f; color: white; }
   .tools { grid-area: tools; justify-self: start; }
   .help-button { grid-area: help; }
   .figures-button { grid-area: figures; display: inline-flex; }
-  .journal-buttons { --control-height: inherit; position: static; grid-area: journal; margin: 0 0 0 auto; }
+  .journal-buttons { grid-area: journal; margin-left: auto; }
   .journal-buttons span { display: none; }
   .journal-buttons button { width: var(--control-height); height: var(--control-height); padding: 0; }
 
+  /* Upright, it has three rows. The date takes the title's place above the caption, and the journal
+     may shrink further to fit the low picture. */
   @media (width <= 560px) {
-    .dock { grid-template: "play speed journal journal journal" "time time time time time" "tools tools tools figures help" / auto auto 1fr auto auto; }
+    .dock { grid-template: "play speed journal journal journal" "time time time time time" "tools tools tools figures help" / auto auto 1fr auto auto; gap: 4px 2px; }
     .date { position: fixed; top: 15px; left: 10px; color: white; pointer-events: none; text-shadow: 0 1px 3px #000c; }
-    .story { margin-top: 42px; font-size: 14px; }
+    .story { max-width: 46em; margin-top: 42px; font-size: 14px; }
     .journal { min-height: 100px; }
   }
 
+  /* Sideways, it has two. */
   @media (width > 560px) {
-    .dock { grid-template: "play speed date journal help" "tools tools time time figures" / min-content auto 1fr auto auto; column-gap: 6px; }
+    .dock { grid-template: "play speed date journal help" "tools tools time time figures" / min-content auto 1fr auto auto; gap: 4px 6px; }
     .date { grid-area: date; }
   }
 
+  /* The caption is then beside the winter's buttons, which in a narrow window are 150px wide. */
   @media (560px < width <= 700px) {
-    .story { max-width: calc(100% - 150px); margin-top: 0; font-size: 14px; }
+    .story { max-width: calc(100% - 150px); font-size: 14px; }
+  }
+}
+
+/* The panels in an upright window. They stop short of most of the land, which leaves room to follow
+   an animal beneath them. */
+@media (width <= 560px), (width <= 700px) and (height > 480px) {
+  .panels { right: var(--edge); bottom: 30%; }
+  .panels:has(.journal) { bottom: 35%; }
+  .journal { max-height: 220px; }
+}
+
+/* The panels in a low window. They need its whole height, so they go beside the zoom buttons. The
+   journal is at the left edge, and the warning and the toasts move out from under it. */
+@media (width > 560px) and (height <= 480px) {
+  :root {
+    --journal-width: 250px;
+    --past-journal: calc(var(--edge) + var(--journal-width) + var(--panel-gap));
+    --short-of-zoom: calc(var(--zoom-room) + 12px);
+  }
+
+  .panels { right: var(--short-of-zoom); bottom: 4px; flex-direction: row-reverse; align-items: start; }
+  .panels > * { min-width: 0; }
+  .watched { max-height: 100%; }
+  .trouble { z-index: 1; }
+  main:has(.journal) .trouble { left: var(--past-journal); max-width: calc(100% - var(--past-journal) - var(--edge)); }
+  main:has(.journal) .toasts { --left: var(--past-journal); max-width: calc(100vw - var(--past-journal) - var(--short-of-zoom)); translate: none; }
+
+  /* With a mouse and some width, the card is beside the journal. That's clear of the winter's
+     buttons, so it rises to the top. */
+  @media (width > 700px) and (not (pointer: coarse)) {
+    .journal { --rise: calc(var(--winter-room) - var(--edge)); flex: none; width: var(--journal-width); min-height: 0; max-height: calc(100% + var(--rise)); margin: calc(-1 * var(--rise)) auto 0 0; }
+  }
+
+  /* A sideways phone keeps room to follow an animal: left of the card, or else right of the
+     journal, which the card then goes above. */
+  @media (width <= 700px), (pointer: coarse) {
+    .watched { max-width: calc(68vw - var(--short-of-zoom)); }
+    .journal { min-height: 110px; max-height: none; }
+    .panels:has(.journal) { top: 4px; flex-direction: column; }
+    .panels:has(.journal) > * { width: var(--journal-width); }
   }
 }
