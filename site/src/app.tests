@@ -1,11 +1,10 @@
 // These open the page on a GPU and look at the picture. They work out where things should be from
 // the rules, and not from the drawing code.
 import test_tabs { BrowserTab, TestColor, css, open_blank_tab, wait }
+import ./helpers/worlds { room_around, second_year, world_at }
 import ./rules/animal { Animal, Species }
-import ./rules/calendar { ticks_per_year }
 import ./rules/choice { Plan }
 import ./rules/grid { Spot }
-import ./rules/history { History }
 import ./rules/land { Brush }
 import ./rules/world { World }
 
@@ -35,12 +34,6 @@ pub fn look(tab: BrowserTab) {
   tab.set_gpu_drawing(true)
   wait(200ms)
   tab.set_gpu_drawing(false)
-}
-
-pub fn world_at(time_of_year: Int) -> World {
-  var history = History.new(1)
-  history.seek(ticks_per_year + time_of_year, 2 * ticks_per_year)
-  history.now()
 }
 
 // The land fills the canvas's width, and the lower 68% of its height.
@@ -82,8 +75,10 @@ test "midwinter has southern lights over dark snow, and the sun over green pastu
   expect [100.0, 250.0, 400.0].any(x => sky_column(tab, x).any(is_aurora_green))
   expect not sky_column(tab, 930.0).any(is_aurora_green)
   expect brightness(color_on(tab, Spot { x: 8700, y: 0 }, raised: 37.0)) > 245
-  (snow, pasture) =
-    (color_on(tab, untouched_ground(world_at(450))), color_on(tab, Spot { x: 9550, y: 1800 }))
+  (snow, pasture) = (
+    color_on(tab, untouched_ground(world_at(second_year + 450))),
+    color_on(tab, Spot { x: 9550, y: 1800 }),
+  )
   expect snow.b > snow.r + 30 and 50 < brightness(snow) < 120
   expect pasture.g > pasture.b + 50
   expect tab.browser_messages().is_empty()
@@ -106,11 +101,6 @@ fn loners(world: World, species: Species, plan: Plan) -> List<Animal> {
   candidates.sorted_by(one => -room_around(one, world))[..3]
 }
 
-pub fn room_around(one: Animal, world: World) -> Int {
-  others = world.animals.filter(other => other.id != one.id)
-  others.map(other => other.at.distance_to(one.at)).min() else 0
-}
-
 // The colors from an animal's feet up past its back.
 fn colors_over(tab: BrowserTab, spot: Spot) -> List<TestColor> {
   List.filled_by(15, k => color_on(tab, spot, raised: F64(k)))
@@ -124,7 +114,7 @@ fn is_teal(color: TestColor) -> Bool {
 
 test "each kind of animal is drawn where it is, amber if it walks and teal if it stays" {
   set_time_limit(480s)
-  (tab, world) = (open_at(290), world_at(290))
+  (tab, world) = (open_at(290), world_at(second_year + 290))
   look(tab)
   for species in Species.all {
     // A tree may stand in front of one of the three.
@@ -137,7 +127,7 @@ test "each kind of animal is drawn where it is, amber if it walks and teal if it
 
 test "scrubbing away and back shows the very same animals in the same places" {
   set_time_limit(480s)
-  (tab, world) = (open_at(320), world_at(320))
+  (tab, world) = (open_at(320), world_at(second_year + 320))
   spots = world.animals[..30].map(one => one.at)
   look(tab)
   before = spots.map(spot => color_on(tab, spot, raised: 5.0))
@@ -163,7 +153,7 @@ fn is_bone_white(color: TestColor) -> Bool { color.r > 225 and color.g > 215 and
 
 test "summer shows fern beds, crags, trees and last winter's bones" {
   set_time_limit(480s)
-  (tab, world) = (open_at(10), world_at(10))
+  (tab, world) = (open_at(10), world_at(second_year + 10))
   look(tab)
   (bed, ridge, heath) =
     (Spot { x: 5050, y: 950 }, Spot { x: 4000, y: 2500 }, untouched_ground(world))
@@ -455,7 +445,7 @@ test "the film can be played, paused and sped up" {
 test "the chart tells how each year went, and jumps to the same day of another" {
   set_time_limit(480s)
   tab = open_at(450)
-  first = world_at(450).tallies[0]
+  first = world_at(second_year + 450).tallies[0]
   expect tab.attribute("Year 1", "data-tip")
     == "{first.stayers.chose} stayed, and {first.stayers.starved} of them starved. "
       + "{first.walkers.chose} walked, and {first.walkers.starved} starved."
@@ -470,7 +460,7 @@ test "the chart tells how each year went, and jumps to the same day of another" 
 
 test "the captions give the world's own counts, and the energy on the page adds up" {
   set_time_limit(480s)
-  (tab, world) = (open_at(240), world_at(240))
+  (tab, world) = (open_at(240), world_at(second_year + 240))
   counts = [Plan.stay, Plan.walk].map(plan => world.animals.count(one => one.phase.plan == plan))
   expect tab.texts(css(".headcount dd"))
     == ["{counts[0]}", "{counts[1]}", "{world.animals.size - counts.sum()}"]
@@ -493,7 +483,7 @@ test "choosing a mild winter lives the year again, and more of the stayers survi
 
 test "picking an animal rings it, and shows the reasons for its choice" {
   set_time_limit(480s)
-  (tab, world) = (open_at(330), world_at(330))
+  (tab, world) = (open_at(330), world_at(second_year + 330))
   walker = loners(world, :muttaburrasaurus, :walk)[0]
   outlook = walker.outlook else panic("it has chosen")
   body = Spot.near(walker.at.x, walker.at.y - 60)
@@ -516,7 +506,7 @@ test "picking an animal rings it, and shows the reasons for its choice" {
 
 test "a click on a giant's head picks the giant, and not the small one at its feet" {
   set_time_limit(480s)
-  (tab, world) = (open_at(100, is_large: true), world_at(100))
+  (tab, world) = (open_at(100, is_large: true), world_at(second_year + 100))
   giant = world.animals.first_where(one => one.id == 140) else panic("it's alive")
   expect giant.size == 95 and giant.faces_north and giant.stoop == 0
   head = Spot.near(giant.at.x + 120, giant.at.y - 170)
@@ -535,7 +525,7 @@ fn deepest(marks: [u16], is_wanted: fn(Int) -> Bool) -> List<Spot> {
 
 test "roads show brown in the snow, and refuges glow green and gold" {
   set_time_limit(480s)
-  (tab, ground) = (open_at(450), world_at(450).ground)
+  (tab, ground) = (open_at(450), world_at(second_year + 450).ground)
   look(tab)
 
   // No crag or fern bed stands in front of this stretch.
@@ -577,7 +567,7 @@ test "snow falls in the night, and pterosaurs fly over the sun" {
 
 test "a ripple spreads from an animal that has just chosen to stay" {
   set_time_limit(480s)
-  (tab, world) = (open_at(230), world_at(230))
+  (tab, world) = (open_at(230), world_at(second_year + 230))
   fresh = world.animals.filter(
     one => one.phase.plan == :stay and one.ticks_since_choosing(world.tick) <= 2
   )
@@ -667,7 +657,7 @@ test "on an upright phone, a pinch reaches the whole land" {
 }
 
 pub fn watch_anyone(tab: BrowserTab) {
-  feet = world_at(100).animals[0].at
+  feet = world_at(second_year + 100).animals[0].at
   paint(tab, "Watch", feet, feet)
   point_at_pixel(tab, (5, 5))
   expect tab.count(css(".watched")) == 1

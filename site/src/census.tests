@@ -1,16 +1,10 @@
-import shading { vec2 }
+import ./helpers/strokes { dabs_across }
+import ./helpers/worlds { run_to, world_at }
 import ./rules/grid { Across, Along, Spot }
 import ./rules/history { History }
 import ./rules/land { Brush, Dab }
 import ./rules/tally { Outcome }
-import ./rules/world { keep_only, run_to, starve }
-import ./stroke { Stroke }
-
-fn world_at(tick: Size) -> World {
-  var history = History.new(1)
-  history.seek(tick, tick)
-  history.now()
-}
+import ./rules/world { keep_only, starve }
 
 test "nobody has chosen in summer, and everybody has by winter" {
   summer = world_at(100).animals
@@ -69,9 +63,8 @@ test "wherever a wall shuts them out, the winter's caption agrees with where the
 
 // A wall of crags from the horizon to the near edge, as the pointer draws it.
 fn walled(x: F32, tick: Size) -> History {
-  var history = History.new(1), stroke = Stroke.new(vec2(x, 0))
-  stroke.lift_at(vec2(x, 3600), false)
-  for at in stroke.take_dabs() { history.paint(tick, Dab { brush: :crags, at }) }
+  var history = History.new(1)
+  for dab in dabs_across(:crags, x) { history.paint(tick, dab) }
   history
 }
 

@@ -1,10 +1,10 @@
 import test_tabs { BrowserTab, becomes_true, css, open_blank_tab, open_tab, role, wait }
 import ./app { energy_figures, scrub }
+import ./helpers/strokes { stroke_of }
 import ./logbook { draw_the_wall, open_for_keys, open_paused, rows }
-import ./rules/change { DatedDab }
 import ./rules/grid { Spot }
 import ./rules/history { History }
-import ./rules/land { Brush, Dab }
+import ./rules/land { Brush }
 
 with test_tabs
 
@@ -288,13 +288,8 @@ test "on a phone whose storage is full, a stroke is painted, listed and undone, 
 // They're all on one day, and each is as long as a wall.
 fn thousand_strokes() -> Changes {
   List.filled_by(1000, k => {
-    brush = Brush.all[k % 4]
-    dabs = List.filled_by(60, j => DatedDab {
-      date: 1724,
-      dab: Dab { brush, at: Spot.near(k * 37 % 9600, j * 60) },
-    })
-
-    Frozen.of(Change { deed: :stroke(dabs) })
+    places = List.filled_by(60, j => (k * 37 % 9600, j * 60))
+    Frozen.of(stroke_of(Brush.all[k % 4], places, dates: [1724]))
   })
 }
 

@@ -1,4 +1,5 @@
 import shading { vec2 }
+import ./helpers/strokes { dabs_across }
 import ./rules/grid { Spot }
 import ./rules/land { Brush, Terrain }
 import ./rules/tally { Outcome }
@@ -38,14 +39,19 @@ test "a scrub far ahead takes a few frames, and one before the start stops there
 
 const pond = Dab { brush: :water, at: Spot { x: 7200, y: 2100 } }
 
-fn world_at(edit player: Player, tick: Int) -> World {
-  player.scrub_to(tick)
+// The world at the date that shows, once the history has caught up with it.
+fn shown(edit player: Player) -> World {
   while player.is_catching_up() { player.advance(0.0) }
   player.history.now()
 }
 
+fn scrubbed_to(edit player: Player, tick: Int) -> World {
+  player.scrub_to(tick)
+  shown(edit player)
+}
+
 fn has_pond_at(edit player: Player, tick: Int) -> Bool {
-  world_at(edit player, tick).ground.terrain[pond.at.cell()] == :water
+  scrubbed_to(edit player, tick).ground.terrain[pond.at.cell()] == :water
 }
 
 test "a dab that's made while a year is being lived again isn't there on an earlier day" {
@@ -66,22 +72,21 @@ test "a dab that's made just after scrubbing back is there on that day" {
 
 // ## Clearing
 
-fn draw_through_forest(edit player: Player, brush: Brush) {
-  var stroke = Stroke.new(vec2(3400, 0))
-  stroke.lift_at(vec2(3400, 3600), false)
-  for at in stroke.take_dabs() { player.paint(Dab { brush, at }) }
+fn draw(edit player: Player, dabs: [Dab]) {
+  for one in dabs { player.paint(one) }
+  player.end_stroke()
 }
 
 // The ways are found again at tick 1008 in any case, but after that not until 1056.
 test "a wall in the forest that's cleared on the same day leaves the next years as they were" {
   set_time_limit(120s)
   var player = Player.new(1)
-  before = world_at(edit player, each(1004, 1010)).ground
-  draw_through_forest(edit player, :crags)
+  before = scrubbed_to(edit player, each(1004, 1010)).ground
+  draw(edit player, dabs_across(:crags, 3400))
   expect player.history.now().ground.terrain != before.terrain
-  draw_through_forest(edit player, :clear)
+  draw(edit player, dabs_across(:clear, 3400))
   expect player.history.now().ground == before
-  years = world_at(edit player, 5 * ticks_per_year - 1).tallies[2..]
+  years = scrubbed_to(edit player, 5 * ticks_per_year - 1).tallies[2..]
   expect years.sum(year => year.walkers.chose) == 323
   expect years.sum(year => year.stayers.chose) == 260
   expect years.sum(year => year.stayers.starved) == 33
@@ -113,10 +118,10 @@ test "clearing one of the land's own beds leaves forest soil, and clearing again
 
 test "clearing ordinary heath changes nothing that follows" {
   var player = Player.new(1)
-  untouched = world_at(edit player, 1100)
-  before = world_at(edit player, 1010)
+  untouched = scrubbed_to(edit player, 1100)
+  before = scrubbed_to(edit player, 1010)
   expect dab(edit player, :clear, Spot { x: 5050, y: 2050 }).ground == before.ground
-  expect world_at(edit player, 1100).animals == untouched.animals
+  expect scrubbed_to(edit player, 1100).animals == untouched.animals
 }
 
 // ## The journal
@@ -127,23 +132,7 @@ fn paused() -> Player {
   player
 }
 
-fn tap(edit player: Player, brush: Brush, at: Spot) {
-  player.paint(Dab { brush, at })
-  player.end_stroke()
-}
-
-fn draw_the_wall(edit player: Player, from: F32 = 0, to: F32 = 3600) {
-  var stroke = Stroke.new(vec2(5000, from))
-  stroke.lift_at(vec2(5000, to), false)
-  for at in stroke.take_dabs() { player.paint(Dab { brush: :crags, at }) }
-  player.end_stroke()
-}
-
-// The world at the date that shows, once the history has caught up with it.
-fn shown(edit player: Player) -> World {
-  while player.is_catching_up() { player.advance(0.0) }
-  player.history.now()
-}
+fn tap(edit player: Player, brush: Brush, at: Spot) { draw(edit player, [Dab { brush, at }]) }
 
 fn terrain_at(edit player: Player, spot: Spot) -> Terrain {
   shown(edit player).ground.terrain[spot.cell()]
@@ -206,8 +195,8 @@ test "Undo takes back the last made, whatever its date, and stays at the date th
   player.scrub_to(1724)
   tap(edit player, :ferns, Spot { x: 850, y: 1150 })
   player.scrub_to(1004)
-  draw_the_wall(edit player)
-  walled = world_at(edit player, 2159)
+  draw(edit player, dabs_across(:crags, 5000))
+  walled = scrubbed_to(edit player, 2159)
   expect dates(player) == [1724, 1004] and walled.ledger.grown == 30_817_791
   expect walled.tallies[1].walkers == Outcome { chose: 93, starved: 76 }
 
@@ -221,7 +210,7 @@ test "Undo takes back the last made, whatever its date, and stays at the date th
   player.switch(1)
   var untouched = paused()
   expect shown(edit player).ledger.grown == 36_418_858
-  expect shown(edit player) == world_at(edit untouched, 2159)
+  expect shown(edit player) == scrubbed_to(edit untouched, 2159)
 }
 
 fn winter_and_starved(edit player: Player) -> (Winter, Int) {
@@ -256,7 +245,7 @@ test "a stroke is one change though time passes, and Redo puts each dab on its o
   }
 
   player.end_stroke()
-  painted = world_at(edit player, 1439)
+  painted = scrubbed_to(edit player, 1439)
   expect dates(player) == [1004] and painted.ledger.grown != 27_334_562
   _ = player.undo()
   expect shown(edit player).ledger.grown == 27_334_562
@@ -334,10 +323,10 @@ test "Undo and Redo go through a row one stroke at a time" {
 test "a wall of two strokes has one switch, which one Undo takes back" {
   set_time_limit(120s)
   var player = paused()
-  draw_the_wall(edit player, to: 1800)
-  draw_the_wall(edit player, from: 3600, to: 1800)
+  draw(edit player, dabs_across(:crags, 5000, to: 1800))
+  draw(edit player, dabs_across(:crags, 5000, from: 3600, to: 1800))
   expect titles(player) == ["Crags ×2, autumn, year 2"]
-  walled = world_at(edit player, 1439)
+  walled = scrubbed_to(edit player, 1439)
   expect walled.tallies[1].walkers.starved == 69 and walled.ledger.grown == 26_257_055
   player.switch(1)
   free = shown(edit player)
@@ -384,7 +373,7 @@ test "a stroke on a row that's off is in the world, and keeps a row of its own" 
 test "after twelve untouched years, just so many live and just so much has grown" {
   set_time_limit(120s)
   var player = paused()
-  world = world_at(edit player, 8639)
+  world = scrubbed_to(edit player, 8639)
   expect world.animals.size == 179
   expect world.ledger.ferns.sum() == 7_514_885 and world.ledger.fat.sum() == 2_271_232
   expect world.ledger.spent == 106_906_697 and world.ledger.grown == 116_692_814
@@ -476,7 +465,7 @@ test "after anything, the world is a plain replay of the changes that are on, an
   }
 
   player.end_stroke()
-  world = world_at(edit player, days[last])
+  world = scrubbed_to(edit player, days[last])
   expect world == replayed(player.journal.changes(), days[last])
   expect world.ledger.ferns.sum() + world.ledger.fat.sum() + world.ledger.spent
     == world.ledger.grown

@@ -1,3 +1,4 @@
+import ./helpers/worlds { world_at }
 import ./rules/animal { Animal }
 import ./rules/history { History }
 import ./rules/land { Brush, Dab }
@@ -20,12 +21,6 @@ expect reasons_of(wary) == [
 
 expect verdict(wary) == "Today it would stay"
 expect verdict(Outlook { ..wary, fullness: 10 }, has_chosen: true) == "It was too lean to walk"
-
-fn world_at(tick: Size) -> World {
-  var history = History.new(1)
-  history.seek(tick, tick)
-  history.now()
-}
 
 fn identity_of(id: Int, world: World) -> Identity {
   world.animals.first_where(one => one.id == id)?.identity() else panic("it's alive")
@@ -56,9 +51,7 @@ test "a card gives today's reasons until the animal chooses, and then those of i
 }
 
 test "every animal's card explains the choice that it really made" {
-  var history = History.new(1)
-  history.seek(500, 500)
-  world = history.now()
+  world = world_at(500)
   for one in world.animals {
     card = of(one.identity(), world) else panic("it's alive")
     expect (card.verdict == "Why it chose to walk") == (one.phase.plan == :walk)

@@ -2,6 +2,7 @@
 import math
 import test_tabs { BoundingBox, BrowserTab, css, wait }
 import ./app
+import ./helpers/worlds { room_around, second_year, world_at }
 import ./logbook
 import ./rules/animal { Animal }
 import ./rules/grid { Spot }
@@ -13,13 +14,13 @@ const land = "canvas"
 
 // Of the stayers in the middle of the forest, the one with most room around it.
 fn lone_stayer(is_giant: Bool) -> Animal {
-  world = app.world_at(284)
+  world = world_at(1004)
   stayers = world.animals.filter(
     one => one.phase.plan == :stay
       and (one.size > 60) == is_giant
       and one.at.distance_to(Spot { x: 1900, y: 1800 }) < 700
   )
-  stayers.max_by(one => app.room_around(one, world)) else panic("some stay there")
+  stayers.max_by(one => room_around(one, world)) else panic("some stay there")
 }
 
 // The page is paused at tick 1004, with the animal picked by a finger.
@@ -123,16 +124,17 @@ test "at any speed, a walker doesn't outrun the view or slip under its card" {
   set_time_limit(480s)
   (width, height) = each((390, 664), (667, 375))
   (speed, time) = each(("1×", 3s), ("3×", 1500ms), ("10×", 600ms))
-  world = app.world_at(284)
+  world = world_at(1004)
   walkers = world.animals.filter(one => one.phase == :outbound and 2500 < one.at.x < 3500)
-  walker = walkers.max_by(one => app.room_around(one, world)) else panic("some are on their way")
+  walker = walkers.max_by(one => room_around(one, world)) else panic("some are on their way")
   tab = open_watching(walker, width, height)
   for _ in 0..2 { tab.tap("Zoom in") }
   expect_in_sight(tab, walker)
   for control in [speed, "Play"] { tab.tap(control) }
   wait(time)
   tab.tap("Pause")
-  later = app.world_at(tab.value("Time of year").to_int() else panic("it's a number"))
+  time_of_year = tab.value("Time of year").to_int() else panic("it's a number")
+  later = world_at(second_year + time_of_year)
   moved = later.animals.first_where(one => one.id == walker.id) else panic("it's alive")
   expect moved.at.x > walker.at.x + 800
   expect_in_sight(tab, moved, after: 100ms)

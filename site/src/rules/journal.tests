@@ -1,7 +1,6 @@
+import ../helpers/strokes { stroke_of }
 import ./calendar
-import ./change { DatedDab }
-import ./grid { Spot }
-import ./land { Brush, Dab }
+import ./land { Brush }
 
 // A tap's choices are few, so that it often shares a row and often just fails to.
 type Place = Int where 0 <= it <= 2
@@ -9,7 +8,7 @@ type Step = add(Deed) | tap(Brush, day: Place, Place) | switch(Place) | start_ov
 
 fn tap_of(brush: Brush, day: Place, place: Place) -> Deed {
   date = [900, 1079, 1080][day]
-  :stroke([DatedDab { date, dab: Dab { brush, at: Spot.near(place * 340, 0) } }])
+  stroke_of(brush, [(place * 340, 0)], dates: [date]).deed
 }
 
 // The model is a plain list of rows, each with one switch.

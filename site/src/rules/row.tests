@@ -1,13 +1,6 @@
-import ./change { Date }
-
-fn stroke_of(brush: Brush, places: [(Int, Int)], date: Date = 1004) -> Change {
-  dabs = places.map(((x, y)) => DatedDab { date, dab: Dab { brush, at: Spot.near(x, y) } })
-  Change { deed: :stroke(dabs) }
-}
+import ../helpers/strokes { frozen, in_one_drag, stroke_of, switched_off }
 
 fn sharing(made: Change) -> Change { Change { ..made, shares_row: true } }
-
-fn frozen(changes: [Change]) -> List<Frozen<Change>> { changes.map(one => Frozen.of(one)) }
 
 fn joins(changes: [Change], made: Change) -> Bool { may_join(frozen(changes), made) }
 
@@ -47,7 +40,7 @@ test "any dab of a stroke may touch any dab in the top row, but a row below that
 }
 
 test "only strokes of one brush, and the same one, share a row" {
-  mixed = Change { deed: :stroke(dabs_of(bed) + dabs_of(stroke_of(:water, [(4850, 2250)]))) }
+  mixed = in_one_drag([bed, stroke_of(:water, [(4850, 2250)])])
   winter = Change { deed: :winter(1004, :mild) }
   for other in [stroke_of(:water, [(4850, 2250)]), mixed, winter] {
     expect not joins([bed], other) and not joins([other], bed)
@@ -58,16 +51,16 @@ test "only strokes of one brush, and the same one, share a row" {
 
 test "strokes share a row within one season of one year, by the date of each one's first dab" {
   for (date, is_same) in [(899, false), (900, true), (1079, true), (1080, false), (1724, false)] {
-    expect joins([bed], stroke_of(:ferns, [(4850, 2250)], date: date)) == is_same
+    expect joins([bed], stroke_of(:ferns, [(4850, 2250)], dates: [date])) == is_same
   }
 
-  in_winter = stroke_of(:ferns, [(4850, 2250)], date: 1080)
-  into_winter = Change { deed: :stroke(dabs_of(bed) + dabs_of(in_winter)) }
+  in_winter = stroke_of(:ferns, [(4850, 2250)], dates: [1080])
+  into_winter = in_one_drag([bed, in_winter])
   expect joins([bed], into_winter) and not joins([into_winter], in_winter)
 }
 
 test "a stroke doesn't join a row that's switched off" {
-  expect joins([bed], bed) and not joins([Change { ..bed, is_on: false }], bed)
+  expect joins([bed], bed) and not joins([switched_off(bed)], bed)
 }
 
 test "a stroke that's moved onto another journal shares a row only if it did, and still may" {
@@ -76,8 +69,7 @@ test "a stroke that's moved onto another journal shares a row only if it did, an
   expect stacked(frozen([bed]), moved) == frozen([bed, sharing(left), sharing(right), right])
 
   // Without the bed between them, the two don't touch.
-  below: List<Change> =
-    each([], [Change { ..bed, is_on: false }], [bed, stroke_of(:ferns, [(0, 0)])])
+  below: List<Change> = each([], [switched_off(bed)], [bed, stroke_of(:ferns, [(0, 0)])])
   expect stacked(frozen(below), moved) == frozen(below + [left, right, right])
 }
 
@@ -85,8 +77,8 @@ test "a row isn't sound if it has no start, or two brushes, seasons or switches"
   expect are_sound(frozen([bed, sharing(bed)])) and not are_sound(frozen([sharing(bed)]))
   odd = each(
     stroke_of(:water, [(4850, 2250)]),
-    stroke_of(:ferns, [(4850, 2250)], date: 1080),
-    Change { ..bed, is_on: false },
+    stroke_of(:ferns, [(4850, 2250)], dates: [1080]),
+    switched_off(bed),
     Change { deed: :winter(1004, :mild) },
   )
   expect are_sound(frozen([bed, odd])) and not are_sound(frozen([bed, sharing(odd)]))

@@ -1,9 +1,6 @@
+import ../helpers/worlds { run_to }
 import ./choice { Memory, Plan }
 import ./weather { Winter }
-
-pub fn run_to(edit world: World, tick: Int, winter: Winter = :ordinary) {
-  while world.tick < tick { world.step(weather.weather_at(world.tick + 1, winter)) }
-}
 
 fn at_midwinter() -> World {
   var world = World.new(1)
@@ -498,7 +495,8 @@ test "whatever is painted, each animal that starves counts once, against its las
   expect world.starved_this_year == onlooker.starved_this_year
 }
 
-// Takes all but the wanted animals out of the world, and counts none of them.
+// This and `starve` are used by the captions' tests too. They can't be in helpers/, since only a
+// module's own tests may edit its fields. It takes out all but the wanted, and counts none of them.
 pub fn keep_only(edit world: World, is_wanted: fn(Animal) -> Bool) {
   for account in reverse 0..world.animals.size {
     if is_wanted(world.animals[account]) { continue }

@@ -1,8 +1,4 @@
-fn lens_of(width: F32, height: F32) -> Lens {
-  var lens = Lens.new()
-  lens.resize(vec2(width, height))
-  lens
-}
+import ../helpers/lenses { lens_of }
 
 fn is_at(lens: Lens, x: F32, y: F32, spot: Spot) -> Bool {
   lens.spot_under(vec2(x, y)) is some(found) and found.distance_to(spot) <= 2

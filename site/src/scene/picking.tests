@@ -1,7 +1,7 @@
 import shading { vec2 }
+import ../helpers/lenses { lens_of }
 import ../rules/weather { Weather }
 import ./figures
-import ./lens { Lens }
 
 type Width = Int where 320 <= it <= 2560
 type Height = Int where 200 <= it <= 1400
@@ -10,9 +10,7 @@ type AnyDay = Int where 0 <= it < 720
 const calm = Weather { cold: 0, snow: 0 }
 
 fn air_of(world: World, width: Int, height: Int) -> Air {
-  var lens = Lens.new()
-  lens.resize(vec2(F32(width), F32(height)))
-  Air.new(world.tick, 0.5, calm, 0, lens, 0.02)
+  Air.new(world.tick, 0.5, calm, 0, lens_of(F32(width), F32(height)), 0.02)
 }
 
 // The feet of the dinosaur that's drawn last at a place, and so is the one that's seen there.

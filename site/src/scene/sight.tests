@@ -1,12 +1,5 @@
-import extra/gestures { Motion }
+import ../helpers/lenses { lens_of }
 import ../rules/grid { Spot }
-
-fn lens_of(width: F32, height: F32, zoom: F64) -> Lens {
-  var lens = Lens.new()
-  lens.resize(vec2(width, height))
-  lens.follow(Motion { x: 0.0, y: 0.0, scale: zoom })
-  lens
-}
 
 fn standing_at(spot: Spot, lens: Lens) -> Subject {
   foot = vec2(F32(spot.x), F32(spot.y) * lens.tilt()) / 100
@@ -32,7 +25,7 @@ fn is_in_sight(lens: Lens, subject: Subject, covers: [Box], spare: F32) -> Bool 
 const card = Box { low: vec2(72, 54), high: vec2(382, 238) }
 
 test "the animal goes to the middle, or else to the nearest place that's clear" {
-  var lens = lens_of(390, 370, 4.0)
+  var lens = lens_of(390, 370, zoom: 4.0)
   subject = standing_at(Spot { x: 4800, y: 1800 }, lens)
   follow(edit lens, subject, Covers {}, 1)
   expect (lens.point_of(subject.foot) - vec2(195, 185)).length() < 0.1
@@ -43,7 +36,7 @@ test "the animal goes to the middle, or else to the nearest place that's clear" 
 }
 
 test "where the land's edge bars the nearest clear place, the animal goes to another" {
-  var lens = lens_of(390, 370, 4.0)
+  var lens = lens_of(390, 370, zoom: 4.0)
   subject = standing_at(Spot { x: 9000, y: 3400 }, lens)
   zoom_buttons = Box { low: vec2(0, 238), high: vec2(300, 370) }
   follow(edit lens, subject, Covers { solid: [card, zoom_buttons] }, 1)
@@ -51,7 +44,7 @@ test "where the land's edge bars the nearest clear place, the animal goes to ano
 }
 
 test "the animal keeps out from behind the caption, unless that's the only place for it" {
-  var lens = lens_of(390, 370, 4.0)
+  var lens = lens_of(390, 370, zoom: 4.0)
   subject = standing_at(Spot { x: 4800, y: 1800 }, lens)
   caption = Box { low: vec2(0, 238), high: vec2(390, 300) }
   follow(edit lens, subject, Covers { solid: [card], words: [caption] }, 1)
@@ -66,7 +59,7 @@ test "the animal keeps out from behind the caption, unless that's the only place
 }
 
 test "an animal that's partly beyond the near edge is followed without a twitch" {
-  var lens = lens_of(1366, 657, 5.0)
+  var lens = lens_of(1366, 657, zoom: 5.0)
   for y in 3550..3600 {
     for x in 4000..4040 {
       subject = standing_at(Spot { x, y }, lens)
@@ -77,7 +70,7 @@ test "an animal that's partly beyond the near edge is followed without a twitch"
 }
 
 test "a picture that has had no height can still follow" {
-  var lens = lens_of(each(0, 300, 4000), 0, 5.0)
+  var lens = lens_of(each(0, 300, 4000), 0, zoom: 5.0)
   for size in [lens.size, vec2(390, 370)] {
     lens.resize(size)
     follow(edit lens, standing_at(Spot { x: 4800, y: 1800 }, lens), Covers { solid: [card] }, 1)
@@ -103,7 +96,8 @@ test "if any pan would show the animal, the view settles on one that does" (
   caption: Panel,
   is_upright: Bool,
 ) {
-  var lens = if is_upright { lens_of(390, 370, F64(zoom)) } else { lens_of(667, 276, F64(zoom)) }
+  (width, height): (F32, F32) = if is_upright { (390, 370) } else { (667, 276) }
+  var lens = lens_of(width, height, zoom: F64(zoom))
   (subject, covers) = (standing_at(spot, lens), panels.map(panel => panel.box()))
   for _ in 0..60 {
     follow(edit lens, subject, Covers { solid: covers, words: [caption.box()] }, 0.2)
@@ -119,7 +113,7 @@ test "if any pan would show the animal, the view settles on one that does" (
 }
 
 test "a walker that's in sight stays there in every frame, at any pace and either way" {
-  var lens = lens_of(667, 276, 4.0)
+  var lens = lens_of(667, 276, zoom: 4.0)
   beside: List<Box> = [Box { low: vec2(233, 54), high: vec2(543, 272) }]
   var subject = standing_at(Spot { x: 4800, y: 1800 }, lens)
   follow(edit lens, subject, Covers { solid: beside }, 1)
