@@ -1,6 +1,13 @@
 // These open the page on a GPU and look at the picture. They work out where things should be from
 // the rules, and not from the drawing code.
 import test_tabs { BrowserTab, TestColor, css, open_blank_tab, wait }
+import ./helpers/pixels {
+  any_near, brightness, color_on, colors_over, count_across, is_fern_green, is_stone, is_water,
+  look,
+}
+import ./helpers/tabs {
+  canvas, energy_figures, open_at, paint, point_at, point_of, scrub, watch_anyone,
+}
 import ./helpers/worlds { room_around, second_year, world_at }
 import ./rules/animal { Animal, Species }
 import ./rules/choice { Plan }
@@ -9,44 +16,6 @@ import ./rules/land { Brush }
 import ./rules/world { World }
 
 with test_tabs
-
-const canvas = "canvas"
-
-// The page, at a time in its second year. Drawing is slow, so it's off until a test looks.
-pub fn open_at(time_of_year: Int, has_touch: Bool = false, is_large: Bool = false) -> BrowserTab {
-  tab = open_blank_tab()
-  tab.add_gpu()
-  if has_touch { tab.add_touch_screen() }
-  if is_large { tab.resize(1366, 768) } else { tab.resize(960, 600) }
-  tab.set_frame_rate(10)
-  tab.visit("/")
-  tab.set_gpu_drawing(false)
-  scrub(tab, time_of_year)
-  tab
-}
-
-pub fn scrub(tab: BrowserTab, time_of_year: Int) {
-  tab.type("Time of year", "{time_of_year}")
-  wait(1600ms)
-}
-
-pub fn look(tab: BrowserTab) {
-  tab.set_gpu_drawing(true)
-  wait(200ms)
-  tab.set_gpu_drawing(false)
-}
-
-// The land fills the canvas's width, and the lower 68% of its height.
-pub fn point_of(tab: BrowserTab, spot: Spot) -> (F64, F64) {
-  box = tab.bounding_box(css(canvas))
-  (box.width * F64(spot.x) / 9600.0, box.height * (0.32 + 0.68 * F64(spot.y) / 3600.0))
-}
-
-// `raised` is in pixels above the ground.
-pub fn color_on(tab: BrowserTab, spot: Spot, raised: F64 = 0.0) -> TestColor {
-  (x, y) = point_of(tab, spot)
-  tab.color_at(css(canvas), x, y - raised)
-}
 
 // A place between the ridge and the river where nothing has walked or lain.
 fn untouched_ground(world: World) -> Spot {
@@ -60,10 +29,8 @@ fn untouched_ground(world: World) -> Spot {
   grid.center_of(cell else panic("it's all trampled"))
 }
 
-pub fn brightness(color: TestColor) -> Int { (color.r + color.g + color.b) / 3 }
-
 fn sky_column(tab: BrowserTab, x: F64) -> List<TestColor> {
-  List.filled_by(10, k => tab.color_at(css(canvas), x, 10.0 + F64(k) * 10.0))
+  List.filled_by(10, k => tab.color_at(canvas, x, 10.0 + F64(k) * 10.0))
 }
 
 fn is_aurora_green(color: TestColor) -> Bool { color.g > color.r + 50 and color.g > color.b + 15 }
@@ -101,11 +68,6 @@ fn loners(world: World, species: Species, plan: Plan) -> List<Animal> {
   candidates.sorted_by(one => -room_around(one, world))[..3]
 }
 
-// The colors from an animal's feet up past its back.
-fn colors_over(tab: BrowserTab, spot: Spot) -> List<TestColor> {
-  List.filled_by(15, k => color_on(tab, spot, raised: F64(k)))
-}
-
 fn is_amber(color: TestColor) -> Bool { color.r > 170 and color.r > color.g + 45 and color.b < 85 }
 
 fn is_teal(color: TestColor) -> Bool {
@@ -141,14 +103,6 @@ test "scrubbing away and back shows the very same animals in the same places" {
 
 // ## The land
 
-pub fn any_near(tab: BrowserTab, spot: Spot, is_wanted: fn(TestColor) -> Bool) -> Bool {
-  [-40, 0, 40].any(aside => colors_over(tab, Spot.near(spot.x + aside, spot.y)).any(is_wanted))
-}
-
-pub fn is_stone(color: TestColor) -> Bool { color.r >= color.g and (color.g - color.b).abs() < 18 }
-
-fn is_fern_green(color: TestColor) -> Bool { color.g > color.r + 55 and color.g > color.b + 70 }
-
 fn is_bone_white(color: TestColor) -> Bool { color.r > 225 and color.g > 215 and color.b > 180 }
 
 test "summer shows fern beds, crags, trees and last winter's bones" {
@@ -173,21 +127,6 @@ test "summer shows fern beds, crags, trees and last winter's bones" {
 }
 
 // ## Painting
-
-pub fn point_at(tab: BrowserTab, spot: Spot) {
-  (x, y) = point_of(tab, spot)
-  tab.point_at(css(canvas), x, y)
-}
-
-pub fn paint(tab: BrowserTab, tool: Str, from: Spot, to: Spot) {
-  tab.click(tool)
-  point_at(tab, from)
-  tab.pointer_down()
-  point_at(tab, to)
-  tab.pointer_up()
-}
-
-pub fn is_water(color: TestColor) -> Bool { color.b > color.r + 25 }
 
 test "each brush paints along the drag, and going back in time unpaints it" {
   set_time_limit(480s)
@@ -223,15 +162,15 @@ test "a finger's tap paints, and a pinch zooms without painting" {
   set_time_limit(480s)
   tab = open_at(100, has_touch: true)
   growth = tab.texts(css(".energy dd"))[3]
-  tab.finger_down(css(canvas), 600.0, 300.0)
-  tab.finger_down(css(canvas), 700.0, 300.0, finger: 2)
-  tab.finger_move(css(canvas), 800.0, 300.0, finger: 2)
+  tab.finger_down(canvas, 600.0, 300.0)
+  tab.finger_down(canvas, 700.0, 300.0, finger: 2)
+  tab.finger_move(canvas, 800.0, 300.0, finger: 2)
   tab.finger_up(finger: 2)
-  tab.finger_move(css(canvas), 560.0, 300.0)
+  tab.finger_move(canvas, 560.0, 300.0)
   tab.finger_up()
   wait(200ms)
   expect tab.is_enabled("Zoom out") and tab.texts(css(".energy dd"))[3] == growth
-  tab.tap(css(canvas))
+  tab.tap(canvas)
   wait(200ms)
   expect tab.texts(css(".energy dd"))[3] != growth
 }
@@ -242,7 +181,7 @@ test "a finger's tap paints, and a pinch zooms without painting" {
 type Pixel = (Int, Int)
 
 fn point_at_pixel(tab: BrowserTab, pixel: Pixel) {
-  tab.point_at(css(canvas), F64(pixel.0), F64(pixel.1))
+  tab.point_at(canvas, F64(pixel.0), F64(pixel.1))
 }
 
 // Presses at the first pixel, goes to each of the others in one move, and lets go.
@@ -255,12 +194,7 @@ fn draw(tab: BrowserTab, tool: Str, path: [Pixel]) {
 }
 
 fn wet_ones(tab: BrowserTab, pixels: [Pixel]) -> List<Pixel> {
-  pixels.filter(((x, y)) => is_water(tab.color_at(css(canvas), F64(x), F64(y))))
-}
-
-pub fn energy_figures(tab: BrowserTab) -> List<Text> {
-  wait(200ms)
-  tab.texts(css(".energy dd"))
+  pixels.filter(((x, y)) => is_water(tab.color_at(canvas, F64(x), F64(y))))
 }
 
 fn holds_the_herd(tab: BrowserTab) -> Bool {
@@ -327,8 +261,8 @@ test "a finger's stroke from the sky reaches the horizon" {
   set_time_limit(480s)
   tab = open_at(100, has_touch: true, is_large: true)
   tab.click("Water")
-  tab.finger_down(css(canvas), 1000.0, 20.0)
-  tab.finger_move(css(canvas), 1000.0, 640.0)
+  tab.finger_down(canvas, 1000.0, 20.0)
+  tab.finger_move(canvas, 1000.0, 640.0)
   tab.finger_up()
   look(tab)
   expect wet_ones(tab, [(1000, 215), (1100, 215)]) == [(1000, 215)]
@@ -339,7 +273,7 @@ test "a stroke meets the horizon when the view is zoomed in" {
   tab = open_at(100, is_large: true)
 
   // This zooms about the middle of the picture, and lifts the horizon to 169.
-  tab.scroll_by(css(canvas), 0.0, -600.0)
+  tab.scroll_by(canvas, 0.0, -600.0)
   draw(tab, "Water", [(1250, 319), (1100, 19)])
   look(tab)
   wet: List<Pixel> = [(1178, 175), (1215, 250), (1250, 319)]
@@ -364,10 +298,10 @@ test "a pinch paints nothing, though its first finger has slipped across the hor
   set_time_limit(480s)
   tab = open_at(100, has_touch: true, is_large: true)
   before = energy_figures(tab)
-  tab.finger_down(css(canvas), 1000.0, 206.0)
-  tab.finger_move(css(canvas), 1000.0, 214.0)
-  tab.finger_down(css(canvas), 1100.0, 300.0, finger: 2)
-  tab.finger_move(css(canvas), 1200.0, 400.0, finger: 2)
+  tab.finger_down(canvas, 1000.0, 206.0)
+  tab.finger_move(canvas, 1000.0, 214.0)
+  tab.finger_down(canvas, 1100.0, 300.0, finger: 2)
+  tab.finger_move(canvas, 1200.0, 400.0, finger: 2)
   tab.finger_up()
   tab.finger_up(finger: 2)
   expect tab.is_enabled("Zoom out") and energy_figures(tab) == before
@@ -389,9 +323,9 @@ test "a wall is two cells wide, though the finger that drew it wavered as it pre
   tab.click("Crags")
   (left, top) = point_of(tab, Spot { x: 4930, y: 1050 })
   (right, bottom) = point_of(tab, Spot { x: 5010, y: 3050 })
-  tab.finger_down(css(canvas), left, top)
-  tab.finger_move(css(canvas), right, top)
-  tab.finger_move(css(canvas), right, each(bottom, 599.0))
+  tab.finger_down(canvas, left, top)
+  tab.finger_move(canvas, right, top)
+  tab.finger_move(canvas, right, each(bottom, 599.0))
   tab.finger_up()
   look(tab)
   for y in 1250..3100 by 100 {
@@ -409,15 +343,13 @@ test "strokes and taps that stay on the land plant just so many ferns" {
   ])
   expect energy_figures(tab)[3] == "21,553,487"
 
-  tab.finger_down(css(canvas), 500.0, 400.0)
-  tab.finger_move(css(canvas), 509.0, 400.0)
+  tab.finger_down(canvas, 500.0, 400.0)
+  tab.finger_move(canvas, 509.0, 400.0)
   tab.finger_up()
   expect energy_figures(tab)[3] == "21,652,643"
 
-  tab.finger_down(css(canvas), 700.0, 400.0)
-  for (x, y) in [(709.0, 400.0), (700.0, 420.0), (760.0, 560.0)] {
-    tab.finger_move(css(canvas), x, y)
-  }
+  tab.finger_down(canvas, 700.0, 400.0)
+  for (x, y) in [(709.0, 400.0), (700.0, 420.0), (760.0, 560.0)] { tab.finger_move(canvas, x, y) }
 
   tab.finger_up()
   expect energy_figures(tab)[3] == "22,237,776"
@@ -539,19 +471,6 @@ test "roads show brown in the snow, and refuges glow green and gold" {
   ) >= 7
 }
 
-// How many of the pixels along a line across the canvas are of a wanted color.
-fn count_across(
-  tab: BrowserTab,
-  from: Int,
-  to: Int,
-  y: F64,
-  is_wanted: fn(TestColor) -> Bool,
-) -> Int {
-  List
-    .filled_by((to - from) / 2, k => tab.color_at(css(canvas), F64(from + k * 2), y))
-    .count(is_wanted)
-}
-
 test "snow falls in the night, and pterosaurs fly over the sun" {
   set_time_limit(480s)
   tab = open_at(450)
@@ -638,7 +557,7 @@ test "on a phone, every control is on the screen" {
     expect box.x >= 0.0 and box.x + box.width <= 360.0 and box.y + box.height <= 700.0
   }
 
-  expect tab.bounding_box(css(canvas)).height > 430.0
+  expect tab.bounding_box(canvas).height > 430.0
 }
 
 test "on an upright phone, a pinch reaches the whole land" {
@@ -647,20 +566,13 @@ test "on an upright phone, a pinch reaches the whole land" {
   tab.resize(390, 800)
   wait(200ms)
   expect tab.is_enabled("Show all")
-  tab.finger_down(css(canvas), 40.0, 300.0)
-  tab.finger_down(css(canvas), 350.0, 300.0, finger: 2)
-  tab.finger_move(css(canvas), 100.0, 300.0, finger: 2)
+  tab.finger_down(canvas, 40.0, 300.0)
+  tab.finger_down(canvas, 350.0, 300.0, finger: 2)
+  tab.finger_move(canvas, 100.0, 300.0, finger: 2)
   tab.finger_up(finger: 2)
   tab.finger_up()
   look(tab)
   expect tab.is_disabled("Show all") and is_water(color_on(tab, Spot { x: 5750, y: 850 }))
-}
-
-pub fn watch_anyone(tab: BrowserTab) {
-  feet = world_at(second_year + 100).animals[0].at
-  paint(tab, "Watch", feet, feet)
-  point_at_pixel(tab, (5, 5))
-  expect tab.count(css(".watched")) == 1
 }
 
 test "on a phone that's held sideways, an animal's card leaves the slider and the zoom in reach" {
@@ -680,7 +592,7 @@ test "the caption is all in the picture and clear of the winter's buttons, on a 
     == ["102 huddle under the southern lights, and 93 have reached the sunlit pasture."]
   for (width, height) in [(844, 390), (800, 390), (667, 375), (701, 360), (390, 800), (1024, 768)] {
     tab.resize(width, height)
-    (story, picture) = (tab.bounding_box(css(".story")), tab.bounding_box(css(canvas)))
+    (story, picture) = (tab.bounding_box(css(".story")), tab.bounding_box(canvas))
     expect story.x + story.width <= picture.width and story.y + story.height <= picture.height
     expect not tab.overflows_horizontally(css(".story"))
     expect not tab.bounding_boxes(css(".winter, .stage button, .hint"))
@@ -717,7 +629,7 @@ test "the keys alone can wall off the north" {
   set_time_limit(480s)
   tab = open_at(100)
   tab.press("3")
-  tab.focus(css(canvas))
+  tab.focus(canvas)
   press_often(tab, "right", 32)
   press_often(tab, "up", 20)
   press_often(tab, "shift+down", 36)
@@ -742,7 +654,7 @@ test "with any tool, Enter does at the ring what a click does there" {
   untouched = outcome(tab)
   scrub(tab, 100)
   pick_up(tab, brush)
-  tab.focus(css(canvas))
+  tab.focus(canvas)
   for key in ["left", "left", "left", "left", "left", "up", "up", "enter"] { tab.press(key) }
   by_keys = outcome(tab)
   expect by_keys != untouched
@@ -763,7 +675,7 @@ test "a zoomed view follows the ring to the north" {
   set_time_limit(480s)
   tab = open_at(100)
   tab.press_in("Zoom in", "enter")
-  tab.focus(css(canvas))
+  tab.focus(canvas)
   press_often(tab, "right", 70)
   wait(2s)
   look(tab)
@@ -776,7 +688,7 @@ test "a zoomed view follows the ring to the north" {
 test "the keys' ring shows over the forest, and goes when the land loses the focus" {
   set_time_limit(480s)
   tab = open_at(100)
-  tab.focus(css(canvas))
+  tab.focus(canvas)
   tab.press("enter")
   look(tab)
   rim = [(-240, 0), (240, 0), (0, -240), (0, 240)].map(((x, y)) => Spot.near(1750 + x, 1850 + y))

@@ -1,7 +1,10 @@
 import test_tabs { BrowserTab, becomes_true, css, open_blank_tab, open_tab, role, wait }
-import ./app { energy_figures, scrub }
+import ./helpers/pixels { any_near, color_on, is_stone, is_water, look }
+import ./helpers/screens { expect_no_overlaps }
 import ./helpers/strokes { stroke_of }
-import ./logbook { draw_the_wall, open_for_keys, open_paused, rows }
+import ./helpers/tabs {
+  canvas, drag_a_wall, energy_figures, open_for_keys, open_paused, paint, point_of, rows, scrub,
+}
 import ./rules/grid { Spot }
 import ./rules/history { History }
 import ./rules/land { Brush }
@@ -19,7 +22,7 @@ fn open_journal() -> BrowserTab {
   tab
 }
 
-fn plant(tab: BrowserTab) { tab.press_in(css("canvas"), "shift+down") }
+fn plant(tab: BrowserTab) { tab.press_in(canvas, "shift+down") }
 
 fn reload(tab: BrowserTab) {
   tab.reload()
@@ -39,7 +42,7 @@ fn has_the_wall_and_no_winter(tab: BrowserTab) -> Bool {
 test "a reload gives back the journal and its world, and so does Undo after Start over" {
   set_time_limit(480s)
   tab = open_paused()
-  draw_the_wall(tab)
+  drag_a_wall(tab)
   scrub(tab, 380)
   tab.click("mild")
   tab.click("Journal")
@@ -56,8 +59,8 @@ test "a reload gives back the journal and its world, and so does Undo after Star
 
   // Stone is only known by its color in daylight.
   scrub(tab, 719)
-  app.look(tab)
-  expect app.any_near(tab, Spot { x: 5000, y: 1800 }, app.is_stone)
+  look(tab)
+  expect any_near(tab, Spot { x: 5000, y: 1800 }, is_stone)
   expect energy_figures(tab)[3] == "26,257,055"
   expect tab.has_text(css(".story"), " and 69 of the walkers have starved.")
 
@@ -89,7 +92,7 @@ test "a reload opens paused at the top change's date, even with less motion, or 
 
 // Moves the ring so many cells, and dabs there. A pointer can't be put on an exact pace.
 fn dab_by_keys(tab: BrowserTab, right: Int, down: Int) {
-  tab.focus(css("canvas"))
+  tab.focus(canvas)
   for _ in 0..right { tab.press("right") }
   for _ in 0..down { tab.press("down") }
   tab.press("enter")
@@ -126,7 +129,7 @@ test "a journal from before rows were shared opens with its world, and a stroke 
   reload(tab)
   tab.set_gpu_drawing(false)
   expect rows(tab) == [ferns, ferns, ferns] and date_and_growth(tab) == ("284", "24,317,096")
-  app.paint(tab, "Ferns", Spot { x: 4250, y: 2250 }, Spot { x: 4850, y: 2250 })
+  paint(tab, "Ferns", Spot { x: 4250, y: 2250 }, Spot { x: 4850, y: 2250 })
   expect rows(tab) == ["Ferns ×2, autumn, year 2", ferns, ferns]
 }
 
@@ -152,7 +155,7 @@ test "a tab follows the other's changes and switches, and forgets its Undo and R
 test "two tabs that draw at the same time keep both strokes whole" {
   set_time_limit(120s)
   (one, other) = (open_journal(), open_journal())
-  one.focus(css("canvas"))
+  one.focus(canvas)
   one.key_down("shift")
   one.press("down")
   other.click("Water")
@@ -253,7 +256,7 @@ test "damage to the saved journal takes nothing from a page that's open" {
 
 test "on a phone whose storage is full, a stroke is painted, listed and undone, and all is in reach" {
   set_time_limit(480s)
-  (tab, canvas) = (open_paused(has_touch: true), css("canvas"))
+  tab = open_paused(has_touch: true)
   tab.resize(390, 800)
   tab.set_storage_full(true)
   tab.tap("Journal")
@@ -262,10 +265,10 @@ test "on a phone whose storage is full, a stroke is painted, listed and undone, 
   tab.finger_move(canvas, 300.0, 400.0)
   tab.finger_up()
   expect energy_figures(tab) != untouched and rows(tab) == [ferns] and alerts(tab) == [unsaved]
-  logbook.expect_no_overlaps(tab, 390, 800)
+  expect_no_overlaps(tab, 390, 800)
   tab.tap("Undo")
   expect energy_figures(tab) == untouched and rows(tab).is_empty()
-  logbook.expect_no_overlaps(tab, 390, 800)
+  expect_no_overlaps(tab, 390, 800)
   tab.tap("Close the journal")
 
   // From here on, the land fills the canvas's width as it does in a wide window.
@@ -273,14 +276,14 @@ test "on a phone whose storage is full, a stroke is painted, listed and undone, 
   expect tab.is_disabled("Show all")
   scrub(tab, 100)
   (river, pasture) = (Spot { x: 5750, y: 850 }, Spot { x: 9000, y: 2250 })
-  app.look(tab)
-  expect app.is_water(app.color_on(tab, river)) and not app.any_near(tab, pasture, app.is_stone)
+  look(tab)
+  expect is_water(color_on(tab, river)) and not any_near(tab, pasture, is_stone)
   tab.tap("Crags")
-  (x, y) = app.point_of(tab, pasture)
+  (x, y) = point_of(tab, pasture)
   tab.finger_down(canvas, x, y)
   tab.finger_up()
-  app.look(tab)
-  expect app.any_near(tab, pasture, app.is_stone)
+  look(tab)
+  expect any_near(tab, pasture, is_stone)
 }
 
 // ## A thousand strokes

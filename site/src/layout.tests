@@ -1,18 +1,16 @@
 // These measure the page on small screens.
 import random
 import test_tabs { BoundingBox, BrowserTab, css, open_blank_tab, wait }
-import ./app { open_at }
-import ./logbook { expect_no_overlaps }
+import ./helpers/screens { expect_no_overlaps }
+import ./helpers/tabs { canvas, open_at, open_still }
 
 with test_tabs
-
-const canvas = "canvas"
 
 fn area(box: BoundingBox) -> F64 { box.width * box.height }
 
 // With the card and the journal closed.
 fn expect_room_for_the_picture(tab: BrowserTab, width: Int, height: Int) {
-  (story, picture) = (tab.bounding_box(css(".story")), tab.bounding_box(css(canvas)))
+  (story, picture) = (tab.bounding_box(css(".story")), tab.bounding_box(canvas))
   expect picture.height * 2.0 >= F64(height)
   expect_no_overlaps(tab, width, height)
   expect story.x >= 0.0 and story.x + story.width <= picture.width
@@ -24,7 +22,7 @@ fn expect_room_for_the_picture(tab: BrowserTab, width: Int, height: Int) {
 
 fn expect_room_beside_the_journal(tab: BrowserTab, width: Int, height: Int) {
   expect_no_overlaps(tab, width, height)
-  expect area(tab.bounding_box(css(".journal"))) * 2.0 <= area(tab.bounding_box(css(canvas)))
+  expect area(tab.bounding_box(css(".journal"))) * 2.0 <= area(tab.bounding_box(canvas))
 }
 
 test "a short phone has half of its height for the picture, and nothing covers the controls" {
@@ -44,7 +42,7 @@ test "a short phone has half of its height for the picture, and nothing covers t
 test "on a short phone, the chart and the figures are one tap away" {
   set_time_limit(480s)
   (width, height) = each((320, 460), (568, 280))
-  tab = open_still(true)
+  tab = open_still(has_touch: true)
   figures = tab.texts(css("dd"))
   expect not tab.is_visible("Chart and figures")
   tab.resize(width, height)
@@ -66,12 +64,12 @@ test "on a short phone, the chart and the figures are one tap away" {
 
 test "a small phone's picture has just the height that its dock leaves, and its chart is on a sheet" {
   set_time_limit(480s)
-  tab = open_still(true)
+  tab = open_still(has_touch: true)
   for (width, height, left) in [
     (320, 460, 325), (375, 553, 418), (640, 280, 179), (667, 375, 274),
   ] {
     tab.resize(width, height)
-    expect tab.bounding_box(css(canvas)).height == F64(left)
+    expect tab.bounding_box(canvas).height == F64(left)
     expect tab.is_visible("Chart and figures")
   }
 
@@ -84,9 +82,9 @@ test "a small phone's picture has just the height that its dock leaves, and its 
 test "on a desk, a touch screen's larger controls take 12 pixels from the picture" {
   set_time_limit(480s)
   (has_touch, height) = each((true, 645.0), (false, 657.0))
-  tab = open_still(has_touch)
+  tab = open_still(has_touch: has_touch)
   tab.resize(1366, 768)
-  expect tab.bounding_box(css(canvas)).height == height
+  expect tab.bounding_box(canvas).height == height
 }
 
 // ## Every size
@@ -108,18 +106,10 @@ fn sizes() -> List<(Int, Int)> {
   sizes.filter(((width, height)) => is_catered_for(width, height))
 }
 
-// With no GPU the page stays on its opening date, whose caption is as long as any.
-fn open_still(has_touch: Bool) -> BrowserTab {
-  tab = open_blank_tab()
-  if has_touch { tab.add_touch_screen() }
-  tab.visit("/")
-  tab
-}
-
 test "at every size, the picture has half of the height, and a finger fits every control" {
   set_time_limit(480s)
   has_touch = each(true, false)
-  tab = open_still(has_touch)
+  tab = open_still(has_touch: has_touch)
   for (width, height) in sizes() {
     tab.resize(width, height)
     expect_room_for_the_picture(tab, width, height)
@@ -133,13 +123,13 @@ test "at every size, the picture has half of the height, and a finger fits every
 
 // Fills the journal, and picks the animal at the keys' ring.
 fn open_busy(has_touch: Bool) -> BrowserTab {
-  tab = open_still(has_touch)
+  tab = open_still(has_touch: has_touch)
   for _ in 0..5 {
     tab.click("mild")
     tab.click("bitter")
   }
 
-  tab.focus(css(canvas))
+  tab.focus(canvas)
   for key in ["1", "enter", "enter", "j"] { tab.press(key) }
   expect tab.count(css(".watched, .journal")) == 2
   tab

@@ -1,26 +1,13 @@
 import test_tabs { BrowserTab, css, open_tab, wait }
-import ./app { energy_figures, open_at, point_at }
-import ./keeping
+import ./helpers/pixels { any_near, is_stone, look }
+import ./helpers/screens { expect_no_overlaps }
+import ./helpers/tabs {
+  canvas, drag_a_wall, energy_figures, open_at, open_for_keys, open_paused, paint, point_at,
+  point_of, rows, scrub, spot_clicked, watch_anyone,
+}
 import ./rules/grid { Spot }
-import ./rules/saved
 
 with test_tabs
-
-const canvas = "canvas"
-
-// The page is paused at tick 1004. The slider starts there, and only pauses if it moves.
-pub fn open_paused(has_touch: Bool = false) -> BrowserTab {
-  tab = open_at(283, has_touch: has_touch)
-  app.scrub(tab, 284)
-  tab
-}
-
-// With no GPU the world stands still, but the keys paint and the journal works.
-pub fn open_for_keys() -> BrowserTab {
-  tab = open_tab("/")
-  tab.press_in(css(canvas), "enter")
-  tab
-}
 
 // Presses Undo until it's disabled, and returns what it said each time.
 fn undo_all(tab: BrowserTab) -> List<Text> {
@@ -42,7 +29,7 @@ test "Undo and Redo change the figures, say what they did, and are disabled with
   set_time_limit(480s)
   tab = open_paused()
   expect tab.is_disabled("Undo") and tab.is_disabled("Redo")
-  tab.focus(css(canvas))
+  tab.focus(canvas)
   for _ in 0..31 { tab.press("right") }
   for key in ["down", "down", "down", "down", "enter"] { tab.press(key) }
   planted = energy_figures(tab)
@@ -78,8 +65,8 @@ test "a drag is one change, though time passes and the brush changes, and Undo w
   tab = open_paused()
   tab.click("mild")
   tab.click("Play")
-  (x, _) = app.point_of(tab, Spot { x: 5000, y: 0 })
-  tab.point_at(css(canvas), x, 120.0)
+  (x, _) = point_of(tab, Spot { x: 5000, y: 0 })
+  tab.point_at(canvas, x, 120.0)
   tab.pointer_down()
   tab.press("ctrl+z")
   for y, key in ["ctrl+z", "1", "3", "shift+down"] {
@@ -99,10 +86,10 @@ test "a finger's stroke ends at its lift, a second finger or an interruption" {
   set_time_limit(480s)
   tab = open_paused(has_touch: true)
   for ending in 0..3 {
-    tab.finger_down(css(canvas), 300.0, 300.0)
-    tab.finger_move(css(canvas), 400.0, 300.0)
+    tab.finger_down(canvas, 300.0, 300.0)
+    tab.finger_move(canvas, 400.0, 300.0)
     if ending == 1 {
-      tab.finger_down(css(canvas), 600.0, 300.0, finger: 2)
+      tab.finger_down(canvas, 600.0, 300.0, finger: 2)
       tab.finger_up(finger: 2)
     }
 
@@ -111,8 +98,8 @@ test "a finger's stroke ends at its lift, a second finger or an interruption" {
   }
 
   // This one is all in the sky, so it doesn't end Redo.
-  tab.finger_down(css(canvas), 300.0, 100.0)
-  tab.finger_move(css(canvas), 500.0, 100.0)
+  tab.finger_down(canvas, 300.0, 100.0)
+  tab.finger_move(canvas, 500.0, 100.0)
   tab.finger_up()
   expect tab.is_disabled("Undo") and tab.is_enabled("Redo")
 }
@@ -147,8 +134,6 @@ test "all that one brush draws while Shift stays down is one change" {
 
 // ## The journal
 
-pub fn rows(tab: BrowserTab) -> List<Text> { tab.texts(css(".change")) }
-
 fn marked_years(tab: BrowserTab) -> List<Text> { tab.texts(css(".year.changed")) }
 
 test "the journal lists the last made first, and the chart marks the years of those that are on" {
@@ -157,10 +142,10 @@ test "the journal lists the last made first, and the chart marks the years of th
   tab.click("Journal")
   expect tab.is_visible("Nothing yet. Paint the land, or choose another winter.")
   tab.click("Year 3")
-  tab.press_in(css(canvas), "shift+down")
+  tab.press_in(canvas, "shift+down")
   tab.click("Year 2")
   tab.click("Crags")
-  tab.press_in(css(canvas), "shift+down")
+  tab.press_in(canvas, "shift+down")
   expect rows(tab) == ["Crags, autumn, year 2", "Ferns, autumn, year 3"]
   expect marked_years(tab) == ["2", "3"]
   expect tab.attribute("Year 3", "data-tip") == "You made a change. Go on to this year"
@@ -202,8 +187,8 @@ test "a finger's taps and drags share a row while they touch it" {
   set_time_limit(480s)
   tab = open_paused(has_touch: true)
   for (from, to) in [(300.0, 300.0), (340.0, 420.0), (260.0, 260.0), (520.0, 520.0)] {
-    tab.finger_down(css(canvas), from, 300.0)
-    tab.finger_move(css(canvas), to, 300.0)
+    tab.finger_down(canvas, from, 300.0)
+    tab.finger_move(canvas, to, 300.0)
     tab.finger_up()
   }
 
@@ -245,41 +230,31 @@ test "the keys alone open the journal, work it and close it" {
 test "the picture and the watched animal's card follow a switch" {
   set_time_limit(480s)
   (tab, wall) = (open_at(100), Spot { x: 5000, y: 1800 })
-  app.watch_anyone(tab)
-  app.scrub(tab, 450)
+  watch_anyone(tab)
+  scrub(tab, 450)
   free = tab.texts(css(".watched"))
-  app.scrub(tab, 100)
-  draw_the_wall(tab)
+  scrub(tab, 100)
+  drag_a_wall(tab)
   tab.click("Journal")
   for is_on in [false, true] {
     tab.click("Include Crags, summer, year 2")
-    app.look(tab)
-    expect app.any_near(tab, wall, app.is_stone) == is_on
+    look(tab)
+    expect any_near(tab, wall, is_stone) == is_on
   }
 
-  app.scrub(tab, 450)
+  scrub(tab, 450)
   expect tab.texts(css(".watched")) != free
   tab.click("Include Crags, summer, year 2")
   wait(2s)
   expect tab.texts(css(".watched")) == free
 }
 
-// Where the view is, as told by where a click at one pixel lands.
-pub fn spot_clicked(tab: BrowserTab, x: F64 = 300.0, y: F64 = 300.0) -> Spot {
-  tab.point_at(css(canvas), x, y)
-  tab.pointer_down()
-  tab.pointer_up()
-  changes = saved.read(tab.stored(:local, keeping.key) else "") else panic("it was saved")
-  :stroke(dabs) = changes[changes.size - 1].deed else panic("it's a stroke")
-  dabs[0].dab.at
-}
-
 test "a view that follows a walker stays where it is while its walk is lived again" {
   set_time_limit(480s)
   tab = open_at(100)
-  app.paint(tab, "Ferns", Spot { x: 6500, y: 200 }, Spot { x: 6500, y: 200 })
-  app.watch_anyone(tab)
-  app.scrub(tab, 450)
+  paint(tab, "Ferns", Spot { x: 6500, y: 200 }, Spot { x: 6500, y: 200 })
+  watch_anyone(tab)
+  scrub(tab, 450)
   tab.click("Zoom in")
   tab.click("Clear")
   tab.click("Journal")
@@ -291,26 +266,6 @@ test "a view that follows a walker stays where it is while its walk is lived aga
   expect spot_clicked(tab) == before
 }
 
-pub fn draw_the_wall(tab: BrowserTab) {
-  (x, bottom) = app.point_of(tab, Spot { x: 5000, y: 3599 })
-  tab.click("Crags")
-  tab.point_at(css(canvas), x + 0.01, 120.0)
-  tab.pointer_down()
-  tab.point_at(css(canvas), x + 0.01, bottom + 5.0)
-  tab.pointer_up()
-}
-
-// Whatever scrolls inside a panel counts as that panel.
-pub fn expect_no_overlaps(tab: BrowserTab, width: Int, height: Int) {
-  boxes =
-    tab.bounding_boxes(css(":is(button, input):not(.panels *), dl, .panels > *, .trouble, .toast"))
-  for k, box in boxes {
-    expect box.x >= 0.0 and box.x + box.width <= F64(width)
-    expect box.y >= 0.0 and box.y + box.height <= F64(height)
-    expect not boxes[..k].any(other => other.overlaps(box))
-  }
-}
-
 test "in any window, a long journal covers no control or card, and leaves most of the land" {
   set_time_limit(480s)
   tab = open_at(100, has_touch: each(false, true))
@@ -319,7 +274,7 @@ test "in any window, a long journal covers no control or card, and leaves most o
     tab.click("bitter")
   }
 
-  app.watch_anyone(tab)
+  watch_anyone(tab)
   tab.click("Journal")
   for (width, height) in [
     (360, 700), (390, 800), (412, 800), (568, 430), (667, 375), (701, 360), (701, 600), (980, 430),
@@ -327,7 +282,7 @@ test "in any window, a long journal covers no control or card, and leaves most o
   ] {
     tab.resize(width, height)
     expect_no_overlaps(tab, width, height)
-    (journal, picture) = (tab.bounding_box(css(".journal")), tab.bounding_box(css(canvas)))
+    (journal, picture) = (tab.bounding_box(css(".journal")), tab.bounding_box(canvas))
     over_land = journal.y + journal.height - max(journal.y, picture.height * 0.32)
     expect journal.width * over_land < picture.width * picture.height * 0.68 / 2.0
   }

@@ -1,16 +1,14 @@
 // These follow an animal on a phone, and find where the view has put it.
 import math
 import test_tabs { BoundingBox, BrowserTab, css, wait }
-import ./app
+import ./helpers/pixels { brightness, look }
+import ./helpers/tabs { canvas, open_paused, spot_clicked }
 import ./helpers/worlds { room_around, second_year, world_at }
-import ./logbook
 import ./rules/animal { Animal }
 import ./rules/grid { Spot }
 import ./scene/dinosaur
 
 with test_tabs
-
-const land = "canvas"
 
 // Of the stayers in the middle of the forest, the one with most room around it.
 fn lone_stayer(is_giant: Bool) -> Animal {
@@ -25,14 +23,14 @@ fn lone_stayer(is_giant: Bool) -> Animal {
 
 // The page is paused at tick 1004, with the animal picked by a finger.
 fn open_watching(watched: Animal, width: Int, height: Int) -> BrowserTab {
-  tab = logbook.open_paused(has_touch: true)
+  tab = open_paused(has_touch: true)
   tab.resize(width, height)
   tab.tap("Watch")
   wait(200ms)
-  picture = tab.bounding_box(css(land))
+  picture = tab.bounding_box(canvas)
   per_cell = max(picture.width / 96.0, picture.height / 62.0)
   feet = picture.height * (0.32 + 0.68 * F64(watched.at.y) / 3600.0)
-  tab.finger_down(css(land), F64(watched.at.x) / 100.0 * per_cell, feet - per_cell / 2.0)
+  tab.finger_down(canvas, F64(watched.at.x) / 100.0 * per_cell, feet - per_cell / 2.0)
   tab.finger_up()
   expect tab.has_text(css(".watched"), "Size {watched.size} of 100")
   tab
@@ -41,11 +39,10 @@ fn open_watching(watched: Animal, width: Int, height: Int) -> BrowserTab {
 // The box of an animal and the ring at its feet. Two dabs, which are taken back, tell where the
 // view is.
 fn box_around(tab: BrowserTab, watched: Animal) -> BoundingBox {
-  picture = tab.bounding_box(css(land))
+  picture = tab.bounding_box(canvas)
   (across, down) = (picture.width - 4.0, picture.height - 4.0)
   tab.press("5")
-  (near, far) =
-    (logbook.spot_clicked(tab, 2.0, 2.0), logbook.spot_clicked(tab, 2.0 + across, 2.0 + down))
+  (near, far) = (spot_clicked(tab, 2.0, 2.0), spot_clicked(tab, 2.0 + across, 2.0 + down))
   for key in ["ctrl+z", "ctrl+z", "1"] { tab.press(key) }
   x = 2.0 + across * F64(watched.at.x - near.x) / F64(far.x - near.x)
   y = 2.0 + down * F64(watched.at.y - near.y) / F64(far.y - near.y)
@@ -59,7 +56,7 @@ fn expect_in_sight(
   after: Duration = 3s,
 ) -> ignorable BoundingBox {
   wait(after)
-  (box, picture) = (box_around(tab, watched), tab.bounding_box(css(land)))
+  (box, picture) = (box_around(tab, watched), tab.bounding_box(canvas))
   expect box.x >= 0.0 and box.x + box.width <= picture.width
   expect box.y >= 0.0 and box.y + box.height <= picture.height
   covers = tab.bounding_boxes(css(".watched, .journal, .winter, button:not(.panels *)"))
@@ -74,24 +71,24 @@ test "on a phone, a followed animal and its ring are in sight beside its card, e
   for _ in 0..2 { tab.tap("Zoom in") }
   settled = expect_in_sight(tab, stayer)
   expect not settled.overlaps(tab.bounding_box(css(".story")))
-  tab.finger_down(css(land), 30.0, 120.0)
-  tab.finger_move(css(land), 200.0, 60.0)
+  tab.finger_down(canvas, 30.0, 120.0)
+  tab.finger_move(canvas, 200.0, 60.0)
   tab.finger_up()
   box = expect_in_sight(tab, stayer)
 
   // The ring is drawn just there, though a tree stands in front of much of it.
-  app.look(tab)
+  look(tab)
   unit = box.width / 3.0
   rim = List.filled_by(16, k => {
     angle = F64(k) * math.pi / 8.0
     tab.color_at(
-      css(land),
+      canvas,
       box.x + unit * 1.5 * (1.0 + angle.cos()),
       box.y + unit * (1.0 + 0.6 * angle.sin()),
     )
   })
 
-  expect rim.count(color => app.brightness(color) > 230) >= 3
+  expect rim.count(color => brightness(color) > 230) >= 3
 }
 
 const phones = [
