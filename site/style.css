@@ -158,7 +158,8 @@ main .segmented [aria-pressed="true"] { background: var(--highlight); color: whi
 
    The rules above are the desk's. The dock and the panels each have the other layouts that are
    listed here, and a window has just one from each list. So a layout only ever changes the desk's
-   rules, and never another layout's. layout.tests tries both sides of each size.
+   rules, and never another layout's. The tests try both sides of each size, from
+   the list in src/helpers/screens.tests.
 
    The dock
      desk           over 980 wide       two rows

@@ -5,9 +5,7 @@ import ./helpers/pixels {
   any_near, brightness, color_on, colors_over, count_across, is_fern_green, is_stone, is_water,
   look,
 }
-import ./helpers/tabs {
-  canvas, energy_figures, open_at, paint, point_at, point_of, scrub, watch_anyone,
-}
+import ./helpers/tabs { canvas, energy_figures, open_at, paint, point_at, point_of, scrub }
 import ./helpers/worlds { room_around, second_year, world_at }
 import ./rules/animal { Animal, Species }
 import ./rules/choice { Plan }
@@ -549,17 +547,6 @@ test "the world and its paint survive the loss of the GPU" {
   expect is_water(color_on(tab, lake)) and tab.value("Time of year") == "100"
 }
 
-test "on a phone, every control is on the screen" {
-  set_time_limit(480s)
-  tab = open_at(100)
-  tab.resize(360, 700)
-  for box in tab.bounding_boxes(css("button, input, dl")) {
-    expect box.x >= 0.0 and box.x + box.width <= 360.0 and box.y + box.height <= 700.0
-  }
-
-  expect tab.bounding_box(canvas).height > 430.0
-}
-
 test "on an upright phone, a pinch reaches the whole land" {
   set_time_limit(480s)
   tab = open_at(100, has_touch: true)
@@ -573,50 +560,6 @@ test "on an upright phone, a pinch reaches the whole land" {
   tab.finger_up()
   look(tab)
   expect tab.is_disabled("Show all") and is_water(color_on(tab, Spot { x: 5750, y: 850 }))
-}
-
-test "on a phone that's held sideways, an animal's card leaves the slider and the zoom in reach" {
-  set_time_limit(480s)
-  tab = open_at(100)
-  watch_anyone(tab)
-  tab.resize(740, 360)
-  card = tab.bounding_box(css(".watched"))
-  expect not card.overlaps(tab.bounding_box("Time of year"))
-  expect not card.overlaps(tab.bounding_box("Zoom out"))
-}
-
-test "the caption is all in the picture and clear of the winter's buttons, on a sideways phone too" {
-  set_time_limit(480s)
-  tab = open_at(450, has_touch: each(true, false))
-  expect tab.texts(css(".story"))
-    == ["102 huddle under the southern lights, and 93 have reached the sunlit pasture."]
-  for (width, height) in [(844, 390), (800, 390), (667, 375), (701, 360), (390, 800), (1024, 768)] {
-    tab.resize(width, height)
-    (story, picture) = (tab.bounding_box(css(".story")), tab.bounding_box(canvas))
-    expect story.x + story.width <= picture.width and story.y + story.height <= picture.height
-    expect not tab.overflows_horizontally(css(".story"))
-    expect not tab.bounding_boxes(css(".winter, .stage button, .hint"))
-      .any(box => box.overlaps(story))
-  }
-}
-
-// The widths include those just past each change of layout.
-test "in any window, every control and an open card are on the screen, and none covers another" {
-  set_time_limit(480s)
-  tab = open_at(100)
-  watch_anyone(tab)
-  for width in [360, 568, 667, 701, 981, 1241, 1920] {
-    for height in [360, 430, 600, 1000] {
-      if width < 568 and height < 600 { continue }
-      tab.resize(width, height)
-      boxes = tab.bounding_boxes(css("button:not(.watched *), input, dl, .watched"))
-      for k, box in boxes {
-        expect box.x >= 0.0 and box.x + box.width <= F64(width)
-        expect box.y >= 0.0 and box.y + box.height <= F64(height)
-        expect not boxes[..k].any(other => other.overlaps(box))
-      }
-    }
-  }
 }
 
 // ## With only a keyboard

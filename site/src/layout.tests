@@ -1,12 +1,11 @@
-// These measure the page on small screens.
-import random
-import test_tabs { BoundingBox, BrowserTab, css, open_blank_tab, wait }
-import ./helpers/screens { expect_no_overlaps }
+// These measure the layouts in style.css, at the sizes in helpers/screens.tests.
+import test_tabs { BoundingBox, BrowserTab, css, wait }
+import ./helpers/screens { every_size, expect_apart_on_screen, expect_no_overlaps, usual_screens }
 import ./helpers/tabs { canvas, open_at, open_still }
 
 with test_tabs
 
-fn area(box: BoundingBox) -> F64 { box.width * box.height }
+// ## The picture and the dock
 
 // With the card and the journal closed.
 fn expect_room_for_the_picture(tab: BrowserTab, width: Int, height: Int) {
@@ -20,46 +19,36 @@ fn expect_room_for_the_picture(tab: BrowserTab, width: Int, height: Int) {
   expect not others.any(box => box.overlaps(story))
 }
 
-fn expect_room_beside_the_journal(tab: BrowserTab, width: Int, height: Int) {
-  expect_no_overlaps(tab, width, height)
-  expect area(tab.bounding_box(css(".journal"))) * 2.0 <= area(tab.bounding_box(canvas))
+// The opening date's caption is as long as any.
+test "at every size, the picture has half of the height, and a finger fits every control" {
+  set_time_limit(480s)
+  has_touch = each(true, false)
+  tab = open_still(has_touch: has_touch)
+  for (width, height) in every_size() {
+    tab.resize(width, height)
+    expect_room_for_the_picture(tab, width, height)
+    if not has_touch { continue }
+
+    // Only the chart's bars are narrower, where it's in the dock.
+    controls = tab.bounding_boxes(css("button:not(.dock .year), input"))
+    expect controls.size >= 20 and controls.all(box => min(box.width, box.height) >= 30.0)
+  }
 }
 
-test "a short phone has half of its height for the picture, and nothing covers the controls" {
+test "the winter's caption is all in the picture too, and a finger can open and close the journal" {
   set_time_limit(480s)
-  tab = open_at(450, has_touch: true)
-  for (width, height) in [(640, 280), (568, 320), (320, 460), (375, 553)] {
+  has_touch = each(true, false)
+  tab = open_at(450, has_touch: has_touch)
+  for (width, height) in usual_screens {
     tab.resize(width, height)
     expect tab.texts(css(".story"))
       == ["102 huddle under the southern lights, and 93 have reached the sunlit pasture."]
     expect_room_for_the_picture(tab, width, height)
+    if not has_touch { continue }
     tab.tap("Journal")
     expect_room_beside_the_journal(tab, width, height)
     tab.tap("Close the journal")
   }
-}
-
-test "on a short phone, the chart and the figures are one tap away" {
-  set_time_limit(480s)
-  (width, height) = each((320, 460), (568, 280))
-  tab = open_still(has_touch: true)
-  figures = tab.texts(css("dd"))
-  expect not tab.is_visible("Chart and figures")
-  tab.resize(width, height)
-  expect not tab.is_visible("Year 3")
-  tab.tap("Chart and figures")
-  wait(1s)
-  expect tab.texts(css("dd")) == figures and figures.size == 7
-  boxes = tab.bounding_boxes(css("dialog :is(button, dl)"))
-  for k, box in boxes {
-    expect box.x >= 0.0 and box.x + box.width <= F64(width) and box.width >= 44.0
-    expect box.y >= 0.0 and box.y + box.height <= F64(height)
-    expect not boxes[..k].any(other => other.overlaps(box))
-  }
-
-  tab.tap("Year 3")
-  tab.tap("Close the chart")
-  expect tab.count(css("dialog")) == 0 and tab.is_visible("Autumn, year 3")
 }
 
 test "a small phone's picture has just the height that its dock leaves, and its chart is on a sheet" {
@@ -87,44 +76,49 @@ test "on a desk, a touch screen's larger controls take 12 pixels from the pictur
   expect tab.bounding_box(canvas).height == height
 }
 
-// ## Every size
-
-fn is_catered_for(width: Int, height: Int) -> Bool {
-  if height >= width { width >= 320 and height >= 460 } else { width >= 568 and height >= 280 }
-}
-
-// The sizes on both sides of each change of layout, and others at random.
-fn sizes() -> List<(Int, Int)> {
-  var sizes = List<(Int, Int)>(), rng = random.new(1)
-  for width in [320, 359, 360, 389, 390, 400, 401, 560, 561, 568, 700, 701, 980, 981] {
-    for height in [280, 359, 360, 460, 480, 481, 599, 600, 659, 660, 699, 700] {
-      sizes.push((width, height))
-    }
-  }
-
-  for _ in 0..80 { sizes.push((320 + rng.below(700), 280 + rng.below(660))) }
-  sizes.filter(((width, height)) => is_catered_for(width, height))
-}
-
-test "at every size, the picture has half of the height, and a finger fits every control" {
+test "in a narrow window with a mouse, the journal's buttons take no row from the picture" {
   set_time_limit(480s)
-  has_touch = each(true, false)
-  tab = open_still(has_touch: has_touch)
-  for (width, height) in sizes() {
-    tab.resize(width, height)
-    expect_room_for_the_picture(tab, width, height)
-    if not has_touch { continue }
+  tab = open_still()
+  tab.resize(360, 700)
+  expect tab.bounding_box(canvas).height > 430.0
+}
 
-    // Only the chart's bars are narrower, where it's in the dock.
-    controls = tab.bounding_boxes(css("button:not(.dock .year), input"))
-    expect controls.size >= 20 and controls.all(box => min(box.width, box.height) >= 30.0)
-  }
+test "on a short phone, the chart and the figures are one tap away" {
+  set_time_limit(480s)
+  (width, height) = each((320, 460), (568, 280))
+  tab = open_still(has_touch: true)
+  figures = tab.texts(css("dd"))
+  expect not tab.is_visible("Chart and figures")
+  tab.resize(width, height)
+  expect not tab.is_visible("Year 3")
+  tab.tap("Chart and figures")
+  wait(1s)
+  expect tab.texts(css("dd")) == figures and figures.size == 7
+  boxes = tab.bounding_boxes(css("dialog :is(button, dl)"))
+  expect_apart_on_screen(boxes, width, height)
+  expect boxes.all(box => box.width >= 44.0)
+  tab.tap("Year 3")
+  tab.tap("Close the chart")
+  expect tab.count(css("dialog")) == 0 and tab.is_visible("Autumn, year 3")
+}
+
+// ## The card and the journal
+
+fn area(box: BoundingBox) -> F64 { box.width * box.height }
+
+// The land is the lower 68% of the picture.
+fn expect_room_beside_the_journal(tab: BrowserTab, width: Int, height: Int) {
+  expect_no_overlaps(tab, width, height)
+  (journal, picture) = (tab.bounding_box(css(".journal")), tab.bounding_box(canvas))
+  expect area(journal) * 2.0 <= area(picture)
+  over_land = journal.y + journal.height - max(journal.y, picture.height * 0.32)
+  expect journal.width * over_land * 2.0 < area(picture) * 0.68
 }
 
 // Fills the journal, and picks the animal at the keys' ring.
 fn open_busy(has_touch: Bool) -> BrowserTab {
   tab = open_still(has_touch: has_touch)
-  for _ in 0..5 {
+  for _ in 0..8 {
     tab.click("mild")
     tab.click("bitter")
   }
@@ -139,12 +133,23 @@ fn holds(outer: BoundingBox, inner: BoundingBox) -> Bool {
   inner.y >= outer.y and inner.y + inner.height <= outer.y + outer.height
 }
 
-test "at every size, the journal leaves half of the picture, and it and the card can be worked" {
+test "at every size, a card covers no control, and can be closed" {
   set_time_limit(480s)
+  tab = open_busy(each(true, false))
+  tab.click("Close the journal")
+  for (width, height) in every_size() {
+    tab.resize(width, height)
+    expect_no_overlaps(tab, width, height)
+    expect holds(tab.bounding_box(css(".watched")), tab.bounding_box("Stop watching"))
+  }
+}
+
+test "at every size, the journal leaves half of the land, and it and the card can be worked" {
+  set_time_limit(960s)
   (has_touch, has_card) = (each(true, false), each(true, false))
   tab = open_busy(has_touch)
   if not has_card { tab.click("Stop watching") }
-  for (width, height) in sizes() {
+  for (width, height) in every_size() {
     tab.resize(width, height)
     expect_room_beside_the_journal(tab, width, height)
     expect holds(tab.bounding_box(css(".journal")), tab.bounding_boxes(css(".change"))[0])

@@ -1,6 +1,5 @@
 import test_tabs { BrowserTab, css, open_tab, wait }
 import ./helpers/pixels { any_near, is_stone, look }
-import ./helpers/screens { expect_no_overlaps }
 import ./helpers/tabs {
   canvas, drag_a_wall, energy_figures, open_at, open_for_keys, open_paused, paint, point_at,
   point_of, rows, scrub, spot_clicked, watch_anyone,
@@ -264,28 +263,6 @@ test "a view that follows a walker stays where it is while its walk is lived aga
   tab.click("Include Ferns, summer, year 2")
   wait(400ms)
   expect spot_clicked(tab) == before
-}
-
-test "in any window, a long journal covers no control or card, and leaves most of the land" {
-  set_time_limit(480s)
-  tab = open_at(100, has_touch: each(false, true))
-  for _ in 0..8 {
-    tab.click("mild")
-    tab.click("bitter")
-  }
-
-  watch_anyone(tab)
-  tab.click("Journal")
-  for (width, height) in [
-    (360, 700), (390, 800), (412, 800), (568, 430), (667, 375), (701, 360), (701, 600), (980, 430),
-    (981, 600), (1241, 600), (1920, 1000),
-  ] {
-    tab.resize(width, height)
-    expect_no_overlaps(tab, width, height)
-    (journal, picture) = (tab.bounding_box(css(".journal")), tab.bounding_box(canvas))
-    over_land = journal.y + journal.height - max(journal.y, picture.height * 0.32)
-    expect journal.width * over_land < picture.width * picture.height * 0.68 / 2.0
-  }
 }
 
 test "the help tells of the journal, and lists its keys" {

@@ -2,6 +2,7 @@
 import math
 import test_tabs { BoundingBox, BrowserTab, css, wait }
 import ./helpers/pixels { brightness, look }
+import ./helpers/screens { phones }
 import ./helpers/tabs { canvas, open_paused, spot_clicked }
 import ./helpers/worlds { room_around, second_year, world_at }
 import ./rules/animal { Animal }
@@ -90,11 +91,6 @@ test "on a phone, a followed animal and its ring are in sight beside its card, e
 
   expect rim.count(color => brightness(color) > 230) >= 3
 }
-
-const phones = [
-  (320, 460), (320, 700), (375, 553), (360, 700), (390, 664), (412, 600), (430, 830), (568, 280),
-  (568, 320), (640, 280), (667, 375), (740, 360), (844, 340), (844, 390), (932, 430),
-]
 
 test "on any phone, there's room for a giant at the closest zoom, with the journal open or shut" {
   set_time_limit(480s)
