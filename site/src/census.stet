@@ -1,6 +1,6 @@
 // How the population has divided itself, in numbers and in a sentence.
 import ./rules/animal { Animal }
-import ./rules/calendar
+import ./rules/calendar { choosing_begins, choosing_ends, homing_begins }
 import ./rules/land
 import ./rules/tally { Tally }
 import ./rules/world { World }
@@ -32,15 +32,20 @@ fn have_reached_the_pasture(animals: [Animal]) -> Size {
   animals.count(one => one.at.column() >= land.pasture_edge or one.phase == :abroad)
 }
 
+// No rule changes at this time of year, but by then the herds have had time to reach the pasture.
+const herds_arrived = 400
+
 pub fn story(world: World) -> Text {
   if world.animals.is_empty() { return empty_story(world) }
-  match calendar.time_of_year(world.tick) {
-    0..=189 => summer_story(world.starved_this_year)
-    190..=279 => choosing_story(world.animals.size)
-    280..=399 => autumn_story(count(world.animals), have_left(world.animals))
-    400..=539 => winter_story(world)
-    else => spring_story(world.tallies[calendar.year_of(world.tick)])
+  time = calendar.time_of_year(world.tick)
+  if time < choosing_begins { return summer_story(world.starved_this_year) }
+  if time < choosing_ends { return choosing_story(world.animals.size) }
+  if time < herds_arrived {
+    return autumn_story(count(world.animals), have_left(world.animals))
   }
+
+  if time < homing_begins { return winter_story(world) }
+  spring_story(world.tallies[calendar.year_of(world.tick)])
 }
 
 fn have_or_has(animals: Int) -> Str {

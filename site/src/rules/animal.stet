@@ -1,7 +1,7 @@
 // One plant eater: its body, what its living costs, and the round of its year. Its fat is kept in
 // the ledger.
-import ./calendar
-import ./chance { roll }
+import ./calendar { choosing_begins, choosing_ends, homing_begins }
+import ./chance { roll, roll_for_life }
 import ./choice { Bulk, Memory, Outlook, Percent, Plan }
 import ./grid { Spot }
 
@@ -60,7 +60,7 @@ pub fn Animal.identity(self) -> Identity { Identity { id: @id, species: @species
 
 // Adults differ from their kind's usual size by up to a fifth.
 pub fn full_size(id: Int, species: Species) -> Bulk {
-  species.adult_size * (80 + roll(41, id, -1)) / 100
+  species.adult_size * (80 + roll_for_life(41, id, :size)) / 100
 }
 
 pub fn Animal.most_fat(self) -> Size { 4000 + @size * 550 }
@@ -103,7 +103,8 @@ pub fn Animal.settle_pose(edit self) {
 pub fn Animal.ticks_since_choosing(self, tick: Int) -> Int {
   claim 190 <= calendar.time_of_year(tick) - result < 280
 
-  calendar.time_of_year(tick) - 190 - roll(90, @id, calendar.year_of(tick))
+  delay = roll(choosing_ends - choosing_begins, @id, calendar.year_of(tick))
+  calendar.time_of_year(tick) - choosing_begins - delay
 }
 
 pub fn Animal.is_choosing(self, tick: Int) -> Bool { @ticks_since_choosing(tick) == 0 }
@@ -138,9 +139,8 @@ pub fn Animal.decide(edit self, outlook: Outlook) {
   (@outlook, @leanest) = (outlook, outlook.fullness)
 }
 
-// Herds set out together at these times of the year, and the first turns for home at `homing`.
-const musters = [226, 244, 262, 280]
-const homing = 540
+// Herds set out together at these times of the year. The last waits until everyone has chosen.
+const musters = [226, 244, 262, choosing_ends]
 
 pub fn Animal.follow_calendar(edit self, tick: Int) {
   claim @carries_on_from(old self, tick)
@@ -150,7 +150,7 @@ pub fn Animal.follow_calendar(edit self, tick: Int) {
     (@last_winter, @phase) = (Memory { plan, leanest: @leanest }, :summering)
   } else if @phase == :gathering and musters.has(time) {
     @phase = :outbound
-  } else if @phase is :outbound | :abroad and time >= homing + @id % 3 * 20 {
+  } else if @phase is :outbound | :abroad and time >= homing_begins + @id % 3 * 20 {
     @phase = :homebound
   }
 }

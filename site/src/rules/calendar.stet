@@ -8,6 +8,12 @@ pub const ticks_per_year = 4 * ticks_per_season
 // Midwinter, in ticks from the start of the year.
 pub const midwinter = 450
 
+// Each animal chooses on a day of its own, from the first of these times of year and before the
+// second. The first herd turns for home at the third.
+pub const choosing_begins = 190
+pub const choosing_ends = 280
+pub const homing_begins = 540
+
 // Twilight is this many columns wide, between full night and full day.
 pub const twilight_width = 30
 

@@ -29,6 +29,8 @@ pub fn Spot.near(x: Int, y: Int) -> Spot {
   Spot { x: x.clamp(0, columns * cell_paces - 1), y: y.clamp(0, rows * cell_paces - 1) }
 }
 
+pub fn Spot.on_northern_edge(y: Across) -> Spot { Spot { x: columns * cell_paces - 1, y } }
+
 pub fn Spot.cell(self) -> Cell { @y / cell_paces * columns + @x / cell_paces }
 
 pub fn Spot.column(self) -> Int { @x / cell_paces }

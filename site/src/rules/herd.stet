@@ -1,7 +1,7 @@
 // One tick in the life of the animals: they choose, travel, forage and pay for it.
 import ./animal { Animal }
 import ./calendar
-import ./chance { roll }
+import ./chance { roll_for_life }
 import ./choice { Outlook, Percent }
 import ./energy { Ledger }
 import ./foraging { Crowd, Surroundings }
@@ -190,7 +190,7 @@ fn travel(edit animal: Animal, day: Day, edit ground: Land) -> Size {
 fn waypoint(animal: Animal, route: Route, ground: Land) -> Spot {
   next = route.next(animal.at.cell())
   (near, far) = (grid.center_of(next), grid.center_of(route.next(next)))
-  lane = roll(91, animal.id, -2) - 45
+  lane = roll_for_life(91, animal.id, :lane) - 45
   ahead = Spot.near((near.x + far.x) / 2, (near.y + far.y) / 2 + lane)
   if ground.has_crag_beside(animal.at.cell()) { near } else { ahead }
 }

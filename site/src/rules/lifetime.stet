@@ -1,7 +1,7 @@
 // Hatching, growing up and dying.
 import ./animal { Animal }
 import ./calendar { ticks_per_year }
-import ./chance { roll }
+import ./chance { roll, roll_for_life }
 import ./grid { Spot }
 import ./land
 
@@ -16,7 +16,7 @@ pub const fewest_of_a_kind = 6
 
 // A well fed adult at home has one chance to nest in each summer.
 pub fn is_nesting(parent: Animal, fat: Size, tick: Int) -> Bool {
-  calendar.time_of_year(tick) == 50 + roll(80, parent.id, -calendar.year_of(tick) - 10)
+  calendar.time_of_year(tick) == 50 + roll(80, parent.id, chance.nesting_in(calendar.year_of(tick)))
     and tick - parent.born > ticks_per_year * 3 / 2
     and parent.at.column() <= land.forest_edge + 4
     and parent.fullness(fat) >= 55
@@ -41,6 +41,7 @@ pub fn is_growing(young: Animal, fat: Size, tick: Int) -> Bool {
 }
 
 pub fn is_dying(elder: Animal, fat: Size, tick: Int) -> Bool {
-  lifespan = elder.species.lifespan_years * ticks_per_year + roll(3 * ticks_per_year, elder.id, -4)
+  lifespan = elder.species.lifespan_years * ticks_per_year
+    + roll_for_life(3 * ticks_per_year, elder.id, :lifespan)
   fat == 0 or tick - elder.born > lifespan
 }

@@ -2,7 +2,7 @@
 // world with the same weather always has the same next tick.
 import ./animal { Animal, Species }
 import ./calendar
-import ./chance { roll }
+import ./chance { roll, roll_for_life }
 import ./choice { Memory, Plan }
 import ./energy { Ledger }
 import ./foraging { Crowd }
@@ -130,7 +130,7 @@ fn World.welcome(edit self, species: Species, at: Spot) {
   claim @ledger.fat[..old @animals.size] == old @ledger.fat
   claim every newcomer in @animals[old @animals.size..] { newcomer.at == at }
 
-  age = roll(species.lifespan_years - 2, @next_id, -3) + 1
+  age = roll_for_life(species.lifespan_years - 2, @next_id, :age_on_arrival) + 1
   newcomer = Animal.adult(@next_id, species, @tick - age * calendar.ticks_per_year, at)
   @next_id += 1
   @animals.push(newcomer)
@@ -514,7 +514,7 @@ fn World.welcome_strays(edit self) {
   if calendar.season_of(@tick) != :summer or @tick % 10 != 0 { return }
   for species in Species.all {
     if @count_of(species) >= lifetime.fewest_of_a_kind { continue }
-    at = Spot.near(grid.columns * cell_paces, roll(grid.rows * cell_paces, @next_id, @tick))
+    at = Spot.on_northern_edge(roll(grid.rows * cell_paces, @next_id, @tick))
     if @ground.terrain[at.cell()] == :open { @welcome(species, at) }
   }
 }
@@ -539,7 +539,7 @@ pub fn World.has_way_in(self) -> Bool {
   claim result == any at: Spot { @is_way_in(at) }
 
   for row in 0..grid.rows {
-    at = Spot.near(grid.columns * cell_paces, row * cell_paces)
+    at = Spot.on_northern_edge(row * cell_paces)
     if @ground.terrain[at.cell()] == :open { return true }
   }
 
