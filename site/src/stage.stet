@@ -2,25 +2,22 @@
 import browser
 import gpu
 import graphics
-import shading { Vec2, vec2, white }
+import shading { vec2, white }
 import extra/zoomable/buttons { Buttons }
 import ./aim
+import ./following
 import ./hand
-import ./rules/animal { Identity }
+import ./rules/animal { Animal }
 import ./rules/grid
 import ./scene/air { Air }
 import ./scene/ground { Maps }
 import ./scene/lens
 import ./scene/picture
 import ./scene/rings { Ring }
-import ./scene/sight { Box, Covers, Subject }
 import ./session
 
 var screen: HTMLCanvasElement? = none
 var has_gpu: Bool? = none
-
-// The animal that the view followed in the last frame, and where its foot was.
-var followed: (Identity, Vec2)? = none
 
 // A browser may take its GPU away, as after a long sleep, and then have none for a while.
 task find_gpu {
@@ -61,53 +58,27 @@ task play {
 }
 
 fn show_frame(canvas: HTMLCanvasElement, maps: Maps, seconds: F64) {
-  graphics.resize_to_display(canvas)
-  session.resize(vec2(F32(canvas.client_width), F32(canvas.client_height)))
+  fit_to_the_page(canvas)
   air = session.air_for(F32(canvas.height))
-  var pointed_out = brush_ring(air)
-  last_followed = @followed.take()
-  if session.world.animals.first_where(one => one.identity() == session.watched) is some(watched) {
-    pointed_out.append(rings.around(watched, air))
-
-    // A past that's being lived again mustn't drag the view off to where the animal was then.
-    if not hand.is_down and aim.spot is none and session.world.tick == session.player.target() {
-      (who, foot) = (watched.identity(), air.foot_of(watched))
-      stride = if last_followed is some((same, was)) and same == who {
-        foot - was
-      } else {
-        Vec2.zero()
-      }
-
-      subject = Subject { foot, extent: rings.extent_of(watched), stride }
-      session.keep_in_view(subject, covers_of(canvas), seconds)
-      @followed = (who, foot)
-    }
-  }
-
+  watched = session.world.animals.first_where(one => one.identity() == session.watched)
+  pointed_out = brush_ring(air) + watching_rings(watched, air)
+  following.steer(watched, air, canvas, seconds)
   picture.draw(canvas, session.lens, session.world, air, maps, pointed_out, aiming_ring(air))
 }
 
-// The styles decide where the panels and the controls are, so they're measured.
-fn covers_of(canvas: HTMLCanvasElement) -> Covers {
-  Covers {
-    solid: boxes_over(canvas, ".panels > *, .winter, .stage button:not(.panels *, .winter *)"),
-    words: boxes_over(canvas, ".story, .trouble"),
-  }
-}
-
-fn boxes_over(canvas: HTMLCanvasElement, selector: Str) -> List<Box> {
-  origin = canvas.get_bounding_client_rect()
-  document.query_selector_all(selector).map(element => {
-    rect = element.get_bounding_client_rect()
-    low = vec2(F32(rect.left - origin.left), F32(rect.top - origin.top))
-    Box { low, high: low + vec2(F32(rect.width), F32(rect.height)) }
-  })
+fn fit_to_the_page(canvas: HTMLCanvasElement) {
+  graphics.resize_to_display(canvas)
+  session.resize(vec2(F32(canvas.client_width), F32(canvas.client_height)))
 }
 
 fn brush_ring(air: Air) -> List<Ring> {
   (some(brush), some(point)) = (hand.brush, hand.hovering) else return []
   spot = session.lens.spot_under(point) else return []
   [Ring.reaching(air.place_of(spot), brush.radius, white.with_alpha(0.8), air)]
+}
+
+fn watching_rings(watched: Animal?, air: Air) -> List<Ring> {
+  if watched is some(animal) { rings.around(animal, air) } else { [] }
 }
 
 // The keys have no pointer to show where they are, so even Watch has a ring.

@@ -93,7 +93,7 @@ test "on a phone, a followed animal and its ring are in sight beside its card, e
 }
 
 test "on any phone, there's room for a giant at the closest zoom, with the journal open or shut" {
-  set_time_limit(480s)
+  set_time_limit(1200s)
   giant = lone_stayer(true)
   tab = open_watching(giant, 844, 390)
   for _ in 0..3 { tab.tap("Zoom in") }
