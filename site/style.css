@@ -35,7 +35,7 @@ canvas:focus-visible { outline-offset: -3px; }
 .title { position: absolute; top: 12px; left: 18px; right: 18px; color: white; pointer-events: none; text-shadow: 0 1px 3px #000c, 0 0 14px #0009; }
 .title h1 { margin: 0; font: 400 clamp(20px, 2.3vw, 34px)/1.2 var(--font-heading); letter-spacing: 0.02em; }
 /* The caption wraps short of the winter's buttons, which are about 19em wide. */
-.story { max-width: min(46em, 100% - 21em); }
+.caption { max-width: min(46em, 100% - 21em); }
 .winter { position: absolute; top: 12px; right: 14px; display: flex; align-items: center; gap: 8px; padding: 3px 3px 3px 10px; border-radius: 10px; color: white; background: var(--glass); }
 .compass { position: absolute; bottom: 6px; font-size: 11px; letter-spacing: 0.06em; color: white; pointer-events: none; text-shadow: 0 0 4px black, 0 1px 2px black; }
 .south { left: 16px; }
@@ -214,7 +214,7 @@ main .segmented [aria-pressed="true"] { background: var(--highlight); color: whi
 @media (360px <= width < 390px) and (height >= 700px),
   (390px <= width <= 400px) and (height >= 660px),
   (400px < width <= 700px) and (height >= 600px) {
-  .story { max-width: 46em; margin-top: 14px; }
+  .caption { max-width: 46em; margin-top: 14px; }
   .dock { padding-inline: 10px; }
   .transport { flex-wrap: wrap; column-gap: 8px; }
   .date { flex: 1; }
@@ -270,7 +270,7 @@ main .segmented [aria-pressed="true"] { background: var(--highlight); color: whi
   @media (width <= 560px) {
     .dock { grid-template: "play speed journal journal journal" "time time time time time" "tools tools tools figures help" / auto auto 1fr auto auto; gap: 4px 2px; }
     .date { position: fixed; top: 15px; left: 10px; color: white; pointer-events: none; text-shadow: 0 1px 3px #000c; }
-    .story { max-width: 46em; margin-top: 42px; font-size: 14px; }
+    .caption { max-width: 46em; margin-top: 42px; font-size: 14px; }
     .journal { min-height: 100px; }
   }
 
@@ -282,7 +282,7 @@ main .segmented [aria-pressed="true"] { background: var(--highlight); color: whi
 
   /* The caption is then beside the winter's buttons, which in a narrow window are 150px wide. */
   @media (560px < width <= 700px) {
-    .story { max-width: calc(100% - 150px); font-size: 14px; }
+    .caption { max-width: calc(100% - 150px); font-size: 14px; }
   }
 }
 

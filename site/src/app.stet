@@ -1,12 +1,13 @@
-// The page: the world, with its captions over it and its controls beneath.
+// The page: the world, with its caption and panels over it and its controls beneath.
 import icons { Icon }
 import widgets/dialog { Sheet }
 import widgets/toasts { ToastList }
 import widgets/tooltips { Tooltips }
-import ./captions { Energy, Headcount, Title }
 import ./card { Card }
 import ./commands { Help }
 import ./logbook { JournalButtons, Logbook }
+import ./overlay { Compass, Hints, StorageWarning, TitleAndCaption }
+import ./readouts { Energy, Headcount }
 import ./session
 import ./stage { Stage }
 import ./timeline { Transport, Years }
@@ -18,7 +19,10 @@ view Page() {
   <main class="dark" on.keydown={commands.press(event)}>
     <section class="stage">
       <Stage/>
-      <Title/>
+      <TitleAndCaption/>
+      <Hints/>
+      <StorageWarning/>
+      <Compass/>
       <WinterPicker/>
       <div class="panels">
         if session.watched is some(who) { <Card who={who}/> }

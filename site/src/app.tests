@@ -197,7 +197,7 @@ fn wet_ones(tab: BrowserTab, pixels: [Pixel]) -> List<Pixel> {
 
 fn holds_the_herd(tab: BrowserTab) -> Bool {
   scrub(tab, 450)
-  tab.has_text(css(".story"), ", and nobody has reached the sunlit pasture.")
+  tab.has_text(css(".caption"), ", and nobody has reached the sunlit pasture.")
 }
 
 test "a wall that's drawn briskly down from the sky, or up into it, holds the herd" {

@@ -36,7 +36,7 @@ fn is_free_to_follow() -> Bool {
 fn covers_of(canvas: HTMLCanvasElement) -> Covers {
   Covers {
     solid: boxes_over(canvas, ".panels > *, .winter, .stage button:not(.panels *, .winter *)"),
-    words: boxes_over(canvas, ".story, .trouble"),
+    words: boxes_over(canvas, ".caption, .trouble"),
   }
 }
 

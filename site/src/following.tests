@@ -71,7 +71,7 @@ test "on a phone, a followed animal and its ring are in sight beside its card, e
   tab = open_watching(stayer, width, height)
   for _ in 0..2 { tab.tap("Zoom in") }
   settled = expect_in_sight(tab, stayer)
-  expect not settled.overlaps(tab.bounding_box(css(".story")))
+  expect not settled.overlaps(tab.bounding_box(css(".caption")))
   tab.finger_down(canvas, 30.0, 120.0)
   tab.finger_move(canvas, 200.0, 60.0)
   tab.finger_up()

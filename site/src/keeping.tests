@@ -62,7 +62,7 @@ test "a reload gives back the journal and its world, and so does Undo after Star
   look(tab)
   expect any_near(tab, Spot { x: 5000, y: 1800 }, is_stone)
   expect energy_figures(tab)[3] == "26,257,055"
-  expect tab.has_text(css(".story"), " and 69 of the walkers have starved.")
+  expect tab.has_text(css(".caption"), " and 69 of the walkers have starved.")
 
   tab.click("Start over")
   expect rows(tab).is_empty() and tab.value("Time of year") == "284"

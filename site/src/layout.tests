@@ -9,14 +9,14 @@ with test_tabs
 
 // With the card and the journal closed.
 fn expect_room_for_the_picture(tab: BrowserTab, width: Int, height: Int) {
-  (story, picture) = (tab.bounding_box(css(".story")), tab.bounding_box(canvas))
+  (caption, picture) = (tab.bounding_box(css(".caption")), tab.bounding_box(canvas))
   expect picture.height * 2.0 >= F64(height)
   expect_no_overlaps(tab, width, height)
-  expect story.x >= 0.0 and story.x + story.width <= picture.width
-  expect story.y >= 0.0 and story.y + story.height <= picture.height
-  expect not tab.overflows_horizontally(css(".story"))
+  expect caption.x >= 0.0 and caption.x + caption.width <= picture.width
+  expect caption.y >= 0.0 and caption.y + caption.height <= picture.height
+  expect not tab.overflows_horizontally(css(".caption"))
   others = tab.bounding_boxes(css("button, .winter, .hint, .compass, .date"))
-  expect not others.any(box => box.overlaps(story))
+  expect not others.any(box => box.overlaps(caption))
 }
 
 // The opening date's caption is as long as any.
@@ -41,7 +41,7 @@ test "the winter's caption is all in the picture too, and a finger can open and 
   tab = open_at(450, has_touch: has_touch)
   for (width, height) in usual_screens {
     tab.resize(width, height)
-    expect tab.texts(css(".story"))
+    expect tab.texts(css(".caption"))
       == ["102 huddle under the southern lights, and 93 have reached the sunlit pasture."]
     expect_room_for_the_picture(tab, width, height)
     if not has_touch { continue }

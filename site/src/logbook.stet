@@ -82,7 +82,7 @@ pub view Logbook() {
     } else {
       <ul>
         for listed in row.listed(changes) row_height 32 {
-          <Row place={listed.last} made={changes[listed.last]} count={listed.size()}/>
+          <JournalRow place={listed.last} made={changes[listed.last]} count={listed.size()}/>
         }
       </ul>
     }
@@ -90,7 +90,7 @@ pub view Logbook() {
 }
 
 // `made` is the row's last change, which is at `place`.
-view Row(place: Size, made: Frozen<Change>, count: Int) {
+view JournalRow(place: Size, made: Frozen<Change>, count: Int) {
   live title = wording.title_of(made.value, count: count)
 
   <li class="change" class.off={not made.is_on}>

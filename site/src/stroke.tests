@@ -35,7 +35,7 @@ test "a stroke along the horizon is dabbed, but not one just above it or past a 
   expect draw(place(-300, 100), [], [:jump(100, -300)]).dabs.is_empty()
 }
 
-// Every dab of the present tick is painted again in each frame of a stroke.
+// Each dab takes room in storage, and is painted again whenever its tick is lived again.
 test "a stroke isn't dabbed at every move, or more often for its speed" {
   pace = each(5, 25, 40, 75)
   drawn = draw(place(500, each(-10, 10)), [], List.filled(3000 / pace, Move.creep(0, pace)))

@@ -70,7 +70,9 @@ view Year(number: Int, tally: Tally?) {
     class.changed={@is_changed}
     aria-label="Year {number + 1}"
     aria-pressed={number == @year}
-    data-tip={if @is_changed { "You made a change. {story_of(tally)}" } else { story_of(tally) }}
+    data-tip={
+      if @is_changed { "You made a change. {tooltip_for(tally)}" } else { tooltip_for(tally) }
+    }
     on.click={session.jump_to(number * ticks_per_year + calendar.time_of_year(@tick))}
   >
     <span class="bars">
@@ -88,7 +90,7 @@ view Bar(outcome: Outcome) {
   <i class="starved" style.height="{F64(outcome.starved) / 5.5}px"></i>
 }
 
-fn story_of(tally: Tally?) -> Text {
+fn tooltip_for(tally: Tally?) -> Text {
   Tally { stayers, walkers } = tally else return "Go on to this year"
   "{stayers.chose} stayed, and {stayers.starved} of them starved. {walkers.chose} walked, and {walkers.starved} starved."
 }
