@@ -1,5 +1,6 @@
 // Worlds for tests to look at.
-import ../rules/animal { Animal }
+import ../rules/animal { Animal, Species }
+import ../rules/choice { Plan }
 import ../rules/history { History }
 import ../rules/weather { Winter }
 import ../rules/world { World }
@@ -22,4 +23,10 @@ pub fn run_to(edit world: World, tick: Int, winter: Winter = :ordinary) {
 pub fn room_around(one: Animal, world: World) -> Int {
   others = world.animals.filter(other => other.id != one.id)
   others.map(other => other.at.distance_to(one.at)).min() else 0
+}
+
+// The three animals of a kind and a plan that have most room around them.
+pub fn loners(world: World, species: Species, plan: Plan) -> List<Animal> {
+  candidates = world.animals.filter(one => one.species == species and one.phase.plan == plan)
+  candidates.sorted_by(one => -room_around(one, world))[..3]
 }
