@@ -106,3 +106,9 @@ pub fn spot_clicked(tab: BrowserTab, x: F64 = 300.0, y: F64 = 300.0) -> Spot {
   :stroke(dabs) = changes[changes.size - 1].deed else panic("it's a stroke")
   dabs[0].dab.at
 }
+
+// Goes on to midwinter, and tells whether the walkers have all been kept from the pasture.
+pub fn holds_the_herd(tab: BrowserTab) -> Bool {
+  scrub(tab, 450)
+  tab.has_text(css(".caption"), ", and nobody has reached the sunlit pasture.")
+}
