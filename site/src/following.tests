@@ -1,9 +1,9 @@
-// These follow an animal on a phone, and find where the view has put it.
+// These follow an animal, mostly on a phone, and find where the view has put it.
 import math
 import test_tabs { BoundingBox, BrowserTab, css, wait }
 import ./helpers/pixels { brightness, look }
 import ./helpers/screens { phones }
-import ./helpers/tabs { canvas, open_paused, spot_clicked }
+import ./helpers/tabs { canvas, open_at, open_paused, paint, scrub, spot_clicked, watch_anyone }
 import ./helpers/worlds { room_around, second_year, world_at }
 import ./rules/animal { Animal }
 import ./rules/grid { Spot }
@@ -131,4 +131,21 @@ test "at any speed, a walker doesn't outrun the view or slip under its card" {
   moved = later.animals.first_where(one => one.id == walker.id) else panic("it's alive")
   expect moved.at.x > walker.at.x + 800
   expect_in_sight(tab, moved, after: 100ms)
+}
+
+test "a view that follows a walker stays where it is while its walk is lived again" {
+  set_time_limit(480s)
+  tab = open_at(100)
+  paint(tab, "Ferns", Spot { x: 6500, y: 200 }, Spot { x: 6500, y: 200 })
+  watch_anyone(tab)
+  scrub(tab, 450)
+  tab.click("Zoom in")
+  tab.click("Clear")
+  tab.click("Journal")
+  wait(3s)
+  before = spot_clicked(tab)
+  expect before.x > 5000
+  tab.click("Include Ferns, summer, year 2")
+  wait(400ms)
+  expect spot_clicked(tab) == before
 }

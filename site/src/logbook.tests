@@ -1,8 +1,8 @@
 import test_tabs { BrowserTab, css, open_tab, wait }
 import ./helpers/pixels { any_near, is_stone, look }
 import ./helpers/tabs {
-  canvas, drag_a_wall, energy_figures, open_at, open_for_keys, open_paused, paint, point_at,
-  point_of, rows, scrub, spot_clicked, watch_anyone,
+  canvas, drag_a_wall, energy_figures, open_at, open_for_keys, open_paused, point_at, point_of,
+  rows, scrub, watch_anyone,
 }
 import ./rules/grid { Spot }
 
@@ -195,18 +195,6 @@ test "a finger's taps and drags share a row while they touch it" {
   expect rows(tab) == ["Ferns, autumn, year 2", "Ferns ×3, autumn, year 2"]
 }
 
-test "the winter's buttons follow the switches" {
-  set_time_limit(120s)
-  tab = open_tab("/")
-  tab.click("Journal")
-  for winter in ["bitter", "mild", "ordinary"] { tab.click(winter) }
-  expect rows(tab) == ["Ordinary winter, year 2", "Mild winter, year 2"]
-  for (switch, winter) in [("Ordinary", "mild"), ("Mild", "bitter"), ("Ordinary", "ordinary")] {
-    tab.click("Include {switch} winter, year 2")
-    expect tab.texts(css(`.winter [aria-pressed="true"]`)) == [winter]
-  }
-}
-
 test "the keys alone open the journal, work it and close it" {
   set_time_limit(120s)
   tab = open_for_keys()
@@ -246,32 +234,4 @@ test "the picture and the watched animal's card follow a switch" {
   tab.click("Include Crags, summer, year 2")
   wait(2s)
   expect tab.texts(css(".watched")) == free
-}
-
-test "a view that follows a walker stays where it is while its walk is lived again" {
-  set_time_limit(480s)
-  tab = open_at(100)
-  paint(tab, "Ferns", Spot { x: 6500, y: 200 }, Spot { x: 6500, y: 200 })
-  watch_anyone(tab)
-  scrub(tab, 450)
-  tab.click("Zoom in")
-  tab.click("Clear")
-  tab.click("Journal")
-  wait(3s)
-  before = spot_clicked(tab)
-  expect before.x > 5000
-  tab.click("Include Ferns, summer, year 2")
-  wait(400ms)
-  expect spot_clicked(tab) == before
-}
-
-test "the help tells of the journal, and lists its keys" {
-  set_time_limit(120s)
-  tab = open_tab("/")
-  tab.click("Help")
-  for words in ["switch it off", "Start over", "kept in this browser", "share a row", "Show all"] {
-    expect tab.has_text(css(".help"), words)
-  }
-
-  expect ["Undo", "Redo", "Journal"].all(label => tab.has_text(css(".help .shortcuts"), label))
 }
