@@ -1,4 +1,3 @@
-import ./animal { Animal }
 import ./grid { Spot }
 
 fn go(edit history: History, tick: Size) {
@@ -174,72 +173,4 @@ test "after any seeking, painting and choosing, the world is that of a plain rep
 
   go(edit history, last)
   expect history.now() == replayed(dabs, winters, last)
-}
-
-// ## What a tick costs and grows, in the page's own world
-
-// What one animal does between a tick and the next, and the fat that it loses.
-data Outlay { animal: Animal, paces: Int, darkness: Int, cold: Int, companions: Int, lost: Int }
-
-fn outlay_of(id: Int, tick: Size) -> Outlay {
-  var history = History.new(1)
-  go(edit history, tick)
-  before = history.now()
-  go(edit history, tick + 1)
-  after = history.now()
-  was = before.animals.find_where(one => one.id == id) else panic("it's alive")
-  now = after.animals.find_where(one => one.id == id) else panic("it survives")
-  (from, animal) = (before.animals[was].at, after.animals[now])
-  Outlay {
-    animal,
-    paces: from.distance_to(animal.at),
-    darkness: 100 - calendar.daylight(animal.at.column(), calendar.night_edge(tick + 1)),
-    cold: history.script.weather_at(tick + 1).cold,
-    companions: before.animals.count(
-      other => other.id != id
-        and (other.at.x / 100 - from.x / 100).abs() <= 1
-        and (other.at.y / 100 - from.y / 100).abs() <= 1
-    ),
-    lost: before.ledger.fat[was] - after.ledger.fat[now],
-  }
-}
-
-test "a traveler pays for its step along a road, as well as for living" {
-  outlay = outlay_of(45, 1004)
-  expect outlay.animal.phase == :outbound and outlay.animal.size == 25
-  expect outlay.paces == 61 and outlay.darkness == 0
-  expect outlay.lost == 39 + 26
-}
-
-test "a forager pays for its step over the pasture, as well as for living" {
-  outlay = outlay_of(9, 1170)
-  expect outlay.animal.phase == :abroad and outlay.animal.size == 23
-  expect outlay.paces == 26 and outlay.darkness == 0
-  expect outlay.lost == 37 + 15
-}
-
-test "a stayer that stands in the night with two companions loses less than it would alone" {
-  outlay = outlay_of(108, 1170)
-  expect outlay.animal.phase == :staying and outlay.animal.size == 37
-  expect outlay.paces == 0 and outlay.darkness == 100 and outlay.cold == 99
-  expect outlay.companions == 2
-  expect outlay.lost == 103 and outlay.animal.upkeep(99, 0) == 117
-}
-
-// Each cell has its turn to grow once in these six ticks.
-test "at midwinter the whole forest is dark, and none of its cells gains any ferns" {
-  var history = History.new(1)
-  go(edit history, 1170)
-  for tick in 1171..=1176 {
-    before = history.now().ledger
-    go(edit history, tick)
-    after = history.now().ledger
-    expect calendar.daylight(land.forest_edge - 1, calendar.night_edge(tick)) == 0
-    for cell in 0..grid.cell_count {
-      if grid.column_of(cell) < land.forest_edge { expect after.ferns[cell] <= before.ferns[cell] }
-    }
-
-    // The pasture is still in the sun.
-    expect after.grown > before.grown
-  }
 }

@@ -1,4 +1,4 @@
-import ../helpers/worlds { run_to }
+import ../helpers/worlds { run_to, world_at }
 import ./choice { Memory, Plan }
 import ./weather { Winter }
 
@@ -190,6 +190,23 @@ test "the ways are found again within four ticks of painting" {
   world.paint(Dab { brush: each(land.Brush.all), at: Spot { x: 4300, y: 950 } })
   run_to(edit world, 4)
   expect world.routes.north != before.north and world.routes.value == routes.survey(world.ground)
+}
+
+// Each cell has its turn to grow once in these six ticks.
+test "at midwinter the whole forest is dark, and none of its cells gains any ferns" {
+  var world = world_at(1170)
+  for tick in 1171..=1176 {
+    before = copy world.ledger
+    run_to(edit world, tick, weather.winter_of(1, 1))
+    after = world.ledger
+    expect calendar.daylight(land.forest_edge - 1, calendar.night_edge(tick)) == 0
+    for cell in 0..grid.cell_count {
+      if grid.column_of(cell) < land.forest_edge { expect after.ferns[cell] <= before.ferns[cell] }
+    }
+
+    // The pasture is still in the sun.
+    expect after.grown > before.grown
+  }
 }
 
 test "a painted bed comes half grown, which the ledger counts as growth" {
