@@ -50,9 +50,7 @@ test "wherever a wall shuts them out, the winter's caption agrees with where the
   expect stayers.count(one => one.at.x < 4000)
     <= figures[0]
     <= stayers.count(one => one.at.x < 7200)
-  expect stayers.count(one => one.at.x >= 7600)
-    <= figures[1]
-    <= world.animals.count(one => one.at.x >= 7000)
+  expect figures[1] == world.animals.count(one => one.at.x >= 7600 or one.phase == :abroad)
 }
 
 // ## The page's own world
