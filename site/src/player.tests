@@ -381,7 +381,7 @@ test "after twelve untouched years, just so many live and just so much has grown
   expect world.tallies[11].walkers == Outcome { chose: 110, starved: 0 }
 }
 
-test "so it is after a dab of each brush, and two chosen winters" {
+test "after a dab of each brush and two chosen winters, just so many live and starve" {
   set_time_limit(120s)
   var player = paused()
   for (tick, brush, x, y) in [

@@ -9,8 +9,8 @@ pub const canvas = css("canvas")
 
 // ## Opening it
 
-// The page, at a time in its second year. Drawing is slow, so it's off until a test looks.
-pub fn open_at(time_of_year: Int, has_touch: Bool = false, is_large: Bool = false) -> BrowserTab {
+// The page on a GPU. Drawing is slow, so it's off until a test looks.
+pub fn open_playing(has_touch: Bool = false, is_large: Bool = false) -> BrowserTab {
   tab = open_blank_tab()
   tab.add_gpu()
   if has_touch { tab.add_touch_screen() }
@@ -18,6 +18,12 @@ pub fn open_at(time_of_year: Int, has_touch: Bool = false, is_large: Bool = fals
   tab.set_frame_rate(10)
   tab.visit("/")
   tab.set_gpu_drawing(false)
+  tab
+}
+
+// The same, paused at a time in its second year.
+pub fn open_at(time_of_year: Int, has_touch: Bool = false, is_large: Bool = false) -> BrowserTab {
+  tab = open_playing(has_touch: has_touch, is_large: is_large)
   scrub(tab, time_of_year)
   tab
 }
