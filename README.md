@@ -36,7 +36,7 @@ The proofs hold when nothing panics. That no tick panics is only tested, on gene
 
 A *tick* is half a day, and a *cell* is a square of land 100 paces across. A *dab* is one touch of a brush, and a *stroke* is the dabs from a press to its lift. Distances are estimates, which are tested to be within a twentieth.
 
-Each rule says which part of it is proved. **All the rest is only tested.**
+A rule is proved only as far as its "Proved" line says. The rest relies on tests.
 
 ### Energy
 
@@ -47,7 +47,7 @@ Each rule says which part of it is proved. **All the rest is only tested.**
 - Proved: a cell in full night gains no ferns in a tick, unless an animal dies on it and leaves its fat there. Where and when it's night is only tested.
 
 **Steps and cold are paid for in fat.** A road takes up to three tenths off a step, and wading costs five times as much. An animal feels all of the cold in full night, less in twilight and none in full day. Its companions are the others in its cell and the eight around it, as the tick begins.
-- Proved: each survivor of a tick has paid for living, for the cold that it feels, and for its paces at no less than a road's price. Outside summer, when it may nest, it pays for nothing else but its growing. Three paces always cost something, and so does a cold of 10 out of 100. Any companion lowers the cost of cold, five halve it, and no crowd saves more. The prices are only tested.
+- Proved: each survivor of a tick has paid for living, for the cold that it feels, and for its paces at no less than a road's price. Outside summer, when it may nest, it pays for nothing else but its growing. Three paces or more always cost something, and so does a cold of 10 or more out of 100. Any companion lowers the cost of cold, five halve it, and no crowd saves more. The prices are only tested.
 - Limit: in a wide lake, an animal that's far from the shore may stand still and starve.
 
 **Each animal keeps its own fat.** A stray, or one of the first animals, takes its first meal from the ferns within 250 paces.
@@ -90,10 +90,10 @@ Each rule says which part of it is proved. **All the rest is only tested.**
 ### The chart and the caption
 
 **Every animal that starves after a choice is in the chart exactly once.** It counts against its last choice, in that year's bar, even if it starves in the next summer. Old age isn't starving, unless the animal runs out of fat on that same day. The summer's caption counts all who have starved since the new year, including the young, who are in no bar.
-- Proved: one counting of the starved follows that rule, and every animal with no fat is buried. That whole ticks count each death just once is only tested. The chart's counts are those of the furthest date that's been lived, and scrubbing loses none of them.
+- Proved: one counting of the starved follows that rule, and every animal with no fat is buried. It's only tested that whole ticks count each death just once, and that the total starts again at the new year. The chart's counts are those of the furthest date that's been lived, and scrubbing loses none of them.
 - Limit: the chart's numbers are in a tooltip, which a finger can't open.
 
-**The caption goes by where the animals stand,** while the headcount and the chart go by their plans. In autumn a walker has left only while it's at x = 3500 or beyond, and more ferns are promised only if one has left and somebody stays. In winter the pasture is reached by whoever stands at x = 7600 or beyond, and by a walker that has arrived and not yet turned for home. An empty land promises strays only if they have a way in. The words suit one animal, and none.
+**The caption goes by where the animals stand,** while the headcount and the chart go by their plans. In autumn a walker has left only while it's north of the forest, at x = 3500 or beyond, and more ferns are promised only if one has left and somebody stays. In winter the pasture is reached by whoever stands at x = 7600 or beyond, and by a walker that has arrived and not yet turned for home. An empty land promises strays only if they have a way in. The words suit one animal, and none.
 - Proved: those two counts, and whether there's a way in.
 
 ### Painting
