@@ -158,14 +158,14 @@ main .segmented [aria-pressed="true"] { background: var(--highlight); color: whi
 
    The rules above are the desk's. The dock and the panels each have the other layouts that are
    listed here, and a window has just one from each list. So a layout only ever changes the desk's
-   rules, and never another layout's. The tests try both sides of each size, from
-   the list in src/helpers/screens.tests.
+   rules, and never another layout's. The tests try both sides of each size, from the list in
+   src/helpers/screens.tests.
 
    The dock
-     desk           over 980 wide       two rows
-     tablet         701 to 980 wide     the figures wrap, and the journal's buttons go to a corner
-     tall phone     up to 700 wide      the scrubber and the chart get rows of their own
-     small screen   too low for those   only the controls, upright or sideways
+     desk           over 980 wide, 360 high or more     two rows
+     tablet         701 to 980 wide, 360 high or more   the journal's buttons go to a corner
+     tall phone     360 to 700 wide, and tall enough    the scrubber and the chart get their own rows
+     small screen   any other                           only the controls, upright or sideways
 
    The panels
      desk           over 700 wide and over 480 high    down the right side

@@ -258,8 +258,8 @@ fn expect_to_read_well(caption: Str, living: Size) {
   if living == 1 { expect not padded.contains(" they ") }
 }
 
-// No strays or hatchlings come after the summer. `keep_only` and `starve` edit a world's own fields,
-// so they're in world.tests and not in helpers/.
+// No strays or hatchlings come after the summer. `keep_only` and `starve` edit a world's own
+// fields, so they're in world.tests and not in helpers/.
 test "however few are left, and whenever they starve, every caption reads well" (
   few: Few,
   deaths: Deaths,
