@@ -255,6 +255,9 @@ pub fn World.step(edit self, today: Weather) {
       .is_paid(before, @animals[account], old @ledger.fat[account], @ledger.fat[account])
   }
 
+  // Everyone is on schedule again by here. Saying so spares the prover its longer search.
+  prove if was_on_schedule { @is_on_schedule() }
+
   @bury_the_dead()
   prove @has_paid_since(old self, today)
   spec survivors = self
